@@ -1,0 +1,42 @@
+# Notes
+
+## Open questions
+The brief doesn't settle these. Each says what the app does for now.
+
+- **When the teaching order changes, which order is a class following?** A book stays under the lesson that it was approved for. If today's order would put it elsewhere, teachers are told so beside it, and the committee can approve it again as a new edition.
+- **May a committee member publish their own story?** Yes, since a small committee may write most of the books. Each book says who approved it.
+- **Who may read the books?** Anyone who creates an account, which makes them a teacher. `share/joining.stet` can make it by invitation only.
+- **Is a letter with a tone mark a different letter?** Yes. Knowing a doesn't count as knowing á, so the alphabet has to list both.
+
+## Rules that must always hold
+
+### Reading
+1. Words are split by taking the longest letter first, so knowing n and g never counts as knowing ng. That's so even while ng has no lesson.
+2. Children can read a word once it has been taught as a whole word, or once every letter in it has been taught. A whole word doesn't teach its letters, or any longer word.
+3. A story's earliest lesson is the first by which children can read every word of its title and its text.
+4. A letter is highlighted just when it hasn't been taught, and nor has its whole word.
+
+### Publishing
+5. No story is published for a lesson by which children can't read it. It's published for its earliest lesson.
+6. A published story keeps the text and the teaching order that it was approved with, whatever an author or the committee changes later. A correction is a new edition, and the old one stays as it was.
+7. The committee publishes only what an author sent, and only the text and the teaching order that were on their screen.
+
+### Who may see and do what
+Each role can also do all that the ones above it in this table can.
+
+| Who | May |
+|-|-|
+| A visitor | Sign in, or join as a teacher |
+| A teacher | Read and print the library's books, see the teaching order, and set the lesson that their own class has reached |
+| An author | Write, change and delete their own drafts, send one to the committee, and take it back |
+| The committee | Change the alphabet and the lessons. Read what's been sent, and publish it or return it with a note. Withdraw a book or put it back. Invite and disable teachers and authors, and make one the other |
+| An admin | Give any role, and demote or disable anyone else |
+
+8. Nobody but its author sees or changes a draft. The committee sees only the copy that was sent to it.
+9. A teacher never sees a story that hasn't been published, or a book that has been withdrawn.
+
+## Other rules that a user would notice
+- Capitals make no difference, and nor does how an accent was typed. Invisible characters are ignored.
+- Spaces and punctuation separate words, unless they're part of a letter, as the colon of a: may be. A hyphen separates words too.
+- Every kind of apostrophe is the same character. If it's a letter, it's never taken for a quotation mark. If it isn't, one in the middle of a word is reported as outside the alphabet.
+- A digit, a symbol or any other character outside the alphabet can only be read in a whole word that's taught.
