@@ -28,8 +28,7 @@ pub view Doorway(children: view()) in Layout {
 
 // Goes around the screens for people who have signed in.
 pub view Shell(children: view()) in Layout {
-  live name = await Server.account.my_name()
-  live is_staff = await Server.account.is_staff()
+  live me = await Server.account.me()
 
   task live { await Server.follow_changes() }
 
@@ -38,13 +37,13 @@ pub view Shell(children: view()) in Layout {
       <a class="brand" href="/"><Icon name={icons.book_a}/>"Primer Workshop"</a>
       <nav>
         <a href="/" aria-current={current_if_in("")}><Icon name={icons.library_big}/>"Library"</a>
-        if @is_staff {
+        if @me.is_on_committee {
           <a href="/people" aria-current={current_if_in("people")}>
             <Icon name={icons.users}/>"People"
           </a>
         }
       </nav>
-      <div class="row"><AccountMenu name={@name}/></div>
+      <div class="row"><AccountMenu name={@me.name}/></div>
     </header>
     <main class="flow">children()</main>
   </div>
