@@ -1,0 +1,68 @@
+// What children can read by each lesson.
+import ./order { Lesson }
+import ./words { Letter, Word }
+
+pub fn is_taught(letter: Letter, lesson: Lesson) -> Bool {
+  letter.standing is :taught_in(taught) and taught <= lesson
+}
+
+pub fn is_taught_whole(word: Word, lesson: Lesson) -> Bool {
+  word.whole_in is some(taught) and taught <= lesson
+}
+
+// Whether this letter of the word stops children from reading it, and so is highlighted.
+pub fn is_obstacle(word: Word, letter: Letter, lesson: Lesson) -> Bool {
+  not is_taught_whole(word, lesson) and not is_taught(letter, lesson)
+}
+
+pub fn has_obstacle(word: Word, lesson: Lesson) -> Bool {
+  // Every word that children can't read has a highlight, and no other does.
+  claim result != can_read(word, lesson)
+
+  word.letters.any(letter => is_obstacle(word, letter, lesson))
+}
+
+// The first lesson by which children can read the word, or none if they never can.
+pub fn word_lesson(word: Word) -> Lesson? {
+  claim every lesson: Lesson { has_come(result, lesson) == can_read(word, lesson) }
+
+  by_letters = last_letter_lesson(word.letters) else return word.whole_in
+  min(by_letters, word.whole_in else by_letters)
+}
+
+fn last_letter_lesson(letters: [Letter]) -> Lesson? {
+  var last: Lesson = 1
+  for letter in letters {
+    :taught_in(lesson) = letter.standing else return none
+    last = max(last, lesson)
+  }
+
+  last
+}
+
+// The first lesson by which children can read all the words, or none if they never can.
+pub fn earliest_lesson(words: [Word]) -> Lesson? {
+  // From that lesson on, children meet no word that they can't read.
+  claim every lesson: Lesson {
+    if has_come(result, lesson) { every word in words { can_read(word, lesson) } }
+  }
+  // Nor is a story kept from a class that could read it.
+  claim every lesson: Lesson {
+    if not has_come(result, lesson) { any word in words { not can_read(word, lesson) } }
+  }
+
+  var earliest: Lesson = 1
+  for word in words { earliest = max(earliest, try word_lesson(word)) }
+
+  earliest
+}
+
+// ## What's proved
+// These share nothing with the code above, so that one slip can't change both.
+
+spec fn has_come(first: Lesson?, lesson: Lesson) -> Bool { first is some(number) and number <= lesson }
+
+spec fn can_read(word: Word, lesson: Lesson) -> Bool {
+  has_come(word.whole_in, lesson)
+    or (every letter in word.letters { letter.standing is :taught_in(number) and number <= lesson })
+}

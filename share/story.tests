@@ -1,0 +1,78 @@
+import ./order { sketch }
+
+fn lesson_of(text: Str, title: Title = "a") -> Lesson? {
+  order = sketch("a:1 m:1 n:2 g:3 o:4 ng:9 w", words: "mango:5 jon:6 man:7 wan")
+  Story { title, text, translation: "xyz" }.earliest_lesson(order)
+}
+
+test "a story waits for its last letter" {
+  expect lesson_of("mama") == 1
+  expect lesson_of("Go na mama.") == 4
+}
+
+test "knowing n and g isn't knowing ng" {
+  expect lesson_of("nag") == 3
+  expect lesson_of(each("ang", "ANG", "an\u{200b}g")) == 9
+}
+
+test "a word can be read whole or by its letters, whichever comes first" {
+  expect lesson_of("mango") == 5
+  expect lesson_of("man") == 2
+  expect lesson_of("Jon") == 6
+}
+
+test "a whole word teaches neither its letters nor a longer word" {
+  expect lesson_of("mango mangoa") == 9
+  expect lesson_of("Jon jam") is none
+}
+
+test "there's no lesson for a letter without one, or for what's outside the alphabet" {
+  expect lesson_of(each("wan", "max", "má", "mama 3", "ma'a")) is none
+}
+
+test "the title is checked too" { expect lesson_of(each("mama", ""), title: "Go") == 4 }
+
+test "blank lines separate the pages" {
+  expect Story { title: "a", text: "\na\nb\n \n\nc\n" }.pages() == ["a\nb", "c"]
+  expect Story { title: "a" }.pages().is_empty()
+}
+
+// ## A plain model, which works on bytes and tries each lesson in turn
+
+type Sound = a | n | g | aa | ng | ngg | gn
+type EarlyLesson = Int where 1 <= it <= 5
+
+fn spell(sounds: [Sound]) -> Text { sounds.map(sound => Text(sound.name)).join("") }
+
+fn model_can_read(word: Str, alphabet: Map<Sound, EarlyLesson?>, lesson: Int) -> Bool {
+  for size in reverse 1..=min(3, word.size) {
+    sound = Sound.from_name(word.first_bytes(size)) else continue
+    taught = alphabet.get(sound) else continue
+    rest = word.strip_prefix(sound.name) else panic("the word starts with it")
+    return (taught else 99) <= lesson and model_can_read(rest, alphabet, lesson)
+  }
+
+  word.is_empty()
+}
+
+test "the earliest lesson is the model's" (
+  changes: List<(Sound, EarlyLesson?)>,
+  sounds: List<(Sound, Sound, Sound)>,
+  whole_in: EarlyLesson,
+) {
+  var alphabet = Map<Sound, EarlyLesson?>()
+  for sound in [Sound.a, Sound.n, Sound.g] { alphabet[sound] = 1 }
+  for (sound, lesson) in changes[..min(3, changes.size)] { alphabet[sound] = lesson }
+  texts = sounds.map(((first, second, third)) => spell([first, second, third]))
+  whole = texts.first() else return
+  expected = [1, 2, 3, 4, 5].first_where(lesson => {
+    texts.all(
+      word => (word == whole and whole_in <= lesson) or model_can_read(word, alphabet, lesson)
+    )
+  })
+
+  letters = alphabet.map((sound, lesson) => "{sound.name}:{lesson else 0}").join(" ")
+  order = sketch(letters, words: "{whole}:{whole_in}")
+  story = Story { title: whole, text: texts.join(", ").upper_ascii() }
+  expect (story.earliest_lesson(order) else 0) == (expected else 0)
+}
