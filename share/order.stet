@@ -1,4 +1,5 @@
 // The teaching order: the alphabet, the whole words, and the lesson that teaches each.
+import json { Json }
 
 pub const max_lesson = 200
 
@@ -19,3 +20,25 @@ pub fn Item.text(self) -> Text { @spelling.join("") }
 
 // The letters among the items are in the alphabet's order.
 pub data Order { items: List<Item> = [] }
+
+// Everyone who has signed in may see all of it.
+pub Order is Json
+
+pub fn Order.of_kind(self, kind: Kind) -> List<Item> { @items.filter(item => item.kind == kind) }
+
+pub fn Order.position(self, kind: Kind, text: Str) -> Size? {
+  @items.find_where(item => item.kind == kind and item.text() == text)
+}
+
+// The letters come first, and then the whole words.
+pub fn Order.taught_in(self, lesson: Lesson?) -> List<Item> {
+  @items.filter(item => item.lesson == lesson).sorted_by(item => Int(item.kind))
+}
+
+pub fn Order.taught_by(self, lesson: Lesson) -> List<Item> {
+  known = @items.filter(item => item.lesson is some(taught) and taught <= lesson)
+  known.sorted_by(item => Int(item.kind))
+}
+
+// This is 0 while nothing has a lesson.
+pub fn Order.last_lesson(self) -> Int { @items.map(item => item.lesson else 0).max() else 0 }

@@ -44,11 +44,16 @@ fn last_letter_lesson(letters: [Letter]) -> Lesson? {
 pub fn earliest_lesson(words: [Word]) -> Lesson? {
   // From that lesson on, children meet no word that they can't read.
   claim every lesson: Lesson {
-    if has_come(result, lesson) { every word in words { can_read(word, lesson) } }
+    if has_come(result, lesson) {
+      every word in words { can_read(word, lesson) }
+    }
   }
+
   // Nor is a story kept from a class that could read it.
   claim every lesson: Lesson {
-    if not has_come(result, lesson) { any word in words { not can_read(word, lesson) } }
+    if not has_come(result, lesson) {
+      any word in words { not can_read(word, lesson) }
+    }
   }
 
   var earliest: Lesson = 1
@@ -60,7 +65,9 @@ pub fn earliest_lesson(words: [Word]) -> Lesson? {
 // ## What's proved
 // These share nothing with the code above, so that one slip can't change both.
 
-spec fn has_come(first: Lesson?, lesson: Lesson) -> Bool { first is some(number) and number <= lesson }
+spec fn has_come(first: Lesson?, lesson: Lesson) -> Bool {
+  first is some(number) and number <= lesson
+}
 
 spec fn can_read(word: Word, lesson: Lesson) -> Bool {
   has_come(word.whole_in, lesson)

@@ -33,8 +33,7 @@ pub fn find(order: Order, text: Str) -> Passage {
     }
   }
 
-  whole_words = order.items.filter(item => item.kind is :word)
-  lessons = Map.of(whole_words, item => (item.text(), item.lesson))
+  lessons = Map.of(order.of_kind(:word), item => (item.text(), item.lesson))
   for edit word in words { word.whole_in = lessons.get(word.plain()) else none }
 
   Passage { words, ending: gap }

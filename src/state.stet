@@ -3,7 +3,7 @@
 import server/members
 import server/saved_state
 import server/store
-import ../share/order { Lesson }
+import ../share/order { Lesson, Order }
 import ./roles { Role }
 
 // A form shows the message that follows each `where`.
@@ -16,6 +16,9 @@ pub type State {
 
   // The lesson that each person's class has reached, by user id.
   pub classes: store.Table<Text, Lesson> = store.Table(),
+
+  // Today's teaching order.
+  pub order: Order = Order {},
 }
 
 pub State is store.Tables
@@ -41,16 +44,18 @@ pub State is saved_state.Stored {
   // This runs after every change, whichever mutation, job or sign-up made it. If a rule is broken,
   // nothing is saved. Each `proved require` has `stet prove` show that no change breaks that rule.
   fn rules(before: State, after: State, edit tx: saved_state.Tx) {
-    State { names, classes } = after
+    State { names, classes, order } = after
+    is_committee = tx.role >= Role.committee.rank()
 
     only_own_name = names.all_changes(before.names, (member_id, _, _) => member_id == tx.user_id)
-    tx.guard_rule(
-      "only the committee can set someone else's name",
-      only_own_name or tx.role >= Role.committee.rank(),
-    )
+    tx.guard_rule("only the committee can set someone else's name", only_own_name or is_committee)
 
     only_own_class = classes.all_changes(before.classes, (id, _, _) => id == tx.user_id)
     kept_classes = tx.keeps_rule("only its teacher moves a class to another lesson", only_own_class)
     proved require kept_classes
+
+    may_set_order = is_committee or order == before.order
+    kept_order = tx.keeps_rule("only the committee changes the teaching order", may_set_order)
+    proved require kept_order
   }
 }

@@ -1,0 +1,109 @@
+// The teaching order, which everyone may see and the committee may change.
+import calls { Seen }
+import unicode
+import server/backend { Staff, User }
+import ../share/characters
+import ../share/order { Item, Kind, Lesson, Order, Spelling, max_lesson }
+import ../share/words
+import ./state { State }
+
+// Each book keeps a copy of the order, so it can't be allowed to grow without limit.
+const max_items = 600
+
+table max_characters(kind: Kind) -> Int {
+  :letter => 6
+  :word   => 40
+}
+
+export query order(_: User, db: State) -> Order { db.order }
+
+// `text` may list several, with spaces or commas between them.
+export mutation add(_: Staff, edit db: State, kind: Kind, text: Text, lesson: Lesson?) {
+  db.order = with_added(copy db.order, kind, text, lesson)
+}
+
+fn with_added(take current: Order, kind: Kind, text: Str, lesson: Lesson?) -> Order {
+  size_before = current.items.size
+  for written in unicode.split_where(text, c => c.is_space() or c == ',') {
+    spelling = Spelling.of(characters.spelling_of(written)) else continue
+    item = Item { kind, spelling, lesson }
+    if reason_not_to_add(current, item) is some(reason) {
+      fail calls.invalid(reason, field: "text")
+    }
+
+    current.items.push(item)
+  }
+
+  if current.items.size == size_before { fail calls.invalid("Enter a {kind.noun}.", field: "text") }
+  current
+}
+
+fn reason_not_to_add(current: Order, item: Item) -> Text? {
+  (kind, text) = (item.kind, item.text())
+  if item.spelling.size > max_characters(kind) {
+    "A {kind.noun} can have up to {max_characters(kind)} characters. Put a space after each {kind.noun}."
+  } else if current.position(kind, text) is not none {
+    "The {kind.noun} “{text}” is already listed."
+  } else if kind is :word and words.find(current, text).words.first()?.plain() != text {
+    "“{text}” isn't one word. Leave out the punctuation."
+  } else if current.items.size >= max_items {
+    "There can be up to {max_items} letters and whole words in all."
+  } else {
+    none
+  }
+}
+
+export mutation set_lesson(_: Staff, edit db: State, seen: Seen<Item>, lesson: Lesson?) {
+  position = position_of_seen(db.order, seen)
+  db.order.items[position].lesson = lesson
+}
+
+export mutation remove(_: Staff, edit db: State, seen: Seen<Item>) {
+  position = position_of_seen(db.order, seen)
+  _ = db.order.items.remove(position)
+}
+
+// Moves a letter within the alphabet, to just before another or else to the end.
+export mutation move_letter(_: Staff, edit db: State, letter: Text, before: Text?) {
+  from = position_of(db.order, :letter, letter)
+  moved = db.order.items.remove(from)
+  to = if before is some(next) { position_of(db.order, :letter, next) } else { db.order.items.size }
+  db.order.items.insert(to, moved)
+}
+
+fn position_of(current: Order, kind: Kind, text: Str) -> Size {
+  current.position(kind, text) else fail calls.not_found("Someone has removed that {kind.noun}.")
+}
+
+fn position_of_seen(current: Order, seen: Seen<Item>) -> Size {
+  position = position_of(current, seen.value.kind, seen.value.text())
+  seen.check_unchanged(current.items[position])
+  position
+}
+
+// Makes `lesson` an empty one, by moving it and those after it one later.
+// allow(mass-assignment): `seen` is only compared.
+export mutation insert_lesson(_: Staff, edit db: State, seen: Seen<Order>, lesson: Lesson) {
+  seen.check_unchanged(db.order)
+  renumber(edit db.order, lesson, 1)
+}
+
+// Closes the gap that an empty lesson leaves.
+// allow(mass-assignment): `seen` is only compared.
+export mutation remove_lesson(_: Staff, edit db: State, seen: Seen<Order>, lesson: Lesson) {
+  seen.check_unchanged(db.order)
+  if not db.order.taught_in(lesson).is_empty() {
+    fail calls.invalid("Move everything out of lesson {lesson} first.")
+  }
+
+  renumber(edit db.order, lesson, -1)
+}
+
+fn renumber(edit current: Order, first: Lesson, step: Int) {
+  for edit item in current.items {
+    if item.lesson is some(lesson) and lesson >= first {
+      item.lesson =
+        Lesson.of(lesson + step) else fail calls.invalid("There can be up to {max_lesson} lessons.")
+    }
+  }
+}

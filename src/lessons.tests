@@ -1,0 +1,95 @@
+import tasks
+import server/scenarios { TestClient }
+import ../share/order { sketch }
+import ./account { signed_in }
+import ./main { play }
+import ./people { invited }
+
+with scenarios
+
+// Adds what `sketch` describes, as in "a:1 n:2 ng".
+pub fn teach(member: TestClient, letters: Str, whole_words: Str = "") {
+  for item in sketch(letters, whole_words).items {
+    member.send(Server.lessons.add(item.kind, item.text(), item.lesson))
+  }
+}
+
+pub fn seen_letter(member: TestClient, letter: Str) -> Seen<Item> {
+  current = member.send(Server.lessons.order())
+  Seen.of(current.items[position_of(current, :letter, letter)])
+}
+
+pub fn reschedule(member: TestClient, letter: Str, lesson: Lesson?) {
+  member.send(Server.lessons.set_lesson(seen_letter(member, letter), lesson))
+}
+
+fn seen_order(member: TestClient) -> Seen<Order> { Seen.of(member.send(Server.lessons.order())) }
+
+test "the committee lists, orders, schedules and removes letters" {
+  play(() => {
+    admin = signed_in("admin")
+    admin.send(Server.lessons.add(:letter, " A, Ng\nn  q", none))
+    admin.send(Server.lessons.add(:word, "a", 4))
+    reschedule(admin, "a", 1)
+    admin.send(Server.lessons.move_letter("n", "ng"))
+    admin.send(Server.lessons.remove(seen_letter(admin, "q")))
+    expect admin.send(Server.lessons.order()) == sketch("a:1 n ng", words: "a:4")
+  })
+}
+
+test "each mistake in a list is explained" {
+  current = sketch("ä:1")
+  expect with_added(current, :letter, "b A\u{308}", 2) fails e
+    and e.message == "The letter “ä” is already listed."
+  expect with_added(current, :letter, "b b", 2) fails e and e.message.contains("already listed")
+  expect with_added(current, :letter, "abcdefg", 2) fails e
+    and e.message.contains("up to 6 characters")
+  expect with_added(current, :letter, " ,\u{200b}", 2) fails e and e.message == "Enter a letter."
+  expect with_added(current, :word, each("wan-wan", "na.", "!"), 2) fails e
+    and e.message.contains("isn't one word")
+
+  too_many = List.filled_by(601, i => "w{i}").join(" ")
+  expect with_added(current, :word, too_many, 2) fails e and e.message.contains("up to 600")
+}
+
+test "inserting or removing a lesson renumbers just the later ones" {
+  play(() => {
+    admin = signed_in("admin")
+    teach(admin, "a:1 n:2 ng", "na:3")
+    admin.send(Server.lessons.insert_lesson(seen_order(admin), 2))
+    expect admin.send(Server.lessons.order()) == sketch("a:1 n:3 ng", words: "na:4")
+    expect admin.send(Server.lessons.remove_lesson(seen_order(admin), 3)) fails e
+      and e.message == "Move everything out of lesson 3 first."
+    admin.send(Server.lessons.remove_lesson(seen_order(admin), 2))
+    expect admin.send(Server.lessons.order()) == sketch("a:1 n:2 ng", words: "na:3")
+
+    reschedule(admin, "ng", 200)
+    expect admin.send(Server.lessons.insert_lesson(seen_order(admin), 1)) fails e
+      and e.message == "There can be up to 200 lessons."
+    expect admin.send(Server.lessons.order()) == sketch("a:1 n:2 ng:200", words: "na:3")
+  })
+}
+
+test "a screen that's out of date can't undo another member's change" {
+  play(() => {
+    admin = signed_in("admin")
+    teach(admin, "a:1")
+    stale = seen_letter(admin, "a")
+    reschedule(admin, "a", 2)
+    expect admin.send(Server.lessons.set_lesson(stale, 3)) fails e and e.code == "changed_elsewhere"
+    expect admin.send(Server.lessons.remove(stale)) fails e and e.code == "changed_elsewhere"
+    admin.send(Server.lessons.remove(seen_letter(admin, "a")))
+    expect admin.send(Server.lessons.set_lesson(stale, 3)) fails e
+      and e.message == "Someone has removed that letter."
+  })
+}
+
+test "two members who insert the same lesson at once insert it once" {
+  play(() => {
+    members = [signed_in("admin"), invited("kila", :committee).0]
+    teach(members[0], "a:1")
+    inserting = Server.lessons.insert_lesson(seen_order(members[0]), 1)
+    _ = tasks.map_index(2, i => members[i].post_call(inserting))
+    expect members[0].send(Server.lessons.order()) == sketch("a:2")
+  })
+}
