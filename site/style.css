@@ -1,13 +1,21 @@
 @import "stet/look";
+@import "./styles/frame.css";
+@import "./styles/lessons.css";
 
-/* The build works out the page's colors from this one. `stet doc PAGE-PARTS.look` has the other settings, and the classes. */
-@palette { color: #0f766e }
+@palette { color: #1d6b4f; gray: warm }
 
-.sign-in { width: 100%; max-width: 24rem; margin-inline: auto }
-.signed-out { visibility: hidden }
-.sign-in-again { width: 26rem; border: 0; background: none; box-shadow: none }
-.sign-in-again[open] { display: grid; gap: 1rem }
-.sign-in-again > .row { order: -1 }
-.sign-in-again::backdrop { background: var(--background) }
-fieldset[name=code] { display: contents }
-.short-form { max-width: 28rem }
+:root {
+  --radius: 10px;
+  --font-size: 16px;
+
+  /* Andika was drawn for new readers, and literacy projects often have it installed. */
+  --font-local: Andika, "Andika New Basic", "Noto Sans", "DejaVu Sans", Verdana, sans-serif;
+
+  --paper: light-dark(#fffaf0, #26221b);
+  --paper-edge: light-dark(#e2d3b4, #4d4433);
+  --whole: light-dark(#e3eefb, #1d3046);
+  --whole-edge: light-dark(#a9c5e8, #3d5f88);
+}
+
+/* Anything that's written in the local language. */
+.local { font-family: var(--font-local); font-variant-ligatures: none }

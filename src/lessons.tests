@@ -1,5 +1,6 @@
 import tasks
-import server/scenarios { TestClient }
+import test_tabs { BrowserTab, css }
+import server/scenarios { TestClient, wait }
 import ../share/order { sketch }
 import ./account { signed_in }
 import ./main { play }
@@ -91,5 +92,68 @@ test "two members who insert the same lesson at once insert it once" {
     inserting = Server.lessons.insert_lesson(seen_order(members[0]), 1)
     _ = tasks.map_index(2, i => members[i].post_call(inserting))
     expect members[0].send(Server.lessons.order()) == sketch("a:2")
+  })
+}
+
+// ## Through the page
+
+fn cards_in(tab: BrowserTab, lesson: Int) -> List<Text> {
+  tab.texts(css("[aria-label='Taught in lesson {lesson}'] .tile"))
+}
+
+test "the committee builds the lessons, and a teacher's open page follows" with test_tabs {
+  play(() => {
+    (tab, teacher) =
+      (signed_in("admin").open_tab("/lessons"), invited("ruth").0.open_tab("/lessons"))
+    expect teacher.is_visible("The committee hasn't listed the alphabet yet.")
+    expect not teacher.is_visible("Add letters")
+
+    tab.click("Add letters")
+    tab.type("Letters", "a n n ng")
+    tab.click("Add")
+    expect tab.is_visible("The letter “n” is already listed.")
+    tab.type("Letters", "a n ng q")
+    tab.type("Lesson", "1")
+    tab.click("Add")
+
+    tab.click("Letter ng")
+    tab.type("Lesson", "201")
+    tab.click("Save")
+    expect tab.is_visible("Choose a lesson from 1 to 200.")
+    tab.type("Lesson", "2")
+    tab.click("Save")
+
+    tab.click("Change the letter q")
+    tab.click("Remove")
+    tab.click("Remove it")
+
+    tab.click("Change lesson 2")
+    tab.click("Add whole words here")
+    tab.type("Whole words", "Bilong")
+    tab.click("Add")
+    tab.click("Change lesson 2")
+    tab.click("Insert a lesson before this")
+
+    wait(15s)
+    for page in [tab, teacher] {
+      expect page.is_visible("3 letters and 1 whole word, in 3 lessons")
+      expect page.texts(css(".chart-letter b")) == ["a", "n", "ng"]
+      expect page.texts(css(".chart-letter small")) == ["Lesson 1", "Lesson 1", "Lesson 3"]
+      expect cards_in(page, 1) == ["a", "n"] and cards_in(page, 2).is_empty()
+      expect cards_in(page, 3) == ["ng", "bilong"]
+    }
+  })
+}
+
+test "dragging moves a card to a lesson, and a letter within the alphabet" with test_tabs {
+  play(() => {
+    admin = signed_in("admin")
+    teach(admin, "a:1 n:2 g")
+    tab = admin.open_tab("/lessons")
+    tab.drag("Move the letter g", "Change the letter n")
+    tab.press_in("Move g in the alphabet", "space")
+    tab.press("left")
+    tab.press("space")
+    expect admin.send(Server.lessons.order()) == sketch("a:1 g:2 n:2")
   })
 }

@@ -37,6 +37,9 @@ pub view Shell(children: view()) in Layout {
       <a class="brand" href="/"><Icon name={icons.book_a}/>"Primer Workshop"</a>
       <nav>
         <a href="/" aria-current={current_if_in("")}><Icon name={icons.library_big}/>"Library"</a>
+        <a href="/lessons" aria-current={current_if_in("lessons")}>
+          <Icon name={icons.list_ordered}/>"Lessons"
+        </a>
         if @me.is_on_committee {
           <a href="/people" aria-current={current_if_in("people")}>
             <Icon name={icons.users}/>"People"

@@ -1,0 +1,102 @@
+// The committee's dialogs for adding letters and whole words, and for changing one.
+import calls
+import widgets/dialog
+import ../../share/order { Item, Kind, Lesson }
+import ../../src/lessons
+
+pub view AddDialog(kind: Kind, lesson: Lesson?, on.close) {
+  <dialog.Dialog aria-label="New {kind.noun}s" on.close={on.close()}>
+    <form
+      on.submit={
+        await Server.lessons.add(kind, form)
+        on.close()
+      }
+    >
+      <h2>"Add {kind.noun}s"</h2>
+      <p class="muted">
+        match kind {
+          :letter => "Put a space after each letter. One may have several characters, as in: a aa b mb n ng"
+          :word => "Children learn these by sight, before they know all the letters. Put a space after each."
+        }
+      </p>
+      <div>
+        <label>
+          if kind is :letter { "Letters" } else { "Whole words" }
+          <input
+            name="text"
+            class="local"
+            required
+            autofocus
+            autocomplete="off"
+            autocapitalize="none"
+            spellcheck="false"
+          />
+        </label>
+      </div>
+      <LessonField lesson={lesson}/>
+      <footer>
+        <button type="button" on.click={on.close()}>"Cancel"</button>
+        <button class="primary">"Add"</button>
+      </footer>
+    </form>
+  </dialog.Dialog>
+}
+
+pub view ItemDialog(item: Item, on.close) {
+  live decision = calls.deciding_on(item)
+  live name: Text = "{item.kind.noun} “{item.text()}”"
+
+  action remove() {
+    skip if running
+
+    detail = "Drafts will be checked without it. Published books won't change."
+    if await dialog.confirm(
+      "Remove the {@name}?",
+      detail,
+      accept: "Remove it",
+      is_destructive: true,
+    ) {
+      await Server.lessons.remove(@decision.seen)
+      await on.close()
+    }
+  }
+
+  <dialog.Dialog aria-label="The {@name}" on.close={on.close()}>
+    <form
+      on.submit={
+        await Server.lessons.set_lesson(@decision.seen, form)
+        on.close()
+      }
+    >
+      <h2>"The {@name}"</h2>
+      <p class="muted">
+        if item.lesson is some(lesson) {
+          "It's taught in lesson {lesson}."
+        } else {
+          "No lesson teaches it yet."
+        }
+      </p>
+      <LessonField lesson={item.lesson}/>
+      <footer>
+        <button type="button" class="ghost danger" on.click={remove()}>"Remove"</button>
+        <button type="button" class="end" on.click={on.close()}>"Cancel"</button>
+        <button class="primary">"Save"</button>
+      </footer>
+    </form>
+  </dialog.Dialog>
+}
+
+view LessonField(lesson: Lesson?) {
+  <div>
+    <label>
+      "Lesson"
+      <input
+        name="lesson"
+        inputmode="numeric"
+        autocomplete="off"
+        placeholder="Decide later"
+        value={lesson}
+      />
+    </label>
+  </div>
+}

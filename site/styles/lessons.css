@@ -1,0 +1,36 @@
+/* Letter cards, the alphabet chart and the list of lessons. */
+
+.tiles, .alphabet { display: flex; flex-flow: row wrap; gap: .4rem; margin: 0; padding: 0; list-style: none }
+
+.tile {
+  min-width: 2.4rem;
+  padding: .2rem .6rem;
+  border: 1px solid var(--paper-edge);
+  border-bottom-width: 3px;
+  border-radius: 8px;
+  background: var(--paper);
+  color: var(--foreground);
+  font: 1.2rem/1.5 var(--font-local);
+  text-align: center;
+}
+.tile.whole { padding-inline: .8rem; border-color: var(--whole-edge); border-radius: 2rem; background: var(--whole) }
+button.tile:hover { border-color: var(--primary) }
+
+.alphabet { display: grid; grid-template-columns: repeat(auto-fill, minmax(5rem, 1fr)); gap: .5rem }
+.alphabet > li { position: relative; display: block; padding: 0; border: 1px solid var(--paper-edge); border-bottom-width: 3px; border-radius: var(--radius); background: var(--paper) }
+/* This is the handle that a letter is dragged by. */
+.alphabet > li > button:not(.chart-letter) { position: absolute; inset: 0 auto auto 0; opacity: .5 }
+.chart-letter { display: grid; justify-items: center; gap: 0; width: 100%; padding: .4rem .4rem .5rem }
+.chart-letter b { font: 2rem/1.3 var(--font-local) }
+.chart-letter small { font-size: .75rem }
+.chart-letter small:not(.warning) { color: var(--muted-foreground) }
+
+.lessons { margin: 0; padding: 0; list-style: none }
+.lessons > li { display: flex; align-items: center; gap: .75rem; min-height: 3.75rem; margin: 0; padding-block: .5rem; border-top: 1px solid var(--border) }
+.lessons h3 { flex: 0 0 7rem; margin: 0; font-size: .95rem }
+.lessons .tiles { flex: 1; min-width: 0; min-height: 2.4rem }
+.lessons .tiles > li:not(.tile) { gap: 0; padding: 0; border: 0; background: none; box-shadow: none }
+
+@media (width < 40rem) {
+  .lessons h3 { flex-basis: 4.8rem; font-size: .85rem }
+}
