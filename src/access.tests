@@ -4,6 +4,8 @@ import server/two_worlds
 import ./account { joined, signed_in }
 import ./main { play }
 import ./people { invited }
+import ./sample { Project, project }
+import ./drafts
 
 // This fails if a user can see or change what's another's, or use what's only for a higher role. It
 // finds each export by itself.
@@ -31,10 +33,22 @@ test "only the committee can tell what someone's email address is" with scenario
   })
 }
 
-// This is called for each of two users, on one server. If the test can't make an export work, it
-// prints a line to add here, and a release waits for that.
+test "nobody else can tell what's in a draft" with scenarios {
+  set_time_limit(5m)
+  two_worlds.run(play, worlds => {
+    Project { kila, maria, ruth } = project()
+    _ = worlds.secretly_either(
+      owner: maria,
+      outsiders: [kila, ruth, anonymous()],
+      () => maria.post_call(Server.drafts.start("Mama", 1)),
+      () => maria.post_call(Server.drafts.start("Papa", 2)),
+    )
+  })
+}
+
+// This is called for each of two authors, on one server.
 fn set_up_users(name: Str) -> Customer {
-  (user, signed_out, admin) = (joined(name), joined("old-{name}"), signed_in("admin"))
+  (user, signed_out, admin) = (invited(name, :author).0, joined("old-{name}"), signed_in("admin"))
   expect signed_out.post("/_calls/sign_out", "").status() == 204
   ((clerk, _), (leaver, leaver_id)) =
     (invited("clerk-{name}", :committee), invited("left-{name}", :committee))

@@ -1,14 +1,19 @@
 // What the server saves, and the rules that it follows. Rows are held in memory, and each change is
 // synced to a log on disk before the reply is sent.
 import server/members
+import server/private_rows { Private }
 import server/saved_state
 import server/store
 import ../share/order { Lesson, Order }
+import ../share/story { Story }
 import ./roles { Role }
 
 // A form shows the message that follows each `where`.
 pub type UserName = Text
   where not it.is_blank() and it.char_count() <= 100, "Enter a name of up to 100 characters."
+
+// An author's working copy. `target` is the lesson that they're writing for.
+pub data SavedDraft { story: Story, target: Lesson, saved_at: Moment }
 
 pub type State {
   // By user id. Show these to others, and not email addresses.
@@ -19,6 +24,9 @@ pub type State {
 
   // Today's teaching order.
   pub order: Order = Order {},
+
+  // By the author's id and the story's.
+  pub drafts: store.Table<(Text, Text), Private<SavedDraft>> = store.Table(),
 }
 
 pub State is store.Tables
@@ -44,7 +52,7 @@ pub State is saved_state.Stored {
   // This runs after every change, whichever mutation, job or sign-up made it. If a rule is broken,
   // nothing is saved. Each `proved require` has `stet prove` show that no change breaks that rule.
   fn rules(before: State, after: State, edit tx: saved_state.Tx) {
-    State { names, classes, order } = after
+    State { names, classes, order, drafts } = after
     is_committee = tx.role >= Role.committee.rank()
 
     only_own_name = names.all_changes(before.names, (member_id, _, _) => member_id == tx.user_id)
@@ -57,5 +65,13 @@ pub State is saved_state.Stored {
     may_set_order = is_committee or order == before.order
     kept_order = tx.keeps_rule("only the committee changes the teaching order", may_set_order)
     proved require kept_order
+
+    is_author = tx.role >= Role.author.rank()
+    only_own_drafts = drafts.all_changes(before.drafts, (key, _, draft) => {
+      is_author and key.0 == tx.user_id and (draft is none or draft?.owner == tx.user_id)
+    })
+
+    kept_drafts = tx.keeps_rule("only its author writes or deletes a draft", only_own_drafts)
+    proved require kept_drafts
   }
 }

@@ -2,9 +2,15 @@
 // would notice if a rule were weakened or removed.
 import ../share/order { sketch }
 
+fn sample_state() -> State {
+  var sample = State { order: sketch("a:1 m:2 p:3") }
+  sample.drafts.insert(("ann", "1"), draft_by("ann"))
+  sample
+}
+
 // Returns whether the rules let `user_id` make this edit.
 fn is_allowed(user_id: Str, role: Int = 0, make_edit: fn(edit State)) -> Bool {
-  before = State {}
+  before = sample_state()
   var after = copy before, tx = saved_state.fake_tx(user_id, Moment.epoch(), role)
   make_edit(edit after)
   saved_state.run_rules(before, after, edit tx)
@@ -26,4 +32,22 @@ test "only the committee changes the teaching order" {
   role = each(Role.teacher, Role.author, Role.committee)
   is_changed = is_allowed("ann", role.rank(), current => { current.order = sketch("a:7") })
   expect is_changed == (role is :committee)
+}
+
+fn draft_by(author: Str) -> Private<SavedDraft> {
+  Private(author, SavedDraft {
+    story: Story { title: "Mama" },
+    target: 1,
+    saved_at: Moment.epoch(),
+  })
+}
+
+test "only its author writes or deletes a draft" {
+  (author, admin) = (Role.author.rank(), Role.admin.rank())
+  expect is_allowed("ann", author, current => current.drafts.put(("ann", "2"), draft_by("ann")))
+  expect is_allowed("ann", author, current => current.drafts.remove(("ann", "1")))
+  expect not is_allowed("bo", current => current.drafts.put(("bo", "2"), draft_by("bo")))
+  expect not is_allowed("bo", admin, current => current.drafts.put(("bo", "2"), draft_by("ann")))
+  expect not is_allowed("bo", admin, current => current.drafts.put(("ann", "1"), draft_by("bo")))
+  expect not is_allowed("bo", admin, current => current.drafts.remove(("ann", "1")))
 }
