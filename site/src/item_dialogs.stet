@@ -8,6 +8,7 @@ pub view AddDialog(kind: Kind, lesson: Lesson?, on.close) {
   <dialog.Dialog aria-label="New {kind.noun}s" on.close={on.close()}>
     <form
       on.submit={
+        // allow(unchecked-edit): this only adds, and the lesson is a suggestion.
         await Server.lessons.add(kind, form)
         on.close()
       }

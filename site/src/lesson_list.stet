@@ -38,9 +38,13 @@ pub view LessonBoard(order: Order, on.open: Item, on.add: Lesson) {
     on.move: move_item(value),
   )
 
+  live decision = calls.deciding_on(order)
+
   fn move_item(move: sortable.Move<Text>) {
     item = @shown.items.first_where(it => name_of(it) == move.id) else return
     lesson = Lesson.of(move.to.list)
+
+    // allow(unchecked-edit): the person has just taken the card from where it is now.
     if lesson != item.lesson { Server.lessons.set_lesson(Seen.of(item), lesson) }
   }
 
@@ -61,7 +65,7 @@ pub view LessonBoard(order: Order, on.open: Item, on.add: Lesson) {
           label="Taught in lesson {lesson}"
           on.open={on.open(value)}
         />
-        <LessonMenu order={order} lesson={lesson} on.add={on.add(lesson)}/>
+        <LessonMenu order={order} lesson={lesson} on.add={on.add(lesson)} on.insert={await Server.lessons.insert_lesson(@decision.seen, lesson)} on.remove={await Server.lessons.remove_lesson(@decision.seen, lesson)}/>
       </li>
     }
   </ol>
@@ -95,16 +99,16 @@ view Cards(board: sortable.board<Item, Text>, index: Size, label: Str, on.open: 
   </sortable.Column>
 }
 
-view LessonMenu(order: Order, lesson: Lesson, on.add) {
+view LessonMenu(order: Order, lesson: Lesson, on.add, on.insert, on.remove) {
   <menus.Menu class="ghost icon small" aria-label="Change lesson {lesson}">
     view label() { <Icon name={icons.ellipsis}/> }
     <menus.MenuItem on.click={on.add()}>"Add whole words here"</menus.MenuItem>
     if lesson <= order.last_lesson() {
-      <menus.MenuItem on.click={await Server.lessons.insert_lesson(Seen.of(order), lesson)}>
+      <menus.MenuItem on.click={await on.insert()}>
         "Insert a lesson before this"
       </menus.MenuItem>
       if order.taught_in(lesson).is_empty() {
-        <menus.MenuItem on.click={await Server.lessons.remove_lesson(Seen.of(order), lesson)}>
+        <menus.MenuItem on.click={await on.remove()}>
           "Remove this empty lesson"
         </menus.MenuItem>
       }
