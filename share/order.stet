@@ -5,6 +5,10 @@ pub const max_lesson = 200
 
 pub type Lesson = Int where 1 <= it <= max_lesson, "Choose a lesson from 1 to 200."
 
+pub fn lessons_through(last: Int) -> List<Lesson> {
+  List.filled_by(min(last, max_lesson), i => Lesson(i + 1))
+}
+
 // The characters that something is written with, in their plain form. For ng, that's n and g.
 pub type Spelling = List<Text> where it.size >= 1
 

@@ -33,9 +33,7 @@ pub type Picture =
 // Children read the title and the text. The translation is for teachers, so it isn't checked.
 pub data Story { title: Title, text: Prose = "", translation: Prose = "", picture: Picture = :book }
 
-pub fn Story.words(self, order: Order) -> List<Word> {
-  words.find(order, @title).words + words.find(order, @text).words
-}
+pub fn Story.words(self, order: Order) -> List<Word> { words.of_story(order, @title, @text) }
 
 pub fn Story.earliest_lesson(self, order: Order) -> Lesson? {
   reading.earliest_lesson(@words(order))

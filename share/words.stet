@@ -39,6 +39,11 @@ pub fn find(order: Order, text: Str) -> Passage {
   Passage { words, ending: gap }
 }
 
+// Children read the title too.
+pub fn of_story(order: Order, title: Str, text: Str) -> List<Word> {
+  find(order, title).words + find(order, text).words
+}
+
 fn letter_of(all: [Character], piece: Piece) -> Letter {
   own = all[piece.start..piece.end]
   Letter {

@@ -1,5 +1,7 @@
-import server/scenarios { TestClient, anonymous }
+import test_tabs { css }
+import server/scenarios { TestClient, anonymous, wait }
 import ./account { signed_in }
+import ./lessons { reschedule }
 import ./main { play }
 import ./sample { Project, project }
 
@@ -57,5 +59,59 @@ test "a screen that's out of date can't overwrite or delete newer writing" {
     expect maria.send(Server.drafts.save(id, stale_edit)) fails e and e.code == "changed_elsewhere"
     expect maria.send(Server.drafts.delete(id, stale)) fails e and e.code == "changed_elsewhere"
     expect writing_of(maria, id).story.text == "Papa."
+  })
+}
+
+// ## Through the page
+
+test "untaught letters are highlighted as they're typed, and each is explained" with test_tabs {
+  play(() => {
+    maria = project().maria
+    tab = maria.open_tab("/stories/{write(maria, "Dok", "", target: 6)}")
+    tab.type("Story", "Mi go long singsing bilong mi. Singsing!")
+    expect tab.texts(css(".highlighter mark")) == ["D", "ng", "ng", "b", "l", "ng", "ng", "ng"]
+    expect tab.is_visible("Earliest lesson: 10")
+    expect tab.is_visible("By lesson 6, children can read 4 of 8 words.")
+    expect tab.texts(css(".hard-words small")) == [
+      "d comes in lesson 8",
+      "ng comes in lesson 10",
+      "b comes in lesson 9 · l comes in lesson 7 · ng comes in lesson 10 · the whole word comes in lesson 7",
+    ]
+
+    tab.type("Writing for lesson", "9")
+    expect tab.count(css(".highlighter mark")) == 4 and not tab.is_visible(css(".verdict.fits"))
+    tab.click("Next lesson")
+    expect tab.count(css("mark")) == 0 and tab.is_visible(css(".verdict.fits"))
+
+    tab.type("Story", "Yu fon.")
+    expect tab.is_visible("No lesson can read this yet")
+    expect tab.texts(css(".hard-words small")) == ["y has no lesson yet", "f isn't in the alphabet"]
+  })
+}
+
+test "an open draft is checked again when the committee changes a lesson" with test_tabs {
+  play(() => {
+    Project { kila, maria, .. } = project()
+    tab = maria.open_tab("/stories/{write(maria, "Mama", "", target: 2)}")
+    tab.type("Story", "Papa.")
+    expect tab.is_visible("Earliest lesson: 2")
+    reschedule(kila, "p", 5)
+    wait(15s)
+    expect tab.is_visible("Earliest lesson: 5") and tab.value("Story") == "Papa."
+  })
+}
+
+test "typing outlasts a reload, and is saved though the reply is lost" with test_tabs {
+  play(() => {
+    maria = project().maria
+    id = write(maria, "Mama", "")
+    tab = maria.open_tab("/stories/{id}")
+    tab.type("Story", "Mama na papa.")
+    tab.reload()
+    expect tab.value("Story") == "Mama na papa." and tab.is_visible("Not saved yet")
+    tab.set_network(:lost_reply(1))
+    tab.click("Save")
+    wait(45s)
+    expect tab.is_visible("Saved") and writing_of(maria, id).story.text == "Mama na papa."
   })
 }

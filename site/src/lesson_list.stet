@@ -3,7 +3,7 @@ import calls { Seen }
 import icons { Icon }
 import extra/sortable
 import widgets/menus
-import ../../share/order { Item, Lesson, Order, max_lesson }
+import ../../share/order { Item, Lesson, Order, lessons_through }
 import ../../src/lessons
 import ./tiles { Tiles }
 
@@ -16,10 +16,6 @@ pub view LessonList(order: Order) {
       </li>
     }
   </ol>
-}
-
-fn lessons_through(last: Int) -> List<Lesson> {
-  List.filled_by(min(last, max_lesson), i => Lesson(i + 1))
 }
 
 // The board's first list has whatever has no lesson, so each other's index is its lesson. There's
@@ -65,7 +61,13 @@ pub view LessonBoard(order: Order, on.open: Item, on.add: Lesson) {
           label="Taught in lesson {lesson}"
           on.open={on.open(value)}
         />
-        <LessonMenu order={order} lesson={lesson} on.add={on.add(lesson)} on.insert={await Server.lessons.insert_lesson(@decision.seen, lesson)} on.remove={await Server.lessons.remove_lesson(@decision.seen, lesson)}/>
+        <LessonMenu
+          order={order}
+          lesson={lesson}
+          on.add={on.add(lesson)}
+          on.insert={await Server.lessons.insert_lesson(@decision.seen, lesson)}
+          on.remove={await Server.lessons.remove_lesson(@decision.seen, lesson)}
+        />
       </li>
     }
   </ol>
@@ -104,13 +106,9 @@ view LessonMenu(order: Order, lesson: Lesson, on.add, on.insert, on.remove) {
     view label() { <Icon name={icons.ellipsis}/> }
     <menus.MenuItem on.click={on.add()}>"Add whole words here"</menus.MenuItem>
     if lesson <= order.last_lesson() {
-      <menus.MenuItem on.click={await on.insert()}>
-        "Insert a lesson before this"
-      </menus.MenuItem>
+      <menus.MenuItem on.click={await on.insert()}>"Insert a lesson before this"</menus.MenuItem>
       if order.taught_in(lesson).is_empty() {
-        <menus.MenuItem on.click={await on.remove()}>
-          "Remove this empty lesson"
-        </menus.MenuItem>
+        <menus.MenuItem on.click={await on.remove()}>"Remove this empty lesson"</menus.MenuItem>
       }
     }
   </menus.Menu>

@@ -34,3 +34,7 @@ button.tile:hover { border-color: var(--primary) }
 @media (width < 40rem) {
   .lessons h3 { flex-basis: 4.8rem; font-size: .85rem }
 }
+
+.stepper { display: flex; align-items: center; gap: .35rem }
+.stepper > span { margin-inline-end: .4rem; font-weight: 600 }
+.stepper select { width: auto; min-width: 4.2rem; font-weight: 700 }

@@ -1,0 +1,57 @@
+/* A story's text, its highlights, and what the check says about it. */
+
+mark { border-radius: 4px; background: var(--later); box-shadow: 0 2px var(--later-edge); color: inherit; padding: 0 }
+mark.never { background: var(--never); box-shadow: none; text-decoration: underline wavy var(--never-edge) 1.5px; text-decoration-skip-ink: none; text-underline-offset: .3em }
+
+.editor { max-width: none }
+.editor aside { --gap: 1.5rem }
+aside section { --gap: .5rem }
+
+.writing-paper { padding: .75rem 1.5rem 1.25rem; border: 1px solid var(--paper-edge); border-radius: var(--radius); background: var(--paper) }
+.writing-paper:has(textarea:focus) { outline: 2px solid var(--ring); outline-offset: -1px }
+.story-title, .story-text { white-space: pre-wrap; overflow-wrap: anywhere }
+.story-title { margin-bottom: .75rem; padding-bottom: .25rem; border-bottom: 1px solid var(--paper-edge); font-size: 1.9rem; line-height: 1.7 }
+.story-text { font-size: 1.45rem; line-height: 1.75 }
+
+/* The textarea and the copy under it must break their lines in just the same places. */
+.highlighter { display: grid; grid-template-columns: minmax(0, 1fr); font-kerning: none }
+.highlighter > :is(div, textarea) {
+  grid-area: 1 / 1;
+  width: 100%;
+  height: auto;
+  min-height: 0;
+  max-height: none;
+  padding: 0;
+  border: 0;
+  border-radius: 0;
+  outline: 0;
+  background: none;
+  box-shadow: none;
+  font: inherit;
+  letter-spacing: inherit;
+  overflow-wrap: inherit;
+}
+.highlighter > div { color: transparent }
+.highlighter > div::after { content: " " }
+.highlighter > textarea { position: relative; overflow: hidden; resize: none }
+.highlighter > .field-error { font: .875rem var(--font-sans) }
+.highlighter.story-text > div { min-height: 16rem }
+
+.verdict { display: grid; grid-template-columns: auto 1fr; align-items: center; gap: .15rem .6rem; padding: 1rem; border-radius: var(--radius); background: color-mix(in srgb, var(--later) 55%, transparent) }
+.verdict.fits { background: light-dark(#dcf1e3, #173a29) }
+.verdict.never { background: color-mix(in srgb, var(--never) 55%, transparent) }
+.verdict svg { width: 1.5rem; height: 1.5rem }
+.verdict strong { font-size: 1.2rem }
+.verdict p { grid-column: 2; margin: 0; font-size: .875rem }
+
+.hard-words { margin: 0; padding: 0; list-style: none }
+.hard-words li { display: flex; flex-wrap: wrap; align-items: center; justify-content: space-between; gap: .25rem 1rem; margin: 0; padding-block: .5rem; border-top: 1px solid var(--border) }
+.hard-words small { color: var(--muted-foreground) }
+.split-word { display: flex; flex-wrap: wrap; font-size: 1.15rem }
+.split-word > span + span::before { content: "·"; margin-inline: .1em; color: var(--muted-foreground) }
+
+@media (width < 40rem) {
+  .writing-paper { padding-inline: 1rem }
+  .story-title { font-size: 1.5rem }
+  .story-text { font-size: 1.2rem }
+}
