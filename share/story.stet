@@ -16,7 +16,7 @@ pub type Picture =
   | moon
   | rain
   | mountain
-  | sea
+  | shell
   | canoe
   | fish
   | turtle

@@ -1,4 +1,5 @@
 @import "stet/look";
+@import "./styles/covers.css";
 @import "./styles/frame.css";
 @import "./styles/lessons.css";
 @import "./styles/writing.css";

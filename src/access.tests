@@ -40,8 +40,8 @@ test "nobody else can tell what's in a draft" with scenarios {
     _ = worlds.secretly_either(
       owner: maria,
       outsiders: [kila, ruth, anonymous()],
-      () => maria.post_call(Server.drafts.start("Mama", 1)),
-      () => maria.post_call(Server.drafts.start("Papa", 2)),
+      () => maria.post_call(Server.drafts.start(1, "Mama")),
+      () => maria.post_call(Server.drafts.start(2, "Papa")),
     )
   })
 }

@@ -33,8 +33,8 @@ export mutation start(
   user: User,
   edit db: State,
   edit tx: Tx,
-  title: Title,
   target: Lesson,
+  title: Title,
 ) -> Text {
   access.check_is_author(user)
   id = tx.new_id()

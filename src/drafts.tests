@@ -9,7 +9,7 @@ with scenarios
 
 // Returns the new story's id.
 pub fn write(author: TestClient, title: Title, text: Str, target: Lesson = 1) -> Text {
-  id = author.send(Server.drafts.start(title, target))
+  id = author.send(Server.drafts.start(target, title))
   rewrite(author, id, text)
   id
 }
@@ -30,8 +30,8 @@ pub fn writing_of(author: TestClient, id: Str) -> Writing {
 test "a teacher or a visitor can't write" {
   play(() => {
     ruth = project().ruth
-    expect ruth.send(Server.drafts.start("Mama", 1)) fails e and e.message.contains("Only authors")
-    expect anonymous().send(Server.drafts.start("Mama", 1)) fails e and e.kind is :signed_out
+    expect ruth.send(Server.drafts.start(1, "Mama")) fails e and e.message.contains("Only authors")
+    expect anonymous().send(Server.drafts.start(1, "Mama")) fails e and e.kind is :signed_out
   })
 }
 
@@ -113,5 +113,46 @@ test "typing outlasts a reload, and is saved though the reply is lost" with test
     tab.click("Save")
     wait(45s)
     expect tab.is_visible("Saved") and writing_of(maria, id).story.text == "Mama na papa."
+  })
+}
+
+test "an author starts a story, finds it in their list, and deletes it" with test_tabs {
+  play(() => {
+    maria = project().maria
+    _ = write(maria, "Yu", "Yu.")
+    tab = maria.open_tab("/stories")
+    tab.click("New story")
+    tab.type("For lesson", "3")
+    tab.type("Title", "Pik")
+    tab.click("Start writing")
+    tab.type("Story", "Pik na pis.")
+    tab.click("fish")
+    tab.click("Save")
+    tab.click("My stories")
+    expect tab.texts(css(".story-list a")) == ["Pik", "Yu"]
+    expect tab.texts(css(".story-list .badge")) == ["Earliest lesson: 5", "No lesson can read it"]
+    writing = maria.send(Server.drafts.mine())[0].writing
+    expect writing.target == 3 and writing.story.picture is :fish
+
+    tab.click("Pik")
+    tab.click("Delete this story")
+    tab.click("Delete")
+    expect tab.texts(css(".story-list a")) == ["Yu"]
+  })
+}
+
+test "the keys offer what's been taught, and type it at the caret" with test_tabs {
+  play(() => {
+    maria = project().maria
+    tab = maria.open_tab("/stories/{write(maria, "Mam", "", target: 2)}")
+    expect tab.texts(css(".keys button")) == ["a", "i", "m", "p", "na"]
+    tab.type("Story", "ŋä.")
+    tab.press_in("Story", "left")
+    tab.click("Type the letter p")
+    tab.click("Type the letter i")
+    expect tab.value("Story") == "ŋäpi."
+    tab.press_in("Title", "end")
+    tab.click("Type the letter a")
+    expect tab.value("Title") == "Mama"
   })
 }

@@ -1,6 +1,10 @@
 // Where an author writes. The story is checked as they type, by the code that the server uses.
+import calls
 import drafts as device_drafts
 import editing { Draft }
+import icons { Icon }
+import router
+import widgets/dialog
 import ../../share/order { Order }
 import ../../share/words
 import ../../src/drafts { OwnStory }
@@ -24,6 +28,22 @@ view Editor(own: OwnStory, order: Order) {
   live target = @draft.target.value() else own.writing.target
   live typed_words = words.of_story(order, @draft.story.title.text(), @draft.story.text.text())
   live is_saved = @draft.value() == own.writing
+  live decision = calls.deciding_on(own.writing)
+
+  action delete() {
+    skip if running
+
+    question: Text = "Delete “{own.writing.story.title}”?"
+    if await dialog.confirm(
+      question,
+      "This can't be undone.",
+      accept: "Delete",
+      is_destructive: true,
+    ) {
+      await Server.drafts.delete(own.id, @decision.seen)
+      router.push("/stories")
+    }
+  }
 
   <form
     class="editor"
@@ -43,6 +63,15 @@ view Editor(own: OwnStory, order: Order) {
           if @is_saved { "Saved" } else { "Not saved yet" }
         </small>
         <button>"Save"</button>
+        <button
+          type="button"
+          class="ghost icon"
+          aria-label="Delete this story"
+          data-tip="Delete this story"
+          on.click={delete()}
+        >
+          <Icon name={icons.trash_2}/>
+        </button>
       </div>
     </div>
     <device_drafts.Autosave name="story"/>

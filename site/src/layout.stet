@@ -41,6 +41,11 @@ pub view Shell(children: view()) in Layout {
         <a href="/lessons" aria-current={current_if_in("lessons")}>
           <Icon name={icons.list_ordered}/>"Lessons"
         </a>
+        if @me.is_author {
+          <a href="/stories" aria-current={current_if_in("stories")}>
+            <Icon name={icons.pencil_line}/>"My stories"
+          </a>
+        }
         if @me.is_on_committee {
           <a href="/people" aria-current={current_if_in("people")}>
             <Icon name={icons.users}/>"People"

@@ -7,6 +7,8 @@ mark.never { background: var(--never); box-shadow: none; text-decoration: underl
 .editor aside { --gap: 1.5rem }
 aside section { --gap: .5rem }
 
+.keys { max-height: 8rem; overflow-y: auto }
+
 .writing-paper { padding: .75rem 1.5rem 1.25rem; border: 1px solid var(--paper-edge); border-radius: var(--radius); background: var(--paper) }
 .writing-paper:has(textarea:focus) { outline: 2px solid var(--ring); outline-offset: -1px }
 .story-title, .story-text { white-space: pre-wrap; overflow-wrap: anywhere }

@@ -1,0 +1,95 @@
+// An author's list of their own stories.
+import icons { Icon }
+import router
+import widgets/dialog
+import widgets/relative_time { RelativeTime }
+import ../../share/order { Lesson, Order }
+import ../../src/drafts { OwnStory }
+import ../../src/lessons
+import ./covers { Cover }
+import ./layout { Field, Shell }
+import ./lesson_stepper { LessonStepper }
+import ./tiles { Tiles }
+
+view StoriesScreen() at "/stories" in Shell {
+  live stories = await Server.drafts.mine()
+  live order = await Server.lessons.order()
+  var is_starting = false
+
+  <title>"My stories"</title>
+  <header>
+    <hgroup>
+      <h1>"My stories"</h1>
+      <p>"Nobody else sees a story until you send it to the committee."</p>
+    </hgroup>
+    <button class="primary" on.click={@is_starting = true}>
+      <Icon name={icons.plus}/>"New story"
+    </button>
+  </header>
+  if @stories.is_empty() {
+    <p class="empty">"You haven't written a story yet. Each word will be checked as you type."</p>
+  }
+  <ul class="story-list">
+    for own in @stories { <StoryRow own={own} order={@order}/> }
+  </ul>
+  if @is_starting {
+    <NewStoryDialog order={@order} on.close={@is_starting = false}/>
+  }
+}
+
+view StoryRow(own: OwnStory, order: Order) {
+  live story = own.writing.story
+
+  <li>
+    <Cover picture={@story.picture}/>
+    <div>
+      <a class="local" translate="no" href="/stories/{own.id}">{@story.title}</a>
+      <small>
+        "Written for lesson {own.writing.target} · Saved "
+        <RelativeTime at={own.saved_at} is_past={true}/>
+      </small>
+    </div>
+    if @story.earliest_lesson(order) is some(lesson) {
+      <span class="badge" class.warning={lesson > own.writing.target}>
+        "Earliest lesson: {lesson}"
+      </span>
+    } else {
+      <span class="badge danger">"No lesson can read it"</span>
+    }
+  </li>
+}
+
+view NewStoryDialog(order: Order, on.close) {
+  var target: Lesson = 1
+
+  <dialog.Dialog aria-label="A new story" on.close={on.close()}>
+    <form
+      on.submit={
+        id = await Server.drafts.start(@target, form)
+        router.push("/stories/{id}")
+      }
+    >
+      <h2>"A new story"</h2>
+      <LessonStepper
+        label="For lesson"
+        lesson={@target}
+        last={order.last_lesson()}
+        on.choose={@target = value}
+      />
+      <Tiles items={order.taught_by(@target)} label="Taught by lesson {@target}"/>
+      <Field
+        label="Title"
+        name="title"
+        class="local"
+        required
+        autofocus
+        autocomplete="off"
+        spellcheck="false"
+      />
+      <footer>
+        <button type="button" on.click={on.close()}>"Cancel"</button>
+        <button class="primary">"Start writing"</button>
+      </footer>
+    </form>
+  </dialog.Dialog>
+}
