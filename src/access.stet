@@ -1,9 +1,9 @@
 // Who may see and do what. Queries and mutations ask here, and don't test the user themselves.
 import calls
-import server/backend { User }
+import server/backend { Staff, User }
 import server/private_rows { Private }
 import ./roles { Role }
-import ./state { SavedDraft, State }
+import ./state { SavedDraft, State, Submission }
 
 pub fn is_author(user: User) -> Bool { user.role >= Role.author.rank() }
 
@@ -20,7 +20,7 @@ pub fn check_is_author(user: User) {
 // The key has the user's id in it, so someone else's draft looks just like one that doesn't exist.
 pub fn draft(db: State, user: User, id: Str) -> SavedDraft {
   check_is_author(user)
-  if db.drafts.get((user.id, id)) is some(stored) and open_draft(user, stored) is some(own) {
+  if db.drafts.get((user.id, id)) is some(stored) and open_own(user, stored) is some(own) {
     return own
   }
 
@@ -32,10 +32,29 @@ pub fn draft_ids(db: State, user: User) -> List<Text> {
   db.drafts.all().under(user.id).keys().map(key => key.1)
 }
 
-pub fn open_draft(user: User, stored: Private<SavedDraft>) -> SavedDraft? {
+pub fn open_own<T: Copy>(user: User, stored: Private<T>) -> T? {
   claim if result is not none { stored.owner == user.id }
 
   stored.read(private_rows.read_as(user.id))
+}
+
+// ## What's been sent to the committee
+
+// Returns none if the story hasn't been sent. Someone else's is refused, even for the committee.
+pub fn own_submission(db: State, user: User, id: Str) -> Submission? {
+  stored = try db.submissions.get(id)
+  open_own(user, stored) else fail calls.not_found()
+}
+
+// Returns the author's id too. Only the committee and admins can get a Staff.
+pub fn waiting_submission(db: State, _: Staff, id: Str) -> (Text, Submission)? {
+  claim if result is some((author_id, sent)) {
+    db.submissions.row(id)?.owner == author_id and sent.note is none
+  }
+
+  stored = try db.submissions.get(id)
+  submission = try stored.read(private_rows.read_as(stored.owner))
+  if submission.note is none { (stored.owner, submission) } else { none }
 }
 
 // ## People

@@ -1,17 +1,18 @@
 import server/access_test { Customer }
-import server/scenarios { anonymous }
+import server/scenarios { TestClient, anonymous }
 import server/two_worlds
+import ../share/story { Title }
 import ./account { joined, signed_in }
 import ./main { play }
 import ./people { invited }
-import ./sample { Project, project }
-import ./drafts
+import ./drafts { new_text, submit, write }
+import ./lessons
 
 // This fails if a user can see or change what's another's, or use what's only for a higher role. It
 // finds each export by itself.
 test "each route keeps users apart" with scenarios {
   set_time_limit(5m)
-  access_test.run(play, set_up_users, [
+  access_test.run(play_with_alphabet, set_up_users, [
     :shared("/_calls/account/join"),
     :shared("/_calls/reset/*"),
     :shared("/_calls/lessons/order"),
@@ -33,17 +34,37 @@ test "only the committee can tell what someone's email address is" with scenario
   })
 }
 
-test "nobody else can tell what's in a draft" with scenarios {
+test "nobody else can tell what's in a draft, even if an earlier copy was sent" with scenarios {
   set_time_limit(5m)
-  two_worlds.run(play, worlds => {
-    Project { kila, maria, ruth } = project()
+  two_worlds.run(play_with_alphabet, worlds => {
+    (admin, (maria, _)) = (signed_in("admin"), invited("maria", :author))
+    id = write(maria, "Mama", "")
+    submit(maria, id, "Mama.")
+    saving = ["Papa.", "Pik i kam."].map(text => Server.drafts.save(id, new_text(maria, id, text)))
     _ = worlds.secretly_either(
       owner: maria,
-      outsiders: [kila, ruth, anonymous()],
-      () => maria.post_call(Server.drafts.start(1, "Mama")),
-      () => maria.post_call(Server.drafts.start(2, "Papa")),
+      outsiders: [copy admin, anonymous()],
+      () => maria.post_call(saving[0]),
+      () => maria.post_call(saving[1]),
     )
+    work_on_a_story(admin, "Dok")
   })
+}
+
+fn play_with_alphabet(scene: fn()) {
+  play(() => {
+    alphabet = "a b c d e f g h i j k l m n o p q r s t u v w x y z"
+    signed_in("admin").send(Server.lessons.add(:letter, alphabet, 1))
+    scene()
+  })
+}
+
+// Makes the calls that these tests can't find arguments for by themselves.
+fn work_on_a_story(author: TestClient, title: Title) {
+  id = write(author, title, "")
+  submit(author, id, "{title} i go.")
+  author.send(Server.drafts.take_back(id))
+  submit(author, id, "{title} i kam.")
 }
 
 // This is called for each of two authors, on one server.
@@ -52,10 +73,15 @@ fn set_up_users(name: Str) -> Customer {
   expect signed_out.post("/_calls/sign_out", "").status() == 204
   ((clerk, _), (leaver, leaver_id)) =
     (invited("clerk-{name}", :committee), invited("left-{name}", :committee))
+  work_on_a_story(user, "{name}story")
   Customer {
     people: [user],
     staff: [copy admin, clerk],  // They may see every user's data.
-    staff_only: ["/_calls/people/*", "/_calls/lessons/* except /_calls/lessons/order"],
+    staff_only: [
+      "/_calls/people/*",
+      "/_calls/review/*",
+      "/_calls/lessons/* except /_calls/lessons/order",
+    ],
     refused: [(signed_out, "/_calls/account/me")],
     leavers: [(leaver, admin.new_call(Server.people.set_disabled(leaver_id, true)))],
   }

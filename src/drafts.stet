@@ -1,11 +1,13 @@
 // An author's own stories.
 import calls { Edit, Seen }
-import server/backend { Tx, User }
+import server/backend { Now, Tx, User }
 import server/private_rows { Private }
-import ../share/order { Lesson }
+import ../share/order { Lesson, Order }
+import ../share/reading
 import ../share/story { Story, Title }
+import ../share/words
 import ./access
-import ./state { SavedDraft, State }
+import ./state { SavedDraft, State, Submission }
 
 // The part of a draft that its author edits.
 pub data Writing { story: Story, target: Lesson }
@@ -14,11 +16,16 @@ fn Writing.new(draft: SavedDraft) -> Writing {
   Writing { story: draft.story, target: draft.target }
 }
 
-pub data OwnStory { key id: Text, writing: Writing, saved_at: Moment }
+// What the committee was sent. It has a note if they've returned it.
+pub data Sent { story: Story, at: Moment, note: Text? }
+
+pub data OwnStory { key id: Text, writing: Writing, saved_at: Moment, sent: Sent? }
 
 fn own_story(db: State, user: User, id: Str) -> OwnStory {
   draft = access.draft(db, user, id)
-  OwnStory { id, writing: Writing(draft), saved_at: draft.saved_at }
+  sent = access.own_submission(db, user, id)
+    .map(it => Sent { story: it.story, at: it.sent_at, note: it.note })
+  OwnStory { id, writing: Writing(draft), saved_at: draft.saved_at, sent }
 }
 
 // The one that was saved last comes first.
@@ -46,17 +53,62 @@ export mutation start(
 export mutation save(
   user: User,
   edit db: State,
-  edit tx: Tx,
+  now: Now,
   id: Text,
   change: Edit<Writing>,
 ) -> Writing {
+  save_change(edit db, user, now, id, change)
+}
+
+fn save_change(edit db: State, user: User, now: Moment, id: Str, change: Edit<Writing>) -> Writing {
   writing = change.over(Writing(access.draft(db, user, id)))
-  draft = SavedDraft { story: writing.story, target: writing.target, saved_at: tx.now }
+  draft = SavedDraft { story: writing.story, target: writing.target, saved_at: now }
   db.drafts.put((user.id, id), Private(user.id, draft))
   writing
 }
 
+// Saves the draft and sends the committee a copy, in place of any that it has.
+export mutation send(
+  user: User,
+  edit db: State,
+  now: Now,
+  id: Text,
+  change: Edit<Writing>,
+) -> Writing {
+  writing = save_change(edit db, user, now, id, change)
+  check_is_ready(writing.story, db.order)
+  remove_submission(edit db, user, id)
+  db.submissions.insert(id, Private(user.id, Submission { story: writing.story, sent_at: now }))
+  writing
+}
+
+fn check_is_ready(story: Story, order: Order) {
+  if words.find(order, story.text).words.is_empty() {
+    fail calls.invalid("Write the story before you send it.")
+  }
+
+  if story.words(order).first_where(word => reading.word_lesson(word) is none) is some(word) {
+    fail calls.invalid(
+      "No lesson can read “{word.written()}” yet. Change it, or ask the committee to teach it."
+    )
+  }
+}
+
+export mutation take_back(user: User, edit db: State, id: Text) {
+  if own_story(db, user, id).sent is not some(Sent { note: none, .. }) {
+    fail calls.invalid("This story is no longer waiting for the committee.")
+  }
+
+  remove_submission(edit db, user, id)
+}
+
+// A book that was published from the draft stays as it is.
 export mutation delete(user: User, edit db: State, id: Text, seen: Seen<Writing>) {
   seen.check_unchanged(Writing(access.draft(db, user, id)))
   db.drafts.remove((user.id, id))
+  remove_submission(edit db, user, id)
+}
+
+fn remove_submission(edit db: State, user: User, id: Str) {
+  if access.own_submission(db, user, id) is not none { db.submissions.remove(id) }
 }

@@ -18,6 +18,10 @@ pub fn rewrite(author: TestClient, id: Str, text: Str) {
   _ = author.send(Server.drafts.save(id, new_text(author, id, text)))
 }
 
+pub fn submit(author: TestClient, id: Str, text: Str) {
+  _ = author.send(Server.drafts.send(id, new_text(author, id, text)))
+}
+
 pub fn new_text(author: TestClient, id: Str, text: Str) -> Edit<Writing> {
   saved = writing_of(author, id)
   Edit.of(saved, Writing { ..saved, story: Story { ..saved.story, text } })

@@ -17,8 +17,12 @@ import ./people
 import ./routes
 import ./state { database }
 
-// No other code can look inside a saved draft. This doesn't cover a copy of its text.
-claim never uses private_rows.read_as except [access.open_draft]
+// No other code can look inside a draft or a submission. This doesn't cover a copy of its text.
+claim never uses private_rows.read_as except [
+  access.open_own,
+  access.waiting_submission,
+  state.State.rules,
+]
 
 fn main() {
   system.private_file_modes()  // so that this machine's other users can't read what it saves

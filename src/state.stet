@@ -15,6 +15,14 @@ pub type UserName = Text
 // An author's working copy. `target` is the lesson that they're writing for.
 pub data SavedDraft { story: Story, target: Lesson, saved_at: Moment }
 
+pub type Note = Text
+  where not it.is_blank() and it.char_count() <= 1_000,
+    "Say what should change, in up to 1,000 characters."
+
+// The copy of a story that its author sent. It's waiting until the committee returns it with a
+// note, and is removed once it's published.
+pub data Submission { story: Story, sent_at: Moment, note: Note? = none }
+
 pub type State {
   // By user id. Show these to others, and not email addresses.
   pub names: store.Table<Text, UserName> = store.Table(),
@@ -27,6 +35,9 @@ pub type State {
 
   // By the author's id and the story's.
   pub drafts: store.Table<(Text, Text), Private<SavedDraft>> = store.Table(),
+
+  // By the story's id. Each one's owner is its author.
+  pub submissions: store.Table<Text, Private<Submission>> = store.Table(),
 }
 
 pub State is store.Tables
@@ -52,7 +63,7 @@ pub State is saved_state.Stored {
   // This runs after every change, whichever mutation, job or sign-up made it. If a rule is broken,
   // nothing is saved. Each `proved require` has `stet prove` show that no change breaks that rule.
   fn rules(before: State, after: State, edit tx: saved_state.Tx) {
-    State { names, classes, order, drafts } = after
+    State { names, classes, order, drafts, submissions } = after
     is_committee = tx.role >= Role.committee.rank()
 
     only_own_name = names.all_changes(before.names, (member_id, _, _) => member_id == tx.user_id)
@@ -73,5 +84,17 @@ pub State is saved_state.Stored {
 
     kept_drafts = tx.keeps_rule("only its author writes or deletes a draft", only_own_drafts)
     proved require kept_drafts
+
+    sent_by_authors = submissions.all_changes(before.submissions, (_, old_row, new_row) => {
+      sent = new_row else return is_committee or old_row?.owner == tx.user_id
+      earlier = old_row else return is_author and sent.owner == tx.user_id
+      reader = private_rows.read_as(sent.owner)
+      is_same_story = earlier.read(reader)?.story == sent.read(reader)?.story
+      earlier.owner == sent.owner and (sent.owner == tx.user_id or (is_committee and is_same_story))
+    })
+
+    kept_sent =
+      tx.keeps_rule("only its author sends a story, or changes what was sent", sent_by_authors)
+    proved require kept_sent
   }
 }

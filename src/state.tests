@@ -5,6 +5,7 @@ import ../share/order { sketch }
 fn sample_state() -> State {
   var sample = State { order: sketch("a:1 m:2 p:3") }
   sample.drafts.insert(("ann", "1"), draft_by("ann"))
+  sample.submissions.insert("1", sent_by("ann", "Mama."))
   sample
 }
 
@@ -50,4 +51,28 @@ test "only its author writes or deletes a draft" {
   expect not is_allowed("bo", admin, current => current.drafts.put(("bo", "2"), draft_by("ann")))
   expect not is_allowed("bo", admin, current => current.drafts.put(("ann", "1"), draft_by("bo")))
   expect not is_allowed("bo", admin, current => current.drafts.remove(("ann", "1")))
+}
+
+fn sent_by(author: Str, text: Str, note: Note? = none) -> Private<Submission> {
+  Private(author, Submission {
+    story: Story { title: "Mama", text },
+    sent_at: Moment.epoch(),
+    note,
+  })
+}
+
+fn may_save(user_id: Str, role: Role, id: Str, sent: Private<Submission>) -> Bool {
+  is_allowed(user_id, role.rank(), current => current.submissions.put(id, sent))
+}
+
+test "only its author sends a story, or changes what was sent" {
+  expect may_save("ann", :author, each("1", "2"), sent_by("ann", "Papa."))
+  expect not may_save("kila", :committee, each("1", "2"), sent_by("ann", "Papa."))
+  expect not may_save("kila", :committee, "1", sent_by("kila", "Mama."))
+  expect not may_save("ruth", :teacher, "2", sent_by("ruth", "Mama."))
+  expect not is_allowed("bo", Role.author.rank(), current => current.submissions.remove("1"))
+
+  returned = sent_by("ann", "Mama.", note: "It's too short.")
+  expect may_save("kila", :committee, "1", returned)
+  expect not may_save("bo", :author, "1", returned)
 }

@@ -65,6 +65,7 @@ view NewStoryDialog(order: Order, on.close) {
   <dialog.Dialog aria-label="A new story" on.close={on.close()}>
     <form
       on.submit={
+        // allow(unchecked-edit): this adds a story, and replaces nothing.
         id = await Server.drafts.start(@target, form)
         router.push("/stories/{id}")
       }

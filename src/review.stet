@@ -1,0 +1,68 @@
+// The committee's decisions on the stories that authors have sent.
+import calls { Seen }
+import server/backend { Staff }
+import server/private_rows { Private }
+import ../share/order { Lesson, Order }
+import ../share/story { Picture, Story }
+import ./access
+import ./account
+import ./state { State, Submission }
+
+pub type Note = state.Note
+
+pub data WaitingStory {
+  key id: Text,
+  title: Text,
+  picture: Picture,
+  author: Text,
+  sent_at: Moment,
+  lesson: Lesson?,
+}
+
+// The one that has waited longest comes first.
+export query waiting(staff: Staff, db: State) -> List<WaitingStory> {
+  var stories = List<WaitingStory>()
+  for id in db.submissions.all().keys() {
+    (author_id, Submission { story, sent_at, .. }) =
+      access.waiting_submission(db, staff, id) else continue
+    stories.push(WaitingStory {
+      id,
+      title: story.title,
+      picture: story.picture,
+      author: account.name_of(db, author_id),
+      sent_at,
+      lesson: story.earliest_lesson(db.order),
+    })
+  }
+
+  stories.sorted_by(story => story.sent_at)
+}
+
+// All that a decision rests on. It's refused if any of this has changed since it was shown.
+pub data Proposal { id: Text, story: Story, order: Order, author: Text, sent_at: Moment }
+
+// This is none once the story has been taken back, returned or published.
+export query proposal(staff: Staff, db: State, id: Text) -> Proposal? {
+  (author_id, submission) = try access.waiting_submission(db, staff, id)
+  Proposal(db, id, author_id, submission)
+}
+
+fn Proposal.new(db: State, id: Str, author_id: Str, sent: Submission) -> Proposal {
+  author = account.name_of(db, author_id)
+  Proposal { id, story: sent.story, order: db.order, author, sent_at: sent.sent_at }
+}
+
+fn still_waiting(db: State, staff: Staff, seen: Seen<Proposal>) -> (Text, Submission) {
+  id = seen.value.id
+  (author_id, submission) = access.waiting_submission(db, staff, id) else fail calls.not_found(
+    "Its author has taken this story back, or someone has already decided on it."
+  )
+  seen.check_unchanged(Proposal(db, id, author_id, submission))
+  (author_id, submission)
+}
+
+// allow(mass-assignment): `seen` is only compared.
+export mutation send_back(staff: Staff, edit db: State, seen: Seen<Proposal>, note: Note) {
+  (author_id, submission) = still_waiting(db, staff, seen)
+  db.submissions.put(seen.value.id, Private(author_id, Submission { ..submission, note }))
+}
