@@ -3,7 +3,7 @@ import calls
 import server/backend { Staff, User }
 import server/private_rows { Private }
 import ./roles { Role }
-import ./state { SavedDraft, State, Submission }
+import ./state { Book, Edition, SavedDraft, State, Submission }
 
 pub fn is_author(user: User) -> Bool { user.role >= Role.author.rank() }
 
@@ -55,6 +55,24 @@ pub fn waiting_submission(db: State, _: Staff, id: Str) -> (Text, Submission)? {
   stored = try db.submissions.get(id)
   submission = try stored.read(private_rows.read_as(stored.owner))
   if submission.note is none { (stored.owner, submission) } else { none }
+}
+
+// ## Books
+
+// The numbers of the editions that the user may read, oldest first.
+pub fn edition_numbers(user: User, book: Book) -> List<Int> {
+  List.filled_by(book.latest, i => i + 1).filter(number => may_read(user, book, number))
+}
+
+fn may_read(user: User, book: Book, number: Int) -> Bool {
+  is_on_committee(user) or number > book.withdrawn_through
+}
+
+// Without a number, this is the latest edition.
+pub fn edition(db: State, user: User, id: Str, number: Int?) -> (Book, Edition)? {
+  book = try db.books.get(id)
+  wanted = number else book.latest
+  if may_read(user, book, wanted) { (book, try db.editions.get((id, wanted))) } else { none }
 }
 
 // ## People

@@ -5,6 +5,7 @@ import ../share/story { Title }
 import ./account { joined, signed_in }
 import ./main { play }
 import ./people { invited }
+import ./review { approve }
 import ./drafts { new_text, submit, write }
 import ./lessons
 
@@ -16,6 +17,7 @@ test "each route keeps users apart" with scenarios {
     :shared("/_calls/account/join"),
     :shared("/_calls/reset/*"),
     :shared("/_calls/lessons/order"),
+    :shared("/_calls/library/*"),
   ])
 }
 
@@ -65,6 +67,8 @@ fn work_on_a_story(author: TestClient, title: Title) {
   submit(author, id, "{title} i go.")
   author.send(Server.drafts.take_back(id))
   submit(author, id, "{title} i kam.")
+  approve(signed_in("admin"), id)
+  submit(author, id, "{title} i slip.")
 }
 
 // This is called for each of two authors, on one server.

@@ -1,11 +1,12 @@
 // The committee's decisions on the stories that authors have sent.
 import calls { Seen }
-import server/backend { Staff }
+import server/backend { Staff, Tx }
 import server/private_rows { Private }
 import ../share/order { Lesson, Order }
 import ../share/story { Picture, Story }
 import ./access
 import ./account
+import ./shelf
 import ./state { State, Submission }
 
 pub type Note = state.Note
@@ -65,4 +66,11 @@ fn still_waiting(db: State, staff: Staff, seen: Seen<Proposal>) -> (Text, Submis
 export mutation send_back(staff: Staff, edit db: State, seen: Seen<Proposal>, note: Note) {
   (author_id, submission) = still_waiting(db, staff, seen)
   db.submissions.put(seen.value.id, Private(author_id, Submission { ..submission, note }))
+}
+
+// allow(mass-assignment): `seen` is only compared.
+export mutation publish(staff: Staff, edit db: State, edit tx: Tx, seen: Seen<Proposal>) {
+  (author_id, submission) = still_waiting(db, staff, seen)
+  shelf.add_edition(edit db, tx, seen.value.id, author_id, submission.story)
+  db.submissions.remove(seen.value.id)
 }

@@ -1,5 +1,9 @@
+import tasks
 import server/scenarios { TestClient }
+import ./account { signed_in }
 import ./drafts { rewrite, submit, write, writing_of }
+import ./lessons { reschedule }
+import ./library
 import ./main { play }
 import ./sample { Project, project }
 
@@ -7,6 +11,10 @@ with scenarios
 
 pub fn seen_proposal(member: TestClient, id: Str) -> Seen<Proposal> {
   Seen.of(member.send(Server.review.proposal(id)) else panic("it isn't waiting"))
+}
+
+pub fn approve(member: TestClient, id: Str) {
+  member.send(Server.review.publish(seen_proposal(member, id)))
 }
 
 test "a story can't be sent while it's empty, or has a word that no lesson can read" {
@@ -51,5 +59,61 @@ test "a returned story has the committee's note, until it's sent again" {
 
     submit(maria, id, "Mama na papa.")
     expect kila.send(Server.review.waiting()).map(story => story.lesson) == [some(2)]
+  })
+}
+
+test "nothing is published if the text or the order has changed since it was read" {
+  play(() => {
+    Project { kila, maria, ruth } = project()
+    id = write(maria, "Mama", "")
+    submit(maria, id, "Mama.")
+    before_rewrite = seen_proposal(kila, id)
+    submit(maria, id, "Papa.")
+    expect kila.send(Server.review.publish(before_rewrite)) fails e
+      and e.code == "changed_elsewhere"
+
+    before_reschedule = seen_proposal(kila, id)
+    reschedule(kila, "p", 9)
+    expect kila.send(Server.review.publish(before_reschedule)) fails e
+      and e.code == "changed_elsewhere"
+
+    reschedule(kila, "p", none)
+    expect approve(kila, id) fails e and e.message.contains("No lesson can read")
+    expect ruth.send(Server.library.books()).is_empty()
+  })
+}
+
+test "of two approvals and a taking back at the same moment, just one succeeds" {
+  play(() => {
+    (Project { kila, maria, ruth }, admin) = (project(), signed_in("admin"))
+    id = write(maria, "Mama", "")
+    submit(maria, id, "Mama.")
+    publishing = Server.review.publish(seen_proposal(kila, id))
+    simulate(only: [], () => {
+      replies = tasks.map_index(3, i => match i {
+        0 => kila.post_call(publishing)
+        1 => admin.post_call(publishing)
+        else => maria.post_call(Server.drafts.take_back(id))
+      })
+
+      expect replies.count(reply => reply.status() == 200) == 1
+      editions = ruth.send(Server.library.books()).sum(book => book.edition)
+      expect editions == (if replies[2].status() == 200 { 0 } else { 1 })
+    })
+  })
+}
+
+test "a story is published once, even if the server crashes or its disk fails" {
+  set_time_limit(5m)
+  play(() => {
+    Project { kila, maria, ruth } = project()
+    id = write(maria, "Mama", "")
+    submit(maria, id, "Mama.")
+    publishing = Server.review.publish(seen_proposal(kila, id))
+    same_call = kila.with_header("idempotency-key", "publish")
+    _ = simulate(() => same_call.post_call(publishing))
+    same_call.send(publishing)
+    expect ruth.send(Server.library.books()).map(book => book.edition) == [1]
+    expect kila.send(Server.review.waiting()).is_empty()
   })
 }

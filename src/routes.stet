@@ -6,6 +6,7 @@ import ./account_mail
 import ./classes
 import ./drafts
 import ./lessons
+import ./library
 import ./people
 import ./reset
 import ./review
@@ -23,6 +24,7 @@ pub fn add(edit router: backend.Router) {
   classes.add_routes(edit router)
   drafts.add_routes(edit router)
   lessons.add_routes(edit router)
+  library.add_routes(edit router)
   people.add_routes(edit router)
   reset.add_routes(edit router)
   review.add_routes(edit router)

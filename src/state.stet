@@ -23,6 +23,22 @@ pub type Note = Text
 // note, and is removed once it's published.
 pub data Submission { story: Story, sent_at: Moment, note: Note? = none }
 
+// A story as it was approved, with its own copy of the teaching order.
+pub data Edition {
+  story: Story,
+  order: Order,
+  lesson: Lesson,
+  author_id: Text,
+  approver_id: Text,
+  approved_at: Moment,
+}
+
+// A published story. Its editions are numbered from 1 to `latest`, and only the committee sees
+// those up to `withdrawn_through`. `revision` counts the changes to this row.
+pub data Book { latest: Int = 0, withdrawn_through: Int = 0, revision: Int = 0 }
+
+pub fn Book.is_withdrawn(self) -> Bool { @withdrawn_through >= @latest }
+
 pub type State {
   // By user id. Show these to others, and not email addresses.
   pub names: store.Table<Text, UserName> = store.Table(),
@@ -38,6 +54,9 @@ pub type State {
 
   // By the story's id. Each one's owner is its author.
   pub submissions: store.Table<Text, Private<Submission>> = store.Table(),
+
+  pub books: store.Table<Text, Book> = store.Table(),               // By the story's id.
+  pub editions: store.Table<(Text, Int), Edition> = store.Table(),  // By that id and a number.
 }
 
 pub State is store.Tables
@@ -63,7 +82,7 @@ pub State is saved_state.Stored {
   // This runs after every change, whichever mutation, job or sign-up made it. If a rule is broken,
   // nothing is saved. Each `proved require` has `stet prove` show that no change breaks that rule.
   fn rules(before: State, after: State, edit tx: saved_state.Tx) {
-    State { names, classes, order, drafts, submissions } = after
+    State { names, classes, order, drafts, submissions, books, editions } = after
     is_committee = tx.role >= Role.committee.rank()
 
     only_own_name = names.all_changes(before.names, (member_id, _, _) => member_id == tx.user_id)
@@ -96,5 +115,56 @@ pub State is saved_state.Stored {
     kept_sent =
       tx.keeps_rule("only its author sends a story, or changes what was sent", sent_by_authors)
     proved require kept_sent
+
+    is_fixed = editions.all_old_rows(before.editions, _ => false)
+    kept_fixed = tx.keeps_rule("a published story keeps its text and teaching order", is_fixed)
+    proved require kept_fixed
+
+    stays_published = books.all_changes(before.books, (id, old_book, new_book) => {
+      book = new_book else return false
+      latest = old_book?.latest else 0
+      book.latest == latest or (book.latest > latest and editions.has((id, book.latest)))
+    })
+
+    kept_books = tx.keeps_rule("a book never loses an edition", stays_published)
+    proved require kept_books
+
+    by_committee = books.all_changes(before.books, (_, _, _) => is_committee)
+      and editions.all_changes(
+        before.editions,
+        (_, _, edition) => is_committee and edition?.approver_id == tx.user_id,
+      )
+    kept_committee = tx.keeps_rule("only the committee publishes or withdraws a book", by_committee)
+    proved require kept_committee
+
+    is_readable = editions.all_changes(before.editions, (_, _, new_edition) => {
+      edition = new_edition else return true
+      edition.order == order and edition.story.earliest_lesson(edition.order) == edition.lesson
+    })
+
+    kept_readable = tx.keeps_rule("a story is published for its earliest lesson", is_readable)
+    proved require kept_readable
+
+    is_as_sent = editions.all_changes(before.editions, (key, _, new_edition) => {
+      edition = new_edition else return true
+      if before.latest_edition(key.0) is some(last)
+          and last.story == edition.story
+          and last.author_id == edition.author_id {
+        return true
+      }
+
+      sent = before.submissions.get(key.0) else return false
+      sent.read(private_rows.read_as(edition.author_id)) is some(waiting)
+        and waiting.note is none
+        and waiting.story == edition.story
+    })
+
+    kept_as_sent = tx.keeps_rule("only what its author sent is published", is_as_sent)
+    proved require kept_as_sent
   }
+}
+
+pub fn State.latest_edition(self, id: Str) -> Edition? {
+  book = try @books.get(id)
+  @editions.get((id, book.latest))
 }

@@ -6,6 +6,7 @@ fn sample_state() -> State {
   var sample = State { order: sketch("a:1 m:2 p:3") }
   sample.drafts.insert(("ann", "1"), draft_by("ann"))
   sample.submissions.insert("1", sent_by("ann", "Mama."))
+  force_edition(edit sample, "9", 1, edition_of("Papa.", 3))
   sample
 }
 
@@ -75,4 +76,71 @@ test "only its author sends a story, or changes what was sent" {
   returned = sent_by("ann", "Mama.", note: "It's too short.")
   expect may_save("kila", :committee, "1", returned)
   expect not may_save("bo", :author, "1", returned)
+}
+
+// ## Publishing
+
+fn edition_of(text: Str, lesson: Lesson, letters: Str = "a:1 m:2 p:3") -> Edition {
+  Edition {
+    story: Story { title: "Mama", text },
+    order: sketch(letters),
+    lesson,
+    author_id: "ann",
+    approver_id: "kila",
+    approved_at: Moment.epoch(),
+  }
+}
+
+fn force_edition(edit current: State, id: Str, number: Int, edition: Edition) {
+  current.editions.put((id, number), edition)
+  current.books.put(id, Book { latest: number })
+}
+
+fn committee_may(make_edit: fn(edit State)) -> Bool {
+  is_allowed("kila", Role.committee.rank(), make_edit)
+}
+
+fn may_publish(id: Str, number: Int, edition: Edition) -> Bool {
+  committee_may(current => force_edition(edit current, id, number, edition))
+}
+
+test "a published story keeps its text and teaching order" {
+  expect not may_publish("9", 1, edition_of("Mama.", 2))
+  expect not committee_may(current => current.editions.remove(("9", 1)))
+
+  number = each(1, 2)
+  is_saved = committee_may(current => {
+    current.order = sketch("a:1 m:2 p:5")
+    force_edition(edit current, "9", number, edition_of("Papa.", 5, "a:1 m:2 p:5"))
+  })
+
+  expect is_saved == (number == 2)
+}
+
+test "a book never loses an edition" {
+  expect not committee_may(current => current.books.remove("9"))
+  expect not committee_may(current => current.books.put("9", Book { latest: each(0, 2) }))
+}
+
+test "only the committee publishes or withdraws a book" {
+  (role, edition) = (each(Role.author, Role.committee), edition_of("Mama.", 2))
+  withdrawn = Book { latest: 1, withdrawn_through: 1 }
+  expect is_allowed("kila", role.rank(), current => current.editions.put(("1", 1), edition))
+    == (role is :committee)
+  expect is_allowed("kila", role.rank(), current => current.books.put("9", withdrawn))
+    == (role is :committee)
+  expect not may_publish("1", 1, Edition { ..edition, approver_id: "bo" })
+}
+
+test "a story is published for its earliest lesson" {
+  expect may_publish("1", 1, edition_of("Mama.", 2))
+  expect not may_publish("1", 1, edition_of("Mama.", each(1, 3)))
+  expect not may_publish("1", 1, edition_of("Mama.", 1, "a:1 m:1"))
+}
+
+test "only what its author sent is published" {
+  expect not may_publish("1", 1, edition_of("Papa.", 3))
+  expect not may_publish("2", 1, edition_of("Mama.", 2))
+  expect not may_publish("9", 2, edition_of("Mama.", 2))
+  expect not may_publish("1", 1, Edition { ..edition_of("Mama.", 2), author_id: "bo" })
 }

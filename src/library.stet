@@ -1,0 +1,81 @@
+// The published books, which everyone who has signed in may read.
+import calls
+import server/backend { User }
+import ../share/order { Lesson, Order }
+import ../share/story { Picture, Story }
+import ./access
+import ./account
+import ./state { Book, Edition, State }
+
+// `lesson` is the one that the book was approved for, and `lesson_today` is its earliest in today's
+// teaching order.
+pub data ListedBook {
+  key id: Text,
+  edition: Int,
+  title: Text,
+  picture: Picture,
+  author: Text,
+  page_count: Int,
+  lesson: Lesson,
+  lesson_today: Lesson?,
+}
+
+pub fn ListedBook.new(db: State, id: Str, book: Book, latest: Edition) -> ListedBook {
+  ListedBook {
+    id,
+    edition: book.latest,
+    title: latest.story.title,
+    picture: latest.story.picture,
+    author: account.name_of(db, latest.author_id),
+    page_count: latest.story.pages().size,
+    lesson: latest.lesson,
+    lesson_today: lesson_today(db, latest),
+  }
+}
+
+fn lesson_today(db: State, edition: Edition) -> Lesson? {
+  if edition.order == db.order { edition.lesson } else { edition.story.earliest_lesson(db.order) }
+}
+
+// This leaves out the withdrawn books, even for the committee.
+export query books(user: User, db: State) -> List<ListedBook> {
+  db.books.all().keys().filter_map(id => {
+    (book, latest) = try access.edition(db, user, id, none)
+    if book.is_withdrawn() { none } else { some(ListedBook(db, id, book, latest)) }
+  })
+}
+
+// `editions` has the numbers of all those that the user may read.
+pub data OpenBook {
+  id: Text,
+  edition: Int,
+  editions: List<Int>,
+  story: Story,
+  order: Order,
+  lesson: Lesson,
+  lesson_today: Lesson?,
+  author: Text,
+  approver: Text,
+  approved_at: Moment,
+  is_withdrawn: Bool,
+  revision: Int,
+}
+
+export query open(user: User, db: State, id: Text, number: Int?) -> OpenBook {
+  (book, edition) = access.edition(db, user, id, number)
+    else fail calls.not_found("That book isn't in the library. It may have been withdrawn.")
+  OpenBook {
+    id,
+    edition: number else book.latest,
+    editions: access.edition_numbers(user, book),
+    story: edition.story,
+    order: edition.order,
+    lesson: edition.lesson,
+    lesson_today: lesson_today(db, edition),
+    author: account.name_of(db, edition.author_id),
+    approver: account.name_of(db, edition.approver_id),
+    approved_at: edition.approved_at,
+    is_withdrawn: (number else book.latest) <= book.withdrawn_through,
+    revision: book.revision,
+  }
+}
