@@ -1,5 +1,7 @@
 // What the server saves, and the rules that it follows. Rows are held in memory, and each change is
 // synced to a log on disk before the reply is sent.
+part rules
+
 import server/members
 import server/private_rows { Private }
 import server/saved_state
@@ -82,83 +84,46 @@ pub State is saved_state.Stored {
   // This runs after every change, whichever mutation, job or sign-up made it. If a rule is broken,
   // nothing is saved. Each `proved require` has `stet prove` show that no change breaks that rule.
   fn rules(before: State, after: State, edit tx: saved_state.Tx) {
-    State { names, classes, order, drafts, submissions, books, editions } = after
-    is_committee = tx.role >= Role.committee.rank()
+    State { names, classes, order, drafts: _, submissions: _, books: _, editions } = after
 
     only_own_name = names.all_changes(before.names, (member_id, _, _) => member_id == tx.user_id)
-    tx.guard_rule("only the committee can set someone else's name", only_own_name or is_committee)
+    tx.guard_rule(
+      "only the committee can set someone else's name",
+      only_own_name or is_committee(tx),
+    )
 
     only_own_class = classes.all_changes(before.classes, (id, _, _) => id == tx.user_id)
     kept_classes = tx.keeps_rule("only its teacher moves a class to another lesson", only_own_class)
     proved require kept_classes
 
-    may_set_order = is_committee or order == before.order
+    may_set_order = is_committee(tx) or order == before.order
     kept_order = tx.keeps_rule("only the committee changes the teaching order", may_set_order)
     proved require kept_order
 
-    is_author = tx.role >= Role.author.rank()
-    only_own_drafts = drafts.all_changes(before.drafts, (key, _, draft) => {
-      is_author and key.0 == tx.user_id and (draft is none or draft?.owner == tx.user_id)
-    })
-
-    kept_drafts = tx.keeps_rule("only its author writes or deletes a draft", only_own_drafts)
+    own_drafts = changes_only_own_drafts(before, after, tx)
+    kept_drafts = tx.keeps_rule("only its author writes or deletes a draft", own_drafts)
     proved require kept_drafts
 
-    sent_by_authors = submissions.all_changes(before.submissions, (_, old_row, new_row) => {
-      sent = new_row else return is_committee or old_row?.owner == tx.user_id
-      earlier = old_row else return is_author and sent.owner == tx.user_id
-      reader = private_rows.read_as(sent.owner)
-      is_same_story = earlier.read(reader)?.story == sent.read(reader)?.story
-      earlier.owner == sent.owner and (sent.owner == tx.user_id or (is_committee and is_same_story))
-    })
-
-    kept_sent =
-      tx.keeps_rule("only its author sends a story, or changes what was sent", sent_by_authors)
+    own_words = sends_only_own_words(before, after, tx)
+    kept_sent = tx.keeps_rule("only its author sends a story, or changes what was sent", own_words)
     proved require kept_sent
 
     is_fixed = editions.all_old_rows(before.editions, _ => false)
     kept_fixed = tx.keeps_rule("a published story keeps its text and teaching order", is_fixed)
     proved require kept_fixed
 
-    stays_published = books.all_changes(before.books, (id, old_book, new_book) => {
-      book = new_book else return false
-      latest = old_book?.latest else 0
-      book.latest == latest or (book.latest > latest and editions.has((id, book.latest)))
-    })
-
-    kept_books = tx.keeps_rule("a book never loses an edition", stays_published)
+    kept_books = tx.keeps_rule("a book never loses an edition", keeps_editions(before, after))
     proved require kept_books
 
-    by_committee = books.all_changes(before.books, (_, _, _) => is_committee)
-      and editions.all_changes(
-        before.editions,
-        (_, _, edition) => is_committee and edition?.approver_id == tx.user_id,
-      )
+    by_committee = publishes_only_as_committee(before, after, tx)
     kept_committee = tx.keeps_rule("only the committee publishes or withdraws a book", by_committee)
     proved require kept_committee
 
-    is_readable = editions.all_changes(before.editions, (_, _, new_edition) => {
-      edition = new_edition else return true
-      edition.order == order and edition.story.earliest_lesson(edition.order) == edition.lesson
-    })
-
+    is_readable = publishes_for_earliest_lesson(before, after)
     kept_readable = tx.keeps_rule("a story is published for its earliest lesson", is_readable)
     proved require kept_readable
 
-    is_as_sent = editions.all_changes(before.editions, (key, _, new_edition) => {
-      edition = new_edition else return true
-      if before.latest_edition(key.0) is some(last)
-          and last.story == edition.story
-          and last.author_id == edition.author_id {
-        return true
-      }
-
-      sent = before.submissions.get(key.0) else return false
-      sent.read(private_rows.read_as(edition.author_id)) is some(waiting)
-        and waiting.note is none
-        and waiting.story == edition.story
-    })
-
+    is_as_sent = publishes_only_what_was_sent(before, after)
     kept_as_sent = tx.keeps_rule("only what its author sent is published", is_as_sent)
     proved require kept_as_sent
   }
