@@ -7,7 +7,7 @@ import ../share/reading
 import ../share/story { Story, Title }
 import ../share/words
 import ./access
-import ./state { SavedDraft, State, Submission }
+import ./state { Edition, SavedDraft, State, Submission }
 
 // The part of a draft that its author edits.
 pub data Writing { story: Story, target: Lesson }
@@ -19,13 +19,30 @@ fn Writing.new(draft: SavedDraft) -> Writing {
 // What the committee was sent. It has a note if they've returned it.
 pub data Sent { story: Story, at: Moment, note: Text? }
 
-pub data OwnStory { key id: Text, writing: Writing, saved_at: Moment, sent: Sent? }
+// The latest edition.
+pub data Published { story: Story, lesson: Lesson, is_withdrawn: Bool }
+
+pub data OwnStory {
+  key id: Text,
+  writing: Writing,
+  saved_at: Moment,
+  sent: Sent? = none,
+  published: Published? = none,
+}
 
 fn own_story(db: State, user: User, id: Str) -> OwnStory {
   draft = access.draft(db, user, id)
-  sent = access.own_submission(db, user, id)
-    .map(it => Sent { story: it.story, at: it.sent_at, note: it.note })
-  OwnStory { id, writing: Writing(draft), saved_at: draft.saved_at, sent }
+  var own = OwnStory { id, writing: Writing(draft), saved_at: draft.saved_at }
+  if access.own_submission(db, user, id) is some(Submission { story, sent_at, note }) {
+    own.sent = Sent { story, at: sent_at, note }
+  }
+
+  if db.books.get(id) is some(book)
+      and db.latest_edition(id) is some(Edition { story, lesson, .. }) {
+    own.published = Published { story, lesson, is_withdrawn: book.is_withdrawn() }
+  }
+
+  own
 }
 
 // The one that was saved last comes first.

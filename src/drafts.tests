@@ -3,6 +3,7 @@ import server/scenarios { TestClient, anonymous, wait }
 import ./account { signed_in }
 import ./lessons { reschedule }
 import ./main { play }
+import ./review { approve, seen_proposal }
 import ./sample { Project, project }
 
 with scenarios
@@ -134,7 +135,8 @@ test "an author starts a story, finds it in their list, and deletes it" with tes
     tab.click("Save")
     tab.click("My stories")
     expect tab.texts(css(".story-list a")) == ["Pik", "Yu"]
-    expect tab.texts(css(".story-list .badge")) == ["Earliest lesson: 5", "No lesson can read it"]
+    expect tab.texts(css(".story-list .badge"))
+      == ["Draft", "Earliest lesson: 5", "Draft", "No lesson can read it"]
     writing = maria.send(Server.drafts.mine())[0].writing
     expect writing.target == 3 and writing.story.picture is :fish
 
@@ -158,5 +160,37 @@ test "the keys offer what's been taught, and type it at the caret" with test_tab
     tab.press_in("Title", "end")
     tab.click("Type the letter a")
     expect tab.value("Title") == "Mama"
+  })
+}
+
+test "an author sends what they've typed, and follows it until it's published" with test_tabs {
+  play(() => {
+    Project { kila, maria, .. } = project()
+    id = write(maria, "Mama", "")
+    tab = maria.open_tab("/stories/{id}")
+    tab.type("Story", "Yu kam.")
+    tab.click("Send to committee")
+    expect tab.has_text(css("form"), "No lesson can read “Yu” yet.")
+    tab.type("Story", "Mi kam.")
+    tab.click("Save")
+    expect kila.send(Server.review.waiting()).is_empty()
+    tab.click("Send to committee")
+    expect tab.is_disabled("Send to committee")
+    tab.click("Take it back")
+    expect kila.send(Server.review.waiting()).is_empty()
+
+    tab.click("Send to committee")
+    tab.type("Story", "Mi go.")
+    expect tab.has_text(css(".notice"), "They won't see your changes")
+    kila.send(Server.review.send_back(seen_proposal(kila, id), "Say where."))
+    wait(15s)
+    expect tab.texts(css(".notice")) == ["The committee returned this story. Say where."]
+
+    tab.click("Send to committee")
+    tab.click("My stories")
+    expect tab.texts(css(".story-list .badge")) == ["With the committee", "Earliest lesson: 6"]
+    approve(kila, id)
+    wait(15s)
+    expect tab.texts(css(".story-list .badge")) == ["Published", "Earliest lesson: 6"]
   })
 }

@@ -1,5 +1,5 @@
 // Where an author writes. The story is checked as they type, by the code that the server uses.
-import calls
+import calls { Edit }
 import drafts as device_drafts
 import editing { Draft }
 import icons { Icon }
@@ -7,12 +7,14 @@ import router
 import widgets/dialog
 import ../../share/order { Order }
 import ../../share/words
-import ../../src/drafts { OwnStory }
+import ../../src/drafts { OwnStory, Writing }
 import ../../src/lessons
 import ./layout { Shell }
 import ./lesson_stepper { LessonStepper }
+import ./progress { ProgressNotices }
 import ./story_check { HardWords, Verdict }
 import ./story_fields { StoryFields }
+import ../../share/story { Story }
 
 view EditorScreen(id: Text) at "/stories/{id}" in Shell {
   live own = await Server.drafts.one(id)
@@ -26,31 +28,20 @@ view EditorScreen(id: Text) at "/stories/{id}" in Shell {
 view Editor(own: OwnStory, order: Order) {
   var draft = Draft.of(own.writing)
   live target = @draft.target.value() else own.writing.target
+  live typed = @draft.story.value()
   live typed_words = words.of_story(order, @draft.story.title.text(), @draft.story.text.text())
-  live is_saved = @draft.value() == own.writing
-  live decision = calls.deciding_on(own.writing)
 
-  action delete() {
+  action save(change: Edit<Writing>, and_send: Bool = false) {
     skip if running
 
-    question: Text = "Delete “{own.writing.story.title}”?"
-    if await dialog.confirm(
-      question,
-      "This can't be undone.",
-      accept: "Delete",
-      is_destructive: true,
-    ) {
-      await Server.drafts.delete(own.id, @decision.seen)
-      router.push("/stories")
+    if and_send {
+      await Server.drafts.send(own.id, change)
+    } else {
+      await Server.drafts.save(own.id, change)
     }
   }
 
-  <form
-    class="editor"
-    edits={edit @draft}
-    key={own.id}
-    on.submit={await Server.drafts.save(own.id, form)}
-  >
+  <form class="editor" edits={edit @draft} key={own.id} on.submit={save(form)}>
     <div class="row">
       <LessonStepper
         label="Writing for lesson"
@@ -60,21 +51,22 @@ view Editor(own: OwnStory, order: Order) {
       />
       <div class="row end">
         <small class="muted">
-          if @is_saved { "Saved" } else { "Not saved yet" }
+          if @draft.value() == own.writing { "Saved" } else { "Not saved yet" }
         </small>
         <button>"Save"</button>
         <button
-          type="button"
-          class="ghost icon"
-          aria-label="Delete this story"
-          data-tip="Delete this story"
-          on.click={delete()}
+          class="primary"
+          name="and_send"
+          value="true"
+          disabled={is_already_sent(own, @typed)}
         >
-          <Icon name={icons.trash_2}/>
+          "Send to committee"
         </button>
+        <DeleteButton own={own}/>
       </div>
     </div>
     <device_drafts.Autosave name="story"/>
+    <ProgressNotices own={own} typed={@typed}/>
     <div class="with-aside">
       <div class="stack">
         <StoryFields story={edit @draft.story} order={order} lesson={@target}/>
@@ -85,4 +77,39 @@ view Editor(own: OwnStory, order: Order) {
       </aside>
     </div>
   </form>
+}
+
+fn is_already_sent(own: OwnStory, typed: Story?) -> Bool {
+  if own.sent is some(sent) and sent.note is none and typed == sent.story { return true }
+  own.published is some(book) and typed == book.story
+}
+
+view DeleteButton(own: OwnStory) {
+  live decision = calls.deciding_on(own.writing)
+
+  action delete() {
+    skip if running
+
+    question: Text = "Delete “{own.writing.story.title}”?"
+    detail = if own.published is none {
+      "This can't be undone."
+    } else {
+      "The book stays as it was published, but you won't be able to correct it."
+    }
+
+    if await dialog.confirm(question, detail, accept: "Delete", is_destructive: true) {
+      await Server.drafts.delete(own.id, @decision.seen)
+      router.push("/stories")
+    }
+  }
+
+  <button
+    type="button"
+    class="ghost icon"
+    aria-label="Delete this story"
+    data-tip="Delete this story"
+    on.click={delete()}
+  >
+    <Icon name={icons.trash_2}/>
+  </button>
 }

@@ -9,6 +9,7 @@ import ../../src/lessons
 import ./covers { Cover }
 import ./layout { Field, Shell }
 import ./lesson_stepper { LessonStepper }
+import ./progress { ProgressBadges }
 import ./tiles { Tiles }
 
 view StoriesScreen() at "/stories" in Shell {
@@ -49,6 +50,7 @@ view StoryRow(own: OwnStory, order: Order) {
         <RelativeTime at={own.saved_at} is_past={true}/>
       </small>
     </div>
+    <ProgressBadges own={own}/>
     if @story.earliest_lesson(order) is some(lesson) {
       <span class="badge" class.warning={lesson > own.writing.target}>
         "Earliest lesson: {lesson}"

@@ -4,8 +4,15 @@ mark { border-radius: 4px; background: var(--later); box-shadow: 0 2px var(--lat
 mark.never { background: var(--never); box-shadow: none; text-decoration: underline wavy var(--never-edge) 1.5px; text-decoration-skip-ink: none; text-underline-offset: .3em }
 
 .editor { max-width: none }
+
+/* A refusal goes above the story, near the buttons that led to it. */
+.editor > .form-error { order: -1 }
 .editor aside { --gap: 1.5rem }
 aside section { --gap: .5rem }
+
+.notice { display: flex; flex-wrap: wrap; align-items: center; gap: .5rem 1rem; padding: .65rem 1rem; border-radius: var(--radius); background: var(--whole) }
+.notice.attention { background: color-mix(in srgb, var(--later) 55%, transparent) }
+.notice p { flex: 1 1 18rem; max-width: none; margin: 0; white-space: pre-line; overflow-wrap: anywhere }
 
 .keys { max-height: 8rem; overflow-y: auto }
 
