@@ -2,6 +2,7 @@
 @import "./styles/covers.css";
 @import "./styles/frame.css";
 @import "./styles/lessons.css";
+@import "./styles/library.css";
 @import "./styles/writing.css";
 
 @palette { color: #1d6b4f; gray: warm }

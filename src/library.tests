@@ -1,5 +1,6 @@
 import calls { Seen }
-import server/scenarios { kill, start }
+import test_tabs { BrowserTab, css }
+import server/scenarios { kill, start, wait }
 import ./drafts { rewrite, submit, writing_of }
 import ./lessons { reschedule, seen_letter }
 import ./main { play }
@@ -40,5 +41,60 @@ test "a correction is a new edition, and the first can still be read" {
     first = team.ruth.send(Server.library.open(id, 1))
     expect first.story.text == "Mama i kam." and first.lesson == 4 and first.editions == [1, 2]
     expect team.ruth.send(Server.library.open(id, each(0, 3))) fails e and e.kind is :not_found
+  })
+}
+
+// ## Through the page
+
+fn titles(tab: BrowserTab, shelf: Str) -> List<Text> { tab.texts(css("[aria-label={shelf}] b")) }
+
+test "a teacher browses by their class's lesson, with the newest books first" with test_tabs {
+  play(() => {
+    team = project()
+    tab = team.ruth.open_tab("/")
+    expect tab.is_visible("No book has been published for this lesson or an earlier one.")
+    team.fill_library()
+    _ = team.sent("Papa", "Papa.")
+
+    tab.type("My class is at lesson", "5")
+    expect tab.is_visible("4 books up to lesson 5")
+    expect titles(tab, "Ready") == ["Kukim pis", "Pik i kam", "Mi na papa", "Mama"]
+    expect tab.texts(css("[aria-label=Ready] .badge"))
+      == ["Lesson 5", "Lesson 4", "Lesson 2", "Lesson 1"]
+    expect tab.texts(css("[aria-label=Ready] small"))[2] == "Maria · 3 pages"
+    expect tab.texts(css("[aria-label='New in this lesson'] li")) == ["s", "u"]
+    expect tab.texts(css("[aria-label='Already taught'] li"))
+      == ["a", "i", "k", "m", "n", "p", "na"]
+    tab.click("4 books for later lessons")
+    expect titles(tab, "Later") == ["Kanu i go", "Kokomo", "Dok bilong mi", "Singsing"]
+
+    tab.click("Previous lesson")
+    expect titles(tab, "Ready") == ["Pik i kam", "Mi na papa", "Mama"]
+    tab.type("Search", "dok")
+    expect titles(tab, "Found") == ["Dok bilong mi"]
+  })
+}
+
+test "a book stays at its lesson when the order changes, and teachers are warned" with test_tabs {
+  play(() => {
+    team = project()
+    _ = team.published("Pik", "Pik i kam.\n\nPapa!")
+    tab = team.ruth.open_tab("/")
+    tab.type("My class is at lesson", "4")
+    for (lesson, badge) in [
+      (1, "Now fits lesson 2"), (0, "Now fits no lesson"), (9, "Now needs lesson 9"),
+    ] {
+      reschedule(team.kila, "k", Lesson.of(lesson))
+      wait(15s)
+      expect tab.texts(css(".shelf .badge")) == ["Lesson 4", badge]
+    }
+
+    tab.click("Pik")
+    expect tab.is_visible("Lesson 4 · by Maria")
+    expect tab.texts(css(".pages li")) == ["Pik i kam.", "Papa!"]
+    expect tab.has_text(css(".notice"), "In today's order, its earliest lesson is 9.")
+    expect tab.texts(css(".hard-words mark")) == ["k", "k"]
+    expect tab.texts(css("[aria-label='As approved'] li")) == ["a", "i", "k", "m", "n", "p", "na"]
+    expect tab.has_text(css("aside"), "Edition 1, approved by Kila")
   })
 }

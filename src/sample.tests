@@ -42,3 +42,20 @@ pub fn Project.published(
   approve(@kila, id)
   id
 }
+
+// The books are for lessons 10, 1, 4, 2, 5, 6, 8 and 6.
+pub fn Project.fill_library(self) {
+  _ = @published("Singsing", "Mama i singsing.\n\nPapa i singsing long ples.", :drum)
+  _ = @published("Mama", "Mama.\n\nMama, mama!", :family)
+  _ = @published("Pik i kam", "Pik i kam.\n\nPapa! Pik i kam!", :garden)
+  _ = @published("Mi na papa", "Mi.\n\nPapa.\n\nMi na papa na mama.", :house)
+  _ = @published("Kukim pis", "Papa i kisim pis.\n\nMama i kukim pis.", :fish)
+  _ = @published(
+    "Kanu i go",
+    "Papa i go long kanu.\nMi go long kanu.\n\nKanu i go, i go, i go.\n\nMun i kam.\nMi amamas.",
+    :canoe,
+    "Father goes in the canoe, and so do I. On and on it goes. The moon comes out, and I'm happy.",
+  )
+  _ = @published("Dok bilong mi", "Dok bilong mi i ran.\n\nDok i slip.", :dog)
+  _ = @published("Kokomo", "Kokomo i kam.\n\nKokomo i kisim popo.", :bird)
+}

@@ -4,6 +4,7 @@ import calls { CallError }
 import site
 import ./layout { Doorway }
 import ./account_screen
+import ./book_screen
 import ./editor_screen
 import ./lessons_screen
 import ./library_screen

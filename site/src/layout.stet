@@ -37,7 +37,9 @@ pub view Shell(children: view()) in Layout {
     <header>
       <a class="brand" href="/"><Icon name={icons.book_a}/>"Primer Workshop"</a>
       <nav>
-        <a href="/" aria-current={current_if_in("")}><Icon name={icons.library_big}/>"Library"</a>
+        <a href="/" aria-current={current_if_in("books")}>
+          <Icon name={icons.library_big}/>"Library"
+        </a>
         <a href="/lessons" aria-current={current_if_in("lessons")}>
           <Icon name={icons.list_ordered}/>"Lessons"
         </a>
@@ -65,7 +67,8 @@ pub view Shell(children: view()) in Layout {
 }
 
 fn current_if_in(section: Str) -> Literal? {
-  if (router.segments().first() else "") == section { "page" } else { none }
+  first = router.segments().first() else "books"
+  if first == section { "page" } else { none }
 }
 
 view AccountMenu(name: Str) {

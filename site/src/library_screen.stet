@@ -1,14 +1,122 @@
-// The first screen, where a teacher says which lesson their class has reached.
-import ../../share/order { max_lesson }
+// The first screen, where a teacher browses the books by the lesson that their class has reached.
+import text_search
+import ../../share/order { Lesson, Order }
+import ../../src/account
 import ../../src/classes
+import ../../src/lessons
+import ../../src/library { ListedBook }
+import ./covers { Cover }
 import ./layout { Shell }
+import ./lesson_stepper { LessonStepper }
+import ./tiles { Tiles }
 
-view LibraryScreen() at "/" in Shell {
-  live lesson = await Server.classes.lesson_reached()
+view LibraryScreen(edit search: Text = "") at "/" in Shell {
+  live books = await Server.library.books()
+  live order = await Server.lessons.order()
+  live saved_lesson = await Server.classes.lesson_reached()
+  live me = await Server.account.me()
+  live lesson = Server.classes.reach.pending.last()?.args.lesson else @saved_lesson
+
+  // A book may have been approved for a lesson that today's order no longer has.
+  live last = max(@order.last_lesson(), @books.map(book => book.lesson).max() else 1)
+  live found = @books.filter(book => text_search.contains("{book.title} {book.author}", @search))
 
   <title>"Library"</title>
-  <h1>"Lesson {@lesson}"</h1>
-  <button disabled={@lesson == max_lesson} on.click={await Server.classes.reach(@lesson + 1)}>
-    "Next lesson"
-  </button>
+  <header>
+    <h1>"Library"</h1>
+    <input
+      type="search"
+      aria-label="Search"
+      placeholder="Find a title or author"
+      value={edit @search}
+    />
+  </header>
+  if @order.items.is_empty() and @books.is_empty() {
+    <div class="empty">
+      <p>"There are no books yet. The first step is for the committee to list the alphabet."</p>
+      if @me.is_on_committee {
+        <a class="button primary" href="/lessons">"List the alphabet"</a>
+      }
+    </div>
+  } else {
+    <div class="blackboard">
+      <LessonStepper
+        label="My class is at lesson"
+        lesson={@lesson}
+        last={@last}
+        on.choose={Server.classes.reach(value)}
+      />
+      <KnownSoFar order={@order} lesson={@lesson}/>
+    </div>
+    if @search.is_blank() {
+      <Shelves books={@books} lesson={@lesson}/>
+    } else if @found.is_empty() {
+      <p class="empty">"No book matches that."</p>
+    } else {
+      <Shelf label="Found" books={@found.sorted_by(book => book.lesson)} reached={@lesson}/>
+    }
+  }
+}
+
+view KnownSoFar(order: Order, lesson: Lesson) {
+  live new = order.taught_in(lesson)
+  live earlier = order.taught_by(lesson).filter(item => item.lesson != lesson)
+
+  <div class="known">
+    if not @new.is_empty() {
+      <div class="new">
+        <small>"New in this lesson"</small><Tiles items={@new} label="New in this lesson"/>
+      </div>
+    }
+    if not @earlier.is_empty() {
+      <div><small>"Already taught"</small><Tiles items={@earlier} label="Already taught"/></div>
+    }
+  </div>
+}
+
+view Shelves(books: [ListedBook], lesson: Lesson) {
+  live ready = books.filter(book => book.lesson <= lesson).sorted_by(book => -book.lesson)
+  live later = books.filter(book => book.lesson > lesson).sorted_by(book => book.lesson)
+
+  <h2>"{@ready.size.with_noun("book", "books")} up to lesson {lesson}"</h2>
+  if @ready.is_empty() {
+    <p class="empty">"No book has been published for this lesson or an earlier one."</p>
+  } else {
+    <Shelf label="Ready" books={@ready} reached={lesson}/>
+  }
+  if not @later.is_empty() {
+    <details>
+      <summary>"{@later.size.with_noun("book", "books")} for later lessons"</summary>
+      <Shelf label="Later" books={@later} reached={lesson}/>
+    </details>
+  }
+}
+
+view Shelf(label: Str, books: [ListedBook], reached: Lesson) {
+  <ul class="shelf" aria-label={label}>
+    for book in books {
+      <li>
+        <a href="/books/{book.id}">
+          <Cover picture={book.picture}><b class="local" translate="no">{book.title}</b></Cover>
+        </a>
+        <div class="row">
+          <span class="badge" class.primary={book.lesson == reached}>"Lesson {book.lesson}"</span>
+          <DriftBadge book={book}/>
+        </div>
+        <small>"{book.author} · {book.page_count.with_noun("page", "pages")}"</small>
+      </li>
+    }
+  </ul>
+}
+
+// Says where today's teaching order would put the book, if that has changed.
+pub view DriftBadge(book: ListedBook) {
+  match book.lesson_today {
+    none => <span class="badge danger">"Now fits no lesson"</span>
+    some(today) if today > book.lesson => <span class="badge warning">
+      "Now needs lesson {today}"
+    </span>
+    some(today) if today < book.lesson => <span class="badge">"Now fits lesson {today}"</span>
+    else => {}
+  }
 }

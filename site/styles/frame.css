@@ -8,6 +8,8 @@
 }
 
 .with-aside { display: grid; grid-template-columns: minmax(0, 1fr) 24rem; gap: 2rem 2.5rem; align-items: start }
+.with-aside > aside:has(section) { --gap: 1.5rem }
+.with-aside section { --gap: .6rem }
 .with-aside h2 { margin: 0; font-size: 1.05rem }
 @media (width < 60rem) {
   .with-aside { grid-template-columns: minmax(0, 1fr) }

@@ -7,8 +7,6 @@ mark.never { background: var(--never); box-shadow: none; text-decoration: underl
 
 /* A refusal goes above the story, near the buttons that led to it. */
 .editor > .form-error { order: -1 }
-.editor aside { --gap: 1.5rem }
-aside section { --gap: .5rem }
 
 .notice { display: flex; flex-wrap: wrap; align-items: center; gap: .5rem 1rem; padding: .65rem 1rem; border-radius: var(--radius); background: var(--whole) }
 .notice.attention { background: color-mix(in srgb, var(--later) 55%, transparent) }

@@ -1,0 +1,83 @@
+// One edition of a book, with the teaching order that it was approved with.
+import icons { Icon }
+import locale
+import ../../src/lessons
+import ../../src/library { OpenBook }
+import ./covers { Cover }
+import ./layout { Shell }
+import ./lesson_list { LessonList }
+import ./story_check { HardWords }
+import ./tiles { Tiles }
+
+view BookScreen(id: Text, edition: Int? = none) at "/books/{id}" in Shell {
+  live book = await Server.library.open(id, edition)
+  live today = await Server.lessons.order()
+  live story = @book.story
+
+  <title>{@story.title}</title>
+  <header class="book-heading">
+    <Cover picture={@story.picture}/>
+    <hgroup>
+      <h1 class="local" translate="no">{@story.title}</h1>
+      <p>"Lesson {@book.lesson} · by {@book.author}"</p>
+    </hgroup>
+  </header>
+  <BookNotices book={@book}/>
+  <div class="with-aside">
+    <ol class="pages local" translate="no">
+      for i, page in @story.pages() key i { <li class="story-text">{page}</li> }
+    </ol>
+    <aside class="stack">
+      <HardWords words={@story.words(@today)} lesson={@book.lesson}/>
+      <Translation text={@story.translation}/>
+      <Approval book={@book}/>
+    </aside>
+  </div>
+}
+
+view BookNotices(book: OpenBook) {
+  if book.editions.last() != book.edition {
+    <div class="notice">
+      <p>"This is an earlier edition."</p>
+      <a href="/books/{book.id}">"Read the latest"</a>
+    </div>
+  }
+  if book.lesson_today != book.lesson {
+    <div class="notice attention">
+      <Icon name={icons.circle_alert}/>
+      <p>
+        "The teaching order has changed since this was approved for lesson {book.lesson}. "
+        if book.lesson_today is some(lesson) {
+          "In today's order, its earliest lesson is {lesson}."
+        } else {
+          "In today's order, no lesson can read it."
+        }
+      </p>
+    </div>
+  }
+}
+
+pub view Translation(text: Str) {
+  if not text.is_blank() {
+    <section class="stack"><h2>"Translation"</h2><p class="translation">{text}</p></section>
+  }
+}
+
+view Approval(book: OpenBook) {
+  <section class="stack">
+    <h2>"Taught by lesson {book.lesson}, as approved"</h2>
+    <Tiles items={book.order.taught_by(book.lesson)} label="As approved"/>
+    <details>
+      <summary>"The whole teaching order, as approved"</summary>
+      <LessonList order={book.order}/>
+    </details>
+    <small class="muted">
+      "Edition {book.edition}, approved by {book.approver} on {locale.date_time(book.approved_at)}."
+    </small>
+    <div class="row">
+      for number in book.editions if number != book.edition {
+        <a href="/books/{book.id}?edition={number}">"Edition {number}"</a>
+      }
+    </div>
+  </section>
+}
