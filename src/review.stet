@@ -39,8 +39,20 @@ export query waiting(staff: Staff, db: State) -> List<WaitingStory> {
   stories.sorted_by(story => story.sent_at)
 }
 
+export query waiting_count(staff: Staff, db: State) -> Int {
+  db.submissions.all().keys().count(id => access.waiting_submission(db, staff, id) is not none)
+}
+
 // All that a decision rests on. It's refused if any of this has changed since it was shown.
-pub data Proposal { id: Text, story: Story, order: Order, author: Text, sent_at: Moment }
+// `replaces` is the story in the book's latest edition, if it has been published before.
+pub data Proposal {
+  id: Text,
+  story: Story,
+  order: Order,
+  author: Text,
+  sent_at: Moment,
+  replaces: Story?,
+}
 
 // This is none once the story has been taken back, returned or published.
 export query proposal(staff: Staff, db: State, id: Text) -> Proposal? {
@@ -50,7 +62,8 @@ export query proposal(staff: Staff, db: State, id: Text) -> Proposal? {
 
 fn Proposal.new(db: State, id: Str, author_id: Str, sent: Submission) -> Proposal {
   author = account.name_of(db, author_id)
-  Proposal { id, story: sent.story, order: db.order, author, sent_at: sent.sent_at }
+  replaces = db.latest_edition(id)?.story
+  Proposal { id, story: sent.story, order: db.order, author, sent_at: sent.sent_at, replaces }
 }
 
 fn still_waiting(db: State, staff: Staff, seen: Seen<Proposal>) -> (Text, Submission) {

@@ -1,5 +1,6 @@
 import tasks
-import server/scenarios { TestClient }
+import test_tabs { css }
+import server/scenarios { TestClient, wait }
 import ./account { signed_in }
 import ./drafts { rewrite, submit, write, writing_of }
 import ./lessons { reschedule }
@@ -115,5 +116,64 @@ test "a story is published once, even if the server crashes or its disk fails" {
     same_call.send(publishing)
     expect ruth.send(Server.library.books()).map(book => book.edition) == [1]
     expect kila.send(Server.review.waiting()).is_empty()
+  })
+}
+
+// ## Through the page
+
+test "the committee publishes one story and returns another" with test_tabs {
+  play(() => {
+    team = project()
+    (_, pik) = (team.sent("Mama", "Mama i singsing."), team.sent("Pik", "Pik."))
+    tab = team.kila.open_tab("/")
+    tab.click("Review (2)")
+    expect tab.texts(css(".story-list a")) == ["Mama", "Pik"]
+    expect tab.texts(css(".story-list .badge")) == ["Earliest lesson: 10", "Earliest lesson: 4"]
+    tab.click("Mama")
+    tab.set_network(each(:ok, :lost_reply(1)))
+    tab.click("Publish for lesson 10")
+    wait(45s)
+    expect tab.is_visible("1 story waiting for the committee")
+    expect team.ruth.send(Server.library.books()).map(book => (book.lesson, book.edition))
+      == [(10, 1)]
+
+    tab.click("Pik")
+    tab.click("Return to author")
+    expect tab.is_visible("Say what should change, in up to 1,000 characters.")
+    tab.type("Not ready? Tell the author why", "What does it do?")
+    tab.click("Return to author")
+    expect tab.is_visible("0 stories waiting for the committee")
+    expect tab.texts(css("nav [aria-current]")) == ["Review"]
+    expect team.maria.send(Server.drafts.one(pik)).sent?.note == "What does it do?"
+  })
+}
+
+test "Publish is stopped once if the story was replaced while it was on screen" with test_tabs {
+  play(() => {
+    team = project()
+    id = team.published("Pik", "Pik i kam.")
+    submit(team.maria, id, "Pik na mama.")
+    tab = team.kila.open_tab("/review/{id}")
+    submit(team.maria, id, "Papa i kam.")
+    wait(15s)
+    tab.click("Publish for lesson 4")
+    expect tab.has_text(css("body"), "has changed since")
+    expect tab.has_text(css("del"), "Pik") and tab.has_text(css("ins"), "Papa")
+    expect team.ruth.send(Server.library.open(id, none)).edition == 1
+    tab.click("Publish for lesson 4")
+    expect team.ruth.send(Server.library.open(id, none)).story.text == "Papa i kam."
+  })
+}
+
+test "a waiting story that no lesson can read any more shows why" with test_tabs {
+  play(() => {
+    team = project()
+    id = team.sent("Mama", "Mama i go.")
+    reschedule(team.kila, "g", none)
+    tab = team.kila.open_tab("/review/{id}")
+    expect tab.texts(css(".pages mark")) == ["g"] and tab.count(css("button.primary")) == 0
+    team.maria.send(Server.drafts.take_back(id))
+    wait(15s)
+    expect tab.has_text(css("main"), "This story is no longer waiting.")
   })
 }

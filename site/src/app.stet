@@ -9,7 +9,9 @@ import ./editor_screen
 import ./lessons_screen
 import ./library_screen
 import ./people_screen
+import ./proposal_screen
 import ./reset_screens
+import ./review_screen
 import ./sign_in { SignInForm }
 import ./stories_screen
 

@@ -8,6 +8,7 @@ import widgets/menus
 import widgets/toasts
 import widgets/tooltips
 import ../../src/account
+import ../../src/review
 import ./sign_in { SignInAgain }
 
 // Goes around every screen.
@@ -49,6 +50,7 @@ pub view Shell(children: view()) in Layout {
           </a>
         }
         if @me.is_on_committee {
+          <ReviewLink/>
           <a href="/people" aria-current={current_if_in("people")}>
             <Icon name={icons.users}/>"People"
           </a>
@@ -69,6 +71,15 @@ pub view Shell(children: view()) in Layout {
 fn current_if_in(section: Str) -> Literal? {
   first = router.segments().first() else "books"
   if first == section { "page" } else { none }
+}
+
+view ReviewLink() {
+  live waiting = Server.review.waiting_count()
+
+  <a href="/review" aria-current={current_if_in("review")}>
+    <Icon name={icons.stamp}/>
+    if @waiting is some(count) and count > 0 { "Review ({count})" } else { "Review" }
+  </a>
 }
 
 view AccountMenu(name: Str) {

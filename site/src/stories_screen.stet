@@ -10,6 +10,7 @@ import ./covers { Cover }
 import ./layout { Field, Shell }
 import ./lesson_stepper { LessonStepper }
 import ./progress { ProgressBadges }
+import ./story_check { LessonBadge }
 import ./tiles { Tiles }
 
 view StoriesScreen() at "/stories" in Shell {
@@ -51,13 +52,7 @@ view StoryRow(own: OwnStory, order: Order) {
       </small>
     </div>
     <ProgressBadges own={own}/>
-    if @story.earliest_lesson(order) is some(lesson) {
-      <span class="badge" class.warning={lesson > own.writing.target}>
-        "Earliest lesson: {lesson}"
-      </span>
-    } else {
-      <span class="badge danger">"No lesson can read it"</span>
-    }
+    <LessonBadge earliest={@story.earliest_lesson(order)} target={own.writing.target}/>
   </li>
 }
 

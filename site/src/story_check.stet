@@ -1,6 +1,6 @@
 // Says when children can read a story, and which words they couldn't read by a given lesson.
 import icons { Icon }
-import ../../share/order { Lesson }
+import ../../share/order { Lesson, max_lesson }
 import ../../share/reading
 import ../../share/words { Word }
 import ./marked_text { MarkedLetter }
@@ -23,6 +23,14 @@ pub view Verdict(words: [Word], target: Lesson) {
       "By lesson {target}, children can read {@readable} of {words.size.with_noun("word", "words")}."
     </p>
   </div>
+}
+
+pub view LessonBadge(earliest: Lesson?, target: Lesson = max_lesson) {
+  if earliest is some(lesson) {
+    <span class="badge" class.warning={lesson > target}>"Earliest lesson: {lesson}"</span>
+  } else {
+    <span class="badge danger">"No lesson can read it"</span>
+  }
 }
 
 // Each word is listed once, split into its letters.
