@@ -84,6 +84,7 @@ fn set_up_users(name: Str) -> Customer {
     staff_only: [
       "/_calls/people/*",
       "/_calls/review/*",
+      "/_calls/shelf/*",
       "/_calls/lessons/* except /_calls/lessons/order",
     ],
     refused: [(signed_out, "/_calls/account/me")],

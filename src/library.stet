@@ -18,6 +18,7 @@ pub data ListedBook {
   page_count: Int,
   lesson: Lesson,
   lesson_today: Lesson?,
+  is_withdrawn: Bool,
 }
 
 pub fn ListedBook.new(db: State, id: Str, book: Book, latest: Edition) -> ListedBook {
@@ -30,6 +31,7 @@ pub fn ListedBook.new(db: State, id: Str, book: Book, latest: Edition) -> Listed
     page_count: latest.story.pages().size,
     lesson: latest.lesson,
     lesson_today: lesson_today(db, latest),
+    is_withdrawn: book.is_withdrawn(),
   }
 }
 

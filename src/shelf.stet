@@ -1,8 +1,60 @@
 // What the committee does with published books.
-import calls
-import server/backend { Tx }
+import calls { Seen }
+import server/backend { Staff, Tx }
+import ../share/order { Order }
 import ../share/story { Story }
+import ./library { ListedBook }
 import ./state { Book, Edition, State }
+
+// This includes those that have been withdrawn.
+export query books(_: Staff, db: State) -> List<ListedBook> {
+  db.books.all()
+    .keys()
+    .filter_map(id => some(ListedBook(db, id, try db.books.get(id), try db.latest_edition(id))))
+}
+
+// A book and today's teaching order, as a committee member saw them.
+pub data Version { id: Text, revision: Int, order: Order }
+
+fn unchanged_book(db: State, seen: Seen<Version>) -> Book {
+  id = seen.value.id
+  book = db.books.get(id) else fail calls.not_found("There's no such book.")
+  seen.check_unchanged(Version { id, revision: book.revision, order: db.order })
+  book
+}
+
+fn revise(edit db: State, id: Str, book: Book) {
+  db.books.put(id, Book { ..book, revision: book.revision + 1 })
+}
+
+// allow(mass-assignment): `seen` is only compared.
+export mutation withdraw(_: Staff, edit db: State, seen: Seen<Version>) {
+  book = unchanged_book(db, seen)
+  revise(edit db, seen.value.id, Book { ..book, withdrawn_through: book.latest })
+}
+
+// Only the latest edition comes back, since an earlier one may be why the book was once withdrawn.
+// allow(mass-assignment): `seen` is only compared.
+export mutation put_back(_: Staff, edit db: State, seen: Seen<Version>) {
+  book = unchanged_book(db, seen)
+  if not book.is_withdrawn() { fail calls.invalid("This book is already in the library.") }
+  revise(edit db, seen.value.id, Book { ..book, withdrawn_through: book.latest - 1 })
+}
+
+// Publishes the same text with today's teaching order.
+// allow(mass-assignment): `seen` is only compared.
+export mutation approve_again(_: Staff, edit db: State, edit tx: Tx, seen: Seen<Version>) {
+  if unchanged_book(db, seen).is_withdrawn() {
+    fail calls.invalid("Put this book back in the library first.")
+  }
+
+  latest = db.latest_edition(seen.value.id) else panic("a book is saved with its edition")
+  if latest.story.earliest_lesson(db.order) == latest.lesson {
+    fail calls.invalid("This book is already at the right lesson.")
+  }
+
+  add_edition(edit db, tx, seen.value.id, latest.author_id, latest.story)
+}
 
 // Publishes the story with today's teaching order, as its book's next edition.
 pub fn add_edition(edit db: State, tx: Tx, id: Str, author_id: Str, story: Story) {
@@ -20,5 +72,5 @@ pub fn add_edition(edit db: State, tx: Tx, id: Str, author_id: Str, story: Story
   }
 
   db.editions.insert((id, latest), edition)
-  db.books.put(id, Book { ..book, latest, revision: book.revision + 1 })
+  revise(edit db, id, Book { ..book, latest })
 }

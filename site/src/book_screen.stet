@@ -1,8 +1,10 @@
 // One edition of a book, with the teaching order that it was approved with.
 import icons { Icon }
 import locale
+import ../../src/account
 import ../../src/lessons
 import ../../src/library { OpenBook }
+import ./book_decisions { BookDecisions }
 import ./covers { Cover }
 import ./layout { Shell }
 import ./lesson_list { LessonList }
@@ -12,6 +14,7 @@ import ./tiles { Tiles }
 view BookScreen(id: Text, edition: Int? = none) at "/books/{id}" in Shell {
   live book = await Server.library.open(id, edition)
   live today = await Server.lessons.order()
+  live me = await Server.account.me()
   live story = @book.story
 
   <title>{@story.title}</title>
@@ -31,11 +34,19 @@ view BookScreen(id: Text, edition: Int? = none) at "/books/{id}" in Shell {
       <HardWords words={@story.words(@today)} lesson={@book.lesson}/>
       <Translation text={@story.translation}/>
       <Approval book={@book}/>
+      if @me.is_on_committee and @book.editions.last() == @book.edition {
+        <BookDecisions book={@book} today={@today}/>
+      }
     </aside>
   </div>
 }
 
 view BookNotices(book: OpenBook) {
+  if book.is_withdrawn {
+    <div class="notice attention">
+      <p>"This has been withdrawn, so only the committee sees it."</p>
+    </div>
+  }
   if book.editions.last() != book.edition {
     <div class="notice">
       <p>"This is an earlier edition."</p>

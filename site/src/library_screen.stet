@@ -110,7 +110,7 @@ view Shelf(label: Str, books: [ListedBook], reached: Lesson) {
 }
 
 // Says where today's teaching order would put the book, if that has changed.
-pub view DriftBadge(book: ListedBook) {
+view DriftBadge(book: ListedBook) {
   match book.lesson_today {
     none => <span class="badge danger">"Now fits no lesson"</span>
     some(today) if today > book.lesson => <span class="badge warning">

@@ -27,7 +27,7 @@ pub view ProgressNotices(own: OwnStory, typed: Story?) {
   if own.sent is some(sent) {
     <SentNotice id={own.id} sent={sent} is_changed={typed != sent.story}/>
   }
-  if own.published is some(book) { <PublishedNotice book={book}/> }
+  if own.published is some(book) { <PublishedNotice id={own.id} book={book}/> }
 }
 
 view SentNotice(id: Str, sent: Sent, is_changed: Bool) {
@@ -48,7 +48,7 @@ view SentNotice(id: Str, sent: Sent, is_changed: Bool) {
   }
 }
 
-view PublishedNotice(book: Published) {
+view PublishedNotice(id: Str, book: Published) {
   <div class="notice">
     if book.is_withdrawn {
       <p>"The committee has withdrawn this book from the library."</p>
@@ -56,6 +56,7 @@ view PublishedNotice(book: Published) {
       <p>
         "Published for lesson {book.lesson}. Changes here don't alter the book, but you can send them for a new edition."
       </p>
+      <a href="/books/{id}">"Open the book"</a>
     }
   </div>
 }

@@ -1,12 +1,16 @@
-// The committee's list of the stories that are waiting for it.
+// The committee's lists of the stories that are waiting for it, and of the books that it has
+// published.
 import widgets/relative_time { RelativeTime }
 import ../../src/review { WaitingStory }
+import ../../src/shelf
 import ./covers { Cover }
 import ./layout { Shell }
+import ./published_table { PublishedTable }
 import ./story_check { LessonBadge }
 
 view ReviewScreen() at "/review" in Shell {
   live waiting = await Server.review.waiting()
+  live books = await Server.shelf.books()
 
   <title>"Review"</title>
   <header>
@@ -21,6 +25,10 @@ view ReviewScreen() at "/review" in Shell {
     <ul class="story-list">
       for story in @waiting { <WaitingRow story={story}/> }
     </ul>
+  }
+  if not @books.is_empty() {
+    <h2>"Published books"</h2>
+    <PublishedTable books={@books}/>
   }
 }
 

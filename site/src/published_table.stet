@@ -1,0 +1,53 @@
+// The committee's table of every book, which shows those that today's order would put elsewhere.
+import fields
+import extra/data_table
+import ../../src/library { ListedBook }
+
+data BookRow {
+  id: Text,
+  title: Text,
+  author: Text,
+  edition: Int,
+  lesson: Int,
+  today: Int?,
+  status: Text,
+}
+
+BookRow is fields.Fields
+
+fn BookRow.new(book: ListedBook) -> BookRow {
+  status = if book.is_withdrawn {
+    "Withdrawn"
+  } else if book.lesson_today != book.lesson {
+    "Out of step"
+  } else {
+    "In the library"
+  }
+
+  ListedBook { id, title, author, edition, lesson, lesson_today, .. } = book
+  BookRow { id, title, author, edition, lesson, today: lesson_today, status }
+}
+
+pub view PublishedTable(books: [ListedBook]) {
+  live rows = books.map(book => BookRow(book))
+  live columns = [
+    data_table.column("title", "Title"),
+    data_table.column("author", "Author"),
+    data_table.column("status", "Status", filter: true),
+    data_table.column("edition", "Edition", numeric: true),
+    data_table.column("lesson", "Lesson approved", numeric: true),
+    data_table.column("today", "Lesson today", numeric: true),
+  ]
+  live table = data_table.table(@rows, row => row.id, @columns, default_sort: "lesson")
+
+  <data_table.DataTable table={@table} label="Published books">
+    view cell(row, field) {
+      match field {
+        "title" => <a class="row-link local" translate="no" href="/books/{row.id}">{row.title}</a>
+        "status" => <span class="badge" class.warning={row.today != row.lesson}>{row.status}</span>
+        "today" if row.today is none => "None"
+        else => "{@table.cell_text(row, field)}"
+      }
+    }
+  </data_table.DataTable>
+}
