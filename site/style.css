@@ -1,4 +1,5 @@
 @import "stet/look";
+@import "./styles/big_book.css";
 @import "./styles/covers.css";
 @import "./styles/frame.css";
 @import "./styles/lessons.css";

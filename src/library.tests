@@ -98,3 +98,24 @@ test "a book stays at its lesson when the order changes, and teachers are warned
     expect tab.has_text(css("aside"), "Edition 1, approved by Kila")
   })
 }
+
+test "a class reads a book a page at a time, and it prints with every page" with test_tabs {
+  play(() => {
+    team = project()
+    tab = team.ruth.open_tab("/books/{team.published("Pik", "Pik i kam.\n\nPapa!")}")
+    tab.click("Read together")
+    expect tab.texts(css(".big-page")) == ["Pik"]
+    tab.click("Next page")
+    expect tab.texts(css(".big-page")) == ["Pik i kam."] and tab.is_visible("Page 1 of 2")
+    tab.press("right")
+    tab.press("right")
+    expect tab.texts(css(".big-page")) == ["Papa!"]
+    tab.press("left")
+    expect tab.is_visible("Page 1 of 2")
+    tab.click("Close the book")
+
+    tab.set_printing(true)
+    expect tab.texts(css(".printed-book p")) == ["Pik", "Pik i kam.", "Papa!"]
+    expect tab.is_visible("Maria · Lesson 4 · Edition 1") and not tab.is_visible("Read together")
+  })
+}

@@ -4,6 +4,7 @@ import locale
 import ../../src/account
 import ../../src/lessons
 import ../../src/library { OpenBook }
+import ./big_book { BigBook, PrintedBook }
 import ./book_decisions { BookDecisions }
 import ./covers { Cover }
 import ./layout { Shell }
@@ -16,6 +17,7 @@ view BookScreen(id: Text, edition: Int? = none) at "/books/{id}" in Shell {
   live today = await Server.lessons.order()
   live me = await Server.account.me()
   live story = @book.story
+  var is_reading = false
 
   <title>{@story.title}</title>
   <header class="book-heading">
@@ -24,6 +26,10 @@ view BookScreen(id: Text, edition: Int? = none) at "/books/{id}" in Shell {
       <h1 class="local" translate="no">{@story.title}</h1>
       <p>"Lesson {@book.lesson} · by {@book.author}"</p>
     </hgroup>
+    <button on.click={Window.print()}><Icon name={icons.printer}/>"Print"</button>
+    <button class="primary" on.click={@is_reading = true}>
+      <Icon name={icons.book_open}/>"Read together"
+    </button>
   </header>
   <BookNotices book={@book}/>
   <div class="with-aside">
@@ -39,6 +45,10 @@ view BookScreen(id: Text, edition: Int? = none) at "/books/{id}" in Shell {
       }
     </aside>
   </div>
+  <PrintedBook book={@book}/>
+  if @is_reading {
+    <BigBook key={@book.edition} story={@story} on.close={@is_reading = false}/>
+  }
 }
 
 view BookNotices(book: OpenBook) {
