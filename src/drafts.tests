@@ -194,3 +194,19 @@ test "an author sends what they've typed, and follows it until it's published" w
     expect tab.texts(css(".story-list .badge")) == ["Published", "Earliest lesson: 6"]
   })
 }
+
+test "an author is shown which lessons need a book, and words to write one with" with test_tabs {
+  play(() => {
+    team = project()
+    team.fill_library()
+    _ = team.sent("Man", "Man.")
+    tab = team.maria.open_tab("/stories")
+    expect tab.texts(css(".notice button")) == ["3", "7", "9", "11", "12"]
+    tab.click("Write for lesson 3")
+    tab.type("Title", "Nana")
+    tab.click("Start writing")
+    expect tab.texts(css(".word-bank li")) == ["i", "mi", "na", "papa", "mama"]
+    tab.click("Next lesson")
+    expect tab.texts(css(".word-bank .new")) == ["kam", "pik"]
+  })
+}

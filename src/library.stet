@@ -2,6 +2,7 @@
 import calls
 import server/backend { User }
 import ../share/order { Lesson, Order }
+import ../share/reading
 import ../share/story { Picture, Story }
 import ./access
 import ./account
@@ -39,11 +40,16 @@ fn lesson_today(db: State, edition: Edition) -> Lesson? {
   if edition.order == db.order { edition.lesson } else { edition.story.earliest_lesson(db.order) }
 }
 
-// This leaves out the withdrawn books, even for the committee.
+// This is none for a withdrawn book, even for the committee.
+fn in_library(db: State, user: User, id: Str) -> (Book, Edition)? {
+  (book, latest) = try access.edition(db, user, id, none)
+  if book.is_withdrawn() { none } else { (book, latest) }
+}
+
 export query books(user: User, db: State) -> List<ListedBook> {
   db.books.all().keys().filter_map(id => {
-    (book, latest) = try access.edition(db, user, id, none)
-    if book.is_withdrawn() { none } else { some(ListedBook(db, id, book, latest)) }
+    (book, latest) = try in_library(db, user, id)
+    some(ListedBook(db, id, book, latest))
   })
 }
 
@@ -80,4 +86,21 @@ export query open(user: User, db: State, id: Text, number: Int?) -> OpenBook {
     is_withdrawn: (number else book.latest) <= book.withdrawn_through,
     revision: book.revision,
   }
+}
+
+pub data KnownWord { key text: Text, lesson: Lesson }
+
+// The words in the library's books, each with its earliest lesson in today's order. The latest
+// lessons come first.
+export query vocabulary(user: User, db: State) -> List<KnownWord> {
+  var lessons = Map<Text, Lesson>()
+  for id in db.books.all().keys() {
+    (_, latest) = in_library(db, user, id) else continue
+    for word in latest.story.words(db.order) {
+      if reading.word_lesson(word) is some(lesson) { lessons[word.plain()] = lesson }
+    }
+  }
+
+  known = lessons.map((text, lesson) => KnownWord { text, lesson })
+  known.sorted_by(word => (-word.lesson, word.text[..]))
 }

@@ -143,7 +143,7 @@ test "the committee publishes one story and returns another" with test_tabs {
     tab.type("Not ready? Tell the author why", "What does it do?")
     tab.click("Return to author")
     expect tab.is_visible("0 stories waiting for the committee")
-    expect tab.texts(css("nav [aria-current]")) == ["Review"]
+    expect tab.texts(css("header nav [aria-current]")) == ["Review"]
     expect team.maria.send(Server.drafts.one(pik)).sent?.note == "What does it do?"
   })
 }

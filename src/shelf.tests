@@ -22,6 +22,7 @@ test "a withdrawn edition stays hidden, even after a corrected one is published"
     team.kila.send(withdrawing)
     expect team.ruth.send(Server.library.books()).is_empty()
     expect team.kila.send(Server.library.books()).is_empty()
+    expect team.ruth.send(Server.library.vocabulary()).is_empty()
     expect team.ruth.send(Server.library.open(id, none)) fails e and e.kind is :not_found
 
     submit(team.maria, id, "Mama i go.")

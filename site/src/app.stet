@@ -12,8 +12,8 @@ import ./people_screen
 import ./proposal_screen
 import ./reset_screens
 import ./review_screen
-import ./sign_in { SignInForm }
 import ./stories_screen
+import ./welcome { Welcome }
 
 // The page's settings, which an ordinary app leaves as they are.
 const config = site.Config {}
@@ -23,7 +23,7 @@ const config = site.Config {}
 view ErrorPage(error: CallError) at else in Doorway {
   // If a session has just ended, the layout is already offering a sign-in.
   if error.kind is :signed_out and not Server.session_ended {
-    <SignInForm/>
+    <Welcome/>
   } else {
     <h1>{error.message}</h1>
     <a href="/">"Go to the library"</a>

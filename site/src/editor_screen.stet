@@ -14,6 +14,7 @@ import ./lesson_stepper { LessonStepper }
 import ./progress { ProgressNotices }
 import ./story_check { HardWords, Verdict }
 import ./story_fields { StoryFields }
+import ./word_bank { WordBank }
 import ../../share/story { Story }
 
 view EditorScreen(id: Text) at "/stories/{id}" in Shell {
@@ -74,6 +75,7 @@ view Editor(own: OwnStory, order: Order) {
       <aside class="stack">
         <Verdict words={@typed_words} target={@target}/>
         <HardWords words={@typed_words} lesson={@target}/>
+        <WordBank lesson={@target}/>
       </aside>
     </div>
   </form>

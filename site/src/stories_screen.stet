@@ -3,9 +3,10 @@ import icons { Icon }
 import router
 import widgets/dialog
 import widgets/relative_time { RelativeTime }
-import ../../share/order { Lesson, Order }
+import ../../share/order { Lesson, Order, lessons_through }
 import ../../src/drafts { OwnStory }
 import ../../src/lessons
+import ../../src/library
 import ./covers { Cover }
 import ./layout { Field, Shell }
 import ./lesson_stepper { LessonStepper }
@@ -16,7 +17,10 @@ import ./tiles { Tiles }
 view StoriesScreen() at "/stories" in Shell {
   live stories = await Server.drafts.mine()
   live order = await Server.lessons.order()
-  var is_starting = false
+  live books = await Server.library.books()
+  live bare = lessons_through(@order.last_lesson())
+    .filter(lesson => not @books.any(book => book.lesson_today == lesson))
+  var starting_for: Lesson? = none
 
   <title>"My stories"</title>
   <header>
@@ -24,18 +28,21 @@ view StoriesScreen() at "/stories" in Shell {
       <h1>"My stories"</h1>
       <p>"Nobody else sees a story until you send it to the committee."</p>
     </hgroup>
-    <button class="primary" on.click={@is_starting = true}>
+    <button class="primary" on.click={@starting_for = 1}>
       <Icon name={icons.plus}/>"New story"
     </button>
   </header>
+  if not @bare.is_empty() {
+    <BareLessons lessons={@bare} on.choose={@starting_for = value}/>
+  }
   if @stories.is_empty() {
     <p class="empty">"You haven't written a story yet. Each word will be checked as you type."</p>
   }
   <ul class="story-list">
     for own in @stories { <StoryRow own={own} order={@order}/> }
   </ul>
-  if @is_starting {
-    <NewStoryDialog order={@order} on.close={@is_starting = false}/>
+  if @starting_for is some(lesson) {
+    <NewStoryDialog order={@order} lesson={lesson} on.close={@starting_for = none}/>
   }
 }
 
@@ -56,8 +63,21 @@ view StoryRow(own: OwnStory, order: Order) {
   </li>
 }
 
-view NewStoryDialog(order: Order, on.close) {
-  var target: Lesson = 1
+view BareLessons(lessons: [Lesson], on.choose: Lesson) {
+  <div class="notice">
+    <span>"Lessons with no book of their own yet:"</span>
+    <div class="row">
+      for lesson in lessons {
+        <button class="small" aria-label="Write for lesson {lesson}" on.click={on.choose(lesson)}>
+          "{lesson}"
+        </button>
+      }
+    </div>
+  </div>
+}
+
+view NewStoryDialog(order: Order, lesson: Lesson, on.close) {
+  var target: Lesson = lesson
 
   <dialog.Dialog aria-label="A new story" on.close={on.close()}>
     <form

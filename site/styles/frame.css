@@ -17,6 +17,11 @@
 
 .short-form { max-width: 28rem }
 
+main:has(> .welcome) { max-width: 64rem }
+.welcome { display: grid; grid-template-columns: repeat(auto-fit, minmax(min(20rem, 100%), 1fr)); align-items: center; gap: 2rem 3rem; min-height: 85dvh }
+.welcome h1 { color: var(--primary-text); font-size: clamp(1.8rem, 4vw, 2.8rem); line-height: 1.1 }
+.welcome figure { margin: 0 }
+
 .sign-in { width: 100%; max-width: 24rem; margin-inline: auto }
 .signed-out { visibility: hidden }
 .sign-in-again { width: 26rem; border: 0; background: none; box-shadow: none }

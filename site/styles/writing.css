@@ -57,6 +57,10 @@ mark.never { background: var(--never); box-shadow: none; text-decoration: underl
 .split-word { display: flex; flex-wrap: wrap; font-size: 1.15rem }
 .split-word > span + span::before { content: "·"; margin-inline: .1em; color: var(--muted-foreground) }
 
+.word-bank { display: flex; flex-wrap: wrap; gap: .15rem 1rem; margin: 0; padding: 0; font-size: 1.1rem; list-style: none }
+.word-bank li { margin: 0; overflow-wrap: anywhere }
+.word-bank .new { color: var(--primary-text); font-weight: 700 }
+
 @media (width < 40rem) {
   .writing-paper { padding-inline: 1rem }
   .story-title { font-size: 1.5rem }
