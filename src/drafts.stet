@@ -106,7 +106,7 @@ fn check_is_ready(story: Story, order: Order) {
 
   if story.words(order).first_where(word => reading.word_lesson(word) is none) is some(word) {
     fail calls.invalid(
-      "No lesson can read “{word.written()}” yet. Change it, or ask the committee to teach it."
+      "“{word.written()}” fits no lesson yet. Change it, or ask the committee to teach it."
     )
   }
 }

@@ -89,7 +89,7 @@ test "untaught letters are highlighted as they're typed, and each is explained" 
     expect tab.count(css("mark")) == 0 and tab.is_visible(css(".verdict.fits"))
 
     tab.type("Story", "Yu fon.")
-    expect tab.is_visible("No lesson can read this yet")
+    expect tab.is_visible("This fits no lesson yet")
     expect tab.texts(css(".hard-words small")) == ["y has no lesson yet", "f isn't in the alphabet"]
   })
 }
@@ -136,7 +136,7 @@ test "an author starts a story, finds it in their list, and deletes it" with tes
     tab.click("My stories")
     expect tab.texts(css(".story-list a")) == ["Pik", "Yu"]
     expect tab.texts(css(".story-list .badge"))
-      == ["Draft", "Earliest lesson: 5", "Draft", "No lesson can read it"]
+      == ["Draft", "Earliest lesson: 5", "Draft", "Fits no lesson"]
     writing = maria.send(Server.drafts.mine())[0].writing
     expect writing.target == 3 and writing.story.picture is :fish
 
@@ -170,7 +170,7 @@ test "an author sends what they've typed, and follows it until it's published" w
     tab = maria.open_tab("/stories/{id}")
     tab.type("Story", "Yu kam.")
     tab.click("Send to committee")
-    expect tab.has_text(css("form"), "No lesson can read “Yu” yet.")
+    expect tab.has_text(css("form"), "“Yu” fits no lesson yet.")
     tab.type("Story", "Mi kam.")
     tab.click("Save")
     expect kila.send(Server.review.waiting()).is_empty()

@@ -18,12 +18,12 @@ pub fn approve(member: TestClient, id: Str) {
   member.send(Server.review.publish(seen_proposal(member, id)))
 }
 
-test "a story can't be sent while it's empty, or has a word that no lesson can read" {
+test "a story can't be sent while it's empty, or has a word that fits no lesson" {
   play(() => {
     maria = project().maria
     id = write(maria, "Mama", "")
     expect submit(maria, id, " … ") fails e and e.message == "Write the story before you send it."
-    expect submit(maria, id, "Mi na yu.") fails e and e.message.contains("No lesson can read “yu”")
+    expect submit(maria, id, "Mi na yu.") fails e and e.message.contains("“yu” fits no lesson")
   })
 }
 
@@ -79,7 +79,7 @@ test "nothing is published if the text or the order has changed since it was rea
       and e.code == "changed_elsewhere"
 
     reschedule(kila, "p", none)
-    expect approve(kila, id) fails e and e.message.contains("No lesson can read")
+    expect approve(kila, id) fails e and e.message.contains("This story fits no lesson")
     expect ruth.send(Server.library.books()).is_empty()
   })
 }
@@ -165,7 +165,7 @@ test "Publish is stopped once if the story was replaced while it was on screen" 
   })
 }
 
-test "a waiting story that no lesson can read any more shows why" with test_tabs {
+test "a waiting story that fits no lesson any more shows why" with test_tabs {
   play(() => {
     team = project()
     id = team.sent("Mama", "Mama i go.")

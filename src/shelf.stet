@@ -59,7 +59,7 @@ export mutation approve_again(_: Staff, edit db: State, edit tx: Tx, seen: Seen<
 // Publishes the story with today's teaching order, as its book's next edition.
 pub fn add_edition(edit db: State, tx: Tx, id: Str, author_id: Str, story: Story) {
   lesson = story.earliest_lesson(db.order)
-    else fail calls.invalid("No lesson can read this story, so it can't be published.")
+    else fail calls.invalid("This story fits no lesson, so it can't be published.")
   book = db.books.get(id) else Book {}
   latest = book.latest + 1
   edition = Edition {

@@ -60,7 +60,7 @@ test "only a book in the library that now fits another lesson can be approved ag
     id = team.published("Papa", "Papa.")
     expect reapprove(team.kila, id) fails e and e.message.contains("already at the right lesson")
     reschedule(team.kila, "p", none)
-    expect reapprove(team.kila, id) fails e and e.message.contains("No lesson can read")
+    expect reapprove(team.kila, id) fails e and e.message.contains("This story fits no lesson")
 
     stale = seen_version(team.kila, id)
     reschedule(team.kila, "p", 5)

@@ -25,7 +25,9 @@ view ErrorPage(error: CallError) at else in Doorway {
   if error.kind is :signed_out and not Server.session_ended {
     <Welcome/>
   } else {
-    <h1>{error.message}</h1>
-    <a href="/">"Go to the library"</a>
+    <div class="empty">
+      <h1>{error.message}</h1>
+      <a href="/">"Go to the library"</a>
+    </div>
   }
 }

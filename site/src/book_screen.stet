@@ -71,7 +71,7 @@ view BookNotices(book: OpenBook) {
         if book.lesson_today is some(lesson) {
           "In today's order, its earliest lesson is {lesson}."
         } else {
-          "In today's order, no lesson can read it."
+          "In today's order, it fits no lesson."
         }
       </p>
     </div>

@@ -13,7 +13,7 @@ import ./layout { Shell }
 import ./lesson_stepper { LessonStepper }
 import ./progress { ProgressNotices }
 import ./story_check { HardWords, Verdict }
-import ./story_fields { StoryFields }
+import ./story_fields { ExtraFields, StoryFields }
 import ./word_bank { WordBank }
 import ../../share/story { Story }
 
@@ -77,6 +77,7 @@ view Editor(own: OwnStory, order: Order) {
         <HardWords words={@typed_words} lesson={@target}/>
         <WordBank lesson={@target}/>
       </aside>
+      <div class="stack"><ExtraFields story={edit @draft.story}/></div>
     </div>
   </form>
 }

@@ -22,15 +22,16 @@ view LibraryScreen(edit search: Text = "") at "/" in Shell {
   live found = @books.filter(book => text_search.contains("{book.title} {book.author}", @search))
 
   <title>"Library"</title>
-  <header>
+  <div class="row">
     <h1>"Library"</h1>
     <input
+      class="book-search end"
       type="search"
       aria-label="Search"
       placeholder="Find a title or author"
       value={edit @search}
     />
-  </header>
+  </div>
   if @order.items.is_empty() and @books.is_empty() {
     <div class="empty">
       <p>"There are no books yet. The first step is for the committee to list the alphabet."</p>

@@ -98,6 +98,7 @@ view NewStoryDialog(order: Order, lesson: Lesson, on.close) {
       <Field
         label="Title"
         name="title"
+        placeholder="You can change this later"
         class="local"
         required
         autofocus

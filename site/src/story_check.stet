@@ -16,7 +16,7 @@ pub view Verdict(words: [Word], target: Lesson) {
       if @earliest is some(lesson) {
         "Earliest lesson: {lesson}"
       } else {
-        "No lesson can read this yet"
+        "This fits no lesson yet"
       }
     </strong>
     <p>
@@ -29,7 +29,7 @@ pub view LessonBadge(earliest: Lesson?, target: Lesson = max_lesson) {
   if earliest is some(lesson) {
     <span class="badge" class.warning={lesson > target}>"Earliest lesson: {lesson}"</span>
   } else {
-    <span class="badge danger">"No lesson can read it"</span>
+    <span class="badge danger">"Fits no lesson"</span>
   }
 }
 

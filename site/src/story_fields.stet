@@ -42,6 +42,10 @@ pub view StoryFields(edit story: Draft<Story>, order: Order, lesson: Lesson) {
       ></textarea>
     </Highlighter>
   </div>
+}
+
+// These aren't checked against the lessons.
+pub view ExtraFields(edit story: Draft<Story>) {
   <div>
     <label>
       "Translation for teachers"

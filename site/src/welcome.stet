@@ -2,7 +2,7 @@
 import ./sign_in { SignInForm }
 
 pub view Welcome() {
-  <div class="welcome">
+  <main class="welcome">
     <div class="stack">
       <h1>"First books that children can really read"</h1>
       <p class="muted">
@@ -16,5 +16,5 @@ pub view Welcome() {
       </figure>
     </div>
     <SignInForm/>
-  </div>
+  </main>
 }

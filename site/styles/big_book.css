@@ -22,5 +22,5 @@ dialog.big-book[open] { display: grid; grid-template-rows: auto minmax(0, 1fr) a
   .printed-book > div { display: flex; flex-direction: column; align-items: center; justify-content: center; gap: 4mm; min-height: 122mm; padding: 6mm; break-inside: avoid }
   .printed-book > div:nth-child(odd) { border-bottom: 1px dashed #999 }
   .printed-book .frame { flex: 1; align-self: stretch; min-height: 35mm; border: 1px solid #777; border-radius: 4mm }
-  .printed-book p { font-size: 28pt; line-height: 1.45; white-space: pre-wrap; word-spacing: .15em; overflow-wrap: anywhere }
+  .printed-book p { margin: 0; font-size: 28pt; line-height: 1.45; white-space: pre-wrap; word-spacing: .15em; overflow-wrap: anywhere }
 }

@@ -2,7 +2,7 @@
 
 /* The stripe has the colors of a bilum. */
 .shell > header {
-  padding-block: .5rem;
+  padding-block: .75rem .5rem;
   border-top: 5px solid;
   border-image: repeating-linear-gradient(115deg, #b5382a 0 18px, #e9a923 18px 36px, #2a2420 36px 54px, #1d6b4f 54px 72px) 5 0 0;
 }
@@ -17,8 +17,7 @@
 
 .short-form { max-width: 28rem }
 
-main:has(> .welcome) { max-width: 64rem }
-.welcome { display: grid; grid-template-columns: repeat(auto-fit, minmax(min(20rem, 100%), 1fr)); align-items: center; gap: 2rem 3rem; min-height: 85dvh }
+.welcome { display: grid; grid-template-columns: repeat(auto-fit, minmax(min(20rem, 100%), 1fr)); align-items: center; gap: 2rem 3rem; max-width: 64rem; min-height: 92dvh; margin-inline: auto; padding: 1.5rem }
 .welcome h1 { color: var(--primary-text); font-size: clamp(1.8rem, 4vw, 2.8rem); line-height: 1.1 }
 .welcome figure { margin: 0 }
 

@@ -20,8 +20,8 @@ button.tile:hover { border-color: var(--primary) }
 .alphabet > li { position: relative; display: block; padding: 0; border: 1px solid var(--paper-edge); border-bottom-width: 3px; border-radius: var(--radius); background: var(--paper) }
 /* This is the handle that a letter is dragged by. */
 .alphabet > li > button:not(.chart-letter) { position: absolute; inset: 0 auto auto 0; opacity: .5 }
-.chart-letter { display: grid; justify-items: center; gap: 0; width: 100%; padding: .4rem .4rem .5rem }
-.chart-letter b { font: 2rem/1.3 var(--font-local) }
+.chart-letter { display: grid; justify-items: center; gap: 0; width: 100%; padding: .9rem .25rem .5rem }
+.chart-letter b { font: 1.8rem/1.3 var(--font-local); overflow-wrap: anywhere }
 .chart-letter small { font-size: .75rem }
 .chart-letter small:not(.warning) { color: var(--muted-foreground) }
 

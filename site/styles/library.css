@@ -1,6 +1,6 @@
 /* The library's shelves, and a book that's open. */
 
-.flow > header > input[type=search] { width: min(16rem, 55vw) }
+.book-search { flex: none; width: min(18rem, 56vw) }
 
 .blackboard { display: grid; gap: 1rem; padding: 1.25rem 1.5rem; border: 5px solid light-dark(#b98d55, #5c4527); border-radius: 14px; background: #1f4035 }
 .blackboard .stepper > span { color: white; font-size: 1.2rem }
@@ -11,7 +11,7 @@
 .known .tiles { max-height: 9rem; overflow-y: auto }
 .known .new .tile { min-width: 3.4rem; font-size: 1.9rem }
 
-.shelf { display: grid; grid-template-columns: repeat(auto-fill, minmax(min(11rem, 40vw), 1fr)); gap: 1.75rem 1.25rem; padding: 0; list-style: none }
+.shelf { display: grid; grid-template-columns: repeat(auto-fill, minmax(min(10rem, 40vw), 1fr)); gap: 1.75rem 1.25rem; padding: 0; list-style: none }
 .shelf li { display: grid; grid-template-columns: minmax(0, 1fr); align-content: start; gap: .35rem; margin: 0; --gap: .3rem }
 .shelf a { margin-bottom: .25rem; border-radius: 12px; text-decoration: none }
 .shelf small { color: var(--muted-foreground) }
@@ -31,7 +31,7 @@
 
 .book-heading .cover { width: 4.25rem }
 .book-heading .cover > svg { width: 2.6rem; height: 2.6rem }
-.book-heading hgroup { flex: 1 1 12rem }
+.book-heading hgroup { flex: 1 1 12rem; margin-inline-start: .5rem }
 .book-heading h1 { font-family: var(--font-local); font-weight: 500; overflow-wrap: anywhere }
 
 .pages { display: grid; gap: .75rem; margin: 0; padding: 0; list-style: none; counter-reset: leaf }

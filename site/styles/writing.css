@@ -6,10 +6,17 @@ mark.never { background: var(--never); box-shadow: none; text-decoration: underl
 .editor { max-width: none }
 
 /* A refusal goes above the story, near the buttons that led to it. */
-.editor > .form-error { order: -1 }
+.editor > .form-error { order: -1; max-width: none }
+
+/* On a phone the check comes straight after the story, and elsewhere it's beside all the fields. */
+@media (width >= 60rem) {
+  .editor .with-aside { grid-template-rows: auto 1fr; row-gap: 1.25rem }
+  .editor aside { grid-area: 1 / 2 / 3 }
+}
 
 .notice { display: flex; flex-wrap: wrap; align-items: center; gap: .5rem 1rem; padding: .65rem 1rem; border-radius: var(--radius); background: var(--whole) }
 .notice.attention { background: color-mix(in srgb, var(--later) 55%, transparent) }
+.notice button { background: var(--background) }
 .notice p { flex: 1 1 18rem; max-width: none; margin: 0; white-space: pre-line; overflow-wrap: anywhere }
 
 .keys { max-height: 8rem; overflow-y: auto }
@@ -65,4 +72,5 @@ mark.never { background: var(--never); box-shadow: none; text-decoration: underl
   .writing-paper { padding-inline: 1rem }
   .story-title { font-size: 1.5rem }
   .story-text { font-size: 1.2rem }
+  .highlighter.story-text > div { min-height: 8rem }
 }
