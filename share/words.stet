@@ -20,7 +20,8 @@ pub data Passage { words: List<Word>, ending: Text }
 
 pub fn find(order: Order, text: Str) -> Passage {
   all = characters.split(text)
-  pieces = splitting.split(order, all.map(character => character.plain))
+  alphabet = Order { items: order.of_kind(:letter) }  // This is far shorter to search.
+  pieces = splitting.split(alphabet, all.map(character => character.plain))
   var words = List<Word>(), gap = ""
   for i, piece in pieces {
     letter = letter_of(all, piece)
@@ -33,8 +34,8 @@ pub fn find(order: Order, text: Str) -> Passage {
     }
   }
 
-  lessons = Map.of(order.of_kind(:word), item => (item.text(), item.lesson))
-  for edit word in words { word.whole_in = lessons.get(word.plain()) else none }
+  lessons = whole_word_lessons(order)
+  for edit word in words { word.whole_in = lessons.get(word.plain()) }
 
   Passage { words, ending: gap }
 }
@@ -42,6 +43,15 @@ pub fn find(order: Order, text: Str) -> Passage {
 // Children read the title too.
 pub fn of_story(order: Order, title: Str, text: Str) -> List<Word> {
   find(order, title).words + find(order, text).words
+}
+
+fn whole_word_lessons(order: Order) -> Map<Text, Lesson> {
+  var lessons = Map<Text, Lesson>()
+  for item in order.items {
+    if item.kind is :word and item.lesson is some(lesson) { lessons[item.text()] = lesson }
+  }
+
+  lessons
 }
 
 fn letter_of(all: [Character], piece: Piece) -> Letter {

@@ -59,6 +59,12 @@ pub fn waiting_submission(db: State, _: Staff, id: Str) -> (Text, Submission)? {
 
 // ## Books
 
+// A book and its latest edition, if everyone may read that.
+pub fn in_library(db: State, id: Str) -> (Book, Edition)? {
+  book = try db.books.get(id)
+  if book.is_withdrawn() { none } else { (book, try db.latest_edition(id)) }
+}
+
 // The numbers of the editions that the user may read, oldest first.
 pub fn edition_numbers(user: User, book: Book) -> List<Int> {
   List.filled_by(book.latest, i => i + 1).filter(number => may_read(user, book, number))

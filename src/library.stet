@@ -40,15 +40,10 @@ fn lesson_today(db: State, edition: Edition) -> Lesson? {
   if edition.order == db.order { edition.lesson } else { edition.story.earliest_lesson(db.order) }
 }
 
-// This is none for a withdrawn book, even for the committee.
-fn in_library(db: State, user: User, id: Str) -> (Book, Edition)? {
-  (book, latest) = try access.edition(db, user, id, none)
-  if book.is_withdrawn() { none } else { (book, latest) }
-}
-
-export query books(user: User, db: State) -> List<ListedBook> {
+// This doesn't read the user, so after a change it runs once for all the pages that are open.
+export query books(_: User, db: State) -> List<ListedBook> {
   db.books.all().keys().filter_map(id => {
-    (book, latest) = try in_library(db, user, id)
+    (book, latest) = try access.in_library(db, id)
     some(ListedBook(db, id, book, latest))
   })
 }
@@ -92,10 +87,10 @@ pub data KnownWord { key text: Text, lesson: Lesson }
 
 // The words in the library's books, each with its earliest lesson in today's order. The latest
 // lessons come first.
-export query vocabulary(user: User, db: State) -> List<KnownWord> {
+export query vocabulary(_: User, db: State) -> List<KnownWord> {
   var lessons = Map<Text, Lesson>()
   for id in db.books.all().keys() {
-    (_, latest) = in_library(db, user, id) else continue
+    (_, latest) = access.in_library(db, id) else continue
     for word in latest.story.words(db.order) {
       if reading.word_lesson(word) is some(lesson) { lessons[word.plain()] = lesson }
     }
