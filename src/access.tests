@@ -5,7 +5,7 @@ import ../share/story { Title }
 import ./account { joined, signed_in }
 import ./main { play }
 import ./people { invited }
-import ./review { approve }
+import ./review { approve, seen_proposal }
 import ./drafts { new_text, submit, write }
 import ./lessons
 
@@ -53,6 +53,21 @@ test "nobody else can tell what's in a draft, even if an earlier copy was sent" 
   })
 }
 
+test "a teacher can't tell what's in a story that's waiting for the committee" with scenarios {
+  set_time_limit(5m)
+  two_worlds.run(play_with_alphabet, worlds => {
+    ((maria, _), ruth) = (invited("maria", :author), joined("ruth"))
+    id = write(maria, "Mama", "")
+    sending = ["Papa.", "Pik i kam."].map(text => Server.drafts.send(id, new_text(maria, id, text)))
+    _ = worlds.secretly_either(
+      owner: maria,
+      outsiders: [ruth, anonymous()],
+      () => maria.post_call(sending[0]),
+      () => maria.post_call(sending[1]),
+    )
+  })
+}
+
 fn play_with_alphabet(scene: fn()) {
   play(() => {
     alphabet = "a b c d e f g h i j k l m n o p q r s t u v w x y z"
@@ -67,8 +82,11 @@ fn work_on_a_story(author: TestClient, title: Title) {
   submit(author, id, "{title} i go.")
   author.send(Server.drafts.take_back(id))
   submit(author, id, "{title} i kam.")
-  approve(signed_in("admin"), id)
+  admin = signed_in("admin")
+  approve(admin, id)
   submit(author, id, "{title} i slip.")
+  admin.send(Server.review.send_back(seen_proposal(admin, id), "Say more."))
+  submit(author, id, "{title} i kirap.")
 }
 
 // This is called for each of two authors, on one server.
@@ -87,7 +105,10 @@ fn set_up_users(name: Str) -> Customer {
       "/_calls/shelf/*",
       "/_calls/lessons/* except /_calls/lessons/order",
     ],
-    refused: [(signed_out, "/_calls/account/me")],
+    refused: [
+      (signed_out, "/_calls/account/me /_calls/library/* /_calls/lessons/*"),
+      (joined("teacher-{name}"), "/_calls/drafts/*"),
+    ],
     leavers: [(leaver, admin.new_call(Server.people.set_disabled(leaver_id, true)))],
   }
 }

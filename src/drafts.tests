@@ -3,6 +3,7 @@ import server/scenarios { TestClient, anonymous, wait }
 import ./account { signed_in }
 import ./lessons { reschedule }
 import ./main { play }
+import ./people { invited }
 import ./review { approve, seen_proposal }
 import ./sample { Project, project }
 
@@ -64,6 +65,18 @@ test "a screen that's out of date can't overwrite or delete newer writing" {
     expect maria.send(Server.drafts.save(id, stale_edit)) fails e and e.code == "changed_elsewhere"
     expect maria.send(Server.drafts.delete(id, stale)) fails e and e.code == "changed_elsewhere"
     expect writing_of(maria, id).story.text == "Papa."
+  })
+}
+
+test "an author who is made a teacher loses their drafts until they're an author again" {
+  play(() => {
+    (admin, (maria, maria_id)) = (signed_in("admin"), invited("maria", :author))
+    id = write(maria, "Mama", "Mama.")
+    saving = Server.drafts.save(id, new_text(maria, id, "Papa."))
+    admin.send(Server.people.set_role(maria_id, :teacher))
+    expect maria.send(saving) fails e and e.kind is :forbidden
+    admin.send(Server.people.set_role(maria_id, :author))
+    expect writing_of(maria, id).story.text == "Mama."
   })
 }
 
@@ -208,5 +221,37 @@ test "an author is shown which lessons need a book, and words to write one with"
     expect tab.texts(css(".word-bank li")) == ["i", "mi", "na", "papa", "mama"]
     tab.click("Next lesson")
     expect tab.texts(css(".word-bank .new")) == ["kam", "pik"]
+  })
+}
+
+test "an edit from another device isn't overwritten until the author says so" with test_tabs {
+  play(() => {
+    maria = project().maria
+    id = write(maria, "Mama", "Mama.")
+    tab = maria.open_tab("/stories/{id}")
+    tab.type("Story", "Mi.")
+    rewrite(maria, id, "Papa.")
+    tab.click("Save")
+    expect writing_of(maria, id).story.text == "Papa."
+    tab.click("Keep mine")
+    tab.click("Save")
+    expect writing_of(maria, id).story.text == "Mi."
+  })
+}
+
+test "the longest story is highlighted to its end, and a longer one is refused" with test_tabs {
+  set_time_limit(2m)
+  play(() => {
+    maria = project().maria
+    tab = maria.open_tab("/stories/{write(maria, "Mama", "", target: 6)}")
+    tab.resize(390, 800)
+    tab.paste("Story", "Mama i go singsing. ".repeat(250))
+    expect tab.count(css(".highlighter mark")) == 500
+    expect tab.bounding_box(css(".story-text > div")) == tab.bounding_box("Story")
+    tab.click("Save")
+    expect tab.is_visible("Saved")
+    tab.press_in("Story", "a")
+    tab.click("Save")
+    expect tab.is_visible("Keep this to 5,000 characters.")
   })
 }

@@ -3,7 +3,7 @@ import icons { Icon }
 import ../../share/order { Lesson, max_lesson }
 import ../../share/reading
 import ../../share/words { Word }
-import ./marked_text { MarkedLetter }
+import ./marked_text { Mark }
 
 pub view Verdict(words: [Word], target: Lesson) {
   live earliest = reading.earliest_lesson(words)
@@ -46,7 +46,13 @@ pub view HardWords(words: [Word], lesson: Lesson) {
           <li>
             <span class="split-word local" translate="no">
               for i, letter in word.letters key i {
-                <span><MarkedLetter word={word} letter={letter} lesson={lesson}/></span>
+                <span>
+                  if reading.is_obstacle(word, letter, lesson) {
+                    <Mark letter={letter}/>
+                  } else {
+                    {letter.written}
+                  }
+                </span>
               }
             </span>
             <small>{reasons(word, lesson).join(" · ")}</small>
