@@ -40,3 +40,11 @@ Each role can also do all that the ones above it in this table can.
 - Spaces and punctuation separate words, unless they're part of a letter, as the colon of a: may be. A hyphen separates words too.
 - Every kind of apostrophe is the same character. If it's a letter, it's never taken for a quotation mark. If it isn't, one in the middle of a word is reported as outside the alphabet.
 - A digit, a symbol or any other character outside the alphabet can only be read in a whole word that's taught.
+- A blank line in a story starts a new page. Its translation is for teachers, and isn't checked.
+- The lesson that an author is writing for only decides what's highlighted. A story can be sent if it has some words and fits any lesson.
+- An author can go on editing after they send a story. Sending it again replaces the committee's copy, and clears its note.
+- Deleting a draft also takes back what was sent. Its book stays, but can no longer be corrected.
+- The library lists each book's latest edition, which links to the earlier ones. Withdrawing a book hides all its editions so far, and putting it back brings back only the latest. Publishing a correction returns a withdrawn book to the library too.
+- Inserting or removing a lesson renumbers the teaching order alone. Books, drafts and classes keep their numbers.
+- An author who is made a teacher can't open their drafts, which are kept for them. What they've already sent can still be published.
+- There can be 200 lessons, and 600 letters and whole words in all. A letter can have 6 characters, a whole word 40, a title 80 and a story 5,000.
