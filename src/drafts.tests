@@ -205,6 +205,10 @@ test "an author sends what they've typed, and follows it until it's published" w
     approve(kila, id)
     wait(15s)
     expect tab.texts(css(".story-list .badge")) == ["Published", "Earliest lesson: 6"]
+    rewrite(maria, id, "Mi ran.")
+    wait(15s)
+    expect tab.texts(css(".story-list .badge"))
+      == ["Published", "Changes not sent", "Earliest lesson: 8"]
   })
 }
 

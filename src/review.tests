@@ -122,6 +122,7 @@ test "a story is published once, even if the server crashes or its disk fails" {
 // ## Through the page
 
 test "the committee publishes one story and returns another" with test_tabs {
+  set_time_limit(2m)
   play(() => {
     team = project()
     (_, pik) = (team.sent("Mama", "Mama i singsing."), team.sent("Pik", "Pik."))
@@ -171,6 +172,7 @@ test "a waiting story that fits no lesson any more shows why" with test_tabs {
     id = team.sent("Mama", "Mama i go.")
     reschedule(team.kila, "g", none)
     tab = team.kila.open_tab("/review/{id}")
+    expect tab.texts(css(".pages li")) == ["Mama i go."]
     expect tab.texts(css(".pages mark")) == ["g"] and tab.count(css("button.primary")) == 0
     team.maria.send(Server.drafts.take_back(id))
     wait(15s)

@@ -103,3 +103,16 @@ test "a book that's withdrawn leaves a teacher's screen, and can be put back" wi
     expect teacher.is_visible("Lesson 4 · by Maria")
   })
 }
+
+test "the committee and the author both see that a book has been withdrawn" with test_tabs {
+  play(() => {
+    team = project()
+    id = team.published("Pik", "Pik i kam.")
+    team.kila.send(Server.shelf.withdraw(seen_version(team.kila, id)))
+    expect team.kila.open_tab("/review").texts(css("tbody .badge")) == ["Withdrawn"]
+    tab = team.maria.open_tab("/stories")
+    expect tab.texts(css(".story-list .badge")) == ["Withdrawn", "Earliest lesson: 4"]
+    tab.click("Pik")
+    expect tab.is_visible("The committee has withdrawn this book from the library.")
+  })
+}
