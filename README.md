@@ -22,7 +22,7 @@ Open http://127.0.0.1:8081 and sign in as that admin. Add the alphabet under Les
 ## What's proved, and what's only tested
 | Proved | Only tested |
 |-|-|
-| Splitting covers every character, and always takes the longest letter that's written there, with that letter's own lesson. So a letter of two characters is never read as its first alone. | Turning typed text into those characters, whatever its capitals, accents and apostrophes. Grouping letters into words, and looking up whole words. |
+| Splitting covers every character, and always takes the longest letter that's written there, with that letter's own lesson. So a letter of two characters is never read as its first alone. | Turning typed text into those characters, whatever its capitals, accents and apostrophes. Giving the splitter the whole alphabet, gathering the words of the title and the text, and looking up whole words. |
 | Given a story's words, its earliest lesson is exactly the first by which children can read them all. A word has a letter to highlight exactly when they can't read it. | Which of its letters are highlighted, and all that the page draws. |
 | No change edits or removes a published edition, which holds its text, its teaching order and its lesson. No book is deleted or goes back to an earlier edition. | That the library shows that edition, and hides a withdrawn one. |
 | A new edition has the teaching order that's in force, and the earliest lesson that the check above finds. Its story is one that its author sent, or that of the book's last edition. | That publishing succeeds, and is refused if the screen was out of date. |
