@@ -7,8 +7,13 @@ pub data Character { written: Text, plain: Text }
 pub const apostrophe = "'"
 
 pub fn split(text: Str) -> List<Character> {
+  // Nothing that was typed is lost.
+  claim result.flat_map(character => character.written.bytes) == text.bytes
+
   var clusters = List<Text>()
   for c in text.chars {
+    invariant clusters.flat_map(cluster => cluster.bytes) + _rest.bytes == text.bytes
+
     if clusters.is_empty() or not joins_previous(c) { clusters.push("") }
     clusters[clusters.size - 1].push_char(c)
   }
@@ -41,8 +46,8 @@ fn plain_form(written: Str) -> Text {
 // Many alphabets write a glottal stop with an apostrophe, and keyboards disagree about which.
 fn is_apostrophe(c: Char) -> Bool { c is '\'' | '‘' | '’' | 'ʻ' | 'ʼ' | 'Ꞌ' | 'ꞌ' }
 
-pub fn Character.is_space_or_punctuation(self) -> Bool {
-  for c in @written.chars {
+pub fn is_space_or_punctuation(written: Str) -> Bool {
+  for c in written.chars {
     if not (c.is_space() or is_punctuation(c) or unicode.is_default_ignorable(c)) { return false }
   }
 

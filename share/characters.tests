@@ -15,8 +15,8 @@ test "invisible characters are ignored" {
 }
 
 test "digits and symbols aren't punctuation" {
-  expect split(" \n.,“”-?\u{a0}").all(character => character.is_space_or_punctuation())
-  expect not split("a3&$ꞌ🐖").any(character => character.is_space_or_punctuation())
+  expect split(" \n.,“”-?\u{a0}").all(it => is_space_or_punctuation(it.written))
+  expect not split("a3&$ꞌ🐖").any(it => is_space_or_punctuation(it.written))
 }
 
 test "nothing that was typed is lost" (text: Text) {

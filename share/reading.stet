@@ -1,6 +1,7 @@
 // What children can read by each lesson.
+import ./letters { Letter }
 import ./order { Lesson }
-import ./words { Letter, Word }
+import ./words { Word }
 
 pub fn is_taught(letter: Letter, lesson: Lesson) -> Bool {
   letter.standing is :taught_in(taught) and taught <= lesson

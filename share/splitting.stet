@@ -16,9 +16,10 @@ pub fn split(order: Order, characters: [Text]) -> List<Piece> {
 
   claim every piece in result { is_longest_letter(order, characters, piece) }
 
+  alphabet = Order { items: order.of_kind(:letter) }  // This is far shorter to search.
   var pieces = List<Piece>(), start: Size = 0
   while start < characters.size {
-    piece = piece_at(order, characters, start)
+    piece = piece_at(alphabet, characters, start)
     start = piece.end
     pieces.push(piece)
   }

@@ -1,11 +1,8 @@
 // Finds the words of a text. What counts as a word depends on the alphabet, since a letter may be
 // written with punctuation, so the text is split into letters first.
-import ./characters { Character, apostrophe }
+import ./characters { apostrophe }
+import ./letters { Letter }
 import ./order { Lesson, Order }
-import ./splitting { Piece, Standing }
-
-// A letter where it's used, or a character that the alphabet lacks.
-pub data Letter { written: Text, plain: Text, standing: Standing }
 
 // `before` has the spaces and punctuation since the last word. `whole_in` is the lesson that
 // teaches this as a whole word, if one does.
@@ -19,15 +16,13 @@ pub fn Word.plain(self) -> Text { @letters.map(letter => letter.plain).join("") 
 pub data Passage { words: List<Word>, ending: Text }
 
 pub fn find(order: Order, text: Str) -> Passage {
-  all = characters.split(text)
-  alphabet = Order { items: order.of_kind(:letter) }  // This is far shorter to search.
-  pieces = splitting.split(alphabet, all.map(character => character.plain))
+  all = letters.split(order, text)
+  is_read = List.filled_by(all.size, i => not is_gap(all[i]) or is_inner_apostrophe(all, i))
   var words = List<Word>(), gap = ""
-  for i, piece in pieces {
-    letter = letter_of(all, piece)
-    if is_gap(all, piece) and not (letter.plain == apostrophe and is_inside_word(all, pieces, i)) {
+  for i, letter in take all {
+    if not is_read[i] {
       gap.add(letter.written)
-    } else if gap.is_empty() and not words.is_empty() {
+    } else if i > 0 and is_read[i - 1] {
       words[words.size - 1].letters.push(letter)
     } else {
       words.push(Word { before: replace(edit gap, ""), letters: [letter] })
@@ -54,20 +49,14 @@ fn whole_word_lessons(order: Order) -> Map<Text, Lesson> {
   lessons
 }
 
-fn letter_of(all: [Character], piece: Piece) -> Letter {
-  own = all[piece.start..piece.end]
-  Letter {
-    written: own.map(character => character.written).join(""),
-    plain: own.map(character => character.plain).join(""),
-    standing: piece.standing,
-  }
-}
-
-fn is_gap(all: [Character], piece: Piece) -> Bool {
-  piece.standing is :not_in_alphabet and all[piece.start].is_space_or_punctuation()
+fn is_gap(letter: Letter) -> Bool {
+  letter.standing is :not_in_alphabet and characters.is_space_or_punctuation(letter.written)
 }
 
 // An apostrophe with a letter on each side can't be a quotation mark, so children have to read it.
-fn is_inside_word(all: [Character], pieces: [Piece], i: Int) -> Bool {
-  0 < i < pieces.size - 1 and not is_gap(all, pieces[i - 1]) and not is_gap(all, pieces[i + 1])
+fn is_inner_apostrophe(all: [Letter], i: Int) -> Bool {
+  all[i].plain == apostrophe
+    and 0 < i < all.size - 1
+    and not is_gap(all[i - 1])
+    and not is_gap(all[i + 1])
 }

@@ -1,7 +1,8 @@
 // Text in which the letters that children haven't been taught are highlighted.
+import ../../share/letters { Letter }
 import ../../share/order { Lesson, Order }
 import ../../share/reading
-import ../../share/words { Letter, Passage }
+import ../../share/words { Passage }
 
 pub view MarkedText(text: Str, order: Order, lesson: Lesson) {
   live runs = runs_of(words.find(order, text), lesson)
