@@ -22,3 +22,16 @@ test "digits and symbols aren't punctuation" {
 test "nothing that was typed is lost" (text: Text) {
   expect split(text).map(character => character.written).join("") == text
 }
+
+// The proofs about words take this function's word for what children needn't read.
+test "nothing in Unicode that's a visible letter, accent or digit is skipped as punctuation" {
+  for code in 0..0x20000 {
+    c = Char.of(code) else continue
+    if unicode.is_default_ignorable(c) { continue }
+    if unicode.is_letter(c) or unicode.is_digit(c) or unicode.mark_category(c) is not none {
+      expect not is_space_or_punctuation("{c}") and not is_space_or_punctuation(".{c}")
+    }
+  }
+
+  expect not is_space_or_punctuation(each("&", "%", "@", "#", "+", "$"))
+}

@@ -32,3 +32,8 @@ test "the words and what's between them are the whole text" (text: Text) {
   passage = find(sketch("a:1 n:1 ng:2 ':3"), text)
   expect passage.words.map(word => word.before + word.written()).join("") + passage.ending == text
 }
+
+test "each whole word has its own lesson, and not another's or a letter's" {
+  found = find(sketch("a:1 n:2", words: "na:3 an:5 nan n:7"), "an nan na a n")
+  expect found.words.map(word => word.whole_in) == [some(5), none, some(3), none, some(7)]
+}
