@@ -1,6 +1,6 @@
 // What children can read by each lesson.
 import ./letters { Letter }
-import ./order { Lesson }
+import ./order { Lesson, Order }
 import ./words { Word }
 
 pub fn is_taught(letter: Letter, lesson: Lesson) -> Bool {
@@ -66,11 +66,79 @@ pub fn earliest_lesson(words: [Word]) -> Lesson? {
 // ## What's proved
 // These share nothing with the code above, so that one slip can't change both.
 
-spec fn has_come(first: Lesson?, lesson: Lesson) -> Bool {
+pub spec fn has_come(first: Lesson?, lesson: Lesson) -> Bool {
   first is some(number) and number <= lesson
 }
 
 spec fn can_read(word: Word, lesson: Lesson) -> Bool {
   has_come(word.whole_in, lesson)
     or (every letter in word.letters { letter.standing is :taught_in(number) and number <= lesson })
+}
+
+// This speaks only of the teaching order and the text's letters, and not of the words that were
+// found.
+pub spec fn can_read_text(order: Order, text: Str, lesson: Lesson) -> Bool {
+  opaque
+  all = letters.split(order, text)
+  every start in 0..all.size {
+    every end in 0..=all.size {
+      if words.is_word(all, start, end) { can_read_letters(order, all[start..end], lesson) }
+    }
+  }
+}
+
+spec fn can_read_letters(order: Order, word: [Letter], lesson: Lesson) -> Bool {
+  words.is_taught_whole(order, words.spelled(word), lesson)
+    or (every letter in word { letter.standing is :taught_in(number) and number <= lesson })
+}
+
+// Any letter that hasn't been taught by then is inside a whole word that has.
+pub spec fn has_no_untaught_letter(order: Order, text: Str, lesson: Lesson) -> Bool {
+  opaque
+  all = letters.split(order, text)
+  every i in 0..all.size {
+    if all[i].standing is :has_no_lesson
+        or (all[i].standing is :taught_in(number) and number > lesson) {
+      any start in 0..=i {
+        any end in i + 1..=all.size { is_whole_word(order, all, start, end, lesson) }
+      }
+    }
+  }
+}
+
+spec fn is_whole_word(order: Order, all: [Letter], start: Int, end: Int, lesson: Lesson) -> Bool {
+  0 <= start <= end <= all.size
+    and words.is_taught_whole(order, words.spelled(all[start..end]), lesson)
+}
+
+spec fn is_decided_by(order: Order, text: Str, found: [Word]) -> Bool {
+  every lesson: Lesson {
+    if every word in found { can_read(word, lesson) } {
+      can_read_text(order, text, lesson) and has_no_untaught_letter(order, text, lesson)
+    } else {
+      not can_read_text(order, text, lesson)
+    }
+  }
+}
+
+// This joins what's proved of finding the words to what's proved of reading them.
+pub proof fn found_words_decide(order: Order, text: Str) {
+  claim is_decided_by(order, text, words.find(order, text).words)
+
+  if letters.split(order, text) returns _ {
+    right_words_decide(order, text, words.find(order, text).words)
+  }
+}
+
+proof fn right_words_decide(order: Order, text: Str, found: [Word]) {
+  require words.are_the_words(found, letters.split(order, text))
+  require every word in found { words.has_its_own_lesson(order, word) }
+  claim is_decided_by(order, text, found)
+
+  all = letters.split(order, text)
+  prove every lesson: Lesson {
+    every word in found {
+      is_whole_word(order, all, word.start, word.end(), lesson) == has_come(word.whole_in, lesson)
+    }
+  }
 }

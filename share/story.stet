@@ -1,6 +1,6 @@
 // A story, as it's drafted, sent and published.
 import ./order { Lesson, Order }
-import ./reading
+import ./reading { can_read_text, has_come, has_no_untaught_letter }
 import ./words { Word }
 
 pub type Title = Text
@@ -36,6 +36,19 @@ pub data Story { title: Title, text: Prose = "", translation: Prose = "", pictur
 pub fn Story.words(self, order: Order) -> List<Word> { words.of_story(order, @title, @text) }
 
 pub fn Story.earliest_lesson(self, order: Order) -> Lesson? {
+  // It's the first by which children can read every word of the title and the text.
+  claim every lesson: Lesson {
+    has_come(result, lesson)
+      == (can_read_text(order, @title, lesson) and can_read_text(order, @text, lesson))
+  }
+
+  // Wherever the words begin and end, no child has to sound out a letter before it's taught.
+  claim if result is some(lesson) {
+    has_no_untaught_letter(order, @title, lesson) and has_no_untaught_letter(order, @text, lesson)
+  }
+
+  proof reading.found_words_decide(order, @title)
+  proof reading.found_words_decide(order, @text)
   reading.earliest_lesson(@words(order))
 }
 

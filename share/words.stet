@@ -145,6 +145,11 @@ pub spec fn are_the_words(words: [Word], all: [Letter]) -> Bool {
         }
       }
     })
+    and (every i in 0..all.size {
+      if must_be_read(all, i) {
+        any word in words { word.start <= i < word.end() }
+      }
+    })
     and (every k in 1..words.size { words[k - 1].start < words[k].start })
 }
 
