@@ -13,6 +13,8 @@ pub fn is_taught_whole(word: Word, lesson: Lesson) -> Bool {
 
 // Whether this letter of the word stops children from reading it, and so is highlighted.
 pub fn is_obstacle(word: Word, letter: Letter, lesson: Lesson) -> Bool {
+  claim result == needs_highlight(word, letter, lesson)
+
   not is_taught_whole(word, lesson) and not is_taught(letter, lesson)
 }
 
@@ -73,6 +75,14 @@ pub spec fn has_come(first: Lesson?, lesson: Lesson) -> Bool {
 spec fn can_read(word: Word, lesson: Lesson) -> Bool {
   has_come(word.whole_in, lesson)
     or (every letter in word.letters { letter.standing is :taught_in(number) and number <= lesson })
+}
+
+// The letter hasn't been taught, and nor has its whole word.
+pub spec fn needs_highlight(word: Word, letter: Letter, lesson: Lesson) -> Bool {
+  not has_come(word.whole_in, lesson) and match letter.standing {
+    :taught_in(number) => number > lesson
+    :has_no_lesson | :not_in_alphabet => true
+  }
 }
 
 // This speaks only of the teaching order and the text's letters, and not of the words that were
