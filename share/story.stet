@@ -54,17 +54,40 @@ pub fn Story.earliest_lesson(self, order: Order) -> Lesson? {
 
 // A blank line starts a new page.
 pub fn Story.pages(self) -> List<Text> {
+  // The pages have each line that isn't blank, whole and in order, and nothing else.
+  claim with_line_ends(result) == with_line_ends(@text.lines().filter(line => not line.is_blank()))
+  claim result.size == range_list(0, @text.lines().size).count(i => starts_a_page(@text.lines(), i))
+
   var pages = List<Text>(), is_new_page = true
-  for line in @text.lines() {
+  lines = @text.lines()
+  for i, line in lines {
+    invariant with_line_ends(pages) == with_line_ends(lines[..i].filter(it => not it.is_blank()))
+    invariant is_new_page == (i == 0 or lines[i - 1].is_blank())
+    invariant pages.size == range_list(0, i).count(k => starts_a_page(lines, k))
+
     if line.is_blank() {
       is_new_page = true
     } else if is_new_page {
+      spec earlier = pages
       pages.push(line)
+      prove with_line_ends(pages) == with_line_ends(earlier) + line + "\n"
       is_new_page = false
     } else {
+      spec earlier = pages
       pages[pages.size - 1].add("\n{line}")
+      prove with_line_ends(earlier)
+        == with_line_ends(earlier[..pages.size - 1]) + earlier[pages.size - 1] + "\n"
+      prove with_line_ends(pages) == with_line_ends(earlier) + line + "\n"
     }
   }
 
   pages
+}
+
+// ## What's proved
+
+spec fn with_line_ends(lines: [[u8]]) -> [u8] { lines.flat_map(line => line + "\n") }
+
+spec fn starts_a_page(lines: [Str], i: Int) -> Bool {
+  0 <= i < lines.size and not lines[i].is_blank() and (i == 0 or lines[i - 1].is_blank())
 }

@@ -37,6 +37,33 @@ test "blank lines separate the pages" {
   expect Story { title: "a" }.pages().is_empty()
 }
 
+// Whatever could change its meaning at the start or the end of a page.
+table Key         | typed: Str {
+  a               | "a"
+  n               | "n"
+  g               | "g"
+  quote           | "’"
+  space           | " "
+  line_end        | "\n"
+  page_end        | "\n\n"
+  carriage_return | "\r"
+  accent          | "\u{301}"
+  invisible       | "\u{200b}"
+  byte_order_mark | "\u{feff}"
+}
+
+fn lessons_by_word(order: Order, text: Str) -> List<(Text, Lesson?)> {
+  words.find(order, text).words.map(word => (word.plain(), reading.word_lesson(word)))
+}
+
+test "the words on the pages are the words that were checked" (keys: List<Key>) {
+  order = sketch("a:1 n:2 g:3 ng:4 á:5 ń:6 ǵ:7 \u{301}:8", words: "a'a:9 ang:2")
+  story = Story { title: "a", text: keys.map(key => Text(key.typed)).join("") }
+  if story.earliest_lesson(order) is none { return }  // It can't be published.
+  expect story.pages().flat_map(page => lessons_by_word(order, page))
+    == lessons_by_word(order, story.text)
+}
+
 // ## A plain model, which works on bytes and tries each lesson in turn
 
 type Sound = a | n | g | aa | ng | ngg | gn
