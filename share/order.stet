@@ -34,6 +34,27 @@ pub fn Order.position(self, kind: Kind, text: Str) -> Size? {
   @items.find_where(item => item.kind == kind and item.text() == text)
 }
 
+// A letter and a whole word may be spelled the same.
+pub fn Order.lists_each_once(self) -> Bool {
+  claim result == has_no_repeats(@items)
+
+  var positions = Map<(Kind, Text), Size>()
+  for i, item in @items {
+    invariant has_no_repeats(@items[..i])
+    invariant every name, at in positions {
+      at < i and name.0 == @items[at].kind and name.1 == @items[at].spelling.join("")
+    }
+
+    invariant every earlier in @items[..i] {
+      positions.has((earlier.kind, earlier.spelling.join("")))
+    }
+
+    if positions.put((item.kind, item.text()), i) is not none { return false }
+  }
+
+  true
+}
+
 // The letters come first, and then the whole words.
 pub fn Order.taught_in(self, lesson: Lesson?) -> List<Item> {
   @items.filter(item => item.lesson == lesson).sorted_by(item => Int(item.kind))
@@ -46,3 +67,15 @@ pub fn Order.taught_by(self, lesson: Lesson) -> List<Item> {
 
 // This is 0 while nothing has a lesson.
 pub fn Order.last_lesson(self) -> Int { @items.map(item => item.lesson else 0).max() else 0 }
+
+// ## What's proved
+
+pub spec fn are_alike(a: Item, b: Item) -> Bool {
+  a.kind == b.kind and a.spelling.join("") == b.spelling.join("")
+}
+
+pub spec fn has_no_repeats(items: [Item]) -> Bool {
+  every j in 0..items.size {
+    every i in 0..j { not are_alike(items[i], items[j]) }
+  }
+}

@@ -3,7 +3,7 @@ import calls { Seen }
 import unicode
 import server/backend { Staff, User }
 import ../share/characters
-import ../share/order { Item, Kind, Lesson, Order, Spelling, max_lesson }
+import ../share/order { Item, Kind, Lesson, Order, Spelling, has_no_repeats, max_lesson }
 import ../share/words
 import ./state { State }
 
@@ -23,6 +23,8 @@ export mutation add(_: Staff, edit db: State, kind: Kind, text: Text, lesson: Le
 }
 
 fn with_added(take current: Order, kind: Kind, text: Str, lesson: Lesson?) -> Order {
+  claim if succeeds and has_no_repeats(current.items) { has_no_repeats(result.items) }
+
   size_before = current.items.size
   for written in unicode.split_where(text, c => c.is_space() or c == ',') {
     spelling = Spelling.of(characters.spelling_of(written)) else continue

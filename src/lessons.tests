@@ -95,6 +95,17 @@ test "two members who insert the same lesson at once insert it once" {
   })
 }
 
+test "two members who add the same letter at once add it once" {
+  play(() => {
+    members = [signed_in("admin"), invited("kila", :committee).0]
+    adding = [Server.lessons.add(:letter, "ä", 1), Server.lessons.add(:letter, "A\u{308}", 2)]
+    replies = simulate(only: [], () => tasks.map_index(2, i => members[i].post_call(adding[i])))
+    expect replies.map(reply => reply.status()).sorted() == [200, 400]
+    expect members[0].send(Server.lessons.order())
+      == sketch(if replies[0].status() == 200 { "ä:1" } else { "ä:2" })
+  })
+}
+
 // ## Through the page
 
 fn cards_in(tab: BrowserTab, lesson: Int) -> List<Text> {

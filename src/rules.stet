@@ -1,4 +1,5 @@
-// The longer tests in `State.rules`. Each is about one change, from `before` to `after`.
+// The longer tests in `State.rules` and `State.invariants`. Each is about one change, from `before`
+// to `after`.
 part of state
 
 fn is_author(tx: saved_state.Tx) -> Bool { tx.role >= Role.author.rank() }
@@ -57,4 +58,11 @@ fn publishes_only_what_was_sent(before: State, after: State) -> Bool {
     sent = stored.read(private_rows.read_as(author_id)) else return false
     sent.note is none and sent.story == story
   })
+}
+
+// If one were listed twice, the splitter would use the last and the committee would edit the first.
+// A proof starts from any order at all, so this lets off one that already had a repeat. There's
+// never such an order, since a server's start compares its own with an empty one.
+fn adds_no_repeat(before: Order, after: Order) -> Bool {
+  after == before or after.lists_each_once() or not before.lists_each_once()
 }

@@ -127,6 +127,15 @@ pub State is saved_state.Stored {
     kept_as_sent = tx.keeps_rule("only what its author sent is published", is_as_sent)
     proved require kept_as_sent
   }
+
+  // This also runs on all that's saved when a new release starts, with an empty `before`.
+  fn invariants(before: State, after: State, edit checks: saved_state.Checks) {
+    kept_once = checks.keeps_rule(
+      "a letter or whole word is listed once",
+      adds_no_repeat(before.order, after.order),
+    )
+    proved require kept_once
+  }
 }
 
 pub fn State.latest_edition(self, id: Str) -> Edition? {

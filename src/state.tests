@@ -36,6 +36,13 @@ test "only the committee changes the teaching order" {
   expect is_changed == (role is :committee)
 }
 
+test "a letter or whole word is listed once" {
+  expect committee_may(current => { current.order = sketch("a:1 n:2 na", words: "a:3 na") })
+  for repeated in [sketch("a:1 n:2 a:3"), sketch("ng ng"), sketch("a", words: "na:1 an na")] {
+    expect not committee_may(current => { current.order = repeated })
+  }
+}
+
 fn draft_by(author: Str) -> Private<SavedDraft> {
   Private(author, SavedDraft {
     story: Story { title: "Mama" },
