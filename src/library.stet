@@ -6,6 +6,7 @@ import ../share/reading
 import ../share/story { Picture, Story }
 import ./access
 import ./account
+import ./roles { Role }
 import ./state { Book, Edition, State }
 
 // `lesson` is the one that the book was approved for, and `lesson_today` is its earliest in today's
@@ -37,11 +38,26 @@ pub fn ListedBook.new(db: State, id: Str, book: Book, latest: Edition) -> Listed
 }
 
 fn lesson_today(db: State, edition: Edition) -> Lesson? {
+  // The shortcut is right for any edition that was published for its earliest lesson.
+  claim if edition.story.earliest_lesson(edition.order) == edition.lesson {
+    result == edition.story.earliest_lesson(db.order)
+  }
+
   if edition.order == db.order { edition.lesson } else { edition.story.earliest_lesson(db.order) }
 }
 
 // This doesn't read the user, so after a change it runs once for all the pages that are open.
 export query books(_: User, db: State) -> List<ListedBook> {
+  claim succeeds and every listed in result {
+    is_in_library(db, listed.id) and lists_latest_edition(db, listed)
+  }
+
+  claim succeeds and every id: Text {
+    if is_in_library(db, id) {
+      any listed in result { listed.id == id }
+    }
+  }
+
   db.books.all().keys().filter_map(id => {
     (book, latest) = try access.in_library(db, id)
     some(ListedBook(db, id, book, latest))
@@ -65,6 +81,19 @@ pub data OpenBook {
 }
 
 export query open(user: User, db: State, id: Text, number: Int?) -> OpenBook {
+  spec wanted = number else db.books.row(id)?.latest else 0
+  claim succeeds == may_open(db, user, id, wanted)
+
+  // Whatever today's order and the author's draft are, it's the edition as it was approved.
+  claim if succeeds {
+    db.editions.row((id, wanted)) is some(approved)
+      and result.id == id
+      and result.edition == wanted
+      and result.story == approved.story
+      and result.order == approved.order
+      and result.lesson == approved.lesson
+  }
+
   (book, edition) = access.edition(db, user, id, number)
     else fail calls.not_found("That book isn't in the library. It may have been withdrawn.")
   OpenBook {
@@ -98,4 +127,26 @@ export query vocabulary(_: User, db: State) -> List<KnownWord> {
 
   known = lessons.map((text, lesson) => KnownWord { text, lesson })
   known.sorted_by(word => (-word.lesson, word.text[..]))
+}
+
+// ## What's proved
+// These don't ask access.stet, so that one slip can't change both.
+
+spec fn is_in_library(db: State, id: Text) -> Bool {
+  db.books.row(id) is some(book)
+    and book.latest > book.withdrawn_through
+    and db.editions.row((id, book.latest)) is not none
+}
+
+spec fn lists_latest_edition(db: State, listed: ListedBook) -> Bool {
+  db.books.row(listed.id)?.latest == listed.edition
+    and db.editions.row((listed.id, listed.edition)) is some(approved)
+    and listed.title == approved.story.title
+    and listed.lesson == approved.lesson
+}
+
+spec fn may_open(db: State, user: User, id: Text, number: Int) -> Bool {
+  db.books.row(id) is some(book)
+    and db.editions.row((id, number)) is not none
+    and (number > book.withdrawn_through or user.role >= Role.committee.rank())
 }
