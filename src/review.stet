@@ -83,6 +83,16 @@ export mutation send_back(staff: Staff, edit db: State, seen: Seen<Proposal>, no
 
 // allow(mass-assignment): `seen` is only compared.
 export mutation publish(staff: Staff, edit db: State, edit tx: Tx, seen: Seen<Proposal>) {
+  claim if succeeds {
+    shelf.was_published(old db, db, seen.value.id, seen.value.story, seen.value.order)
+  }
+
+  // So it can't be published twice.
+  claim if succeeds {
+    (old db).submissions.row(seen.value.id) is not none
+      and db.submissions.row(seen.value.id) is none
+  }
+
   (author_id, submission) = still_waiting(db, staff, seen)
   shelf.add_edition(edit db, tx, seen.value.id, author_id, submission.story)
   db.submissions.remove(seen.value.id)

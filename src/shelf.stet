@@ -2,6 +2,7 @@
 import calls { Seen }
 import server/backend { Staff, Tx }
 import ../share/order { Order }
+import ../share/reading { can_read_text }
 import ../share/story { Story }
 import ./library { ListedBook }
 import ./state { Book, Edition, State }
@@ -29,6 +30,10 @@ fn revise(edit db: State, id: Str, book: Book) {
 
 // allow(mass-assignment): `seen` is only compared.
 export mutation withdraw(_: Staff, edit db: State, seen: Seen<Version>) {
+  claim if succeeds {
+    db.books.row(seen.value.id) is some(now) and now.withdrawn_through == now.latest
+  }
+
   book = unchanged_book(db, seen)
   revise(edit db, seen.value.id, Book { ..book, withdrawn_through: book.latest })
 }
@@ -36,6 +41,10 @@ export mutation withdraw(_: Staff, edit db: State, seen: Seen<Version>) {
 // Only the latest edition comes back, since an earlier one may be why the book was once withdrawn.
 // allow(mass-assignment): `seen` is only compared.
 export mutation put_back(_: Staff, edit db: State, seen: Seen<Version>) {
+  claim if succeeds {
+    db.books.row(seen.value.id) is some(now) and now.withdrawn_through == now.latest - 1
+  }
+
   book = unchanged_book(db, seen)
   if not book.is_withdrawn() { fail calls.invalid("This book is already in the library.") }
   revise(edit db, seen.value.id, Book { ..book, withdrawn_through: book.latest - 1 })
@@ -44,6 +53,14 @@ export mutation put_back(_: Staff, edit db: State, seen: Seen<Version>) {
 // Publishes the same text with today's teaching order.
 // allow(mass-assignment): `seen` is only compared.
 export mutation approve_again(_: Staff, edit db: State, edit tx: Tx, seen: Seen<Version>) {
+  spec id = seen.value.id
+  claim if succeeds {
+    (old db).books.row(id) is some(book)
+      and book.revision == seen.value.revision
+      and (old db).editions.row((id, book.latest)) is some(last)
+      and was_published(old db, db, id, last.story, seen.value.order)
+  }
+
   if unchanged_book(db, seen).is_withdrawn() {
     fail calls.invalid("Put this book back in the library first.")
   }
@@ -73,4 +90,26 @@ pub fn add_edition(edit db: State, tx: Tx, id: Str, author_id: Str, story: Story
 
   db.editions.insert((id, latest), edition)
   revise(edit db, id, Book { ..book, latest })
+}
+
+// ## What's proved
+
+// The book has one more edition, with this story and order, for a lesson by which children can read
+// it. The editions that had been withdrawn still are.
+pub spec fn was_published(
+  before: State,
+  after: State,
+  id: Text,
+  story: Story,
+  order: Order,
+) -> Bool {
+  was = before.books.row(id) else Book {}
+  after.books.row(id) is some(book)
+    and book.latest == was.latest + 1
+    and book.withdrawn_through == was.withdrawn_through
+    and after.editions.row((id, book.latest)) is some(edition)
+    and edition.story == story
+    and edition.order == order
+    and can_read_text(order, story.title, edition.lesson)
+    and can_read_text(order, story.text, edition.lesson)
 }
