@@ -29,7 +29,7 @@ pub fn draft(db: State, user: User, id: Str) -> SavedDraft {
 
 pub fn draft_ids(db: State, user: User) -> List<Text> {
   check_is_author(user)
-  db.drafts.all().under(user.id).keys().map(key => key.1)
+  db.drafts.keys_in(:under(user.id)).map(key => key.1)
 }
 
 pub fn open_own<T: Copy>(user: User, stored: Private<T>) -> T? {

@@ -60,6 +60,8 @@ export mutation start(
   target: Lesson,
   title: Title,
 ) -> Text {
+  claim changes_only_drafts(old db, db)
+
   access.check_is_author(user)
   id = tx.new_id()
   draft = SavedDraft { story: Story { title }, target, saved_at: tx.now }
@@ -74,6 +76,8 @@ export mutation save(
   id: Text,
   change: Edit<Writing>,
 ) -> Writing {
+  claim changes_only_drafts(old db, db)
+
   save_change(edit db, user, now, id, change)
 }
 
@@ -128,4 +132,11 @@ export mutation delete(user: User, edit db: State, id: Text, seen: Seen<Writing>
 
 fn remove_submission(edit db: State, user: User, id: Str) {
   if access.own_submission(db, user, id) is not none { db.submissions.remove(id) }
+}
+
+// ## What's proved
+
+// Until a draft is sent, none of it is copied to where others could see it.
+spec fn changes_only_drafts(before: State, after: State) -> Bool {
+  identical(after, State { ..before, drafts: after.drafts })
 }

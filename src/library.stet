@@ -58,10 +58,12 @@ export query books(_: User, db: State) -> List<ListedBook> {
     }
   }
 
-  db.books.all().keys().filter_map(id => {
-    (book, latest) = try access.in_library(db, id)
-    some(ListedBook(db, id, book, latest))
-  })
+  db.books.all().keys().map(id => listing(db, id)).filter_map(listed => listed)
+}
+
+fn listing(db: State, id: Str) -> ListedBook? {
+  (book, latest) = try access.in_library(db, id)
+  ListedBook(db, id, book, latest)
 }
 
 // `editions` has the numbers of all those that the user may read.
@@ -117,10 +119,19 @@ pub data KnownWord { key text: Text, lesson: Lesson }
 // The words in the library's books, each with its earliest lesson in today's order. The latest
 // lessons come first.
 export query vocabulary(_: User, db: State) -> List<KnownWord> {
+  stories = db.books.all().keys().map(id => story_in_library(db, id))
+  known_words(stories.filter_map(story => story), db.order)
+}
+
+fn story_in_library(db: State, id: Str) -> Story? {
+  (_, latest) = try access.in_library(db, id)
+  latest.story
+}
+
+fn known_words(stories: [Story], order: Order) -> List<KnownWord> {
   var lessons = Map<Text, Lesson>()
-  for id in db.books.all().keys() {
-    (_, latest) = access.in_library(db, id) else continue
-    for word in latest.story.words(db.order) {
+  for story in stories {
+    for word in story.words(order) {
       if reading.word_lesson(word) is some(lesson) { lessons[word.plain()] = lesson }
     }
   }

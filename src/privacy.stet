@@ -1,0 +1,161 @@
+// Proves that no query's reply depends on what its caller may not see. Each proof asks a query,
+// changes one hidden row to anything at all, and asks again. Nothing calls this code.
+//
+// They don't ask access.stet who may see what, or a slip there would change the rule with the code.
+import calls { CallError }
+import error
+import server/backend { Staff, User }
+import server/private_rows { Private }
+import ./account
+import ./classes
+import ./drafts
+import ./lessons
+import ./library
+import ./review
+import ./roles { Role }
+import ./shelf
+import ./state { Edition, SavedDraft, State, Submission }
+
+// A row, and what to put in its place. None removes it.
+pub type Secret =
+  | draft(author_id: Text, id: Text, row: Private<SavedDraft>?)
+  | submission(id: Text, row: Private<Submission>?)
+  | edition(id: Text, number: Int, row: Edition?)
+
+fn is_hidden_from(user: User, db: State, secret: Secret) -> Bool {
+  match secret {
+    :draft(author_id, _, _) => author_id != user.id or user.role < Role.author.rank()
+    :submission(id, _) => is_outsider(user, db, id)
+    :edition(id, number, _) => is_outsider(user, db, id)
+      and db.books.get(id) is some(book)
+      and number <= book.withdrawn_through
+  }
+}
+
+// They're a teacher, or an author whose story this isn't.
+fn is_outsider(user: User, db: State, id: Str) -> Bool {
+  user.role < Role.author.rank()
+    or (user.role < Role.committee.rank() and not db.drafts.has((user.id, id)))
+}
+
+fn change(edit db: State, secret: Secret) {
+  match secret {
+    :draft(author_id, id, some(row)) => db.drafts.put((author_id, id), row)
+    :draft(author_id, id, none) => db.drafts.remove((author_id, id))
+    :submission(id, some(row)) => db.submissions.put(id, row)
+    :submission(id, none) => db.submissions.remove(id)
+    :edition(id, number, some(row)) => db.editions.put((id, number), row)
+    :edition(id, number, none) => db.editions.remove((id, number))
+  }
+}
+
+type Outcome<T> = replied(T) | refused(CallError) | failed(error.Error)
+
+fn outcome<T>(ask: fn() -> T fails CallError | error.Error) -> Outcome<T> {
+  reply = ask() catch failure {
+    return match failure {
+      CallError(refusal) => :refused(refusal)
+      error.Error(other) => :failed(other)
+    }
+  }
+
+  :replied(reply)
+}
+
+fn makes_no_difference<T: Owned>(
+  edit db: State,
+  user: User,
+  secret: Secret,
+  ask: fn(State) -> T fails CallError | error.Error,
+) -> ProofOnly<Bool> {
+  if not is_hidden_from(user, db, secret) { return proof_only(true) }
+  before = outcome(() => ask(db))
+  change(edit db, secret)
+  after = outcome(() => ask(db))
+  proof_only(identical(before, after))
+}
+
+// ## The queries
+// Add each new one that takes `db`. One that walks a table is quicker to prove by itself.
+
+pub type Query =
+  | me
+  | lesson_reached
+  | order
+  | one_draft(id: Text)
+  | open_book(id: Text, number: Int?)
+
+pub fn no_simple_query_tells(
+  edit db: State,
+  user: User,
+  secret: Secret,
+  query: Query,
+) -> ProofOnly<Bool> fails nothing {
+  claim result
+
+  match query {
+    :me => makes_no_difference(edit db, user, secret, it => account.me(user, it))
+    :lesson_reached =>
+      makes_no_difference(edit db, user, secret, it => classes.lesson_reached(user, it))
+    :order => makes_no_difference(edit db, user, secret, it => lessons.order(user, it))
+    :one_draft(id) => makes_no_difference(edit db, user, secret, it => drafts.one(user, it, id))
+    :open_book(id, number) =>
+      makes_no_difference(edit db, user, secret, it => library.open(user, it, id, number))
+  }
+}
+
+pub fn the_library_does_not_tell(edit db: State, user: User, secret: Secret) -> ProofOnly<Bool>
+    fails nothing {
+  claim result
+
+  makes_no_difference(edit db, user, secret, it => library.books(user, it))
+}
+
+pub fn the_words_to_use_do_not_tell(edit db: State, user: User, secret: Secret) -> ProofOnly<Bool>
+    fails nothing {
+  claim result
+
+  makes_no_difference(edit db, user, secret, it => library.vocabulary(user, it))
+}
+
+pub fn my_stories_do_not_tell(edit db: State, user: User, secret: Secret) -> ProofOnly<Bool>
+    fails nothing {
+  claim result
+
+  if not is_hidden_from(user, db, secret) { return proof_only(true) }
+  keys_before = db.drafts.keys_in(:under(user.id))
+  before = outcome(() => drafts.mine(user, db))
+  change(edit db, secret)
+  keys_after = db.drafts.keys_in(:under(user.id))
+
+  // The walk finds the same keys, and so finds them in the same order.
+  proof if user.role >= Role.author.rank() {
+    same_members_sorted(keys_before, keys_after, (a, b) => a < b)
+  }
+
+  after = outcome(() => drafts.mine(user, db))
+  proof_only(identical(before, after))
+}
+
+pub type CommitteeQuery = waiting | waiting_count | proposal(id: Text) | shelf
+
+// Only drafts are hidden from the committee.
+pub fn no_committee_query_tells(
+  edit db: State,
+  staff: Staff,
+  secret: Secret,
+  query: CommitteeQuery,
+) -> ProofOnly<Bool> fails nothing {
+  claim result
+
+  if secret is not :draft(_, _, _) { return proof_only(true) }
+  user = User.of_staff(staff)
+  match query {
+    :waiting => makes_no_difference(edit db, user, secret, it => review.waiting(staff, it))
+    :waiting_count =>
+      makes_no_difference(edit db, user, secret, it => review.waiting_count(staff, it))
+    :proposal(id) =>
+      makes_no_difference(edit db, user, secret, it => review.proposal(staff, it, id))
+    :shelf => makes_no_difference(edit db, user, secret, it => shelf.books(staff, it))
+  }
+}
