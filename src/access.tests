@@ -1,13 +1,15 @@
+import calls { Edit }
 import server/access_test { Customer }
 import server/scenarios { TestClient, anonymous }
 import server/two_worlds
-import ../share/story { Title }
+import ../share/story { Picture, Story, Title }
 import ./account { joined, signed_in }
 import ./main { play }
 import ./people { invited }
 import ./review { approve, seen_proposal }
-import ./drafts { new_text, submit, write }
+import ./drafts { Writing, new_text, submit, write, writing_of }
 import ./lessons
+import ./shelf { seen_version }
 
 // This fails if a user can see or change what's another's, or use what's only for a higher role. It
 // finds each export by itself.
@@ -68,6 +70,43 @@ test "a teacher can't tell what's in a story that's waiting for the committee" w
   })
 }
 
+// The book is back in the library, so its list, its page and the words to use all have something to
+// show.
+test "neither a teacher nor another author can tell what was in a withdrawn edition"
+    with scenarios {
+  set_time_limit(5m)
+  two_worlds.run(play_with_alphabet, worlds => {
+    (admin, (bo, _), ruth) = (signed_in("admin"), invited("bo", :author), joined("ruth"))
+    id = write(admin, "Mama", "")
+    sending = ["Papa.", "Pik i kam."].map(text => Server.drafts.send(id, new_text(admin, id, text)))
+    _ = worlds.secretly_either(
+      owner: copy admin,
+      outsiders: [bo, ruth],
+      () => admin.post_call(sending[0]),
+      () => admin.post_call(sending[1]),
+    )
+    approve(admin, id)
+    admin.send(Server.shelf.withdraw(seen_version(admin, id)))
+    submit(admin, id, "Mama i go.")
+    approve(admin, id)
+  })
+}
+
+test "neither a teacher nor another author can tell that a correction is waiting" with scenarios {
+  set_time_limit(5m)
+  two_worlds.run(play_with_alphabet, worlds => {
+    (admin, (bo, _), ruth) = (signed_in("admin"), invited("bo", :author), joined("ruth"))
+    id = write(admin, "Mama", "")
+    submit(admin, id, "Mama i go.")
+    returning = Server.review.send_back(seen_proposal(admin, id), "Say more.")
+    approve(admin, id)
+    sending = Server.drafts.send(id, new_text(admin, id, "Pik i kam."))
+    outsiders = [bo, ruth]
+    _ = worlds.secretly(owner: copy admin, outsiders, () => admin.post_call(sending))
+    for outsider in outsiders { expect outsider.post_call(returning).status() == 403 }
+  })
+}
+
 fn play_with_alphabet(scene: fn()) {
   play(() => {
     alphabet = "a b c d e f g h i j k l m n o p q r s t u v w x y z"
@@ -89,6 +128,16 @@ fn work_on_a_story(author: TestClient, title: Title) {
   submit(author, id, "{title} i kirap.")
 }
 
+fn try_each_cover(author: TestClient, title: Title) {
+  id = write(author, title, "")
+  var saved = writing_of(author, id)
+  for picture in Picture.all {
+    covered = Writing { ..saved, story: Story { ..saved.story, picture } }
+    saved = author.send(Server.drafts.save(id, Edit.of(saved, covered)))
+    expect saved == covered
+  }
+}
+
 // This is called for each of two authors, on one server.
 fn set_up_users(name: Str) -> Customer {
   (user, signed_out, admin) = (invited(name, :author).0, joined("old-{name}"), signed_in("admin"))
@@ -96,6 +145,7 @@ fn set_up_users(name: Str) -> Customer {
   ((clerk, _), (leaver, leaver_id)) =
     (invited("clerk-{name}", :committee), invited("left-{name}", :committee))
   work_on_a_story(user, "{name}story")
+  try_each_cover(user, "{name}cover")
   Customer {
     people: [user],
     staff: [copy admin, clerk],  // They may see every user's data.
