@@ -1,11 +1,13 @@
+import sim
 import tasks
 import test_tabs { css }
 import server/scenarios { TestClient, wait }
 import ./account { signed_in }
-import ./drafts { rewrite, submit, write, writing_of }
-import ./lessons { reschedule }
+import ./drafts { new_text, rewrite, submit, write, writing_of }
+import ./lessons { reschedule, seen_letter }
 import ./library
 import ./main { play }
+import ./people { invited }
 import ./sample { Project, project }
 
 with scenarios
@@ -84,26 +86,6 @@ test "nothing is published if the text or the order has changed since it was rea
   })
 }
 
-test "of two approvals and a taking back at the same moment, just one succeeds" {
-  play(() => {
-    (Project { kila, maria, ruth }, admin) = (project(), signed_in("admin"))
-    id = write(maria, "Mama", "")
-    submit(maria, id, "Mama.")
-    publishing = Server.review.publish(seen_proposal(kila, id))
-    simulate(only: [], () => {
-      replies = tasks.map_index(3, i => match i {
-        0 => kila.post_call(publishing)
-        1 => admin.post_call(publishing)
-        else => maria.post_call(Server.drafts.take_back(id))
-      })
-
-      expect replies.count(reply => reply.status() == 200) == 1
-      editions = ruth.send(Server.library.books()).sum(book => book.edition)
-      expect editions == (if replies[2].status() == 200 { 0 } else { 1 })
-    })
-  })
-}
-
 test "a story is published once, even if the server crashes or its disk fails" {
   set_time_limit(5m)
   play(() => {
@@ -116,6 +98,86 @@ test "a story is published once, even if the server crashes or its disk fails" {
     same_call.send(publishing)
     expect ruth.send(Server.library.books()).map(book => book.edition) == [1]
     expect kila.send(Server.review.waiting()).is_empty()
+  })
+}
+
+// ## At the same moment
+// A simulation tries only a few orders of a whole server's tasks. So these scenes are short, and
+// each is played with its calls begun in every order, both together and just apart.
+
+// Maria sends a story that fits lesson 1. This returns its id.
+fn one_waiting_story(admin: TestClient, maria: TestClient) -> Text {
+  admin.send(Server.lessons.add(:letter, "a m p", 1))
+  id = maria.send(Server.drafts.start(1, "Mama"))
+  submit(maria, id, "Mama.")
+  id
+}
+
+test "of two approvals and a taking back at the same moment, just one succeeds" {
+  set_time_limit(2m)
+  callers = each([0, 1, 2], [0, 2, 1], [1, 0, 2], [1, 2, 0], [2, 0, 1], [2, 1, 0])
+  gap = each(0ms, 1ms)
+  play(() => {
+    (admin, (kila, _), (maria, _)) =
+      (signed_in("admin"), invited("kila", :committee), invited("maria", :author))
+    id = one_waiting_story(admin, maria)
+    publishing = Server.review.publish(seen_proposal(kila, id))
+    replies = simulate(only: [], () => tasks.map_index(3, i => {
+      sim.sleep(gap * i)
+      match callers[i] {
+        0 => kila.post_call(publishing)
+        1 => admin.post_call(publishing)
+        else => maria.post_call(Server.drafts.take_back(id))
+      }
+    }))
+
+    expect replies.count(reply => reply.status() == 200) == 1
+    winner = callers[replies.find_where(reply => reply.status() == 200) else panic("one won")]
+    editions = maria.send(Server.library.books()).sum(book => book.edition)
+    expect editions == (if winner == 2 { 0 } else { 1 })
+    expect kila.send(Server.review.waiting()).is_empty()
+  })
+}
+
+type Rival = send_again | change_lesson | send_back | delete
+
+test "whatever an approval races with, it publishes what was on screen or nothing" {
+  set_time_limit(2m)
+  (rival, turn, gap) = (each(Rival.all), each(0, 1), each(0ms, 1ms))
+  play(() => {
+    (admin, (maria, _)) = (signed_in("admin"), invited("maria", :committee))
+    id = one_waiting_story(admin, maria)
+    (seen, letter) = (seen_proposal(admin, id), seen_letter(admin, "m"))
+    (change, draft) = (new_text(maria, id, "Papa."), Seen.of(writing_of(maria, id)))
+    replies = simulate(only: [], () => tasks.map_index(2, i => {
+      sim.sleep(gap * i)
+      if i == turn { return admin.post_call(Server.review.publish(seen)) }
+      match rival {
+        :send_again => maria.post_call(Server.drafts.send(id, change))
+        :change_lesson => maria.post_call(Server.lessons.set_lesson(letter, 2))
+        :send_back => maria.post_call(Server.review.send_back(seen, "Say more."))
+        :delete => maria.post_call(Server.drafts.delete(id, draft))
+      }
+    }))
+
+    is_published = replies[turn].status() == 200
+    if is_published {
+      book = admin.send(Server.library.open(id, none))
+      expect book.story == seen.value.story and book.order == seen.value.order and book.lesson == 1
+    } else {
+      reason = if rival is :send_back | :delete { "not_found" } else { "changed_elsewhere" }
+      expect replies[turn].contains(reason)
+      expect admin.send(Server.shelf.books()).is_empty()
+    }
+
+    expect replies[1 - turn].status()
+      == (if is_published and rival is :send_back { 404 } else { 200 })
+    still_sent = admin.send(Server.review.proposal(id))?.story.text else ""
+    expect still_sent == match rival {
+      :send_again => "Papa."
+      :change_lesson if not is_published => "Mama."
+      else => ""
+    }
   })
 }
 
