@@ -17,6 +17,7 @@ pub data Passage { words: List<Word>, ending: Text }
 
 pub fn find(order: Order, text: Str) -> Passage {
   claim are_the_words(result.words, letters.split(order, text))
+  claim are_in_place(result.words, letters.split(order, text))
   claim every word in result.words { has_its_own_lesson(order, word) }
   claim as_typed(result.words) + result.ending.bytes == text.bytes
 
@@ -29,6 +30,7 @@ pub fn find(order: Order, text: Str) -> Passage {
 
 fn gather(take all: List<Letter>) -> Passage {
   claim are_the_words(result.words, all)
+  claim are_in_place(result.words, all)
   claim as_typed(result.words) + result.ending.bytes == letters.as_typed(all)
 
   is_read = which_are_read(all)
@@ -36,6 +38,8 @@ fn gather(take all: List<Letter>) -> Passage {
   for i, letter in take all {
     invariant as_typed(words) + gap.bytes == letters.as_typed((old all)[..i])
     invariant every word in words { is_word_so_far(word, old all, i) }
+    invariant are_in_place(words, old all)
+    invariant gap.bytes == letters.as_typed((old all)[end_of_first(words, words.size)..i])
     invariant every j in 0..i {
       if is_read[j] {
         any word in words { word.start <= j < word.end() }
@@ -151,6 +155,18 @@ pub spec fn are_the_words(words: [Word], all: [Letter]) -> Bool {
       }
     })
     and (every k in 1..words.size { words[k - 1].start < words[k].start })
+}
+
+// Each has before it just what was typed since the last.
+spec fn are_in_place(words: [Word], all: [Letter]) -> Bool {
+  every k in 0..words.size {
+    (from, to) = (end_of_first(words, k), words[k].start)
+    0 <= from <= to <= all.size and words[k].before.bytes == letters.as_typed(all[from..to])
+  }
+}
+
+spec fn end_of_first(words: [Word], count: Int) -> Int {
+  if 0 < count <= words.size { words[count - 1].end() } else { 0 }
 }
 
 pub spec fn is_taught_whole(order: Order, plain: [u8], lesson: Lesson) -> Bool {

@@ -23,6 +23,11 @@ test "any other apostrophe counts only in the middle" {
   expect hyphenated("a", "‘a’a'") == ["a-’-a"]
 }
 
+test "an apostrophe that's only used for a glottal stop is never taken for a quotation mark" {
+  mark = each("ʻ", "ʼ", "ꞌ", "Ꞌ")
+  expect hyphenated("a", "{mark}a{mark}") == ["{mark}-a-{mark}"]
+}
+
 test "a whole word is found in any case, but not inside a longer one" {
   found = find(sketch("", words: "na:3"), "NA nana na.")
   expect found.words.map(word => word.whole_in) == [some(3), none, some(3)]
