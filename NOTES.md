@@ -7,6 +7,7 @@ The brief doesn't settle these. Each says what the app does for now.
 - **May a committee member publish their own story?** Yes, since a small committee may write most of the books. Each book says who approved it.
 - **Who may read the books?** Anyone who creates an account, which makes them a teacher. `share/joining.stet` can make it by invitation only.
 - **Is a letter with a tone mark a different letter?** Yes. Knowing a doesn't count as knowing á, so the alphabet has to list both.
+- **May an author still see their own book once it's withdrawn?** They can't open it in the library. But their own story says that it was withdrawn, and their page is still sent its latest text.
 
 ## Rules that must always hold
 
@@ -35,10 +36,13 @@ Each role can also do all that the ones above it in this table can.
 8. Nobody but its author sees or changes a draft. The committee sees only the copy that was sent to it.
 9. A teacher never sees a story that hasn't been published, or a book that has been withdrawn.
 
+### The teaching order
+10. A letter or a whole word is listed only once. A letter and a whole word may be spelled the same.
+
 ## Other rules that a user would notice
 - Capitals make no difference, and nor does how an accent was typed. Invisible characters are ignored.
 - Spaces and punctuation separate words, unless they're part of a letter, as the colon of a: may be. A hyphen separates words too.
-- Every kind of apostrophe is the same character. If it's a letter, it's never taken for a quotation mark. If it isn't, one in the middle of a word is reported as outside the alphabet.
+- Every kind of apostrophe is the same character. If it's a letter, it's never taken for a quotation mark. If it isn't, one in the middle of a word is reported as outside the alphabet. So is ʻ, ʼ or ꞌ anywhere, since those are only used for a glottal stop.
 - A digit, a symbol or any other character outside the alphabet can only be read in a whole word that's taught.
 - A blank line in a story starts a new page. Its translation is for teachers, and isn't checked.
 - The lesson that an author is writing for only decides what's highlighted. A story can be sent if it has some words and fits any lesson.
