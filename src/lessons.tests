@@ -1,3 +1,4 @@
+import sim
 import tasks
 import test_tabs { BrowserTab, css }
 import server/scenarios { TestClient, wait }
@@ -96,13 +97,19 @@ test "two members who insert the same lesson at once insert it once" {
 }
 
 test "two members who add the same letter at once add it once" {
+  set_time_limit(2m)
+  (callers, gap) = (each([0, 1], [1, 0]), each(0ms, 1ms))
   play(() => {
     members = [signed_in("admin"), invited("kila", :committee).0]
     adding = [Server.lessons.add(:letter, "ä", 1), Server.lessons.add(:letter, "A\u{308}", 2)]
-    replies = simulate(only: [], () => tasks.map_index(2, i => members[i].post_call(adding[i])))
+    replies = simulate(only: [], () => tasks.map_index(2, i => {
+      sim.sleep(gap * i)
+      members[callers[i]].post_call(adding[callers[i]])
+    }))
+
     expect replies.map(reply => reply.status()).sorted() == [200, 400]
-    expect members[0].send(Server.lessons.order())
-      == sketch(if replies[0].status() == 200 { "ä:1" } else { "ä:2" })
+    winner = callers[if replies[0].status() == 200 { 0 } else { 1 }]
+    expect members[0].send(Server.lessons.order()) == sketch("ä:{winner + 1}")
   })
 }
 
