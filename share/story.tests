@@ -15,6 +15,10 @@ test "knowing n and g isn't knowing ng" {
   expect lesson_of(each("ang", "ANG", "an\u{200b}g")) == 9
 }
 
+test "gna isn't passed as early when a hidden character shows it as ang" {
+  expect lesson_of("\u{202e}gna") is none
+}
+
 test "a word can be read whole or by its letters, whichever comes first" {
   expect lesson_of("mango") == 5
   expect lesson_of("man") == 2
