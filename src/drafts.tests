@@ -1,4 +1,5 @@
 import test_tabs { css }
+import unicode
 import server/scenarios { TestClient, anonymous, wait }
 import ./account { signed_in }
 import ./lessons { reschedule }
@@ -105,6 +106,35 @@ test "untaught letters are highlighted as they're typed, and each is explained" 
     expect tab.is_visible("This fits no lesson yet")
     expect tab.texts(css(".hard-words small")) == ["y has no lesson yet", "f isn't in the alphabet"]
   })
+}
+
+// The proofs are about the order in which letters were typed, and only a browser knows the one in
+// which they're drawn. Some of these controls need another before or between the letters.
+test "a story that fits a lesson is drawn in the order that it was checked in" with test_tabs {
+  set_time_limit(3m)
+  controls = List.filled_by(0x2100, code => Char.of(code)).filter_map(c => c).filter(sets_direction)
+  expect controls.size == 12
+  play(() => {
+    maria = project().maria
+    tab = maria.open_tab("/stories/{write(maria, "Mama", "")}")
+    for control in controls {
+      for mark in ["", "\u{200f}"] {
+        tab.paste("Story", "{control}{mark}g{mark}n")
+        if not tab.is_visible("This fits no lesson yet") {
+          expect tab.is_visible("Earliest lesson: 6")
+          drawn = tab.bounding_boxes(css(".highlighter mark"))
+          expect drawn.size == 2 and drawn[0].x < drawn[1].x
+        }
+
+        tab.type("Story", "")
+      }
+    }
+  })
+}
+
+fn sets_direction(c: Char) -> Bool {
+  ranges = unicode.property_ranges("Bidi_Control") else panic("Unicode has this property")
+  ranges.chunks(2).any(range => range[0] <= Int(c) <= range[1])
 }
 
 test "an open draft is checked again when the committee changes a lesson" with test_tabs {
