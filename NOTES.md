@@ -40,7 +40,7 @@ Each role can also do all that the ones above it in this table can.
 10. A letter or a whole word is listed only once. A letter and a whole word may be spelled the same.
 
 ## Other rules that a user would notice
-- Capitals make no difference, and nor does how an accent was typed. Invisible characters are ignored.
+- Capitals make no difference, and nor does how an accent was typed. Invisible characters are ignored, but for the four that can make text run from right to left. In a story, those are outside the alphabet, and are reported as �.
 - Spaces and punctuation separate words, unless they're part of a letter, as the colon of a: may be. A hyphen separates words too.
 - Every kind of apostrophe is the same character. If it's a letter, it's never taken for a quotation mark. If it isn't, one in the middle of a word is reported as outside the alphabet. So is ʻ, ʼ or ꞌ anywhere, since those are only used for a glottal stop.
 - A digit, a symbol or any other character outside the alphabet can only be read in a whole word that's taught.

@@ -21,8 +21,10 @@ pub fn split(text: Str) -> List<Character> {
   clusters.map(written => Character { written, plain: plain_form(written) })
 }
 
+// A letter or a whole word is shown in its plain form, so nothing can turn that round.
 pub fn spelling_of(text: Str) -> List<Text> {
-  split(text).map(character => character.plain).filter(plain => not plain.is_empty())
+  forwards = unicode.split_where(text, turns_text_round).join("")
+  split(forwards).map(character => character.plain).filter(plain => not plain.is_empty())
 }
 
 // An invisible character joins the one before it, or it could turn ng into n and g unseen.
@@ -30,12 +32,20 @@ fn joins_previous(c: Char) -> Bool {
   unicode.mark_category(c) is not none or unicode.is_default_ignorable(c)
 }
 
+// These can't be seen either, but what follows one may be drawn from right to left, so that gn
+// looks like ng. So they aren't ignored, and their plain form is in no alphabet.
+fn turns_text_round(c: Char) -> Bool { c is '\u{202b}' | '\u{202e}' | '\u{2067}' | '\u{2068}' }
+
+fn is_ignored(c: Char) -> Bool { unicode.is_default_ignorable(c) and not turns_text_round(c) }
+
 fn plain_form(written: Str) -> Text {
   var plain = ""
   for c in written.chars {
     if is_apostrophe(c) {
       plain.add(apostrophe)
-    } else if not unicode.is_default_ignorable(c) {
+    } else if turns_text_round(c) {
+      plain.add("\u{fffd}")
+    } else if not is_ignored(c) {
       plain.push_char(unicode.lower_char(c))
     }
   }
@@ -48,7 +58,7 @@ fn is_apostrophe(c: Char) -> Bool { c is '\'' | '‘' | '’' | 'ʻ' | 'ʼ' | '�
 
 pub fn is_space_or_punctuation(written: Str) -> Bool {
   for c in written.chars {
-    if not (c.is_space() or is_punctuation(c) or unicode.is_default_ignorable(c)) { return false }
+    if not (c.is_space() or is_punctuation(c) or is_ignored(c)) { return false }
   }
 
   true

@@ -11,7 +11,8 @@ test "every kind of apostrophe is the same" {
 }
 
 test "invisible characters are ignored" {
-  expect spelling_of(each("n\u{200b}g", "n\u{ad}g", "\u{feff}ng")) == ["n", "g"]
+  expect spelling_of(each("n\u{200b}g", "n\u{ad}g", "\u{feff}ng", "\u{2068}ng\u{2069}"))
+    == ["n", "g"]
 }
 
 test "digits and symbols aren't punctuation" {

@@ -19,6 +19,10 @@ test "gna isn't passed as early when a hidden character shows it as ang" {
   expect lesson_of("\u{202e}gna") is none
 }
 
+test "nor is a whole word that's shown backwards" {
+  expect lesson_of(each("\u{202e}mango", "a \u{202e} mango")) is none
+}
+
 test "a word can be read whole or by its letters, whichever comes first" {
   expect lesson_of("mango") == 5
   expect lesson_of("man") == 2
