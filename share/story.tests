@@ -38,6 +38,11 @@ test "there's no lesson for a letter without one, or for what's outside the alph
   expect lesson_of(each("wan", "max", "má", "mama 3", "ma'a")) is none
 }
 
+test "a glottal stop that was typed as a prime waits for its lesson" {
+  story = Story { title: "a", text: "ma\u{2032}a" }
+  expect story.earliest_lesson(sketch("a:1 m:1 ':9")) == 9
+}
+
 test "the title is checked too" { expect lesson_of(each("mama", ""), title: "Go") == 4 }
 
 test "blank lines separate the pages" {
