@@ -1,3 +1,4 @@
+import unicode
 import ./order { sketch }
 
 fn lesson_of(text: Str, title: Title = "a") -> Lesson? {
@@ -41,6 +42,31 @@ test "there's no lesson for a letter without one, or for what's outside the alph
 test "a glottal stop that was typed as a prime waits for its lesson" {
   story = Story { title: "a", text: "ma\u{2032}a" }
   expect story.earliest_lesson(sketch("a:1 m:1 ':9")) == 9
+}
+
+// The single raised marks that Unicode names as an apostrophe, a quotation mark, a prime, a comma
+// or a saltillo, leaving out ornaments and those of other scripts, and all that it holds equal to
+// one.
+fn apostrophe_shapes() -> List<Char> {
+  named = "'\u{2b9}\u{2bb}\u{2bc}\u{2bd}\u{2018}\u{2019}\u{201b}\u{2032}\u{2035}\u{a78b}\u{a78c}"
+  List.filled_by(0x10000, code => Char.of(code)).filter_map(c => c).filter(c => {
+    same = unicode.nfkc("{c}")
+    same.char_count() == 1 and named.contains(same)
+  })
+}
+
+test "a glottal stop waits for its lesson, whichever marks the committee and the author typed" {
+  shapes = apostrophe_shapes()
+  for listed in shapes {
+    for typed in shapes {
+      for text in ["{typed}ak", "a{typed}k", "ak{typed}"] {
+        expect Story { title: "a", text }.earliest_lesson(sketch("a:1 k:1 {listed}:9")) == 9
+      }
+
+      ejective = Story { title: "a", text: "ak{typed}" }
+      expect ejective.earliest_lesson(sketch("a:1 k:1 k{listed}:9")) == 9
+    }
+  }
 }
 
 test "the title is checked too" { expect lesson_of(each("mama", ""), title: "Go") == 4 }
