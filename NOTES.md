@@ -42,7 +42,7 @@ Each role can also do all that the ones above it in this table can.
 ## Other rules that a user would notice
 - Capitals make no difference, and nor does how an accent was typed. Invisible characters are ignored, but for the four that can make text run from right to left. In a story, those are outside the alphabet, and are reported as �.
 - Spaces and punctuation separate words, unless they're part of a letter, as the colon of a: may be. A hyphen separates words too.
-- Every kind of apostrophe is the same character. If it's a letter, it's never taken for a quotation mark. If it isn't, one in the middle of a word is reported as outside the alphabet. So is ʻ, ʼ or ꞌ anywhere, since those are only used for a glottal stop.
+- Every kind of apostrophe is the same character, and so is a prime. If it's a letter, it's never taken for a quotation mark. If it isn't, one in the middle of a word is reported as outside the alphabet. So is ʻ, ʼ, ʽ, ʹ or ꞌ anywhere, since those are only used as letters.
 - A digit, a symbol or any other character outside the alphabet can only be read in a whole word that's taught.
 - A blank line in a story starts a new page. Its translation is for teachers, and isn't checked.
 - The lesson that an author is writing for only decides what's highlighted. A story can be sent if it has some words and fits any lesson.

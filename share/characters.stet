@@ -54,7 +54,14 @@ fn plain_form(written: Str) -> Text {
 }
 
 // Many alphabets write a glottal stop with an apostrophe, and keyboards disagree about which.
-fn is_apostrophe(c: Char) -> Bool { c is '\'' | '‘' | '’' | 'ʻ' | 'ʼ' | 'Ꞌ' | 'ꞌ' }
+fn is_apostrophe(c: Char) -> Bool {
+  match c {
+    '\'' | '‘' | '’' | '\u{201b}' | '\u{ff07}' => true       // quotation marks
+    '\u{2b9}' | '\u{374}' | '\u{2032}' | '\u{2035}' => true  // primes
+    'ʻ' | 'ʼ' | 'ʽ' | 'Ꞌ' | 'ꞌ' => true                      // letters
+    else => false
+  }
+}
 
 pub fn is_space_or_punctuation(written: Str) -> Bool {
   for c in written.chars {
