@@ -36,3 +36,15 @@ test "nothing in Unicode that's a visible letter, accent or digit is skipped as 
 
   expect not is_space_or_punctuation(each("&", "%", "@", "#", "+", "$"))
 }
+
+// No claim says what a plain form is, so the proofs would hold even if á were read as a.
+test "every accented character keeps its accents, and is the same however they were typed" {
+  for code in 0..0x10000 {
+    c = Char.of(code) else continue
+    parts = unicode.nfd("{c}")
+    (base, accents) = unicode.split_suffix_where(parts, it => unicode.mark_category(it) is not none)
+    if base.is_empty() or accents.is_empty() { continue }
+    expect spelling_of("{c}") != spelling_of(base)
+    expect spelling_of("{c}") == spelling_of(parts)
+  }
+}
