@@ -46,11 +46,11 @@ fn plain_form(written: Str) -> Text {
     } else if turns_text_round(c) {
       plain.add("\u{fffd}")
     } else if not is_ignored(c) {
-      plain.push_char(unicode.lower_char(c))
+      plain.push_char(c)
     }
   }
 
-  unicode.nfc(plain)
+  unicode.nfc(unicode.lower(plain))
 }
 
 // Many alphabets write a glottal stop with an apostrophe, and keyboards disagree about which.
