@@ -76,6 +76,10 @@ test "blank lines separate the pages" {
   expect Story { title: "a" }.pages().is_empty()
 }
 
+test "a line is still blank with a direction mark or a soft hyphen on it" {
+  expect Story { title: "a", text: "a\n\u{200e}\nb\n\n\u{ad}\n\nc" }.pages() == ["a", "b", "c"]
+}
+
 // Whatever could change its meaning at the start or the end of a page.
 table Key         | typed: Str {
   a               | "a"
