@@ -1,6 +1,7 @@
 import test_tabs { css }
 import unicode
 import server/scenarios { TestClient, anonymous, wait }
+import ../share/order { sketch }
 import ./account { signed_in }
 import ./lessons { reschedule }
 import ./main { play }
@@ -79,6 +80,36 @@ test "an author who is made a teacher loses their drafts until they're an author
     admin.send(Server.people.set_role(maria_id, :author))
     expect writing_of(maria, id).story.text == "Mama."
   })
+}
+
+fn refusal_to_send(story: Story, order: Order) -> Text? {
+  check_is_ready(story, order) catch e { return e.message }
+  none
+}
+
+// All that the server decides from a story's text.
+fn verdict_on(text: Str, order: Order) -> (Text?, Lesson?, Int) {
+  story = Story { title: "a", text }
+  (refusal_to_send(story, order), story.earliest_lesson(order), story.pages().size)
+}
+
+test "no character that the check ignores changes what's decided about a story" {
+  order = sketch("a:1 n:2 g:3 ng:4", words: "ngan:2")
+  for code in 0..0x20000 {
+    c = Char.of(code) else continue
+    if not unicode.is_default_ignorable(c) { continue }
+    if Story { title: "a{c}" }.earliest_lesson(order) is none { continue }  // It turns text round.
+
+    // It goes wherever there's a star.
+    for text in ["*n*g*a*", "n*gan* *", "a\n*\na", "*\n\na\n\n * \n\na\n\n*", "*"] {
+      expect verdict_on(text.replace("*", "{c}"), order) == verdict_on(text.replace("*", ""), order)
+    }
+
+    // A book can't have a blank title, and so it can't have only this.
+    if Title.of(" {c}") is some(title) {
+      expect refusal_to_send(Story { title, text: "a" }, order) is not none
+    }
+  }
 }
 
 // ## Through the page
