@@ -63,6 +63,15 @@ fn is_apostrophe(c: Char) -> Bool {
   }
 }
 
+// Str.is_blank knows only a few of the characters that can't be seen.
+pub fn looks_blank(text: Str) -> Bool {
+  for c in text.chars {
+    if not (c.is_space() or is_ignored(c)) { return false }
+  }
+
+  true
+}
+
 pub fn is_space_or_punctuation(written: Str) -> Bool {
   for c in written.chars {
     if not (c.is_space() or is_punctuation(c) or is_ignored(c)) { return false }

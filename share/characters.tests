@@ -48,3 +48,14 @@ test "every accented character keeps its accents, and is the same however they w
     expect spelling_of("{c}") == spelling_of(parts)
   }
 }
+
+// The proofs about pages take this function's word for which lines to leave out.
+test "no line with a letter, an accent, a digit, punctuation or a symbol on it looks blank" {
+  for code in 0..0x20000 {
+    c = Char.of(code) else continue
+    if unicode.is_default_ignorable(c) { continue }
+    if unicode.is_word_char(c) or unicode.is_punctuation_or_symbol(c) {
+      expect not looks_blank(" {c}\u{200b}")
+    }
+  }
+}

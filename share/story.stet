@@ -1,4 +1,5 @@
 // A story, as it's drafted, sent and published.
+import ./characters { looks_blank }
 import ./order { Lesson, Order }
 import ./reading { can_read_text, has_come, has_no_untaught_letter }
 import ./words { Word }
@@ -55,17 +56,18 @@ pub fn Story.earliest_lesson(self, order: Order) -> Lesson? {
 // A blank line starts a new page.
 pub fn Story.pages(self) -> List<Text> {
   // The pages have each line that isn't blank, whole and in order, and nothing else.
-  claim with_line_ends(result) == with_line_ends(@text.lines().filter(line => not line.is_blank()))
+  claim with_line_ends(result)
+    == with_line_ends(@text.lines().filter(line => not looks_blank(line)))
   claim result.size == range_list(0, @text.lines().size).count(i => starts_a_page(@text.lines(), i))
 
   var pages = List<Text>(), is_new_page = true
   lines = @text.lines()
   for i, line in lines {
-    invariant with_line_ends(pages) == with_line_ends(lines[..i].filter(it => not it.is_blank()))
-    invariant is_new_page == (i == 0 or lines[i - 1].is_blank())
+    invariant with_line_ends(pages) == with_line_ends(lines[..i].filter(it => not looks_blank(it)))
+    invariant is_new_page == (i == 0 or looks_blank(lines[i - 1]))
     invariant pages.size == range_list(0, i).count(k => starts_a_page(lines, k))
 
-    if line.is_blank() {
+    if looks_blank(line) {
       is_new_page = true
     } else if is_new_page {
       spec earlier = pages
@@ -89,5 +91,5 @@ pub fn Story.pages(self) -> List<Text> {
 spec fn with_line_ends(lines: [[u8]]) -> [u8] { lines.flat_map(line => line + "\n") }
 
 spec fn starts_a_page(lines: [Str], i: Int) -> Bool {
-  0 <= i < lines.size and not lines[i].is_blank() and (i == 0 or lines[i - 1].is_blank())
+  0 <= i < lines.size and not looks_blank(lines[i]) and (i == 0 or looks_blank(lines[i - 1]))
 }

@@ -2,6 +2,7 @@
 import calls { Edit, Seen }
 import server/backend { Now, Tx, User }
 import server/private_rows { Private }
+import ../share/characters
 import ../share/order { Lesson, Order }
 import ../share/reading
 import ../share/story { Story, Title }
@@ -104,6 +105,10 @@ export mutation send(
 }
 
 fn check_is_ready(story: Story, order: Order) {
+  if characters.looks_blank(story.title) {
+    fail calls.invalid("Give the story a title before you send it.")
+  }
+
   if words.find(order, story.text).words.is_empty() {
     fail calls.invalid("Write the story before you send it.")
   }
