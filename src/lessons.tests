@@ -54,6 +54,12 @@ test "each mistake in a list is explained" {
   expect with_added(current, :word, too_many, 2) fails e and e.message.contains("up to 600")
 }
 
+test "a letter can't have so many accents that it could never be sent back to be removed" {
+  // Each of these is saved as two accents.
+  expect with_added(sketch("a:1"), :letter, "q" + "\u{344}".repeat(600_000), 2) fails e
+    and e.message.contains("accents")
+}
+
 test "inserting or removing a lesson renumbers just the later ones" {
   play(() => {
     admin = signed_in("admin")
