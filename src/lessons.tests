@@ -1,3 +1,4 @@
+import json
 import sim
 import tasks
 import test_tabs { BrowserTab, css }
@@ -6,6 +7,7 @@ import ../share/order { sketch }
 import ./account { signed_in }
 import ./main { play }
 import ./people { invited }
+import ./routes
 
 with scenarios
 
@@ -58,6 +60,20 @@ test "a letter can't have so many accents that it could never be sent back to be
   // Each of these is saved as two accents.
   expect with_added(sketch("a:1"), :letter, "q" + "\u{344}".repeat(600_000), 2) fails e
     and e.message.contains("accents")
+}
+
+// An approval carries the whole order. This leaves half of the request for its stories.
+test "whatever can be added, a whole order of such items fits in a request" {
+  kind = each(Kind.all)
+  base = each("q", "\u{1}", "\u{10428}", "\u{1d160}")
+  filler = each("\u{301}", "\u{344}", "\u{1d167}", "\u{200b}", "\u{202e}", "\u{1}", "q")
+  for length in [1, 6, 40] {
+    for count in [0, 1, 2, 3, 4, 5, 6, 7, 8, 20, 5_000] {
+      text = "{base}{filler.repeat(count)}".repeat(length)
+      added = with_added(Order {}, kind, text, max_lesson) catch _ { continue }
+      expect json.encode(added).size * max_items <= routes.config().max_body / 2
+    }
+  }
 }
 
 test "inserting or removing a lesson renumbers just the later ones" {
