@@ -7,8 +7,10 @@ import ../share/order { Item, Kind, Lesson, Order, Spelling, has_no_repeats, max
 import ../share/words
 import ./state { State }
 
-// Each book keeps a copy of the order, so it can't be allowed to grow without limit.
+// Each book keeps a copy of the order, and each approval carries one, so it can't be allowed to
+// grow without limit.
 const max_items = 600
+const max_accents = 6
 
 table max_characters(kind: Kind) -> Int {
   :letter => 6
@@ -44,6 +46,8 @@ fn reason_not_to_add(current: Order, item: Item) -> Text? {
   (kind, text) = (item.kind, item.text())
   if item.spelling.size > max_characters(kind) {
     "A {kind.noun} can have up to {max_characters(kind)} characters. Put a space after each {kind.noun}."
+  } else if item.spelling.any(character => character.char_count() > 1 + max_accents) {
+    "A character can have up to {max_accents} accents."
   } else if current.position(kind, text) is not none {
     "The {kind.noun} “{text}” is already listed."
   } else if kind is :word and words.find(current, text).words.first()?.plain() != text {

@@ -60,6 +60,9 @@ test "a letter can't have so many accents that it could never be sent back to be
   // Each of these is saved as two accents.
   expect with_added(sketch("a:1"), :letter, "q" + "\u{344}".repeat(600_000), 2) fails e
     and e.message.contains("accents")
+
+  // A nasal, creaky, rising vowel needs far fewer than this.
+  expect with_added(sketch("a:1"), :letter, "ɨ" + "\u{301}".repeat(6), 2) succeeds
 }
 
 // An approval carries the whole order. This leaves half of the request for its stories.
