@@ -221,6 +221,23 @@ test "an author starts a story, finds it in their list, and deletes it" with tes
   })
 }
 
+test "an author is warned before deleting a story that has just been published" with test_tabs {
+  play(() => {
+    team = project()
+    id = team.sent("Pik", "Pik i kam.")
+    tab = team.maria.open_tab("/stories/{id}")
+    tab.click("Delete this story")
+    approve(team.kila, id)
+    wait(15s)
+    tab.click("Delete")
+    expect team.maria.send(Server.drafts.mine()).size == 1
+    tab.click("Delete this story")
+    expect tab.has_text(css("dialog"), "you won't be able to correct it")
+    tab.click("Delete")
+    expect team.maria.send(Server.drafts.mine()).is_empty()
+  })
+}
+
 test "the keys offer what's been taught, and type it at the caret" with test_tabs {
   play(() => {
     maria = project().maria

@@ -9,6 +9,7 @@ import ./library
 import ./main { play }
 import ./people { invited }
 import ./sample { Project, project }
+import ./shelf { seen_version }
 
 with scenarios
 
@@ -225,6 +226,24 @@ test "Publish is stopped once if the story was replaced while it was on screen" 
     expect team.ruth.send(Server.library.open(id, none)).edition == 1
     tab.click("Publish for lesson 4")
     expect team.ruth.send(Server.library.open(id, none)).story.text == "Papa i kam."
+  })
+}
+
+test "a correction doesn't bring back a withdrawn book without the member knowing" with test_tabs {
+  play(() => {
+    (team, admin) = (project(), signed_in("admin"))
+    id = team.published("Pik", "Pik i kam.")
+    submit(team.maria, id, "Pik na mama.")
+    tab = team.kila.open_tab("/review/{id}")
+    expect not tab.has_text(css("main"), "withdrawn")
+    admin.send(Server.shelf.withdraw(seen_version(admin, id)))
+    wait(15s)
+    tab.click("Publish for lesson 4")
+    expect team.ruth.send(Server.library.books()).is_empty()
+    expect tab.texts(css(".notice"))
+      == ["This book has been withdrawn. Publishing this puts it back in the library."]
+    tab.click("Publish for lesson 4")
+    expect team.ruth.send(Server.library.open(id, none)).editions == [2]
   })
 }
 
