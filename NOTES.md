@@ -48,7 +48,8 @@ Each role can also do all that the ones above it in this table can.
 - The lesson that an author is writing for only decides what's highlighted. A story can be sent if it has some words and fits any lesson.
 - An author can go on editing after they send a story. Sending it again replaces the committee's copy, and clears its note.
 - Deleting a draft also takes back what was sent. Its book stays, but can no longer be corrected.
-- The library lists each book's latest edition, which links to the earlier ones. Withdrawing a book hides all its editions so far, and putting it back brings back only the latest. Publishing a correction returns a withdrawn book to the library too.
+- Delete is stopped once if the story has been changed, sent or decided on since it was shown, and so is taking back a copy that has been replaced.
+- The library lists each book's latest edition, which links to the earlier ones. Withdrawing a book hides all its editions so far, and putting it back brings back only the latest. Publishing a correction returns a withdrawn book to the library too, and the member is told so first.
 - Inserting or removing a lesson renumbers the teaching order alone. Books, drafts and classes keep their numbers.
 - An author who is made a teacher can't open their drafts, which are kept for them. What they've already sent can still be published.
 - There can be 200 lessons, and 600 letters and whole words in all. A letter can have 6 characters, a whole word 40, a title 80 and a story 5,000. A character of a letter or a whole word can have 6 accents.

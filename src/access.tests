@@ -1,4 +1,4 @@
-import calls { Edit }
+import calls { Edit, Seen }
 import server/access_test { Customer }
 import server/scenarios { TestClient, anonymous }
 import server/two_worlds
@@ -7,7 +7,7 @@ import ./account { joined, signed_in }
 import ./main { play }
 import ./people { invited }
 import ./review { approve, seen_proposal }
-import ./drafts { Writing, new_text, submit, write, writing_of }
+import ./drafts { Sent, Writing, new_text, seen_sent, submit, write, writing_of }
 import ./lessons
 import ./shelf { seen_version }
 
@@ -79,12 +79,14 @@ test "neither a teacher nor another author can tell what was in a withdrawn edit
     (admin, (bo, _), ruth) = (signed_in("admin"), invited("bo", :author), joined("ruth"))
     id = write(admin, "Mama", "")
     sending = ["Papa.", "Pik i kam."].map(text => Server.drafts.send(id, new_text(admin, id, text)))
+    outsiders = [bo, ruth]
     _ = worlds.secretly_either(
       owner: copy admin,
-      outsiders: [bo, ruth],
+      outsiders,
       () => admin.post_call(sending[0]),
       () => admin.post_call(sending[1]),
     )
+    try_to_take_back(outsiders, id, "Papa.")
     approve(admin, id)
     admin.send(Server.shelf.withdraw(seen_version(admin, id)))
     submit(admin, id, "Mama i go.")
@@ -104,7 +106,17 @@ test "neither a teacher nor another author can tell that a correction is waiting
     outsiders = [bo, ruth]
     _ = worlds.secretly(owner: copy admin, outsiders, () => admin.post_call(sending))
     for outsider in outsiders { expect outsider.post_call(returning).status() == 403 }
+    try_to_take_back(outsiders, id, "Pik i kam.")
   })
+}
+
+// The test can't make up this call's arguments, so each outsider guesses what was sent.
+fn try_to_take_back(outsiders: [TestClient], id: Str, text: Str) {
+  guess = Sent { story: Story { title: "Mama", text }, at: Moment.epoch(), note: none }
+  for outsider in outsiders {
+    expect outsider.send(Server.drafts.take_back(id, Seen.of(guess))) fails e
+      and e.kind is :not_found | :forbidden
+  }
 }
 
 fn play_with_alphabet(scene: fn()) {
@@ -119,7 +131,7 @@ fn play_with_alphabet(scene: fn()) {
 fn work_on_a_story(author: TestClient, title: Title) {
   id = write(author, title, "")
   submit(author, id, "{title} i go.")
-  author.send(Server.drafts.take_back(id))
+  author.send(Server.drafts.take_back(id, seen_sent(author, id)))
   submit(author, id, "{title} i kam.")
   admin = signed_in("admin")
   approve(admin, id)
@@ -144,6 +156,7 @@ fn set_up_users(name: Str) -> Customer {
   expect signed_out.post("/_calls/sign_out", "").status() == 204
   ((clerk, _), (leaver, leaver_id)) =
     (invited("clerk-{name}", :committee), invited("left-{name}", :committee))
+  teacher = joined("teacher-{name}")
   work_on_a_story(user, "{name}story")
   try_each_cover(user, "{name}cover")
   Customer {
@@ -157,7 +170,7 @@ fn set_up_users(name: Str) -> Customer {
     ],
     refused: [
       (signed_out, "/_calls/account/me /_calls/library/* /_calls/lessons/*"),
-      (joined("teacher-{name}"), "/_calls/drafts/*"),
+      (teacher, "/_calls/drafts/*"),
     ],
     leavers: [(leaver, admin.new_call(Server.people.set_disabled(leaver_id, true)))],
   }

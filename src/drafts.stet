@@ -120,17 +120,20 @@ fn check_is_ready(story: Story, order: Order) {
   }
 }
 
-export mutation take_back(user: User, edit db: State, id: Text) {
-  if own_story(db, user, id).sent is not some(Sent { note: none, .. }) {
+export mutation take_back(user: User, edit db: State, id: Text, seen: Seen<Sent>) {
+  if own_story(db, user, id).sent is some(sent) and sent.note is none {
+    seen.check_unchanged(sent)
+  } else {
     fail calls.invalid("This story is no longer waiting for the committee.")
   }
 
   remove_submission(edit db, user, id)
 }
 
-// A book that was published from the draft stays as it is.
-export mutation delete(user: User, edit db: State, id: Text, seen: Seen<Writing>) {
-  seen.check_unchanged(Writing(access.draft(db, user, id)))
+// A book that was published from the draft stays as it is, and can't then be corrected. So the
+// author has to have seen what has become of the story, and not just its text.
+export mutation delete(user: User, edit db: State, id: Text, seen: Seen<OwnStory>) {
+  seen.check_unchanged(own_story(db, user, id))
   db.drafts.remove((user.id, id))
   remove_submission(edit db, user, id)
 }

@@ -35,6 +35,14 @@ pub fn writing_of(author: TestClient, id: Str) -> Writing {
   author.send(Server.drafts.one(id)).writing
 }
 
+pub fn seen_story(author: TestClient, id: Str) -> Seen<OwnStory> {
+  Seen.of(author.send(Server.drafts.one(id)))
+}
+
+pub fn seen_sent(author: TestClient, id: Str) -> Seen<Sent> {
+  Seen.of(author.send(Server.drafts.one(id)).sent else panic("it hasn't been sent"))
+}
+
 test "a teacher or a visitor can't write" {
   play(() => {
     ruth = project().ruth
@@ -52,7 +60,7 @@ test "not even the committee or an admin can read, change or delete a draft" {
       expect other.send(Server.drafts.one(id)) fails e and e.kind is :not_found
       expect other.send(Server.drafts.save(id, new_text(maria, id, "Papa."))) fails e
         and e.kind is :not_found
-      expect other.send(Server.drafts.delete(id, Seen.of(writing_of(maria, id)))) fails e
+      expect other.send(Server.drafts.delete(id, seen_story(maria, id))) fails e
         and e.kind is :not_found
     }
   })
@@ -62,7 +70,7 @@ test "a screen that's out of date can't overwrite or delete newer writing" {
   play(() => {
     maria = project().maria
     id = write(maria, "Mama", "Mama.")
-    (stale_edit, stale) = (new_text(maria, id, "Mi."), Seen.of(writing_of(maria, id)))
+    (stale_edit, stale) = (new_text(maria, id, "Mi."), seen_story(maria, id))
     rewrite(maria, id, "Papa.")
     expect maria.send(Server.drafts.save(id, stale_edit)) fails e and e.code == "changed_elsewhere"
     expect maria.send(Server.drafts.delete(id, stale)) fails e and e.code == "changed_elsewhere"

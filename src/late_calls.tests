@@ -1,9 +1,8 @@
 // A screen may be out of date, or its call may arrive late. This tries each thing that can be done
 // to a story just after each other, from a screen that hasn't seen the first.
-import calls { Seen }
 import server/scenarios { Call, TestClient }
 import ./account { signed_in }
-import ./drafts { new_text, submit, write, writing_of }
+import ./drafts { new_text, seen_sent, seen_story, submit, write }
 import ./lessons { reschedule, teach }
 import ./main { play }
 import ./people { invited }
@@ -46,8 +45,8 @@ fn relied_on_by(act: Act) -> List<Fact> {
 fn prepare(act: Act, member: TestClient, author: TestClient, id: Str) -> Call {
   match act {
     :send_again => author.new_call(Server.drafts.send(id, new_text(author, id, "Pama.")))
-    :take_back => author.new_call(Server.drafts.take_back(id))
-    :delete => author.new_call(Server.drafts.delete(id, Seen.of(writing_of(author, id))))
+    :take_back => author.new_call(Server.drafts.take_back(id, seen_sent(author, id)))
+    :delete => author.new_call(Server.drafts.delete(id, seen_story(author, id)))
     :send_back => member.new_call(Server.review.send_back(seen_proposal(member, id), "Say more."))
     :publish => member.new_call(Server.review.publish(seen_proposal(member, id)))
     :withdraw => member.new_call(Server.shelf.withdraw(seen_version(member, id)))

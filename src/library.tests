@@ -1,7 +1,6 @@
-import calls { Seen }
 import test_tabs { BrowserTab, css }
 import server/scenarios { kill, start, wait }
-import ./drafts { rewrite, submit, writing_of }
+import ./drafts { rewrite, seen_story, submit }
 import ./lessons { reschedule, seen_letter }
 import ./main { play }
 import ./review { approve }
@@ -18,7 +17,7 @@ test "a published story keeps its text and order through every later change, and
 
     rewrite(maria, id, "Mi go.")
     submit(maria, id, "Mi kam.")
-    maria.send(Server.drafts.delete(id, Seen.of(writing_of(maria, id))))
+    maria.send(Server.drafts.delete(id, seen_story(maria, id)))
     reschedule(kila, "s", 7)
     kila.send(Server.lessons.remove(seen_letter(kila, "ng")))
     kill()

@@ -45,6 +45,7 @@ export query waiting_count(staff: Staff, db: State) -> Int {
 
 // All that a decision rests on. It's refused if any of this has changed since it was shown.
 // `replaces` is the story in the book's latest edition, if it has been published before.
+// Publishing returns a book that `is_withdrawn` to the library.
 pub data Proposal {
   id: Text,
   story: Story,
@@ -52,6 +53,7 @@ pub data Proposal {
   author: Text,
   sent_at: Moment,
   replaces: Story?,
+  is_withdrawn: Bool,
 }
 
 // This is none once the story has been taken back, returned or published.
@@ -61,9 +63,15 @@ export query proposal(staff: Staff, db: State, id: Text) -> Proposal? {
 }
 
 fn Proposal.new(db: State, id: Str, author_id: Str, sent: Submission) -> Proposal {
-  author = account.name_of(db, author_id)
-  replaces = db.latest_edition(id)?.story
-  Proposal { id, story: sent.story, order: db.order, author, sent_at: sent.sent_at, replaces }
+  Proposal {
+    id,
+    story: sent.story,
+    order: db.order,
+    author: account.name_of(db, author_id),
+    sent_at: sent.sent_at,
+    replaces: db.latest_edition(id)?.story,
+    is_withdrawn: db.books.get(id) is some(book) and book.is_withdrawn(),
+  }
 }
 
 fn still_waiting(db: State, staff: Staff, seen: Seen<Proposal>) -> (Text, Submission) {
@@ -85,6 +93,11 @@ export mutation send_back(staff: Staff, edit db: State, seen: Seen<Proposal>, no
 export mutation publish(staff: Staff, edit db: State, edit tx: Tx, seen: Seen<Proposal>) {
   claim if succeeds {
     shelf.was_published(old db, db, seen.value.id, seen.value.story, seen.value.order)
+  }
+
+  // A withdrawn book comes back only if the member was shown that it had been withdrawn.
+  claim if succeeds and (old db).books.row(seen.value.id) is some(book) {
+    seen.value.is_withdrawn == (book.withdrawn_through >= book.latest)
   }
 
   // So it can't be published twice.

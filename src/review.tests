@@ -3,7 +3,7 @@ import tasks
 import test_tabs { css }
 import server/scenarios { TestClient, wait }
 import ./account { signed_in }
-import ./drafts { new_text, rewrite, submit, write, writing_of }
+import ./drafts { new_text, rewrite, seen_sent, seen_story, submit, write }
 import ./lessons { reschedule, seen_letter }
 import ./library
 import ./main { play }
@@ -38,12 +38,13 @@ test "the committee sees the copy that was sent, until it's taken back or delete
     submit(maria, id, "Mama.")
     rewrite(maria, id, "Papa.")
     expect seen_proposal(kila, id).value.story.text == "Mama."
-    expect kila.send(Server.drafts.take_back(id)) fails e and e.kind is :not_found
+    expect kila.send(Server.drafts.take_back(id, seen_sent(maria, id))) fails e
+      and e.kind is :not_found
 
-    maria.send(Server.drafts.take_back(id))
+    maria.send(Server.drafts.take_back(id, seen_sent(maria, id)))
     expect kila.send(Server.review.waiting()).is_empty()
     submit(maria, id, "Mama.")
-    maria.send(Server.drafts.delete(id, Seen.of(writing_of(maria, id))))
+    maria.send(Server.drafts.delete(id, seen_story(maria, id)))
     expect kila.send(Server.review.waiting()).is_empty()
   })
 }
@@ -57,7 +58,7 @@ test "a returned story has the committee's note, until it's sent again" {
     expect maria.send(returning) fails e and e.kind is :forbidden
     kila.send(returning)
     expect kila.send(Server.review.waiting()).is_empty()
-    expect maria.send(Server.drafts.take_back(id)) fails e
+    expect maria.send(Server.drafts.take_back(id, seen_sent(maria, id))) fails e
       and e.message.contains("no longer waiting")
     expect maria.send(Server.drafts.one(id)).sent?.note == "It's too short."
 
@@ -123,12 +124,13 @@ test "of two approvals and a taking back at the same moment, just one succeeds" 
       (signed_in("admin"), invited("kila", :committee), invited("maria", :author))
     id = one_waiting_story(admin, maria)
     publishing = Server.review.publish(seen_proposal(kila, id))
+    taking_back = Server.drafts.take_back(id, seen_sent(maria, id))
     replies = simulate(only: [], () => tasks.map_index(3, i => {
       sim.sleep(gap * i)
       match callers[i] {
         0 => kila.post_call(publishing)
         1 => admin.post_call(publishing)
-        else => maria.post_call(Server.drafts.take_back(id))
+        else => maria.post_call(taking_back)
       }
     }))
 
@@ -149,7 +151,7 @@ test "whatever an approval races with, it publishes what was on screen or nothin
     (admin, (maria, _)) = (signed_in("admin"), invited("maria", :committee))
     id = one_waiting_story(admin, maria)
     (seen, letter) = (seen_proposal(admin, id), seen_letter(admin, "m"))
-    (change, draft) = (new_text(maria, id, "Papa."), Seen.of(writing_of(maria, id)))
+    (change, draft) = (new_text(maria, id, "Papa."), seen_story(maria, id))
     replies = simulate(only: [], () => tasks.map_index(2, i => {
       sim.sleep(gap * i)
       if i == turn { return admin.post_call(Server.review.publish(seen)) }
@@ -171,8 +173,12 @@ test "whatever an approval races with, it publishes what was on screen or nothin
       expect admin.send(Server.shelf.books()).is_empty()
     }
 
-    expect replies[1 - turn].status()
-      == (if is_published and rival is :send_back { 404 } else { 200 })
+    expect replies[1 - turn].status() == match rival {
+      :send_back if is_published => 404
+      :delete if is_published => 400
+      else => 200
+    }
+
     still_sent = admin.send(Server.review.proposal(id))?.story.text else ""
     expect still_sent == match rival {
       :send_again => "Papa."
@@ -255,7 +261,7 @@ test "a waiting story that fits no lesson any more shows why" with test_tabs {
     tab = team.kila.open_tab("/review/{id}")
     expect tab.texts(css(".pages li")) == ["Mama i go."]
     expect tab.texts(css(".pages mark")) == ["g"] and tab.count(css("button.primary")) == 0
-    team.maria.send(Server.drafts.take_back(id))
+    team.maria.send(Server.drafts.take_back(id, seen_sent(team.maria, id)))
     wait(15s)
     expect tab.has_text(css("main"), "This story is no longer waiting.")
   })

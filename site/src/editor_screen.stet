@@ -88,7 +88,7 @@ fn is_already_sent(own: OwnStory, typed: Story?) -> Bool {
 }
 
 view DeleteButton(own: OwnStory) {
-  live decision = calls.deciding_on(own.writing)
+  live decision = calls.deciding_on(own)
 
   action delete() {
     skip if running

@@ -1,4 +1,5 @@
 // Tells an author how far a story has come towards being published.
+import calls
 import widgets/relative_time { RelativeTime }
 import ../../share/story { Story }
 import ../../src/drafts { OwnStory, Published, Sent }
@@ -31,6 +32,8 @@ pub view ProgressNotices(own: OwnStory, typed: Story?) {
 }
 
 view SentNotice(id: Str, sent: Sent, is_changed: Bool) {
+  live decision = calls.deciding_on(sent)
+
   if sent.note is some(note) {
     <div class="notice attention">
       <p><strong>"The committee returned this story. "</strong> {note}</p>
@@ -41,7 +44,7 @@ view SentNotice(id: Str, sent: Sent, is_changed: Bool) {
         "You sent this to the committee " <RelativeTime at={sent.at} is_past={true}/> "."
         if is_changed { " They won't see your changes unless you send it again." }
       </p>
-      <button type="button" class="small" on.click={await Server.drafts.take_back(id)}>
+      <button type="button" class="small" on.click={await Server.drafts.take_back(id, @decision.seen)}>
         "Take it back"
       </button>
     </div>

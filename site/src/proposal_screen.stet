@@ -52,6 +52,11 @@ view Decision(proposal: Proposal) {
       </button>
     }
   </header>
+  if proposal.is_withdrawn {
+    <div class="notice attention">
+      <p>"This book has been withdrawn. Publishing this puts it back in the library."</p>
+    </div>
+  }
   <div class="with-aside">
     <div class="stack">
       <ol class="pages local" translate="no">
