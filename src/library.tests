@@ -118,3 +118,18 @@ test "a class reads a book a page at a time, and it prints with every page" with
     expect tab.is_visible("Maria · Lesson 4 · Edition 1") and not tab.is_visible("Read together")
   })
 }
+
+test "after scrolling down a long page, the class starts the next at its top" with test_tabs {
+  play(() => {
+    team = project()
+    long_page = "Pik i kam.\n".repeat(12)
+    tab = team.ruth.open_tab("/books/{team.published("Pik", "{long_page}\n{long_page}")}")
+    tab.click("Read together")
+    tab.click("Next page")
+    top = tab.bounding_box(css(".big-page p")).y
+    tab.scroll_by(css(".big-page"), 0.0, 400.0)
+    expect tab.bounding_box(css(".big-page p")).y < top
+    tab.click("Next page")
+    expect tab.bounding_box(css(".big-page p")).y == top
+  })
+}
