@@ -119,17 +119,20 @@ test "a class reads a book a page at a time, and it prints with every page" with
   })
 }
 
-test "after scrolling down a long page, the class starts the next at its top" with test_tabs {
+test "however a page is turned to, the class starts it at its top" with test_tabs {
+  set_time_limit(2m)
   play(() => {
     team = project()
     long_page = "Pik i kam.\n".repeat(12)
-    tab = team.ruth.open_tab("/books/{team.published("Pik", "{long_page}\n{long_page}")}")
+    tab = team.ruth.open_tab("/books/{team.published("Pik", "{long_page}\n".repeat(3))}")
     tab.click("Read together")
     tab.click("Next page")
     top = tab.bounding_box(css(".big-page p")).y
-    tab.scroll_by(css(".big-page"), 0.0, 400.0)
-    expect tab.bounding_box(css(".big-page p")).y < top
-    tab.click("Next page")
-    expect tab.bounding_box(css(".big-page p")).y == top
+    for (way, page) in [("Next page", 2), ("right", 3), ("Previous page", 2), ("left", 1)] {
+      tab.scroll_by(css(".big-page"), 0.0, 400.0)
+      expect tab.bounding_box(css(".big-page p")).y < top
+      if way.ends_with("page") { tab.click(way) } else { tab.press(way) }
+      expect tab.is_visible("Page {page} of 3") and tab.bounding_box(css(".big-page p")).y == top
+    }
   })
 }
