@@ -9,7 +9,10 @@ pub view BigBook(story: Story, on.close) {
   live pages = story.pages()
   var number = 0  // The cover is page 0.
 
-  fn turn(step: Int) { @number = (@number + step).clamp(0, @pages.size) }
+  fn turn(step: Int) {
+    @number = (@number + step).clamp(0, @pages.size)
+    Window.scroll("big-page", 0, 0)
+  }
 
   <dialog.Dialog
     class="big-book"
@@ -21,7 +24,7 @@ pub view BigBook(story: Story, on.close) {
     <button class="ghost icon" aria-label="Close the book" on.click={on.close()}>
       <Icon name={icons.x}/>
     </button>
-    <div class="big-page local" translate="no" aria-live="polite">
+    <div id="big-page" class="big-page local" translate="no" aria-live="polite">
       if @number == 0 { <Cover picture={story.picture}/> }
       <p>{@pages.get(@number - 1) else story.title}</p>
     </div>
