@@ -32,6 +32,21 @@ fn keeps_editions(before: State, after: State) -> Bool {
   })
 }
 
+fn keeps_old_editions_hidden(before: State, after: State) -> Bool {
+  after.books.all_changes(before.books, (_, old_book, new_book) => {
+    (some(was), some(book)) = (old_book, new_book) else return true
+    book.withdrawn_through >= min(was.withdrawn_through, book.latest - 1)
+  })
+}
+
+// The other rules would let an author send a story under the id of someone else's book.
+fn keeps_authors(before: State, after: State) -> Bool {
+  after.editions.all_changes(before.editions, (key, _, edition) => {
+    last = before.latest_edition(key.0) else return true
+    edition?.author_id == last.author_id
+  })
+}
+
 fn publishes_only_as_committee(before: State, after: State, tx: saved_state.Tx) -> Bool {
   is_signed = after.editions.all_changes(before.editions, (_, _, edition) => {
     is_committee(tx) and edition?.approver_id == tx.user_id

@@ -115,6 +115,12 @@ pub State is saved_state.Stored {
     kept_books = tx.keeps_rule("a book never loses an edition", keeps_editions(before, after))
     proved require kept_books
 
+    stay_hidden = keeps_old_editions_hidden(before, after)
+    kept_hidden = tx.keeps_rule("only a book's latest edition is ever put back", stay_hidden)
+    proved require kept_hidden
+
+    tx.guard_rule("a book keeps its author", keeps_authors(before, after))
+
     by_committee = publishes_only_as_committee(before, after, tx)
     kept_committee = tx.keeps_rule("only the committee publishes or withdraws a book", by_committee)
     proved require kept_committee

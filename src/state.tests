@@ -12,7 +12,10 @@ fn sample_state() -> State {
 
 // Returns whether the rules let `user_id` make this edit.
 fn is_allowed(user_id: Str, role: Int = 0, make_edit: fn(edit State)) -> Bool {
-  before = sample_state()
+  is_allowed_in(sample_state(), user_id, role, make_edit)
+}
+
+fn is_allowed_in(before: State, user_id: Str, role: Int, make_edit: fn(edit State)) -> Bool {
   var after = copy before, tx = saved_state.fake_tx(user_id, Moment.epoch(), role)
   make_edit(edit after)
   saved_state.run_rules(before, after, edit tx)
@@ -150,4 +153,27 @@ test "only what its author sent is published" {
   expect not may_publish("2", 1, edition_of("Mama.", 2))
   expect not may_publish("9", 2, edition_of("Mama.", 2))
   expect not may_publish("1", 1, Edition { ..edition_of("Mama.", 2), author_id: "bo" })
+}
+
+test "a book keeps its author" {
+  author = each("ann", "bo")
+  var before = sample_state()
+  before.submissions.put("9", sent_by(author, "Mama."))
+  correction = Edition { ..edition_of("Mama.", 2), author_id: author }
+  is_saved = is_allowed_in(before, "kila", Role.committee.rank(), current => {
+    force_edition(edit current, "9", 2, correction)
+  })
+
+  expect is_saved == (author == "ann")
+}
+
+test "of a book's withdrawn editions, only the latest can come back" {
+  hidden = each(0, 1, 2, 3)
+  var before = sample_state()
+  before.books.put("9", Book { latest: 3, withdrawn_through: 3 })
+  is_saved = is_allowed_in(before, "kila", Role.committee.rank(), current => {
+    current.books.put("9", Book { latest: 3, withdrawn_through: hidden })
+  })
+
+  expect is_saved == (hidden >= 2)
 }
