@@ -3,11 +3,14 @@
 ## Open questions
 The brief doesn't settle these. Each says what the app does for now.
 
-- **When the teaching order changes, which order is a class following?** A book stays under the lesson that it was approved for. If today's order would put it elsewhere, teachers are told so beside it, and the committee can approve it again as a new edition.
+- **When the teaching order changes, which order is a class following?** A book stays under the lesson that it was approved for. If today's order would put it elsewhere, teachers are told so beside it, and the committee can approve it again as a new edition. So after a lesson is inserted, a class's shelf can have books with letters that it hasn't met, and their printed copies have no warning. The shelves could go by today's order instead.
 - **May a committee member publish their own story?** Yes, since a small committee may write most of the books. Each book says who approved it.
 - **Who may read the books?** Anyone who creates an account, which makes them a teacher. `share/joining.stet` can make it by invitation only.
 - **Is a letter with a tone mark a different letter?** Yes. Knowing a doesn't count as knowing á, so the alphabet has to list both.
 - **May an author still see their own book once it's withdrawn?** They can't open it in the library. But their own story says that it was withdrawn, and their page is still sent its latest text.
+- **Should punctuation in the middle of a word be reported?** It isn't, and makes two words. So if the alphabet's long a is a꞉, with the letter colon, na:n typed with a plain colon passes as na and n. So does ma''a where the apostrophe isn't a letter. Reporting all but hyphens would catch those, and also a missing space after a comma.
+- **Should the committee be asked before a letter with punctuation is added?** It isn't, since a: is a fair letter. So the list "mb; nd" adds the letter "mb;", and mb is still read as m and b.
+- **May an author drop a correction that was returned?** Not yet. If they go back to the published text, the story says Returned until they send a different one.
 
 ## Rules that must always hold
 
@@ -19,7 +22,7 @@ The brief doesn't settle these. Each says what the app does for now.
 
 ### Publishing
 5. No story is published for a lesson by which children can't read it. It's published for its earliest lesson.
-6. A published story keeps the text and the teaching order that it was approved with, whatever an author or the committee changes later. A correction is a new edition, and the old one stays as it was.
+6. A published story keeps the text and the teaching order that it was approved with, whatever an author or the committee changes later. A correction is a new edition, by the same author, and the old one stays as it was.
 7. The committee publishes only what an author sent, and only the text and the teaching order that were on their screen.
 
 ### Who may see and do what
@@ -34,7 +37,7 @@ Each role can also do all that the ones above it in this table can.
 | An admin | Give any role, and demote or disable anyone else |
 
 8. Nobody but its author sees or changes a draft. The committee sees only the copy that was sent to it.
-9. A teacher never sees a story that hasn't been published, or a book that has been withdrawn.
+9. A teacher never sees a story that hasn't been published, or a book that has been withdrawn. Only a book's latest edition can be put back.
 
 ### The teaching order
 10. A letter or a whole word is listed only once. A letter and a whole word may be spelled the same.
@@ -43,10 +46,10 @@ Each role can also do all that the ones above it in this table can.
 - Capitals make no difference, and nor does how an accent was typed. Invisible characters are ignored, but for the four that can make text run from right to left. In a story, those are outside the alphabet, and are reported as �.
 - Spaces and punctuation separate words, unless they're part of a letter, as the colon of a: may be. A hyphen separates words too.
 - Every kind of apostrophe is the same character, and so is a prime. If it's a letter, it's never taken for a quotation mark. If it isn't, one in the middle of a word is reported as outside the alphabet. So is ʻ, ʼ, ʽ, ʹ or ꞌ anywhere, since those are only used as letters.
-- A digit, a symbol or any other character outside the alphabet can only be read in a whole word that's taught.
-- A blank line in a story starts a new page. Its translation is for teachers, and isn't checked.
-- The lesson that an author is writing for only decides what's highlighted. A story can be sent if it has some words and fits any lesson.
-- An author can go on editing after they send a story. Sending it again replaces the committee's copy, and clears its note.
+- A digit, a symbol or any other character outside the alphabet can only be read in a whole word that's taught. A whole word can begin or end with a glottal stop only once that's in the alphabet.
+- A blank line in a story starts a new page, even if it has invisible characters. A story's translation is for teachers, and isn't checked.
+- The lesson that an author is writing for only decides what's highlighted. A story can be sent if it has a title and some words, and fits any lesson.
+- An author can go on editing after they send a story. Sending it again replaces the committee's copy, and clears its note, even one that they haven't seen.
 - Deleting a draft also takes back what was sent. Its book stays, but can no longer be corrected.
 - Delete is stopped once if the story has been changed, sent or decided on since it was shown, and so is taking back a copy that has been replaced.
 - The library lists each book's latest edition, which links to the earlier ones. Withdrawing a book hides all its editions so far, and putting it back brings back only the latest. Publishing a correction returns a withdrawn book to the library too, and the member is told so first.

@@ -22,18 +22,18 @@ Open http://127.0.0.1:8081 and sign in as that admin. Add the alphabet under Les
 ## What's proved, and what's only tested
 | Proved | Where that stops, and is only tested |
 |-|-|
-| **Letters.** All that was typed is split into letters, always by taking the longest in the whole alphabet, even one with no lesson. Each has its own lesson. So a letter of two characters is never read as its first alone. | That an accent stays with its character, and that capitals, invisible characters and the kind of apostrophe make no difference. |
+| **Letters.** All that was typed is split into letters, always by taking the longest in the whole alphabet, even one with no lesson. Each has its own lesson. So a letter of two characters is never read as its first alone. | Which characters count as the same: that an accent stays with its character and makes it a different one, and that capitals, invisible characters and the kind of apostrophe make no difference. That letters are drawn in the order that they were checked in. |
 | **The earliest lesson** is exactly the first by which children can read every word of the title and the text. Every word is found, with its own lesson as a whole word. By that lesson, any letter that hasn't been taught is inside a whole word that has. | Which characters count as spaces or punctuation. |
 | **Highlights.** A letter of a word is highlighted just when neither it nor its whole word has been taught. Nothing else is, and the text under the highlights is what was typed. | All that the page draws, and that it passes the right text, order and lesson. |
-| **Pages.** A book's pages hold each line of its text that isn't blank, whole and in order, and nothing else. There are as many pages as runs of such lines. | That each page begins at a blank line, and that its words split as they do in the whole text. |
+| **Pages.** A book's pages hold each line of its text that isn't blank, whole and in order, and nothing else. There are as many pages as runs of such lines. | Which lines count as blank. That each page begins at one, and that its words split as they do in the whole text. |
 | **The teaching order** never lists a letter or a whole word twice. | That adding, moving and renumbering do what was asked. |
-| **Publishing.** A new edition has the teaching order that's in force, and its earliest lesson. Its story is one that its author sent, or that of the book's last edition. An approval that succeeds publishes just the story and the order that were on the member's screen. | That a fair approval succeeds, and that the page sends what it showed. |
+| **Publishing.** A new edition has the teaching order that's in force, and its earliest lesson. Its story is one that its author sent, or that of the book's last edition. An approval that succeeds publishes just the story and the order that were on the member's screen, and brings back a withdrawn book only if that screen had it as withdrawn. | That a fair approval succeeds, and that the page sends what it showed. That other calls from a screen that's out of date are refused. That a book keeps its author is checked on every change, and isn't proved. |
 | **Editions.** No change edits or removes a published edition. No book is deleted or goes back to an earlier edition. Opening one gives its own text, teaching order and lesson. | What it's said to need in today's order, the names on it, and its links to other editions. |
-| **The library** lists just the books that haven't been withdrawn, each with its latest edition's title and lesson. A teacher can open just the editions that haven't been. Withdrawing hides all of a book's editions so far, and putting it back shows only the latest. | Sorting the books by a class's lesson, which the page does. That the words to use are all there, with the right lessons. |
+| **The library** lists just the books that haven't been withdrawn, each with its latest edition's title and lesson. A teacher can open just the editions that haven't been. Withdrawing hides all of a book's editions so far, and putting it back shows only the latest. No change brings back an earlier one. | Sorting the books by a class's lesson, which the page does. That the words to use are all there, with the right lessons. |
 | **Who may change what.** Only the committee or an admin changes the teaching order, publishes or withdraws. Only its author changes a draft, or the story that was sent. Only its teacher changes a class's lesson. | Signing in and giving out roles. That only the committee sets another's name is checked on every change, and isn't proved. |
 | **Who may see what.** A draft makes no difference to what a query tells anyone but its author. Nor does a story that was sent or a withdrawn edition's contents, to anyone but its author and the committee. That includes refusals, counts and the words to use. Starting or saving a draft changes only the drafts. | The proof covers the queries that src/privacy.stet lists, which today are all but the list of people. That list, any new query and the replies to changes are only tested, by playing a scene with and without a secret. Nothing checks how long a reply takes. |
 
-The proofs are about calls that don't panic. Those about saved data take Stet's store on trust, and the server also checks the rules in src/state.stet on every change. The tests include a plain model of the library, people acting at once, lost replies, crashes, and a library of 300 books on the built server.
+The proofs are about calls that don't panic. Those about saved data take Stet's store on trust, and the server also checks the rules in src/state.stet on every change. The tests include a plain model of the library, people acting at once, late calls, lost replies, crashes, and a library of 300 books on the built server.
 
 ## Reading the code
 - share/ has the check itself, which both sides run. Read characters, splitting, letters, words, reading, story and highlights, in that order.
@@ -46,6 +46,8 @@ The page uses Stet's look, data tables, sortable lists, diff view, dialogs, menu
 - **Panes** stay side by side or stay stacked, and the editor's two columns only need to stack on a phone.
 
 ## Putting it online
+The words to use are found afresh from every book, and so are the lists' lessons once the order has changed. For 300 books of the greatest length that takes about a second, or five with an alphabet of 600 letters, and a call is stopped after ten. Nothing limits how many stories an author may send.
+
 Stet's pages are experimental, and `stet doc KNOWN.pages` lists their known bugs.
 
 For a hosting service, run `stet release --verify --target x86_64-linux-gnu` and then `stet deploy docker`, which adds a Dockerfile and out/backup. Ship everything in out/, and give it these settings. `stet doc DEPLOY BACKUPS` has the rest.
