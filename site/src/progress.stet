@@ -44,7 +44,11 @@ view SentNotice(id: Str, sent: Sent, is_changed: Bool) {
         "You sent this to the committee " <RelativeTime at={sent.at} is_past={true}/> "."
         if is_changed { " They won't see your changes unless you send it again." }
       </p>
-      <button type="button" class="small" on.click={await Server.drafts.take_back(id, @decision.seen)}>
+      <button
+        type="button"
+        class="small"
+        on.click={await Server.drafts.take_back(id, @decision.seen)}
+      >
         "Take it back"
       </button>
     </div>
