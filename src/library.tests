@@ -1,7 +1,7 @@
 import test_tabs { BrowserTab, css }
 import server/scenarios { kill, start, wait }
 import ./drafts { rewrite, seen_story, submit }
-import ./lessons { reschedule, seen_letter }
+import ./lessons { reschedule, seen_letter, seen_order }
 import ./main { play }
 import ./review { approve }
 import ./sample { Project, project }
@@ -47,6 +47,10 @@ test "a correction is a new edition, and the first can still be read" {
 
 fn titles(tab: BrowserTab, shelf: Str) -> List<Text> { tab.texts(css("[aria-label={shelf}] b")) }
 
+fn badges(tab: BrowserTab, shelf: Str) -> List<Text> {
+  tab.texts(css("[aria-label={shelf}] .badge"))
+}
+
 test "a teacher browses by their class's lesson, with the newest books first" with test_tabs {
   play(() => {
     team = project()
@@ -71,6 +75,58 @@ test "a teacher browses by their class's lesson, with the newest books first" wi
     expect titles(tab, "Ready") == ["Pik i kam", "Mi na papa", "Mama"]
     tab.type("Search", "dok")
     expect titles(tab, "Found") == ["Dok bilong mi"]
+  })
+}
+
+test "after a lesson is inserted, a class is offered only what it can read" with test_tabs {
+  play(() => {
+    team = project()
+    team.fill_library()
+    team.kila.send(Server.lessons.insert_lesson(seen_order(team.kila), 3))
+    tab = team.ruth.open_tab("/")
+    tab.type("My class is at lesson", "5")
+    expect titles(tab, "Ready") == ["Pik i kam", "Mi na papa", "Mama"]
+    expect tab.is_visible("3 books up to lesson 5")
+    expect badges(tab, "Ready") == ["Lesson 5", "Approved for 4", "Lesson 2", "Lesson 1"]
+    expect tab.texts(css(".shelf .badge.primary")) == ["Lesson 5"]
+    tab.click("5 books for later lessons")
+    expect titles(tab, "Later") == ["Kukim pis", "Kanu i go", "Kokomo", "Dok bilong mi", "Singsing"]
+    expect badges(tab, "Later")[..2] == ["Lesson 6", "Approved for 5"]
+
+    tab.click("Kukim pis")
+    expect tab.is_visible("Lesson 6 (approved for 5) · by Maria")
+    tab.click("The whole teaching order, as approved")
+    expect tab.texts(css("[aria-label='Taught in lesson 5'] li")) == ["s", "u"]
+    tab.set_printing(true)
+    expect tab.is_visible("Maria · Lesson 6 (approved for 5) · Edition 1")
+  })
+}
+
+test "a book comes forward with its letters, and comes last if it fits no lesson" with test_tabs {
+  play(() => {
+    team = project()
+    team.fill_library()
+    for letter in ["s", "u"] { reschedule(team.kila, letter, 4) }
+    tab = team.ruth.open_tab("/")
+    tab.type("My class is at lesson", "4")
+    expect titles(tab, "Ready") == ["Pik i kam", "Kukim pis", "Mi na papa", "Mama"]
+
+    reschedule(team.kila, "s", none)
+    tab.type("My class is at lesson", "12")
+    expect titles(tab, "Ready") == ["Pik i kam", "Mi na papa", "Mama"]
+    tab.click("5 books for later lessons")
+    expect badges(tab, "Later").count(badge => badge == "Now fits no lesson") == 5
+
+    tab.type("My class is at lesson", "1")
+    unfit: List<Text> = ["Singsing", "Kukim pis", "Kanu i go", "Dok bilong mi", "Kokomo"]
+    expect titles(tab, "Later") == ["Mi na papa", "Pik i kam"] + unfit
+    tab.type("Search", "maria")
+    expect titles(tab, "Found") == ["Mama", "Mi na papa", "Pik i kam"] + unfit
+
+    tab.click("Kukim pis")
+    expect tab.texts(css(".pages li")) == ["Papa i kisim pis.", "Mama i kukim pis."]
+    tab.set_printing(true)
+    expect tab.is_visible("Maria · Now fits no lesson (approved for 5) · Edition 1")
   })
 }
 
