@@ -27,7 +27,9 @@ pub fn reschedule(member: TestClient, letter: Str, lesson: Lesson?) {
   member.send(Server.lessons.set_lesson(seen_letter(member, letter), lesson))
 }
 
-pub fn seen_order(member: TestClient) -> Seen<Order> { Seen.of(member.send(Server.lessons.order())) }
+pub fn seen_order(member: TestClient) -> Seen<Order> {
+  Seen.of(member.send(Server.lessons.order()))
+}
 
 test "the committee lists, orders, schedules and removes letters" {
   play(() => {

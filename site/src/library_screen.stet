@@ -8,6 +8,7 @@ import ../../src/library { ListedBook }
 import ./covers { Cover }
 import ./layout { Shell }
 import ./lesson_stepper { LessonStepper }
+import ./shelves
 import ./tiles { Tiles }
 
 view LibraryScreen(edit search: Text = "") at "/" in Shell {
@@ -54,7 +55,7 @@ view LibraryScreen(edit search: Text = "") at "/" in Shell {
     } else if @found.is_empty() {
       <p class="empty">"No book matches that."</p>
     } else {
-      <Shelf label="Found" books={@found.sorted_by(book => book.lesson)} reached={@lesson}/>
+      <Shelf label="Found" books={shelves.earliest_first(@found)} reached={@lesson}/>
     }
   }
 }
@@ -76,8 +77,8 @@ view KnownSoFar(order: Order, lesson: Lesson) {
 }
 
 view Shelves(books: [ListedBook], lesson: Lesson) {
-  live ready = books.filter(book => book.lesson <= lesson).sorted_by(book => -book.lesson)
-  live later = books.filter(book => book.lesson > lesson).sorted_by(book => book.lesson)
+  live ready = shelves.ready(books, lesson)
+  live later = shelves.later(books, lesson)
 
   <h2>"{@ready.size.with_noun("book", "books")} up to lesson {lesson}"</h2>
   if @ready.is_empty() {

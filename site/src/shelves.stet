@@ -1,0 +1,34 @@
+// Which of the library's books a class is offered, and in what order.
+import ../../share/order { Lesson }
+import ../../share/reading { has_come }
+import ../../src/library { ListedBook }
+
+// The ones that the class has only just become able to read come first.
+pub fn ready(books: [ListedBook], reached: Lesson) -> List<ListedBook> {
+  // They're just those that the class can read in today's order.
+  claim is_permutation(result, books.filter(book => has_come(book.lesson_today, reached)))
+  claim every i in 1..result.size { is_no_later(result[i], result[i - 1]) }
+
+  books.filter(book => book.lesson <= reached).sorted_by(book => -book.lesson)
+}
+
+pub fn later(books: [ListedBook], reached: Lesson) -> List<ListedBook> {
+  claim is_permutation(result, books.filter(book => not has_come(book.lesson_today, reached)))
+  claim every i in 1..result.size { is_no_later(result[i - 1], result[i]) }
+
+  earliest_first(books.filter(book => book.lesson > reached))
+}
+
+pub fn earliest_first(books: [ListedBook]) -> List<ListedBook> {
+  claim is_permutation(result, books)
+  claim every i in 1..result.size { is_no_later(result[i - 1], result[i]) }
+
+  books.sorted_by(book => book.lesson)
+}
+
+// ## What's proved
+
+// A book that fits no lesson is later than any that does.
+spec fn is_no_later(a: ListedBook, b: ListedBook) -> Bool {
+  if b.lesson_today is some(lesson) { has_come(a.lesson_today, lesson) } else { true }
+}
