@@ -3,7 +3,6 @@
 ## Open questions
 The brief doesn't settle these. Each says what the app does for now.
 
-- **When the teaching order changes, which order is a class following?** A book stays under the lesson that it was approved for. If today's order would put it elsewhere, teachers are told so beside it, and the committee can approve it again as a new edition. So after a lesson is inserted, a class's shelf can have books with letters that it hasn't met, and their printed copies have no warning. The shelves could go by today's order instead.
 - **May a committee member publish their own story?** Yes, since a small committee may write most of the books. Each book says who approved it.
 - **Who may read the books?** Anyone who creates an account, which makes them a teacher. `share/joining.stet` can make it by invitation only.
 - **Is a letter with a tone mark a different letter?** Yes. Knowing a doesn't count as knowing á, so the alphabet has to list both.
@@ -22,8 +21,11 @@ The brief doesn't settle these. Each says what the app does for now.
 
 ### Publishing
 5. No story is published for a lesson by which children can't read it. It's published for its earliest lesson.
-6. A published story keeps the text and the teaching order that it was approved with, whatever an author or the committee changes later. A correction is a new edition, by the same author, and the old one stays as it was.
+6. A published edition keeps the text, the teaching order and the lesson that it was approved with, whatever an author or the committee changes later, and wherever it's shelved. A correction is a new edition, by the same author, and the old one stays as it was.
 7. The committee publishes only what an author sent, and only the text and the teaching order that were on their screen.
+
+### The library
+8. The books that are ready for a class are exactly the library's books that it can read by its lesson in today's order.
 
 ### Who may see and do what
 Each role can also do all that the ones above it in this table can.
@@ -36,11 +38,11 @@ Each role can also do all that the ones above it in this table can.
 | The committee | Change the alphabet and the lessons. Read what's been sent, and publish it or return it with a note. Withdraw a book or put it back. Invite and disable teachers and authors, and make one the other |
 | An admin | Give any role, and demote or disable anyone else |
 
-8. Nobody but its author sees or changes a draft. The committee sees only the copy that was sent to it.
-9. A teacher never sees a story that hasn't been published, or a book that has been withdrawn. Only a book's latest edition can be put back.
+9. Nobody but its author sees or changes a draft. The committee sees only the copy that was sent to it.
+10. A teacher never sees a story that hasn't been published, or a book that has been withdrawn. Only a book's latest edition can be put back.
 
 ### The teaching order
-10. A letter or a whole word is listed only once. A letter and a whole word may be spelled the same.
+11. A letter or a whole word is listed only once. A letter and a whole word may be spelled the same.
 
 ## Other rules that a user would notice
 - Capitals make no difference, and nor does how an accent was typed. Invisible characters are ignored, but for the four that can make text run from right to left. In a story, those are outside the alphabet, and are reported as �.
@@ -52,7 +54,8 @@ Each role can also do all that the ones above it in this table can.
 - An author can go on editing after they send a story. Sending it again replaces the committee's copy, and clears its note, even one that they haven't seen.
 - Deleting a draft also takes back what was sent. Its book stays, but can no longer be corrected.
 - Delete is stopped once if the story has been changed, sent or decided on since it was shown, and so is taking back a copy that has been replaced.
+- Books are shelved, counted and sorted by their earliest lesson in today's order, and so are search results. One that fits no lesson comes last, and is never ready. Its badge, its page and its printed cover give today's lesson, and the approved one too if that differs. The committee can then approve it again as a new edition.
 - The library lists each book's latest edition, which links to the earlier ones. Withdrawing a book hides all its editions so far, and putting it back brings back only the latest. Publishing a correction returns a withdrawn book to the library too, and the member is told so first.
-- Inserting or removing a lesson renumbers the teaching order alone. Books, drafts and classes keep their numbers.
+- Inserting or removing a lesson renumbers the teaching order alone. Drafts and classes keep their numbers, and books their approved lessons.
 - An author who is made a teacher can't open their drafts, which are kept for them. What they've already sent can still be published.
 - There can be 200 lessons, and 600 letters and whole words in all. A letter can have 6 characters, a whole word 40, a title 80 and a story 5,000. A character of a letter or a whole word can have 6 accents.

@@ -55,7 +55,7 @@ test "a teacher browses by their class's lesson, with the newest books first" wi
   play(() => {
     team = project()
     tab = team.ruth.open_tab("/")
-    expect tab.is_visible("No book has been published for this lesson or an earlier one.")
+    expect tab.is_visible("No book fits this lesson or an earlier one.")
     team.fill_library()
     _ = team.sent("Papa", "Papa.")
 
@@ -130,22 +130,21 @@ test "a book comes forward with its letters, and comes last if it fits no lesson
   })
 }
 
-test "a book stays at its lesson when the order changes, and teachers are warned" with test_tabs {
+test "a book follows the order as it changes, and says what it was approved for" with test_tabs {
   play(() => {
     team = project()
     _ = team.published("Pik", "Pik i kam.\n\nPapa!")
     tab = team.ruth.open_tab("/")
     tab.type("My class is at lesson", "4")
-    for (lesson, badge) in [
-      (1, "Now fits lesson 2"), (0, "Now fits no lesson"), (9, "Now needs lesson 9"),
-    ] {
+    tab.type("Search", "pik")
+    for (lesson, badge) in [(1, "Lesson 2"), (0, "Now fits no lesson"), (9, "Lesson 9")] {
       reschedule(team.kila, "k", Lesson.of(lesson))
       wait(15s)
-      expect tab.texts(css(".shelf .badge")) == ["Lesson 4", badge]
+      expect tab.texts(css(".shelf .badge")) == [badge, "Approved for 4"]
     }
 
     tab.click("Pik")
-    expect tab.is_visible("Lesson 4 · by Maria")
+    expect tab.is_visible("Lesson 9 (approved for 4) · by Maria")
     expect tab.texts(css(".pages li")) == ["Pik i kam.", "Papa!"]
     expect tab.has_text(css(".notice"), "In today's order, its earliest lesson is 9.")
     expect tab.texts(css(".hard-words mark")) == ["k", "k"]

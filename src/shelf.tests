@@ -84,7 +84,8 @@ test "the committee finds a book that's out of step, and gives it a new edition"
     tab.click("New edition for lesson 9")
     expect tab.is_visible("Lesson 9 · by Maria") and tab.count(css(".notice")) == 0
     tab.click("Edition 1")
-    expect tab.is_visible("Lesson 4 · by Maria") and tab.is_visible("This is an earlier edition.")
+    expect tab.is_visible("Lesson 9 (approved for 4) · by Maria")
+    expect tab.is_visible("This is an earlier edition.")
   })
 }
 

@@ -4,7 +4,7 @@ import locale
 import ../../src/account
 import ../../src/lessons
 import ../../src/library { OpenBook }
-import ./big_book { BigBook, PrintedBook }
+import ./big_book { BigBook, PrintedBook, lesson_label }
 import ./book_decisions { BookDecisions }
 import ./covers { Cover }
 import ./layout { Shell }
@@ -24,7 +24,7 @@ view BookScreen(id: Text, edition: Int? = none) at "/books/{id}" in Shell {
     <Cover picture={@story.picture}/>
     <hgroup>
       <h1 class="local" translate="no">{@story.title}</h1>
-      <p>"Lesson {@book.lesson} · by {@book.author}"</p>
+      <p>"{lesson_label(@book)} · by {@book.author}"</p>
     </hgroup>
     <button on.click={Window.print()}><Icon name={icons.printer}/>"Print"</button>
     <button class="primary" on.click={@is_reading = true}>

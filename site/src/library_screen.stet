@@ -17,9 +17,6 @@ view LibraryScreen(edit search: Text = "") at "/" in Shell {
   live saved_lesson = await Server.classes.lesson_reached()
   live me = await Server.account.me()
   live lesson = Server.classes.reach.pending.last()?.args.lesson else @saved_lesson
-
-  // A book may have been approved for a lesson that today's order no longer has.
-  live last = max(@order.last_lesson(), @books.map(book => book.lesson).max() else 1)
   live found = @books.filter(book => text_search.contains("{book.title} {book.author}", @search))
 
   <title>"Library"</title>
@@ -45,7 +42,7 @@ view LibraryScreen(edit search: Text = "") at "/" in Shell {
       <LessonStepper
         label="My class is at lesson"
         lesson={@lesson}
-        last={@last}
+        last={@order.last_lesson()}
         on.choose={Server.classes.reach(value)}
       />
       <KnownSoFar order={@order} lesson={@lesson}/>
@@ -82,7 +79,7 @@ view Shelves(books: [ListedBook], lesson: Lesson) {
 
   <h2>"{@ready.size.with_noun("book", "books")} up to lesson {lesson}"</h2>
   if @ready.is_empty() {
-    <p class="empty">"No book has been published for this lesson or an earlier one."</p>
+    <p class="empty">"No book fits this lesson or an earlier one."</p>
   } else {
     <Shelf label="Ready" books={@ready} reached={lesson}/>
   }
@@ -101,24 +98,20 @@ view Shelf(label: Str, books: [ListedBook], reached: Lesson) {
         <a href="/books/{book.id}">
           <Cover picture={book.picture}><b class="local" translate="no">{book.title}</b></Cover>
         </a>
-        <div class="row">
-          <span class="badge" class.primary={book.lesson == reached}>"Lesson {book.lesson}"</span>
-          <DriftBadge book={book}/>
-        </div>
+        <LessonBadges book={book} reached={reached}/>
         <small>"{book.author} · {book.page_count.with_noun("page", "pages")}"</small>
       </li>
     }
   </ul>
 }
 
-// Says where today's teaching order would put the book, if that has changed.
-view DriftBadge(book: ListedBook) {
-  match book.lesson_today {
-    none => <span class="badge danger">"Now fits no lesson"</span>
-    some(today) if today > book.lesson => <span class="badge warning">
-      "Now needs lesson {today}"
-    </span>
-    some(today) if today < book.lesson => <span class="badge">"Now fits lesson {today}"</span>
-    else => {}
-  }
+view LessonBadges(book: ListedBook, reached: Lesson) {
+  <div class="row">
+    if book.lesson_today is some(lesson) {
+      <span class="badge" class.primary={lesson == reached}>"Lesson {lesson}"</span>
+    } else {
+      <span class="badge danger">"Now fits no lesson"</span>
+    }
+    if book.lesson_today != book.lesson { <span class="badge">"Approved for {book.lesson}"</span> }
+  </div>
 }

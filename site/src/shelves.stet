@@ -1,5 +1,5 @@
 // Which of the library's books a class is offered, and in what order.
-import ../../share/order { Lesson }
+import ../../share/order { Lesson, max_lesson }
 import ../../share/reading { has_come }
 import ../../src/library { ListedBook }
 
@@ -9,22 +9,25 @@ pub fn ready(books: [ListedBook], reached: Lesson) -> List<ListedBook> {
   claim is_permutation(result, books.filter(book => has_come(book.lesson_today, reached)))
   claim every i in 1..result.size { is_no_later(result[i], result[i - 1]) }
 
-  books.filter(book => book.lesson <= reached).sorted_by(book => -book.lesson)
+  books.filter(book => place(book) <= reached).sorted_by(book => -place(book))
 }
 
 pub fn later(books: [ListedBook], reached: Lesson) -> List<ListedBook> {
   claim is_permutation(result, books.filter(book => not has_come(book.lesson_today, reached)))
   claim every i in 1..result.size { is_no_later(result[i - 1], result[i]) }
 
-  earliest_first(books.filter(book => book.lesson > reached))
+  earliest_first(books.filter(book => place(book) > reached))
 }
 
 pub fn earliest_first(books: [ListedBook]) -> List<ListedBook> {
   claim is_permutation(result, books)
   claim every i in 1..result.size { is_no_later(result[i - 1], result[i]) }
 
-  books.sorted_by(book => book.lesson)
+  books.sorted_by(book => place(book))
 }
+
+// No class ever reaches a book that fits no lesson.
+fn place(book: ListedBook) -> Int { book.lesson_today else (max_lesson + 1) }
 
 // ## What's proved
 
