@@ -3,7 +3,7 @@ import unicode
 import server/scenarios { TestClient, anonymous, wait }
 import ../share/order { sketch }
 import ./account { signed_in }
-import ./lessons { reschedule }
+import ./lessons { reschedule, teach }
 import ./main { play }
 import ./people { invited }
 import ./review { approve, seen_proposal }
@@ -144,6 +144,40 @@ test "untaught letters are highlighted as they're typed, and each is explained" 
     tab.type("Story", "Yu fon.")
     expect tab.is_visible("This fits no lesson yet")
     expect tab.texts(css(".hard-words small")) == ["y has no lesson yet", "f isn't in the alphabet"]
+  })
+}
+
+test "punctuation inside a word is highlighted, and stops the story being sent" with test_tabs {
+  set_time_limit(2m)
+  play(() => {
+    (admin, (maria, _)) = (signed_in("admin"), invited("maria", :author))
+    teach(admin, "a:1 m:1 n:1 a\u{a789}:8")
+    tab = maria.open_tab("/stories/{write(maria, "Mama", "")}")
+    tab.type("Story", "na\u{a789}n")
+    expect tab.is_visible("Earliest lesson: 8")
+
+    for (text, marks) in [
+      ("na:n", ":"), ("ma''a", "''"), ("mama,mama", ","), ("mama...mama", "..."),
+    ] {
+      tab.type("Story", text)
+      expect tab.is_visible("This fits no lesson yet")
+      expect tab.texts(css(".highlighter mark")).join("") == marks
+      expect tab.texts(css(".hard-words small"))
+        == ["{marks.first_bytes(1)} isn't in the alphabet · a space may be missing"]
+      tab.click("Send to committee")
+      expect tab.has_text(css("form"), "“{text}” fits no lesson yet. A space may be missing.")
+      expect admin.send(Server.review.waiting()).is_empty()
+    }
+
+    for text in ["mama-mama", "mama, mama", "“Mama!”—“Mama.”", "na: mama"] {
+      tab.type("Story", text)
+      expect tab.is_visible("Earliest lesson: 1") and tab.count(css("mark")) == 0
+    }
+
+    teach(admin, "a::6")
+    wait(15s)
+    tab.type("Story", "na:n")
+    expect tab.is_visible("Earliest lesson: 6")
   })
 }
 
