@@ -7,7 +7,6 @@ The brief doesn't settle these. Each says what the app does for now.
 - **Who may read the books?** Anyone who creates an account, which makes them a teacher. `share/joining.stet` can make it by invitation only.
 - **Is a letter with a tone mark a different letter?** Yes. Knowing a doesn't count as knowing á, so the alphabet has to list both.
 - **May an author still see their own book once it's withdrawn?** They can't open it in the library. But their own story says that it was withdrawn, and their page is still sent its latest text.
-- **Should punctuation in the middle of a word be reported?** It isn't, and makes two words. So if the alphabet's long a is a꞉, with the letter colon, na:n typed with a plain colon passes as na and n. So does ma''a where the apostrophe isn't a letter. Reporting all but hyphens would catch those, and also a missing space after a comma.
 - **Should the committee be asked before a letter with punctuation is added?** It isn't, since a: is a fair letter. So the list "mb; nd" adds the letter "mb;", and mb is still read as m and b.
 - **May an author drop a correction that was returned?** Not yet. If they go back to the published text, the story says Returned until they send a different one.
 
@@ -46,9 +45,9 @@ Each role can also do all that the ones above it in this table can.
 
 ## Other rules that a user would notice
 - Capitals make no difference, and nor does how an accent was typed. Invisible characters are ignored, but for the four that can make text run from right to left. In a story, those are outside the alphabet, and are reported as �.
-- Spaces and punctuation separate words, unless they're part of a letter, as the colon of a: may be. A hyphen separates words too.
-- Every kind of apostrophe is the same character, and so is a prime. If it's a letter, it's never taken for a quotation mark. If it isn't, one in the middle of a word is reported as outside the alphabet. So is ʻ, ʼ, ʽ, ʹ or ꞌ anywhere, since those are only used as letters.
-- A digit, a symbol or any other character outside the alphabet can only be read in a whole word that's taught. A whole word can begin or end with a glottal stop only once that's in the alphabet.
+- Spaces, hyphens and dashes separate words, and other punctuation at a word's start or end is skipped. A run of it with writing directly on both sides is part of the word and outside the alphabet, and the author is told that a space may be missing. Punctuation that's part of a letter, as the colon of a: may be, is always that letter.
+- Every kind of apostrophe is the same character, and so is a prime. If it's a letter, it's never taken for a quotation mark. If it isn't, it's punctuation, but ʻ, ʼ, ʽ, ʹ and ꞌ are outside the alphabet anywhere, since those are only used as letters.
+- A digit, a symbol, punctuation inside a word or any other character outside the alphabet can only be read in a whole word that's taught. A whole word can begin or end with a glottal stop only once that's in the alphabet.
 - A blank line in a story starts a new page, even if it has invisible characters. A story's translation is for teachers, and isn't checked.
 - The lesson that an author is writing for only decides what's highlighted. A story can be sent if it has a title and some words, and fits any lesson.
 - An author can go on editing after they send a story. Sending it again replaces the committee's copy, and clears its note, even one that they haven't seen.

@@ -6,6 +6,8 @@ A workshop for first reading books in a local language. It checks that each stor
 - **Authors** see untaught letters highlighted as they type, with the story's earliest lesson, keys for the letters that have been taught, and words that they could use.
 - **Teachers** set the lesson that their class has reached, and get its books to read in large type or print as booklets.
 
+Punctuation inside a word is highlighted, since it may be a letter that was mistyped. At a word's start or end, a slip can't be told from real punctuation. So if the alphabet's letter is a꞉, with the letter colon, and an author types "na:" with a plain one, that passes as na. The committee has to watch for those.
+
 NOTES.md has the rules, who may do what, and the open questions.
 
 ## Starting it
@@ -23,7 +25,7 @@ Open http://127.0.0.1:8081 and sign in as that admin. Add the alphabet under Les
 | Proved | Where that stops, and is only tested |
 |-|-|
 | **Letters.** All that was typed is split into letters, always by taking the longest in the whole alphabet, even one with no lesson. Each has its own lesson. So a letter of two characters is never read as its first alone. | Which characters count as the same: that an accent stays with its character and makes it a different one, and that capitals, invisible characters and the kind of apostrophe make no difference. That letters are drawn in the order that they were checked in. |
-| **The earliest lesson** is exactly the first by which children can read every word of the title and the text. Every word is found, with its own lesson as a whole word. By that lesson, any letter that hasn't been taught is inside a whole word that has. | Which characters count as spaces or punctuation. |
+| **The earliest lesson** is exactly the first by which children can read every word of the title and the text. Every word is found, with any punctuation that's inside it, and with its own lesson as a whole word. By that lesson, any letter that hasn't been taught is inside a whole word that has. | Which characters count as spaces, dashes or other punctuation. |
 | **Highlights.** A letter of a word is highlighted just when neither it nor its whole word has been taught. Nothing else is, and the text under the highlights is what was typed. | All that the page draws, and that it passes the right text, order and lesson. |
 | **Pages.** A book's pages hold each line of its text that isn't blank, whole and in order, and nothing else. There are as many pages as runs of such lines. | Which lines count as blank. That each page begins at one, and that its words split as they do in the whole text. |
 | **The teaching order** never lists a letter or a whole word twice. | That adding, moving and renumbering do what was asked. |

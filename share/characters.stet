@@ -80,6 +80,15 @@ pub fn is_space_or_punctuation(written: Str) -> Bool {
   true
 }
 
+pub fn has_space_or_dash(written: Str) -> Bool {
+  for c in written.chars {
+    // The swung dash is the one that Unicode files with other punctuation.
+    if c.is_space() or unicode.category(c) is :dash_punctuation or c == '⁓' { return true }
+  }
+
+  false
+}
+
 fn is_punctuation(c: Char) -> Bool {
   // Unicode calls these punctuation, but a reader has to say them as words.
   if c is '&' | '%' | '@' | '#' { return false }

@@ -39,6 +39,12 @@ test "there's no lesson for a letter without one, or for what's outside the alph
   expect lesson_of(each("wan", "max", "má", "mama 3", "ma'a")) is none
 }
 
+test "punctuation inside a word can only be read as part of a whole word" {
+  story = Story { title: "a.m", text: "A.M." }
+  expect story.earliest_lesson(sketch("a:1 m:1")) is none
+  expect story.earliest_lesson(sketch("a:1 m:1", words: "a.m:3")) == 3
+}
+
 test "a glottal stop that was typed as a prime waits for its lesson" {
   story = Story { title: "a", text: "ma\u{2032}a" }
   expect story.earliest_lesson(sketch("a:1 m:1 ':9")) == 9
@@ -86,6 +92,7 @@ table Key         | typed: Str {
   n               | "n"
   g               | "g"
   quote           | "’"
+  colon           | ":"
   space           | " "
   line_end        | "\n"
   page_end        | "\n\n"
@@ -100,7 +107,7 @@ fn lessons_by_word(order: Order, text: Str) -> List<(Text, Lesson?)> {
 }
 
 test "the words on the pages are the words that were checked" (keys: List<Key>) {
-  order = sketch("a:1 n:2 g:3 ng:4 á:5 ń:6 ǵ:7 \u{301}:8", words: "a'a:9 ang:2")
+  order = sketch("a:1 n:2 g:3 ng:4 á:5 ń:6 ǵ:7 \u{301}:8", words: "a'a:9 a:a:9 ang:2")
   story = Story { title: "a", text: keys.map(key => Text(key.typed)).join("") }
   if story.earliest_lesson(order) is none { return }  // It can't be published.
   expect story.pages().flat_map(page => lessons_by_word(order, page))

@@ -1,6 +1,6 @@
 // Finds the words of a text. What counts as a word depends on the alphabet, since a letter may be
 // written with punctuation, so the text is split into letters first.
-import ./characters { apostrophe }
+import ./characters
 import ./letters { Letter }
 import ./order { Lesson, Order }
 
@@ -11,6 +11,8 @@ pub data Word { before: Text, letters: List<Letter>, whole_in: Lesson? = none, s
 pub fn Word.written(self) -> Text { @letters.map(letter => letter.written).join("") }
 
 pub fn Word.plain(self) -> Text { @letters.map(letter => letter.plain).join("") }
+
+pub fn Word.has_inner_punctuation(self) -> Bool { @letters.any(is_gap) }
 
 // `ending` has whatever follows the last word.
 pub data Passage { words: List<Word>, ending: Text }
@@ -95,22 +97,38 @@ fn whole_word_lessons(order: Order) -> Map<Text, Lesson> {
   lessons
 }
 
+// Punctuation with writing directly on both sides may be a letter that was mistyped, so children
+// have to read it too.
 fn which_are_read(all: [Letter]) -> List<Bool> {
   claim result.size == all.size and every i in 0..all.size { result[i] == must_be_read(all, i) }
 
-  List.filled_by(all.size, i => not is_gap(all[i]) or is_inner_apostrophe(all, i))
+  var is_read = List<Bool>()
+  var last_writing: Size? = none  // A space or a dash ends the word, and so clears this.
+  for i, letter in all {
+    invariant is_read.size == i
+    invariant every j in 0..i {
+      is_read[j] == (is_writing(all, j) or is_inside_word(all, j, i))
+    }
+
+    invariant if last_writing is some(last) { last < i and runs_on(all, last, i) }
+    invariant every last in 0..i {
+      if runs_on(all, last, i) { last_writing == last }
+    }
+
+    is_read.push(not is_gap(letter))
+    if not is_gap(letter) {
+      if last_writing is some(last) { is_read[last..i].fill(true) }
+      last_writing = i
+    } else if characters.has_space_or_dash(letter.written) {
+      last_writing = none
+    }
+  }
+
+  is_read
 }
 
 fn is_gap(letter: Letter) -> Bool {
   letter.standing is :not_in_alphabet and characters.is_space_or_punctuation(letter.written)
-}
-
-// An apostrophe with a letter on each side can't be a quotation mark, so children have to read it.
-fn is_inner_apostrophe(all: [Letter], i: Int) -> Bool {
-  all[i].plain == apostrophe
-    and 0 < i < all.size - 1
-    and not is_gap(all[i - 1])
-    and not is_gap(all[i + 1])
 }
 
 // ## What's proved
@@ -122,9 +140,25 @@ spec fn is_writing(all: [Letter], i: Int) -> Bool {
       or not characters.is_space_or_punctuation(all[i].written))
 }
 
+spec fn is_punctuation(all: [Letter], i: Int) -> Bool {
+  0 <= i < all.size and not is_writing(all, i) and not characters.has_space_or_dash(all[i].written)
+}
+
+// There's writing at `start`, and from there up to `end` only punctuation, with no space or dash.
+spec fn runs_on(all: [Letter], start: Int, end: Int) -> Bool {
+  is_writing(all, start) and (every i in start + 1..end { is_punctuation(all, i) })
+}
+
+// Among the first `count` letters, it's in a run of punctuation with writing on both sides.
+spec fn is_inside_word(all: [Letter], i: Int, count: Int) -> Bool {
+  any before in 0..i {
+    any after in i + 1..count { runs_on(all, before, after) and is_writing(all, after) }
+  }
+}
+
 pub spec fn must_be_read(all: [Letter], i: Int) -> Bool {
   opaque
-  is_writing(all, i) or (is_writing(all, i - 1) and is_writing(all, i + 1) and all[i].plain == "'")
+  is_writing(all, i) or is_inside_word(all, i, all.size)
 }
 
 // A word is a run of letters that children must read, and that goes no further either way.

@@ -114,8 +114,9 @@ fn check_is_ready(story: Story, order: Order) {
   }
 
   if story.words(order).first_where(word => reading.word_lesson(word) is none) is some(word) {
+    hint = if word.has_inner_punctuation() { " A space may be missing." } else { "" }
     fail calls.invalid(
-      "“{word.written()}” fits no lesson yet. Change it, or ask the committee to teach it."
+      "“{word.written()}” fits no lesson yet.{hint} Change it, or ask the committee to teach it."
     )
   }
 }

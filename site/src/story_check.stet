@@ -75,6 +75,7 @@ fn reasons(word: Word, lesson: Lesson) -> List<Text> {
     if not found.has(reason) { found.push(reason) }
   }
 
+  if word.has_inner_punctuation() { found.push("a space may be missing") }
   if word.whole_in is some(later) { found.push("the whole word comes in lesson {later}") }
   found
 }
