@@ -1,5 +1,6 @@
 import test_tabs { BrowserTab, css }
 import server/scenarios { kill, start, wait }
+import ../share/order { sketch }
 import ./drafts { rewrite, seen_story, submit }
 import ./lessons { reschedule, seen_letter, seen_order }
 import ./main { play }
@@ -41,6 +42,24 @@ test "a correction is a new edition, and the first can still be read" {
     expect first.story.text == "Mama i kam." and first.lesson == 4 and first.editions == [1, 2]
     expect team.ruth.send(Server.library.open(id, each(0, 3))) fails e and e.kind is :not_found
   })
+}
+
+// Such a book can't be published any more, so this writes the rows that an earlier release did.
+test "a book that was approved with punctuation inside a word is listed, but fits no lesson" {
+  (order, story) = (sketch("a:1 m:1 n:1 a\u{a789}:8"), Story { title: "Mama", text: "na:n" })
+  var db = State { order }
+  db.books.put("1", Book { latest: 1 })
+  db.editions.put(("1", 1), Edition {
+    story,
+    order,
+    lesson: 1,
+    author_id: "maria",
+    approver_id: "kila",
+    approved_at: Moment.epoch(),
+  })
+
+  listed = listing(db, "1") else panic("it's in the library")
+  expect listed.lesson == 1 and listed.lesson_today is none
 }
 
 // ## Through the page
