@@ -38,11 +38,6 @@ pub fn ListedBook.new(db: State, id: Str, book: Book, latest: Edition) -> Listed
 }
 
 fn lesson_today(db: State, edition: Edition) -> Lesson? {
-  // The shortcut is right for any edition that was published for its earliest lesson.
-  claim if edition.story.earliest_lesson(edition.order) == edition.lesson {
-    result == edition.story.earliest_lesson(db.order)
-  }
-
   if edition.order == db.order { edition.lesson } else { edition.story.earliest_lesson(db.order) }
 }
 
@@ -94,6 +89,7 @@ export query open(user: User, db: State, id: Text, number: Int?) -> OpenBook {
       and result.story == approved.story
       and result.order == approved.order
       and result.lesson == approved.lesson
+      and result.lesson_today == approved.story.earliest_lesson(db.order)
   }
 
   (book, edition) = access.edition(db, user, id, number)
@@ -154,6 +150,7 @@ spec fn lists_latest_edition(db: State, listed: ListedBook) -> Bool {
     and db.editions.row((listed.id, listed.edition)) is some(approved)
     and listed.title == approved.story.title
     and listed.lesson == approved.lesson
+    and listed.lesson_today == approved.story.earliest_lesson(db.order)
 }
 
 spec fn may_open(db: State, user: User, id: Text, number: Int) -> Bool {
