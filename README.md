@@ -30,8 +30,9 @@ Open http://127.0.0.1:8081 and sign in as that admin. Add the alphabet under Les
 | **Pages.** A book's pages hold each line of its text that isn't blank, whole and in order, and nothing else. There are as many pages as runs of such lines. | Which lines count as blank. That each page begins at one, and that its words split as they do in the whole text. |
 | **The teaching order** never lists a letter or a whole word twice. | That adding, moving and renumbering do what was asked. |
 | **Publishing.** A new edition has the teaching order that's in force, and its earliest lesson. Its story is one that its author sent, or that of the book's last edition. An approval that succeeds publishes just the story and the order that were on the member's screen, and brings back a withdrawn book only if that screen had it as withdrawn. | That a fair approval succeeds, and that the page sends what it showed. That other calls from a screen that's out of date are refused. That a book keeps its author is checked on every change, and isn't proved. |
-| **Editions.** No change edits or removes a published edition. No book is deleted or goes back to an earlier edition. Opening one gives its own text, teaching order and lesson. | What it's said to need in today's order, the names on it, and its links to other editions. |
-| **The library** lists just the books that haven't been withdrawn, each with its latest edition's title and lesson. A teacher can open just the editions that haven't been. Withdrawing hides all of a book's editions so far, and putting it back shows only the latest. No change brings back an earlier one. | Sorting the books by a class's lesson, which the page does. That the words to use are all there, with the right lessons. |
+| **Editions.** No change edits or removes a published edition. No book is deleted or goes back to an earlier edition. Opening one gives its own text, teaching order and lesson, and its earliest lesson in today's order. | The names on it, its printed cover, and its links to other editions. |
+| **The library** lists just the books that haven't been withdrawn, each with its latest edition's title, approved lesson and earliest lesson in today's order. A teacher can open just the editions that haven't been. Withdrawing hides all of a book's editions so far, and putting it back shows only the latest. No change brings back an earlier one. | That the words to use are all there, with the right lessons. |
+| **A class's shelves.** The books that are ready are exactly those in the library's list whose lesson in today's order has come, and the rest are for later. Both shelves and the search results are sorted by that lesson, and a book that fits none counts as the latest. | That the page passes the library's list and the class's own lesson, and the counts and badges that it draws. |
 | **Who may change what.** Only the committee or an admin changes the teaching order, publishes or withdraws. Only its author changes a draft, or the story that was sent. Only its teacher changes a class's lesson. | Signing in and giving out roles. That only the committee sets another's name is checked on every change, and isn't proved. |
 | **Who may see what.** A draft makes no difference to what a query tells anyone but its author. Nor does a story that was sent or a withdrawn edition's contents, to anyone but its author and the committee. That includes refusals, counts and the words to use. Starting or saving a draft changes only the drafts. | The proof covers the queries that src/privacy.stet lists, which today are all but the list of people. That list, any new query and the replies to changes are only tested, by playing a scene with and without a secret. Nothing checks how long a reply takes. |
 
@@ -48,7 +49,7 @@ The page uses Stet's look, data tables, sortable lists, diff view, dialogs, menu
 - **Panes** stay side by side or stay stacked, and the editor's two columns only need to stack on a phone.
 
 ## Putting it online
-The words to use are found afresh from every book, and so are the lists' lessons once the order has changed. For 300 books of the greatest length that takes about a second, or five with an alphabet of 600 letters, and a call is stopped after ten. Nothing limits how many stories an author may send.
+The lists' lessons and the words to use are found afresh from every book. For 300 books of 500 characters that takes a tenth of a second. If they're all of the greatest length it takes under a second, or about six with an alphabet of 600 letters, and a call is stopped after ten. Nothing limits how many stories an author may send.
 
 Stet's pages are experimental, and `stet doc KNOWN.pages` lists their known bugs.
 

@@ -10,7 +10,7 @@ import ./roles { Role }
 import ./state { Book, Edition, State }
 
 // `lesson` is the one that the book was approved for, and `lesson_today` is its earliest in today's
-// teaching order.
+// teaching order. They can differ even if the order is the same, as the check has become stricter.
 pub data ListedBook {
   key id: Text,
   edition: Int,
@@ -32,13 +32,9 @@ pub fn ListedBook.new(db: State, id: Str, book: Book, latest: Edition) -> Listed
     author: account.name_of(db, latest.author_id),
     page_count: latest.story.pages().size,
     lesson: latest.lesson,
-    lesson_today: lesson_today(db, latest),
+    lesson_today: latest.story.earliest_lesson(db.order),
     is_withdrawn: book.is_withdrawn(),
   }
-}
-
-fn lesson_today(db: State, edition: Edition) -> Lesson? {
-  if edition.order == db.order { edition.lesson } else { edition.story.earliest_lesson(db.order) }
 }
 
 // This doesn't read the user, so after a change it runs once for all the pages that are open.
@@ -101,7 +97,7 @@ export query open(user: User, db: State, id: Text, number: Int?) -> OpenBook {
     story: edition.story,
     order: edition.order,
     lesson: edition.lesson,
-    lesson_today: lesson_today(db, edition),
+    lesson_today: edition.story.earliest_lesson(db.order),
     author: account.name_of(db, edition.author_id),
     approver: account.name_of(db, edition.approver_id),
     approved_at: edition.approved_at,

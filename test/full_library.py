@@ -58,7 +58,7 @@ def check():
     for _ in range(BOOKS - 1):
         publish(SENTENCE * 25)
 
-    # This is the 600th item, and it means that every book has to be split again.
+    # This is the 600th item, and it moves every book to a later lesson.
     call("lessons/add", kind="letter", text="ng", lesson=9)
     books = timed("library/books")
     assert [(book["lesson"], book["lesson_today"]) for book in books] == [(1, 9)] * BOOKS

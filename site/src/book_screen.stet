@@ -67,7 +67,7 @@ view BookNotices(book: OpenBook) {
     <div class="notice attention">
       <Icon name={icons.circle_alert}/>
       <p>
-        "The teaching order has changed since this was approved for lesson {book.lesson}. "
+        "This was approved for lesson {book.lesson}. "
         if book.lesson_today is some(lesson) {
           "In today's order, its earliest lesson is {lesson}."
         } else {
