@@ -4,6 +4,7 @@ import tasks
 import test_tabs { BrowserTab, css }
 import server/scenarios { TestClient, wait }
 import ../share/order { sketch }
+import ../share/story { Story }
 import ./account { signed_in }
 import ./main { play }
 import ./people { invited }
@@ -187,6 +188,34 @@ test "the committee builds the lessons, and a teacher's open page follows" with 
       expect cards_in(page, 1) == ["a", "n"] and cards_in(page, 2).is_empty()
       expect cards_in(page, 3) == ["ng", "bilong"]
     }
+  })
+}
+
+test "a pasted list adds the letters that were meant, and asks about odd ones" with test_tabs {
+  play(() => {
+    admin = signed_in("admin")
+    teach(admin, "a:1 b:1 d:1 m:1 n:1")
+    tab = admin.open_tab("/lessons")
+    for list in ["mb; nd", "k'", "a: <ng> w"] {
+      tab.click("Add letters")
+      tab.type("Letters", list)
+      tab.type("Lesson", "9")
+      tab.click("Add")
+    }
+
+    agreed = "a:1 b:1 d:1 m:1 n:1 mb:9 nd:9 k':9"
+    expect admin.send(Server.lessons.order()) == sketch(agreed)
+    expect Story { title: "mba" }.earliest_lesson(admin.send(Server.lessons.order())) == 9
+    expect tab.is_visible("Punctuation or a sign would be part of “a:” and “<ng>”.")
+
+    tab.click("Go back")
+    expect admin.send(Server.lessons.order()) == sketch(agreed)
+    expect tab.value("Letters") == "a: <ng> w" and tab.value("Lesson") == "9"
+
+    tab.click("Add")
+    tab.click("Add them all")
+    expect admin.send(Server.lessons.order()) == sketch("{agreed} a::9 <ng>:9 w:9")
+    expect tab.count(css("dialog")) == 0
   })
 }
 
