@@ -2,6 +2,7 @@ import json
 import sim
 import tasks
 import test_tabs { BrowserTab, css }
+import unicode
 import server/scenarios { TestClient, wait }
 import ../share/order { sketch }
 import ../share/story { Story }
@@ -57,6 +58,24 @@ test "each mistake in a list is explained" {
 
   too_many = List.filled_by(601, i => "w{i}").join(" ")
   expect with_added(current, :word, too_many, 2) fails e and e.message.contains("up to 600")
+}
+
+test "no punctuation or mathematical sign but an apostrophe gets into a letter unasked" {
+  for code in 0x21..0x20000 {
+    c = Char.of(code) else continue
+    category = unicode.category(c).label
+    if c.is_space() or category.starts_with("C") { continue }
+
+    (list, first) = ("mb{c} nd", characters.spelling_of("mb{c}").join(""))
+    if c is ',' | ';' {
+      expect with_added(Order {}, :letter, list, 9) == sketch("mb:9 nd:9")
+      expect with_added(Order {}, :word, list, 9) == sketch("", words: "mb:9 nd:9")
+    } else if (category.starts_with("P") or category == "Sm") and first != "mb'" {
+      expect with_added(Order {}, :letter, list, 9) fails e and e.message.contains("“{first}”")
+    } else {
+      expect with_added(Order {}, :letter, list, 9).items.map(item => item.text()) == [first, "nd"]
+    }
+  }
 }
 
 test "a letter can't have so many accents that it could never be sent back to be removed" {
