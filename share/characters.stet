@@ -91,8 +91,20 @@ pub fn has_space_or_dash(written: Str) -> Bool {
 
 fn is_punctuation(c: Char) -> Bool {
   // Unicode calls these punctuation, but a reader has to say them as words.
-  if c is '&' | '%' | '@' | '#' { return false }
+  c is not '&' | '%' | '@' | '#' and is_unicode_punctuation(c)
+}
 
+// An apostrophe doesn't count, since so many alphabets have one.
+pub fn has_punctuation_or_math_sign(plain: Str) -> Bool {
+  for c in plain.chars {
+    if is_apostrophe(c) { continue }
+    if is_unicode_punctuation(c) or unicode.category(c) is :math_symbol { return true }
+  }
+
+  false
+}
+
+fn is_unicode_punctuation(c: Char) -> Bool {
   unicode.category(c) is :connector_punctuation | :dash_punctuation | :open_punctuation
     | :close_punctuation | :initial_punctuation | :final_punctuation | :other_punctuation
 }

@@ -22,6 +22,9 @@ pub data Item { kind: Kind, spelling: Spelling, lesson: Lesson? }
 
 pub fn Item.text(self) -> Text { @spelling.join("") }
 
+// The code of a refusal to add letters, if the member has only to confirm that they're meant.
+pub const needs_confirming = "needs_confirming"
+
 // The letters among the items are in the alphabet's order.
 pub data Order { items: List<Item> = [] }
 

@@ -3,7 +3,9 @@ import calls { Seen }
 import unicode
 import server/backend { Staff, User }
 import ../share/characters
-import ../share/order { Item, Kind, Lesson, Order, Spelling, has_no_repeats, max_lesson }
+import ../share/order {
+  Item, Kind, Lesson, Order, Spelling, has_no_repeats, max_lesson, needs_confirming,
+}
 import ../share/words
 import ./state { State }
 
@@ -19,16 +21,29 @@ table max_characters(kind: Kind) -> Int {
 
 export query order(_: User, db: State) -> Order { db.order }
 
-// `text` may list several, with spaces or commas between them.
-export mutation add(_: Staff, edit db: State, kind: Kind, text: Text, lesson: Lesson?) {
-  db.order = with_added(copy db.order, kind, text, lesson)
+// `text` may list several, with spaces, commas or semicolons between them.
+export mutation add(
+  _: Staff,
+  edit db: State,
+  kind: Kind,
+  text: Text,
+  lesson: Lesson?,
+  is_confirmed: Bool = false,
+) {
+  db.order = with_added(copy db.order, kind, text, lesson, is_confirmed)
 }
 
-fn with_added(take current: Order, kind: Kind, text: Str, lesson: Lesson?) -> Order {
+fn with_added(
+  take current: Order,
+  kind: Kind,
+  text: Str,
+  lesson: Lesson?,
+  is_confirmed: Bool = false,
+) -> Order {
   claim if succeeds and has_no_repeats(current.items) { has_no_repeats(result.items) }
 
   size_before = current.items.size
-  for written in unicode.split_where(text, c => c.is_space() or c == ',') {
+  for written in unicode.split_where(text, c => c.is_space() or c is ',' | ';') {
     spelling = Spelling.of(characters.spelling_of(written)) else continue
     item = Item { kind, spelling, lesson }
     if reason_not_to_add(current, item) is some(reason) {
@@ -39,7 +54,19 @@ fn with_added(take current: Order, kind: Kind, text: Str, lesson: Lesson?) -> Or
   }
 
   if current.items.size == size_before { fail calls.invalid("Enter a {kind.noun}.", field: "text") }
+  if kind is :letter and not is_confirmed { check_letters_look_right(current.items[size_before..]) }
   current
+}
+
+// a: is a fair letter. But if <ng> were added by mistake, ng would still be read as n and g.
+fn check_letters_look_right(letters: [Item]) {
+  odd = letters
+    .map(letter => letter.text())
+    .filter(it => characters.has_punctuation_or_math_sign(it))
+  if odd.is_empty() { return }
+
+  names = odd.map(text => Text("“{text}”")).join(" and ")
+  fail calls.invalid("Punctuation or a sign would be part of {names}.").with_code(needs_confirming)
 }
 
 fn reason_not_to_add(current: Order, item: Item) -> Text? {

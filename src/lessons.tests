@@ -16,7 +16,7 @@ with scenarios
 // Adds what `sketch` describes, as in "a:1 n:2 ng".
 pub fn teach(member: TestClient, letters: Str, whole_words: Str = "") {
   for item in sketch(letters, whole_words).items {
-    member.send(Server.lessons.add(item.kind, item.text(), item.lesson))
+    member.send(Server.lessons.add(item.kind, item.text(), item.lesson, is_confirmed: true))
   }
 }
 
@@ -95,7 +95,7 @@ test "whatever can be added, a whole order of such items fits in a request" {
   for length in [1, 6, 40] {
     for count in [0, 1, 2, 3, 4, 5, 6, 7, 8, 20, 5_000] {
       text = "{base}{filler.repeat(count)}".repeat(length)
-      added = with_added(Order {}, kind, text, max_lesson) catch _ { continue }
+      added = with_added(Order {}, kind, text, max_lesson, is_confirmed: true) catch _ { continue }
       expect json.encode(added).size * max_items <= routes.config().max_body / 2
     }
   }

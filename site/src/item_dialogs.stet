@@ -1,7 +1,7 @@
 // The committee's dialogs for adding letters and whole words, and for changing one.
 import calls
 import widgets/dialog
-import ../../share/order { Item, Kind, Lesson }
+import ../../share/order { Item, Kind, Lesson, needs_confirming }
 import ../../src/lessons
 
 pub view AddDialog(kind: Kind, lesson: Lesson?, on.close) {
@@ -9,8 +9,7 @@ pub view AddDialog(kind: Kind, lesson: Lesson?, on.close) {
     <form
       on.submit={
         // allow(unchecked-edit): this only adds, and the lesson is a suggestion.
-        await Server.lessons.add(kind, form)
-        on.close()
+        if await add_list(kind, form) { on.close() }
       }
     >
       <h2>"Add {kind.noun}s"</h2>
@@ -41,6 +40,21 @@ pub view AddDialog(kind: Kind, lesson: Lesson?, on.close) {
       </footer>
     </form>
   </dialog.Dialog>
+}
+
+// Returns false if the member was asked about the list, and declined.
+fn add_list(kind: Kind, text: Text, lesson: Lesson?) -> Bool {
+  await Server.lessons.add(kind, text, lesson) catch refusal {
+    if refusal.code != needs_confirming { fail refusal }
+    question = "Are these letters spelled right?"
+    if not await dialog.confirm(question, refusal.message, accept: "Add them all", decline: "Go back") {
+      return false
+    }
+
+    await Server.lessons.add(kind, text, lesson, is_confirmed: true)
+  }
+
+  true
 }
 
 pub view ItemDialog(item: Item, on.close) {
