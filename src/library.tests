@@ -172,6 +172,33 @@ test "a book follows the order as it changes, and says what it was approved for"
   })
 }
 
+fn hard_words(tab: BrowserTab) -> List<Text> {
+  tab.texts(css(".hard-words .split-word")).map(letters => letters.replace(" ", ""))
+}
+
+test "a book's page lists the words that the viewer's own class can't read" with test_tabs {
+  play(() => {
+    team = project()
+    team.fill_library()
+    reschedule(team.kila, "k", 5)
+    tab = team.ruth.open_tab("/")
+    cases: [(Lesson, Text, List<Text>)] = [
+      (5, "Pik i kam", []),
+      (4, "Pik i kam", ["Pik", "kam"]),
+      (1, "Mi na papa", ["Mi", "na", "papa"]),
+    ]
+
+    for (lesson, title, expected) in cases {
+      tab.type("My class is at lesson", "{lesson}")
+      tab.type("Search", title)
+      tab.click(title)
+      expect hard_words(tab) == expected
+      expect tab.is_visible("Your class is at lesson {lesson}.") == (expected.size > 0)
+      tab.click("Library")
+    }
+  })
+}
+
 test "a class reads a book a page at a time, and it prints with every page" with test_tabs {
   play(() => {
     team = project()
