@@ -1,6 +1,7 @@
 import test_tabs { BrowserTab, css }
 import server/scenarios { kill, start, wait }
 import ../share/order { sketch }
+import ./classes
 import ./drafts { rewrite, seen_story, submit }
 import ./lessons { reschedule, seen_letter, seen_order }
 import ./main { play }
@@ -195,6 +196,28 @@ test "a book's page lists the words that the viewer's own class can't read" with
       expect hard_words(tab) == expected
       expect tab.is_visible("Your class is at lesson {lesson}.") == (expected.size > 0)
       tab.click("Library")
+    }
+  })
+}
+
+test "a book's page and the shelves agree, wherever a class and a letter are" with test_tabs {
+  set_time_limit(3m)
+  play(() => {
+    team = project()
+    address = "/books/{team.published("Pik", "Nam.")}"  // It's approved for lesson 4, by its k.
+    team.kila.send(Server.classes.reach(12))
+    (page, shelves) = (team.ruth.open_tab(address), team.ruth.open_tab("/"))
+    for k_in in [2, 4, 5, 0] {
+      reschedule(team.kila, "k", Lesson.of(k_in))
+      for lesson in 2..=5 {
+        team.ruth.send(Server.classes.reach(Lesson(lesson)))
+        wait(15s)
+        var expected = List<Text>()
+        if k_in == 0 or k_in > lesson { expected.push("Pik") }
+        if lesson < 3 { expected.push("Nam") }
+        expect (k_in, lesson, hard_words(page)) == (k_in, lesson, expected)
+        expect (titles(shelves, "Ready") == ["Pik"]) == expected.is_empty()
+      }
     }
   })
 }
