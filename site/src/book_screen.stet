@@ -2,6 +2,7 @@
 import icons { Icon }
 import locale
 import ../../src/account
+import ../../src/classes
 import ../../src/lessons
 import ../../src/library { OpenBook }
 import ./big_book { BigBook, PrintedBook, lesson_label }
@@ -15,6 +16,7 @@ import ./tiles { Tiles }
 view BookScreen(id: Text, edition: Int? = none) at "/books/{id}" in Shell {
   live book = await Server.library.open(id, edition)
   live today = await Server.lessons.order()
+  live reached = await Server.classes.lesson_reached()
   live me = await Server.account.me()
   live story = @book.story
   var is_reading = false
@@ -37,7 +39,9 @@ view BookScreen(id: Text, edition: Int? = none) at "/books/{id}" in Shell {
       for i, page in @story.pages() key i { <li class="story-text">{page}</li> }
     </ol>
     <aside class="stack">
-      <HardWords words={@story.words(@today)} lesson={@book.lesson}/>
+      <HardWords words={@story.words(@today)} lesson={@reached}>
+        <small class="muted">"Your class is at lesson {@reached}."</small>
+      </HardWords>
       <Translation text={@story.translation}/>
       <Approval book={@book}/>
       if @me.is_on_committee and @book.editions.last() == @book.edition {

@@ -33,14 +33,15 @@ pub view LessonBadge(earliest: Lesson?, target: Lesson = max_lesson) {
   }
 }
 
-// Each word is listed once, split into its letters.
-pub view HardWords(words: [Word], lesson: Lesson) {
+// Each word is listed once, split into its letters. `children` goes under the heading.
+pub view HardWords(words: [Word], lesson: Lesson, children: view()) {
   live hard =
     Map.of(words.filter(word => reading.has_obstacle(word, lesson)), word => (word.plain(), word))
 
   if @hard.size > 0 {
     <section class="stack">
       <h2>"Words they can't read yet"</h2>
+      children()
       <ul class="hard-words">
         for plain, word in @hard key plain {
           <li>
