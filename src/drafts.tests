@@ -332,6 +332,29 @@ test "an author sends what they've typed, and follows it until it's published" w
   })
 }
 
+test "a send is stopped once if it would clear a note that hasn't been shown" with test_tabs {
+  play(() => {
+    team = project()
+    id = team.sent("Pik", "Pik i kam.")
+    tab = team.maria.open_tab("/stories/{id}")
+    tab.type("Story", "Pik i go.")
+    tab.set_network(:offline)
+    team.kila.send(Server.review.send_back(seen_proposal(team.kila, id), "Say more"))
+    expect tab.is_visible("Take it back")
+
+    tab.click("Send to committee")
+    tab.set_network(:ok)
+    wait(15s)
+    expect team.kila.send(Server.review.waiting()).is_empty()
+    expect tab.texts(css(".notice p")) == ["The committee returned this story. Say more"]
+    expect tab.has_text(css("form"), "This wasn't sent, because the committee has left a note.")
+    expect tab.value("Story") == "Pik i go."
+
+    tab.click("Send to committee")
+    expect seen_proposal(team.kila, id).value.story.text == "Pik i go."
+  })
+}
+
 test "an author is shown which lessons need a book, and words to write one with" with test_tabs {
   play(() => {
     team = project()
