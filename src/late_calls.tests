@@ -9,7 +9,7 @@ import ./people { invited }
 import ./review { approve, seen_proposal }
 import ./shelf { seen_version }
 
-type Fact = draft | sent_copy | edition | is_withdrawn
+type Fact = draft | sent_copy | new_note | edition | is_withdrawn
 
 type Act =
   | send_again
@@ -24,7 +24,8 @@ type Act =
 fn changed_by(act: Act) -> List<Fact> {
   match act {
     :send_again | :delete => [:draft, :sent_copy]
-    :take_back | :send_back => [:sent_copy]
+    :take_back => [:sent_copy]
+    :send_back => [:sent_copy, :new_note]
     :publish => [:sent_copy, :edition]
     :withdraw | :put_back => [:is_withdrawn]
     :approve_again => [:edition]
@@ -34,7 +35,7 @@ fn changed_by(act: Act) -> List<Fact> {
 // What the person had in mind when they pressed the button.
 fn relied_on_by(act: Act) -> List<Fact> {
   match act {
-    :send_again => [:draft]
+    :send_again => [:draft, :new_note]
     :take_back => [:sent_copy]
     :delete => [:draft, :sent_copy, :edition, :is_withdrawn]
     :send_back | :publish => [:sent_copy, :is_withdrawn]
@@ -84,6 +85,12 @@ test "a late call is refused just when something that it relied on has changed" 
       expect prepare(first, admin, maria, id).send().status() == 200
       is_stale = changed_by(first).any(fact => relied_on_by(late).has(fact))
       status = held_up.send().status()
+
+      // Whatever the table says, no late call loses a note that its sender hadn't seen.
+      if first is :send_back {
+        expect maria.send(Server.drafts.one(id)).sent?.note == "Say more."
+      }
+
       expect (first, status is 400 | 404, status == 200) == (first, is_stale, not is_stale)
     }
   })
