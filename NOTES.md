@@ -50,7 +50,7 @@ Each role can also do all that the ones above it in this table can.
 - Spaces, commas and semicolons separate a list of letters or whole words. If a letter in it has any other punctuation but an apostrophe, or a mathematical sign, each such letter is named and the member is asked first. That includes & % @ and #. Declining adds none of the list, and keeps what was typed.
 - A blank line in a story starts a new page, even if it has invisible characters. A story's translation is for teachers, and isn't checked.
 - The lesson that an author is writing for only decides what's highlighted. A story can be sent if it has a title and some words, and fits any lesson.
-- An author can go on editing after they send a story. Sending it again replaces the committee's copy, and clears its note, even one that they haven't seen.
+- An author can go on editing after they send a story. Sending it again replaces the committee's copy, and clears its note. If their screen hadn't shown that note, the send is stopped once, the note is shown, and what they've typed stays.
 - Deleting a draft also takes back what was sent. Its book stays, but can no longer be corrected.
 - Delete is stopped once if the story has been changed, sent or decided on since it was shown, and so is taking back a copy that has been replaced.
 - Books are shelved, counted and sorted by their earliest lesson in today's order, and so are search results. One that fits no lesson comes last, and is never ready. Its badge, its page and its printed cover give today's lesson, and the approved one too if that differs. The committee can then approve it again as a new edition.

@@ -89,14 +89,25 @@ fn save_change(edit db: State, user: User, now: Moment, id: Str, change: Edit<Wr
   writing
 }
 
-// Saves the draft and sends the committee a copy, in place of any that it has.
+// Saves the draft and sends the committee a copy, in place of any that it has. `shown` is the copy
+// that was on the author's screen.
 export mutation send(
   user: User,
   edit db: State,
   now: Now,
   id: Text,
   change: Edit<Writing>,
+  shown: Sent? = none,
 ) -> Writing {
+  // A note is cleared only if the author had it on their screen.
+  claim if succeeds and own_copy(old db, user, id)?.note is some(note) { shown?.note == note }
+
+  if own_story(db, user, id).sent is some(sent) and sent.note is not none and shown != sent {
+    fail calls.invalid(
+      "This wasn't sent, because the committee has left a note. Read it, and then send again."
+    )
+  }
+
   writing = save_change(edit db, user, now, id, change)
   check_is_ready(writing.story, db.order)
   remove_submission(edit db, user, id)
@@ -144,6 +155,10 @@ fn remove_submission(edit db: State, user: User, id: Str) {
 }
 
 // ## What's proved
+
+spec fn own_copy(db: State, user: User, id: Text) -> Submission? {
+  access.open_own(user, try db.submissions.row(id))
+}
 
 // Until a draft is sent, none of it is copied to where others could see it.
 spec fn changes_only_drafts(before: State, after: State) -> Bool {

@@ -23,7 +23,8 @@ pub fn rewrite(author: TestClient, id: Str, text: Str) {
 }
 
 pub fn submit(author: TestClient, id: Str, text: Str) {
-  _ = author.send(Server.drafts.send(id, new_text(author, id, text)))
+  shown = author.send(Server.drafts.one(id)).sent
+  _ = author.send(Server.drafts.send(id, new_text(author, id, text), shown))
 }
 
 pub fn new_text(author: TestClient, id: Str, text: Str) -> Edit<Writing> {
@@ -118,6 +119,21 @@ test "no character that the check ignores changes what's decided about a story" 
       expect refusal_to_send(Story { title, text: "a" }, order) is not none
     }
   }
+}
+
+test "having seen one note doesn't let a screen clear the next" {
+  play(() => {
+    team = project()
+    Project { kila, maria, .. } = team
+    id = team.sent("Pik", "Pik.")
+    kila.send(Server.review.send_back(seen_proposal(kila, id), "Say more."))
+    first = seen_sent(maria, id).value
+    wait(1m)
+    submit(maria, id, "Pik.")
+    kila.send(Server.review.send_back(seen_proposal(kila, id), each("Say more.", "Say where.")))
+    expect maria.send(Server.drafts.send(id, new_text(maria, id, "Pik i go."), first)) fails e
+      and e.message.contains("left a note")
+  })
 }
 
 // ## Through the page

@@ -45,7 +45,9 @@ fn relied_on_by(act: Act) -> List<Fact> {
 
 fn prepare(act: Act, member: TestClient, author: TestClient, id: Str) -> Call {
   match act {
-    :send_again => author.new_call(Server.drafts.send(id, new_text(author, id, "Pama.")))
+    :send_again => author.new_call(
+      Server.drafts.send(id, new_text(author, id, "Pama."), seen_sent(author, id).value)
+    )
     :take_back => author.new_call(Server.drafts.take_back(id, seen_sent(author, id)))
     :delete => author.new_call(Server.drafts.delete(id, seen_story(author, id)))
     :send_back => member.new_call(Server.review.send_back(seen_proposal(member, id), "Say more."))

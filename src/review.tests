@@ -188,6 +188,29 @@ test "whatever an approval races with, it publishes what was on screen or nothin
   })
 }
 
+test "of a return and a new copy at the same moment, just one goes ahead" {
+  set_time_limit(2m)
+  (turn, gap) = (each(0, 1), each(0ms, 1ms))
+  play(() => {
+    (admin, (maria, _)) = (signed_in("admin"), invited("maria", :author))
+    id = one_waiting_story(admin, maria)
+    returning = Server.review.send_back(seen_proposal(admin, id), "Say more.")
+    sending = Server.drafts.send(id, new_text(maria, id, "Papa."), seen_sent(maria, id).value)
+    replies = simulate(only: [], () => tasks.map_index(2, i => {
+      sim.sleep(gap * i)
+      if i == turn { admin.post_call(returning) } else { maria.post_call(sending) }
+    }))
+
+    expect replies.map(reply => reply.status()).sorted() == [200, 400]
+    sent = seen_sent(maria, id).value
+    if replies[turn].status() == 200 {
+      expect sent.story.text == "Mama." and sent.note == "Say more."
+    } else {
+      expect sent.story.text == "Papa." and sent.note is none
+    }
+  })
+}
+
 // ## Through the page
 
 test "the committee publishes one story and returns another" with test_tabs {

@@ -36,7 +36,7 @@ view Editor(own: OwnStory, order: Order) {
     skip if running
 
     if and_send {
-      await Server.drafts.send(own.id, change)
+      await Server.drafts.send(own.id, change, own.sent)
     } else {
       await Server.drafts.save(own.id, change)
     }
