@@ -8,6 +8,7 @@ import ./main { play }
 import ./people { invited }
 import ./review { approve, seen_proposal }
 import ./sample { Project, project }
+import ./library
 
 with scenarios
 
@@ -368,6 +369,45 @@ test "a send is stopped once if it would clear a note that hasn't been shown" wi
 
     tab.click("Send to committee")
     expect seen_proposal(team.kila, id).value.story.text == "Pik i go."
+  })
+}
+
+// Returns the id of a book whose correction has been returned.
+fn returned_correction(team: Project) -> Text {
+  id = team.published("Pik", "Pik i kam.")
+  submit(team.maria, id, "Pik i go.")
+  team.kila.send(Server.review.send_back(seen_proposal(team.kila, id), "Say more."))
+  id
+}
+
+test "an author who keeps the published text drops the returned copy" with test_tabs {
+  play(() => {
+    team = project()
+    id = returned_correction(team)
+    book = team.ruth.send(Server.library.open(id, none))
+    tab = team.maria.open_tab("/stories/{id}")
+    tab.type("Story", "Pik i kam.")
+    tab.click("Save")
+    tab.click("Drop the returned copy")
+    expect not tab.has_text(css("main"), "Say more.") and tab.value("Story") == "Pik i kam."
+    tab.click("My stories")
+    expect tab.texts(css(".story-list .badge")) == ["Published", "Earliest lesson: 4"]
+    expect team.ruth.send(Server.library.open(id, none)) == book
+  })
+}
+
+test "an old screen can't drop a correction that has been sent since" with test_tabs {
+  play(() => {
+    team = project()
+    id = returned_correction(team)
+    tab = team.maria.open_tab("/stories/{id}")
+    tab.set_network(:offline)
+    submit(team.maria, id, "Pik na mama.")
+    tab.click("Drop the returned copy")
+    tab.set_network(:ok)
+    wait(15s)
+    expect tab.has_text(css("body"), "This story no longer has a returned copy.")
+    expect seen_proposal(team.kila, id).value.story.text == "Pik na mama."
   })
 }
 
