@@ -8,6 +8,7 @@ import ./main { play }
 import ./people { invited }
 import ./review { approve, seen_proposal }
 import ./sample { Project, project }
+import ./shelf { seen_version }
 import ./library
 
 with scenarios
@@ -408,6 +409,38 @@ test "an old screen can't drop a correction that has been sent since" with test_
     wait(15s)
     expect tab.has_text(css("body"), "This story no longer has a returned copy.")
     expect seen_proposal(team.kila, id).value.story.text == "Pik na mama."
+  })
+}
+
+type BookState = unpublished | published | withdrawn
+
+test "whatever has become of a copy, its author can clear it and nothing else" with test_tabs {
+  set_time_limit(3m)
+  play(() => {
+    team = project()
+    Project { kila, maria, .. } = team
+    tab = maria.open_tab("/")
+    for book in BookState.all {
+      for is_returned in [false, true] {
+        id = team.sent("Pik", "Pik i kam.")
+        if book is not :unpublished { approve(kila, id) }
+        if book is :withdrawn { kila.send(Server.shelf.withdraw(seen_version(kila, id))) }
+        submit(maria, id, "Pik i go.")
+        if is_returned {
+          kila.send(Server.review.send_back(seen_proposal(kila, id), "Say more."))
+        }
+
+        rewrite(maria, id, "Pik na mama.")
+        before = seen_story(maria, id).value
+
+        tab.visit("/stories/{id}")
+        tab.type("Story", "Not saved.")
+        expect (book, is_returned, tab.count(css(".notice button"))) == (book, is_returned, 1)
+        tab.click(css(".notice button"))
+        expect seen_story(maria, id).value == OwnStory { ..before, sent: none }
+        expect tab.value("Story") == "Not saved."
+      }
+    }
   })
 }
 
