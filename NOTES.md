@@ -7,7 +7,6 @@ The brief doesn't settle these. Each says what the app does for now.
 - **Who may read the books?** Anyone who creates an account, which makes them a teacher. `share/joining.stet` can make it by invitation only.
 - **Is a letter with a tone mark a different letter?** Yes. Knowing a doesn't count as knowing á, so the alphabet has to list both.
 - **May an author still see their own book once it's withdrawn?** They can't open it in the library. But their own story says that it was withdrawn, and their page is still sent its latest text.
-- **May an author drop a correction that was returned?** Not yet. If they go back to the published text, the story says Returned until they send a different one.
 
 ## Rules that must always hold
 
@@ -32,7 +31,7 @@ Each role can also do all that the ones above it in this table can.
 |-|-|
 | A visitor | Sign in, or join as a teacher |
 | A teacher | Read and print the library's books, see the teaching order, and set the lesson that their own class has reached |
-| An author | Write, change and delete their own drafts, send one to the committee, and take it back |
+| An author | Write, change and delete their own drafts, send one to the committee, take it back, and drop a copy that was returned |
 | The committee | Change the alphabet and the lessons. Read what's been sent, and publish it or return it with a note. Withdraw a book or put it back. Invite and disable teachers and authors, and make one the other |
 | An admin | Give any role, and demote or disable anyone else |
 
@@ -51,6 +50,7 @@ Each role can also do all that the ones above it in this table can.
 - A blank line in a story starts a new page, even if it has invisible characters. A story's translation is for teachers, and isn't checked.
 - The lesson that an author is writing for only decides what's highlighted. A story can be sent if it has a title and some words, and fits any lesson.
 - An author can go on editing after they send a story. Sending it again replaces the committee's copy, and clears its note. If their screen hadn't shown that note, the send is stopped once, the note is shown, and what they've typed stays.
+- Dropping a returned copy removes its note too, and leaves the draft and any book as they are. From a screen that's out of date, it never removes a newer copy or note.
 - Deleting a draft also takes back what was sent. Its book stays, but can no longer be corrected.
 - Delete is stopped once if the story has been changed, sent or decided on since it was shown, and so is taking back a copy that has been replaced.
 - Books are shelved, counted and sorted by their earliest lesson in today's order, and so are search results. One that fits no lesson comes last, and is never ready. Its badge, its page and its printed cover give today's lesson, and the approved one too if that differs. The committee can then approve it again as a new edition.

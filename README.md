@@ -30,7 +30,7 @@ Open http://127.0.0.1:8081 and sign in as that admin. Add the alphabet under Les
 | **Pages.** A book's pages hold each line of its text that isn't blank, whole and in order, and nothing else. There are as many pages as runs of such lines. | Which lines count as blank. That each page begins at one, and that its words split as they do in the whole text. |
 | **The teaching order** never lists a letter or a whole word twice. | That adding, moving and renumbering do what was asked, and that a letter with punctuation is asked about first. |
 | **Publishing.** A new edition has the teaching order that's in force, and its earliest lesson. Its story is one that its author sent, or that of the book's last edition. An approval that succeeds publishes just the story and the order that were on the member's screen, and brings back a withdrawn book only if that screen had it as withdrawn. | That a fair approval succeeds, and that the page sends what it showed. That other calls from a screen that's out of date are refused. That a book keeps its author is checked on every change, and isn't proved. |
-| **Notes.** Sending a story again clears the committee's note only if the call carries that note, as the one that was shown. | That the page sends what it showed, shows a new note and keeps what was typed. That no other late call clears a note. |
+| **Notes.** Sending a story again clears the committee's note only if the call carries that note, as the one that was shown. Dropping a returned copy succeeds only for the very copy and note that it carries, and changes no draft or book. | That the page sends what it showed, shows a new note and keeps what was typed. That a fair send or drop succeeds, and that no other late call clears a note. |
 | **Editions.** No change edits or removes a published edition. No book is deleted or goes back to an earlier edition. Opening one gives its own text, teaching order and lesson, and its earliest lesson in today's order. | The names on it, its printed cover, and its links to other editions. |
 | **The library** lists just the books that haven't been withdrawn, each with its latest edition's title, approved lesson and earliest lesson in today's order. A teacher can open just the editions that haven't been. Withdrawing hides all of a book's editions so far, and putting it back shows only the latest. No change brings back an earlier one. | That the words to use are all there, with the right lessons. |
 | **A class's shelves.** The books that are ready are exactly those in the library's list whose lesson in today's order has come, and the rest are for later. Both shelves and the search results are sorted by that lesson, and a book that fits none counts as the latest. | That the page passes the library's list and the class's own lesson, and the counts and badges that it draws. |

@@ -110,11 +110,13 @@ test "neither a teacher nor another author can tell that a correction is waiting
   })
 }
 
-// The test can't make up this call's arguments, so each outsider guesses what was sent.
+// The test can't make up these calls' arguments, so each outsider guesses what was sent.
 fn try_to_take_back(outsiders: [TestClient], id: Str, text: Str) {
   guess = Sent { story: Story { title: "Mama", text }, at: Moment.epoch(), note: none }
   for outsider in outsiders {
     expect outsider.send(Server.drafts.take_back(id, Seen.of(guess))) fails e
+      and e.kind is :not_found | :forbidden
+    expect outsider.send(Server.drafts.drop_returned(id, Seen.of(guess))) fails e
       and e.kind is :not_found | :forbidden
   }
 }
@@ -137,6 +139,9 @@ fn work_on_a_story(author: TestClient, title: Title) {
   approve(admin, id)
   submit(author, id, "{title} i slip.")
   admin.send(Server.review.send_back(seen_proposal(admin, id), "Say more."))
+  submit(author, id, "{title} i ran.")
+  admin.send(Server.review.send_back(seen_proposal(admin, id), "Say where."))
+  author.send(Server.drafts.drop_returned(id, seen_sent(author, id)))
   submit(author, id, "{title} i kirap.")
 }
 

@@ -142,6 +142,29 @@ export mutation take_back(user: User, edit db: State, id: Text, seen: Seen<Sent>
   remove_submission(edit db, user, id)
 }
 
+// The committee's note goes with it.
+export mutation drop_returned(user: User, edit db: State, id: Text, seen: Seen<Sent>) {
+  // The draft and any book stay as they are.
+  claim identical(db, State { ..old db, submissions: db.submissions })
+
+  // It's the very copy and note that the author was shown, so it's never one that's waiting.
+  claim if succeeds {
+    own_copy(old db, user, id) is some(Submission { story, sent_at, note: some(note) })
+      and seen.value.story == story
+      and seen.value.at == sent_at
+      and seen.value.note == note
+      and db.submissions.row(id) is none
+  }
+
+  if own_story(db, user, id).sent is some(sent) and sent.note is not none {
+    seen.check_unchanged(sent)
+  } else {
+    fail calls.invalid("This story no longer has a returned copy.")
+  }
+
+  remove_submission(edit db, user, id)
+}
+
 // A book that was published from the draft stays as it is, and can't then be corrected. So the
 // author has to have seen what has become of the story, and not just its text.
 export mutation delete(user: User, edit db: State, id: Text, seen: Seen<OwnStory>) {

@@ -135,6 +135,8 @@ test "having seen one note doesn't let a screen clear the next" {
     kila.send(Server.review.send_back(seen_proposal(kila, id), each("Say more.", "Say where.")))
     expect maria.send(Server.drafts.send(id, new_text(maria, id, "Pik i go."), first)) fails e
       and e.message.contains("left a note")
+    expect maria.send(Server.drafts.drop_returned(id, Seen.of(first))) fails e
+      and e.code == "changed_elsewhere"
   })
 }
 
@@ -335,7 +337,7 @@ test "an author sends what they've typed, and follows it until it's published" w
     expect tab.has_text(css(".notice"), "They won't see your changes")
     kila.send(Server.review.send_back(seen_proposal(kila, id), "Say where."))
     wait(15s)
-    expect tab.texts(css(".notice")) == ["The committee returned this story. Say where."]
+    expect tab.texts(css(".notice p")) == ["The committee returned this story. Say where."]
 
     tab.click("Send to committee")
     tab.click("My stories")

@@ -14,6 +14,7 @@ type Fact = draft | sent_copy | new_note | edition | is_withdrawn
 type Act =
   | send_again
   | take_back
+  | drop_returned
   | delete
   | send_back
   | publish
@@ -24,7 +25,7 @@ type Act =
 fn changed_by(act: Act) -> List<Fact> {
   match act {
     :send_again | :delete => [:draft, :sent_copy]
-    :take_back => [:sent_copy]
+    :take_back | :drop_returned => [:sent_copy]
     :send_back => [:sent_copy, :new_note]
     :publish => [:sent_copy, :edition]
     :withdraw | :put_back => [:is_withdrawn]
@@ -36,7 +37,7 @@ fn changed_by(act: Act) -> List<Fact> {
 fn relied_on_by(act: Act) -> List<Fact> {
   match act {
     :send_again => [:draft, :new_note]
-    :take_back => [:sent_copy]
+    :take_back | :drop_returned => [:sent_copy]
     :delete => [:draft, :sent_copy, :edition, :is_withdrawn]
     :send_back | :publish => [:sent_copy, :is_withdrawn]
     :withdraw | :put_back | :approve_again => [:edition, :is_withdrawn]
@@ -49,6 +50,7 @@ fn prepare(act: Act, member: TestClient, author: TestClient, id: Str) -> Call {
       Server.drafts.send(id, new_text(author, id, "Pama."), seen_sent(author, id).value)
     )
     :take_back => author.new_call(Server.drafts.take_back(id, seen_sent(author, id)))
+    :drop_returned => author.new_call(Server.drafts.drop_returned(id, seen_sent(author, id)))
     :delete => author.new_call(Server.drafts.delete(id, seen_story(author, id)))
     :send_back => member.new_call(Server.review.send_back(seen_proposal(member, id), "Say more."))
     :publish => member.new_call(Server.review.publish(seen_proposal(member, id)))
@@ -82,7 +84,15 @@ test "a late call is refused just when something that it relied on has changed" 
         continue  // A book never has both buttons.
       }
 
+      if both.has(:drop_returned) and both.any(act => act is :take_back | :send_back | :publish) {
+        continue  // A copy is either returned or waiting.
+      }
+
       id = busy_book(admin, maria, both.has(:put_back))
+      if both.has(:drop_returned) {
+        expect prepare(:send_back, admin, maria, id).send().status() == 200
+      }
+
       held_up = prepare(late, admin, maria, id)
       expect prepare(first, admin, maria, id).send().status() == 200
       is_stale = changed_by(first).any(fact => relied_on_by(late).has(fact))

@@ -37,6 +37,13 @@ view SentNotice(id: Str, sent: Sent, is_changed: Bool) {
   if sent.note is some(note) {
     <div class="notice attention">
       <p><strong>"The committee returned this story. "</strong> {note}</p>
+      <button
+        type="button"
+        class="small"
+        on.click={await Server.drafts.drop_returned(id, @decision.seen)}
+      >
+        "Drop the returned copy"
+      </button>
     </div>
   } else {
     <div class="notice">
