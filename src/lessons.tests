@@ -60,6 +60,13 @@ test "each mistake in a list is explained" {
   expect with_added(current, :word, too_many, 2) fails e and e.message.contains("up to 600")
 }
 
+test "a whole word with a glottal stop that isn't a letter yet gets advice to add that first" {
+  expect with_added(sketch("a:1"), :word, "ʼa", 2) fails e
+    and e.message == "“'a” has a glottal stop that isn't in the alphabet. Add the letter ' first."
+  expect with_added(with_added(sketch("a:1"), :letter, "ʼ", 3), :word, "ʼa", 2)
+    == sketch("a:1 ':3", words: "'a:2")
+}
+
 test "no punctuation or mathematical sign but an apostrophe gets into a letter unasked" {
   for code in 0x21..0x20000 {
     c = Char.of(code) else continue
