@@ -67,6 +67,23 @@ test "a whole word with a glottal stop that isn't a letter yet gets advice to ad
     == sketch("a:1 ':3", words: "'a:2")
 }
 
+test "a member is told to add the glottal stop just when that gets their whole word in" {
+  mark = each("'", "’", "ʼ", "ʻ", "ꞌ", "\u{2032}")
+  parts: List<Text> = ["", "a", "k", mark, ".", "-"]
+  (without, with_stop) = (sketch("a:1 k:1"), sketch("a:1 k:1 ':1"))
+  for word in parts.flat_map(x => parts.flat_map(y => parts.map(z => Text("{x}{y}{z}")))) {
+    refusal = refusal_to_add(without, word) else continue
+    would_help = refusal_to_add(with_stop, word) is none
+    expect (word, refusal.contains("Add the letter ' first")) == (word, would_help)
+    expect not (would_help and refusal.contains("Leave out"))
+  }
+}
+
+fn refusal_to_add(current: Order, word: Str) -> Text? {
+  _ = with_added(copy current, :word, word, 2) catch e { return e.message }
+  none
+}
+
 test "no punctuation or mathematical sign but an apostrophe gets into a letter unasked" {
   for code in 0x21..0x20000 {
     c = Char.of(code) else continue
