@@ -2,7 +2,7 @@
 import calls { Seen }
 import unicode
 import server/backend { Staff, User }
-import ../share/characters
+import ../share/characters { apostrophe }
 import ../share/order {
   Item, Kind, Lesson, Order, Spelling, has_no_repeats, max_lesson, needs_confirming,
 }
@@ -77,13 +77,22 @@ fn reason_not_to_add(current: Order, item: Item) -> Text? {
     "A character can have up to {max_accents} accents."
   } else if current.position(kind, text) is not none {
     "The {kind.noun} “{text}” is already listed."
-  } else if kind is :word and words.find(current, text).words.first()?.plain() != text {
-    "“{text}” isn't one word. Leave out the punctuation."
+  } else if kind is :word and not is_one_word(current, text) {
+    glottal_stop = Item { kind: :letter, spelling: [apostrophe], lesson: none }
+    if is_one_word(Order { items: current.items + [glottal_stop] }, text) {
+      "“{text}” has a glottal stop that isn't in the alphabet. Add the letter {apostrophe} first."
+    } else {
+      "“{text}” isn't one word. Leave out the punctuation."
+    }
   } else if current.items.size >= max_items {
     "There can be up to {max_items} letters and whole words in all."
   } else {
     none
   }
+}
+
+fn is_one_word(current: Order, text: Str) -> Bool {
+  words.find(current, text).words.first()?.plain() == text
 }
 
 export mutation set_lesson(_: Staff, edit db: State, seen: Seen<Item>, lesson: Lesson?) {
