@@ -477,6 +477,19 @@ test "an edit from another device isn't overwritten until the author says so" wi
   })
 }
 
+test "on a phone, typing in a saved story leaves the buttons and the text still" with test_tabs {
+  play(() => {
+    maria = project().maria
+    tab = maria.open_tab("/stories/{write(maria, "Mama", "Mama.")}")
+    tab.resize(390, 800)
+    (button, text) = (tab.bounding_box("Delete this story"), tab.bounding_box("Story"))
+    tab.press_in("Story", "a")
+    expect tab.is_visible("Not saved yet")
+    expect tab.bounding_box("Story") == text and tab.bounding_box("Delete this story") == button
+    expect button.y == tab.bounding_box("Save").y
+  })
+}
+
 test "the longest story is highlighted to its end, and a longer one is refused" with test_tabs {
   set_time_limit(2m)
   play(() => {
