@@ -490,6 +490,33 @@ test "on a phone, typing in a saved story leaves the buttons and the text still"
   })
 }
 
+test "at any width and any stage of a story, typing doesn't move its text" with test_tabs {
+  set_time_limit(5m)
+  play(() => {
+    team = project()
+    stages = [
+      write(team.maria, "Pik", "Pik i kam."),
+      team.sent("Pik", "Pik i kam."),
+      team.published("Pik", "Pik i kam."),
+      returned_correction(team),
+    ]
+
+    tab = team.maria.open_tab("/")
+    for stage, id in stages {
+      tab.visit("/stories/{id}")
+      for width in [1280, 720, 640, 480, 390, 360, 320] {
+        tab.resize(width, 1200)
+        top = tab.bounding_box("Story").y
+        tab.press_in("Story", "a")
+        expect tab.is_visible("Not saved yet")
+        expect (stage, width, tab.bounding_box("Story").y) == (stage, width, top)
+        tab.press("backspace")
+        expect tab.is_visible("Saved")
+      }
+    }
+  })
+}
+
 test "the longest story is highlighted to its end, and a longer one is refused" with test_tabs {
   set_time_limit(2m)
   play(() => {
