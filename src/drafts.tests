@@ -333,6 +333,7 @@ test "an author sends what they've typed, and follows it until it's published" w
     expect kila.send(Server.review.waiting()).is_empty()
 
     tab.click("Send to committee")
+    expect not tab.has_text(css(".notice"), "They won't see your changes")
     tab.type("Story", "Mi go.")
     expect tab.has_text(css(".notice"), "They won't see your changes")
     kila.send(Server.review.send_back(seen_proposal(kila, id), "Say where."))

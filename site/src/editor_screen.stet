@@ -51,7 +51,7 @@ view Editor(own: OwnStory, order: Order) {
         on.choose={@draft.target.set(value)}
       />
       <div class="row end">
-        <small class="muted">
+        <small class="muted save-status">
           if @draft.value() == own.writing { "Saved" } else { "Not saved yet" }
         </small>
         <button>"Save"</button>

@@ -5,6 +5,10 @@ mark.never { background: var(--never); box-shadow: none; text-decoration: underl
 
 .editor { max-width: none }
 
+/* What typing changes above the story keeps its size, so that the story stays still. */
+.save-status { flex: none; width: 7em; line-height: 1; text-align: end }
+.unsaid { visibility: hidden }
+
 /* A refusal goes above the story, near the buttons that led to it. */
 .editor > .form-error { order: -1; max-width: none }
 
@@ -69,6 +73,7 @@ mark.never { background: var(--never); box-shadow: none; text-decoration: underl
 .word-bank .new { color: var(--primary-text); font-weight: 700 }
 
 @media (width < 40rem) {
+  .save-status { width: 4.8em }
   .writing-paper { padding-inline: 1rem }
   .story-title { font-size: 1.5rem }
   .story-text { font-size: 1.2rem }
