@@ -45,7 +45,7 @@ pub view LessonBoard(order: Order, on.open: Item, on.add: Lesson) {
   }
 
   <p class="muted">
-    "Drag a card to another lesson, or press it to type the lesson's number. Published books keep the order that they were approved with."
+    "Drag a card to another lesson, or press it to type the lesson's number. Published books keep the order that they were approved with, but are shelved by this one."
   </p>
   <ol class="lessons">
     <li>
