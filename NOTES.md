@@ -1,12 +1,7 @@
 # Notes
 
 ## Open questions
-The brief doesn't settle these. Each says what the app does for now.
-
-- **May a committee member publish their own story?** Yes, since a small committee may write most of the books. Each book says who approved it.
-- **Who may read the books?** Anyone who creates an account, which makes them a teacher. `share/joining.stet` can make it by invitation only.
-- **Is a letter with a tone mark a different letter?** Yes. Knowing a doesn't count as knowing á, so the alphabet has to list both.
-- **May an author still see their own book once it's withdrawn?** They can't open it in the library. But their own story says that it was withdrawn, and their page is still sent its latest text.
+There are none.
 
 ## Rules that must always hold
 
@@ -43,6 +38,7 @@ Each role can also do all that the ones above it in this table can.
 
 ## Other rules that a user would notice
 - Capitals make no difference, and nor does how an accent was typed. Invisible characters are ignored, but for the four that can make text run from right to left. In a story, those are outside the alphabet, and are reported as �.
+- A letter with a tone mark is its own letter. Knowing a doesn't count as knowing á, so the alphabet has to list both.
 - Spaces, hyphens and dashes separate words, and other punctuation at a word's start or end is skipped. A run of it with writing directly on both sides is part of the word and outside the alphabet, and the author is told that a space may be missing. Punctuation that's part of a letter, as the colon of a: may be, is always that letter.
 - Every kind of apostrophe is the same character, and so is a prime. If it's a letter, it's never taken for a quotation mark. If it isn't, it's punctuation, but ʻ, ʼ, ʽ, ʹ and ꞌ are outside the alphabet anywhere, since those are only used as letters.
 - A digit, a symbol, punctuation inside a word or any other character outside the alphabet can only be read in a whole word that's taught. A whole word can begin or end with a glottal stop only once that's in the alphabet, and the member is told to add that letter first.
@@ -58,5 +54,9 @@ Each role can also do all that the ones above it in this table can.
 - A book that was published before punctuation inside a word was reported still opens as it was approved. It's shelved by today's check like any other, so it may fit no lesson.
 - The library lists each book's latest edition, which links to the earlier ones. Withdrawing a book hides all its editions so far, and putting it back brings back only the latest. Publishing a correction returns a withdrawn book to the library too, and the member is told so first.
 - Inserting or removing a lesson renumbers the teaching order alone. Drafts and classes keep their numbers, and books their approved lessons.
+- Anyone may join as a teacher, and so read the library.
+- A committee member may publish their own story. Each book says who approved it.
+- An author may still see their own withdrawn text. They can't open the book in the library, but their own story says that it was withdrawn, and their page is sent its latest text.
+- There's no cap on how many stories an author may send.
 - An author who is made a teacher can't open their drafts, which are kept for them. What they've already sent can still be published.
 - There can be 200 lessons, and 600 letters and whole words in all. A letter can have 6 characters, a whole word 40, a title 80 and a story 5,000. A character of a letter or a whole word can have 6 accents.

@@ -8,7 +8,7 @@ A workshop for first reading books in a local language. It checks that each stor
 
 Punctuation inside a word is highlighted, since it may be a letter that was mistyped. At a word's start or end, a slip can't be told from real punctuation. So if the alphabet's letter is a꞉, with the letter colon, and an author types "na:" with a plain one, that passes as na. The committee has to watch for those.
 
-NOTES.md has the rules, who may do what, and the open questions.
+NOTES.md has the rules, and who may do what.
 
 ## Starting it
 You need Stet, and Node 22.15 or later. The tests also need Chromium and Python 3.
@@ -42,7 +42,7 @@ The proofs are about calls that don't panic. Those about saved data take Stet's 
 ## Reading the code
 - share/ has the check itself, which both sides run. Read characters, splitting, letters, words, reading, story and highlights, in that order.
 - src/ is the server. state.stet and rules.stet have what's saved and its rules, access.stet says who may see what, and privacy.stet proves that queries tell no more. Each other feature has a file, with its tests beside it.
-- site/ is the page, which starts in site/src/app.stet.
+- site/ is the page, which starts in site/src/app.stet. Its shelves.stet chooses a class's books.
 
 The page uses Stet's look, data tables, sortable lists, diff view, dialogs, menus, toasts, tooltips and icons. It leaves out these:
 - **code_view's field** can mark text, but it's for code and doesn't wrap lines, so the editor has its own highlights.
@@ -50,7 +50,7 @@ The page uses Stet's look, data tables, sortable lists, diff view, dialogs, menu
 - **Panes** stay side by side or stay stacked, and the editor's two columns only need to stack on a phone.
 
 ## Putting it online
-The lists' lessons and the words to use are found afresh from every book. For 300 books of 500 characters that takes a tenth of a second. If they're all of the greatest length it takes under a second, or about six with an alphabet of 600 letters, and a call is stopped after ten. Nothing limits how many stories an author may send.
+The lists' lessons and the words to use are found afresh from every book. For 300 books of 500 characters that takes a tenth of a second. If they're all of the greatest length it takes under a second, or about six with an alphabet of 600 letters, and a call is stopped after ten.
 
 Stet's pages are experimental, and `stet doc KNOWN.pages` lists their known bugs.
 
