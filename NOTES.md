@@ -49,7 +49,7 @@ Each role can also do all that the ones above it in this table can.
 - Dropping a returned copy removes its note too, and leaves the draft and any book as they are. From a screen that's out of date, it never removes a newer copy or note.
 - Deleting a draft also takes back what was sent. Its book stays, but can no longer be corrected.
 - Delete is stopped once if the story has been changed, sent or decided on since it was shown, and so is taking back a copy that has been replaced.
-- Books are shelved, counted and sorted by their earliest lesson in today's order, and so are search results. One that fits no lesson comes last, and is never ready. Its badge, its page and its printed cover give today's lesson, and the approved one too if that differs. The committee can then approve it again as a new edition.
+- Books are shelved, counted and sorted by their earliest lesson in today's order, and so are search results. One that fits no lesson comes last, and is never ready. Its badge, its page and its printed cover give today's lesson, and the approved one too if that differs. The committee can approve it again for today's lesson, as a new edition.
 - A book's page lists the words that the viewer's own class can't read by its lesson in today's order, and names that lesson. Someone who has never set one is at lesson 1.
 - A book that was published before punctuation inside a word was reported still opens as it was approved. It's shelved by today's check like any other, so it may fit no lesson.
 - The library lists each book's latest edition, which links to the earlier ones. Withdrawing a book hides all its editions so far, and putting it back brings back only the latest. Publishing a correction returns a withdrawn book to the library too, and the member is told so first.
