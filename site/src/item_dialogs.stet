@@ -47,7 +47,12 @@ fn add_list(kind: Kind, text: Text, lesson: Lesson?) -> Bool {
   await Server.lessons.add(kind, text, lesson) catch refusal {
     if refusal.code != needs_confirming { fail refusal }
     question = "Are these letters spelled right?"
-    if not await dialog.confirm(question, refusal.message, accept: "Add them all", decline: "Go back") {
+    if not await dialog.confirm(
+      question,
+      refusal.message,
+      accept: "Add them all",
+      decline: "Go back",
+    ) {
       return false
     }
 

@@ -49,7 +49,9 @@ view SentNotice(id: Str, sent: Sent, is_changed: Bool) {
     <div class="notice">
       <p>
         "You sent this to the committee " <RelativeTime at={sent.at} is_past={true}/> "."
-        <span class.unsaid={not is_changed}>" They won't see your changes unless you send it again."</span>
+        <span class.unsaid={not is_changed}>
+          " They won't see your changes unless you send it again."
+        </span>
       </p>
       <button
         type="button"
