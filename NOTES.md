@@ -1,7 +1,8 @@
 # Notes
 
 ## Open questions
-There are none.
+- Which order should Lessons open on for an author or a member who also has a class? It opens on today's for an author, who writes by that, and on the plan for a member. Their class's order is marked in the list of orders.
+- What about a class that was saved before orders were numbered, in a project whose order was then empty? It keeps its lesson, and is on no order, with nothing taught. It joins one as any other class would.
 
 ## Rules that must always hold
 
@@ -17,7 +18,7 @@ There are none.
 7. The committee publishes only what an author sent, and only the text and the teaching order that were on their screen.
 
 ### The library
-8. The books that are ready for a class are exactly the library's books that it can read by its lesson in today's order.
+8. The books that are ready for a class are exactly the library's books that it can read by its lesson in its own order. A letter of today's alphabet that its order lacks counts as a letter with no lesson.
 
 ### Who may see and do what
 Each role can also do all that the ones above it in this table can.
@@ -25,9 +26,9 @@ Each role can also do all that the ones above it in this table can.
 | Who | May |
 |-|-|
 | A visitor | Sign in, or join as a teacher |
-| A teacher | Read and print the library's books, see the teaching order, and set the lesson that their own class has reached |
+| A teacher | Read and print the library's books, read each adopted order, set the lesson that their own class has reached, and move it to another order |
 | An author | Write, change and delete their own drafts, send one to the committee, take it back, and drop a copy that was returned |
-| The committee | Change the alphabet and the lessons. Read what's been sent, and publish it or return it with a note. Withdraw a book or put it back. Invite and disable teachers and authors, and make one the other |
+| The committee | See and change the plan for the alphabet and the lessons, and adopt or discard it. Read what's been sent, and publish it or return it with a note. Withdraw a book or put it back. Invite and disable teachers and authors, and make one the other |
 | An admin | Give any role, and demote or disable anyone else |
 
 9. Nobody but its author sees or changes a draft. The committee sees only the copy that was sent to it.
@@ -35,6 +36,14 @@ Each role can also do all that the ones above it in this table can.
 
 ### The teaching order
 11. A letter or a whole word is listed only once. A letter and a whole word may be spelled the same.
+12. Every change to the alphabet or the lessons goes into one plan. Until it's adopted, a plan makes no difference to what teachers and authors are told, or to what's published.
+13. A plan is adopted or discarded whole, and only if it has changes and is the one that was on the member's screen. Adopting publishes nothing.
+14. Adopted orders are numbered from 1, are dated, and never change. The latest is today's order, which writing, sending, reviewing and approving again go by.
+
+### Classes
+15. Once a teacher has set a lesson, nothing that the committee does changes it, or which letters and whole words that class counts as taught.
+16. On adoption, a class moves to the new order by itself just when everything that has a lesson in its own order has the same lesson there, and nothing else is taught there in a lesson that it has reached.
+17. Setting a lesson or moving a class is refused from a screen that showed it on another order.
 
 ## Other rules that a user would notice
 - Capitals make no difference, and nor does how an accent was typed. Invisible characters are ignored, but for the four that can make text run from right to left. In a story, those are outside the alphabet, and are reported as �.
@@ -49,11 +58,17 @@ Each role can also do all that the ones above it in this table can.
 - Dropping a returned copy removes its note too, and leaves the draft and any book as they are. From a screen that's out of date, it never removes a newer copy or note.
 - Deleting a draft also takes back what was sent. Its book stays, but can no longer be corrected.
 - Delete is stopped once if the story has been changed, sent or decided on since it was shown, and so is taking back a copy that has been replaced.
-- Books are shelved, counted and sorted by their earliest lesson in today's order, and so are search results. One that fits no lesson comes last, and is never ready. Its badge, its page and its printed cover give today's lesson, and the approved one too if that differs. The committee can approve it again for today's lesson, as a new edition.
-- A book's page lists the words that the viewer's own class can't read by its lesson in today's order, and names that lesson. Someone who has never set one is at lesson 1.
+- With the plan, the committee sees each letter and whole word that's added, removed or moved, each library book whose earliest lesson would change, each waiting story that would fit no lesson, and how many classes would be left on earlier orders. Every screen of theirs says so while the plan has changes.
+- Rearranging the alphabet is a change, and is shown with the others. A change that's undone by hand is none.
+- An approval is refused from a screen that showed an earlier order, even one that lists just what today's does.
+- A class begins on today's order when its teacher first sets a lesson, which they can't do before there is one. Until then they see lesson 1 of today's, and aren't counted as a class. A class that stays on an earlier order is told of today's.
+- A teacher can move their class to any adopted order, at any lesson. They're first told each letter taught by then that it hasn't been taught, and each such whole word that it can't already read. The move is stopped once if that list is out of date. The lesson that's suggested is the latest with nothing missed, up to that order's last, or else 1.
+- An order that was saved before orders were numbered becomes order 1 if it lists anything, with every class on it. Its date is that of the upgrade.
+- Every library book is shelved, counted and sorted by its earliest lesson in the class's order, and so are search results. One that fits no lesson comes last, and is never ready. Its badge, its page and its printed cover give that lesson, and the approved one too if that differs. If the class's order isn't today's, the library, the page and the cover give its number. The committee can approve a book again for its lesson in today's order, as a new edition.
+- A book's page lists the words that the viewer's own class can't read by its lesson in its own order, and names that lesson.
 - A book that was published before punctuation inside a word was reported still opens as it was approved. It's shelved by today's check like any other, so it may fit no lesson.
 - The library lists each book's latest edition, which links to the earlier ones. Withdrawing a book hides all its editions so far, and putting it back brings back only the latest. Publishing a correction returns a withdrawn book to the library too, and the member is told so first.
-- Inserting or removing a lesson renumbers the teaching order alone. Drafts and classes keep their numbers, and books their approved lessons.
+- Inserting or removing a lesson renumbers the plan alone. Drafts and classes keep their numbers, and books their approved lessons.
 - Anyone may join as a teacher, and so read the library.
 - A committee member may publish their own story. Each book says who approved it.
 - An author may still see their own withdrawn text. They can't open the book in the library, but their own story says that it was withdrawn, and their page is sent its latest text.
