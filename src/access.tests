@@ -6,9 +6,10 @@ import ../share/story { Picture, Story, Title }
 import ./account { joined, signed_in }
 import ./main { play }
 import ./people { invited }
+import ./plan { adopt_plan, seen_plan }
 import ./review { approve, seen_proposal }
 import ./drafts { Sent, Writing, new_text, seen_sent, submit, write, writing_of }
-import ./lessons
+import ./lessons { reschedule }
 import ./shelf { seen_version }
 
 // This fails if a user can see or change what's another's, or use what's only for a higher role. It
@@ -27,7 +28,7 @@ test "each route keeps users apart" with scenarios {
 // a secret, and fails if any route then sends an outsider something different.
 test "only the committee can tell what someone's email address is" with scenarios {
   set_time_limit(5m)
-  two_worlds.run(play, worlds => {
+  two_worlds.run(play_with_alphabet, worlds => {
     (admin, (bo, _)) = (signed_in("admin"), invited("bo"))
     _ = worlds.secretly_either(
       owner: admin,
@@ -52,6 +53,7 @@ test "nobody else can tell what's in a draft, even if an earlier copy was sent" 
       () => maria.post_call(saving[1]),
     )
     work_on_a_story(admin, "Dok")
+    decide_on_a_book(admin)
   })
 }
 
@@ -124,7 +126,11 @@ fn try_to_take_back(outsiders: [TestClient], id: Str, text: Str) {
 fn play_with_alphabet(scene: fn()) {
   play(() => {
     alphabet = "a b c d e f g h i j k l m n o p q r s t u v w x y z"
-    signed_in("admin").send(Server.lessons.add(:letter, alphabet, 1))
+    admin = signed_in("admin")
+    admin.send(Server.lessons.add(:letter, "ng", 1))
+    admin.send(Server.plan.discard(seen_plan(admin)))
+    admin.send(Server.lessons.add(:letter, alphabet, 1))
+    adopt_plan(admin)
     scene()
   })
 }
@@ -143,6 +149,16 @@ fn work_on_a_story(author: TestClient, title: Title) {
   admin.send(Server.review.send_back(seen_proposal(admin, id), "Say where."))
   author.send(Server.drafts.drop_returned(id, seen_sent(author, id)))
   submit(author, id, "{title} i kirap.")
+}
+
+fn decide_on_a_book(member: TestClient) {
+  id = write(member, "Kanu", "")
+  submit(member, id, "Kanu i go.")
+  approve(member, id)
+  reschedule(member, "k", 2)
+  member.send(Server.shelf.approve_again(seen_version(member, id)))
+  member.send(Server.shelf.withdraw(seen_version(member, id)))
+  member.send(Server.shelf.put_back(seen_version(member, id)))
 }
 
 fn try_each_cover(author: TestClient, title: Title) {
@@ -169,6 +185,7 @@ fn set_up_users(name: Str) -> Customer {
     staff: [copy admin, clerk],  // They may see every user's data.
     staff_only: [
       "/_calls/people/*",
+      "/_calls/plan/*",
       "/_calls/review/*",
       "/_calls/shelf/*",
       "/_calls/lessons/* except /_calls/lessons/order",

@@ -109,7 +109,7 @@ export mutation send(
   }
 
   writing = save_change(edit db, user, now, id, change)
-  check_is_ready(writing.story, db.order)
+  check_is_ready(writing.story, db.today())
   remove_submission(edit db, user, id)
   db.submissions.insert(id, Private(user.id, Submission { story: writing.story, sent_at: now }))
   writing

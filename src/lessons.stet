@@ -1,4 +1,5 @@
-// The teaching order, which everyone may see and the committee may change.
+// Today's teaching order, which everyone may see, and the committee's changes, which go in its
+// plan.
 import calls { Seen }
 import unicode
 import server/backend { Staff, User }
@@ -19,7 +20,7 @@ table max_characters(kind: Kind) -> Int {
   :word   => 40
 }
 
-export query order(_: User, db: State) -> Order { db.order }
+export query order(_: User, db: State) -> Order { db.today() }
 
 // `text` may list several, with spaces, commas or semicolons between them.
 export mutation add(
@@ -30,7 +31,7 @@ export mutation add(
   lesson: Lesson?,
   is_confirmed: Bool = false,
 ) {
-  db.order = with_added(copy db.order, kind, text, lesson, is_confirmed)
+  db.plan = with_added(copy db.plan, kind, text, lesson, is_confirmed)
 }
 
 fn with_added(
@@ -96,21 +97,21 @@ fn is_one_word(current: Order, text: Str) -> Bool {
 }
 
 export mutation set_lesson(_: Staff, edit db: State, seen: Seen<Item>, lesson: Lesson?) {
-  position = position_of_seen(db.order, seen)
-  db.order.items[position].lesson = lesson
+  position = position_of_seen(db.plan, seen)
+  db.plan.items[position].lesson = lesson
 }
 
 export mutation remove(_: Staff, edit db: State, seen: Seen<Item>) {
-  position = position_of_seen(db.order, seen)
-  _ = db.order.items.remove(position)
+  position = position_of_seen(db.plan, seen)
+  _ = db.plan.items.remove(position)
 }
 
 // Moves a letter within the alphabet, to just before another or else to the end.
 export mutation move_letter(_: Staff, edit db: State, letter: Text, before: Text?) {
-  from = position_of(db.order, :letter, letter)
-  moved = db.order.items.remove(from)
-  to = if before is some(next) { position_of(db.order, :letter, next) } else { db.order.items.size }
-  db.order.items.insert(to, moved)
+  from = position_of(db.plan, :letter, letter)
+  moved = db.plan.items.remove(from)
+  to = if before is some(next) { position_of(db.plan, :letter, next) } else { db.plan.items.size }
+  db.plan.items.insert(to, moved)
 }
 
 fn position_of(current: Order, kind: Kind, text: Str) -> Size {
@@ -126,19 +127,19 @@ fn position_of_seen(current: Order, seen: Seen<Item>) -> Size {
 // Makes `lesson` an empty one, by moving it and those after it one later.
 // allow(mass-assignment): `seen` is only compared.
 export mutation insert_lesson(_: Staff, edit db: State, seen: Seen<Order>, lesson: Lesson) {
-  seen.check_unchanged(db.order)
-  renumber(edit db.order, lesson, 1)
+  seen.check_unchanged(db.plan)
+  renumber(edit db.plan, lesson, 1)
 }
 
 // Closes the gap that an empty lesson leaves.
 // allow(mass-assignment): `seen` is only compared.
 export mutation remove_lesson(_: Staff, edit db: State, seen: Seen<Order>, lesson: Lesson) {
-  seen.check_unchanged(db.order)
-  if not db.order.taught_in(lesson).is_empty() {
+  seen.check_unchanged(db.plan)
+  if not db.plan.taught_in(lesson).is_empty() {
     fail calls.invalid("Move everything out of lesson {lesson} first.")
   }
 
-  renumber(edit db.order, lesson, -1)
+  renumber(edit db.plan, lesson, -1)
 }
 
 fn renumber(edit current: Order, first: Lesson, step: Int) {

@@ -9,39 +9,52 @@ import ../share/story { Story }
 import ./account { signed_in }
 import ./main { play }
 import ./people { invited }
+import ./plan { adopt_plan, seen_plan }
 import ./routes
 
 with scenarios
 
-// Adds what `sketch` describes, as in "a:1 n:2 ng".
-pub fn teach(member: TestClient, letters: Str, whole_words: Str = "") {
+// Plans what `sketch` describes, as in "a:1 n:2 ng".
+pub fn plan_items(member: TestClient, letters: Str, whole_words: Str = "") {
   for item in sketch(letters, whole_words).items {
     member.send(Server.lessons.add(item.kind, item.text(), item.lesson, is_confirmed: true))
   }
 }
 
+pub fn teach(member: TestClient, letters: Str, whole_words: Str = "") {
+  plan_items(member, letters, whole_words)
+  adopt_plan(member)
+}
+
+pub fn planned(member: TestClient) -> Order { seen_plan(member).value.order }
+
 pub fn seen_letter(member: TestClient, letter: Str) -> Seen<Item> {
-  current = member.send(Server.lessons.order())
+  current = planned(member)
   Seen.of(current.items[position_of(current, :letter, letter)])
 }
 
-pub fn reschedule(member: TestClient, letter: Str, lesson: Lesson?) {
+pub fn plan_lesson(member: TestClient, letter: Str, lesson: Lesson?) {
   member.send(Server.lessons.set_lesson(seen_letter(member, letter), lesson))
 }
 
-pub fn seen_order(member: TestClient) -> Seen<Order> {
-  Seen.of(member.send(Server.lessons.order()))
+// Gives the letter this lesson in today's order, if it doesn't have it already.
+pub fn reschedule(member: TestClient, letter: Str, lesson: Lesson?) {
+  if seen_letter(member, letter).value.lesson == lesson { return }
+  plan_lesson(member, letter, lesson)
+  adopt_plan(member)
 }
+
+pub fn seen_order(member: TestClient) -> Seen<Order> { Seen.of(planned(member)) }
 
 test "the committee lists, orders, schedules and removes letters" {
   play(() => {
     admin = signed_in("admin")
     admin.send(Server.lessons.add(:letter, " A, Ng\nn  q", none))
     admin.send(Server.lessons.add(:word, "a", 4))
-    reschedule(admin, "a", 1)
+    plan_lesson(admin, "a", 1)
     admin.send(Server.lessons.move_letter("n", "ng"))
     admin.send(Server.lessons.remove(seen_letter(admin, "q")))
-    expect admin.send(Server.lessons.order()) == sketch("a:1 n ng", words: "a:4")
+    expect planned(admin) == sketch("a:1 n ng", words: "a:4")
   })
 }
 
@@ -130,16 +143,16 @@ test "inserting or removing a lesson renumbers just the later ones" {
     admin = signed_in("admin")
     teach(admin, "a:1 n:2 ng", "na:3")
     admin.send(Server.lessons.insert_lesson(seen_order(admin), 2))
-    expect admin.send(Server.lessons.order()) == sketch("a:1 n:3 ng", words: "na:4")
+    expect planned(admin) == sketch("a:1 n:3 ng", words: "na:4")
     expect admin.send(Server.lessons.remove_lesson(seen_order(admin), 3)) fails e
       and e.message == "Move everything out of lesson 3 first."
     admin.send(Server.lessons.remove_lesson(seen_order(admin), 2))
-    expect admin.send(Server.lessons.order()) == sketch("a:1 n:2 ng", words: "na:3")
+    expect planned(admin) == sketch("a:1 n:2 ng", words: "na:3")
 
-    reschedule(admin, "ng", 200)
+    plan_lesson(admin, "ng", 200)
     expect admin.send(Server.lessons.insert_lesson(seen_order(admin), 1)) fails e
       and e.message == "There can be up to 200 lessons."
-    expect admin.send(Server.lessons.order()) == sketch("a:1 n:2 ng:200", words: "na:3")
+    expect planned(admin) == sketch("a:1 n:2 ng:200", words: "na:3")
   })
 }
 
@@ -148,7 +161,7 @@ test "a screen that's out of date can't undo another member's change" {
     admin = signed_in("admin")
     teach(admin, "a:1")
     stale = seen_letter(admin, "a")
-    reschedule(admin, "a", 2)
+    plan_lesson(admin, "a", 2)
     expect admin.send(Server.lessons.set_lesson(stale, 3)) fails e and e.code == "changed_elsewhere"
     expect admin.send(Server.lessons.remove(stale)) fails e and e.code == "changed_elsewhere"
     admin.send(Server.lessons.remove(seen_letter(admin, "a")))
@@ -163,7 +176,7 @@ test "two members who insert the same lesson at once insert it once" {
     teach(members[0], "a:1")
     inserting = Server.lessons.insert_lesson(seen_order(members[0]), 1)
     _ = tasks.map_index(2, i => members[i].post_call(inserting))
-    expect members[0].send(Server.lessons.order()) == sketch("a:2")
+    expect planned(members[0]) == sketch("a:2")
   })
 }
 
@@ -180,7 +193,7 @@ test "two members who add the same letter at once add it once" {
 
     expect replies.map(reply => reply.status()).sorted() == [200, 400]
     winner = callers[if replies[0].status() == 200 { 0 } else { 1 }]
-    expect members[0].send(Server.lessons.order()) == sketch("ä:{winner + 1}")
+    expect planned(members[0]) == sketch("ä:{winner + 1}")
   })
 }
 
@@ -222,7 +235,11 @@ test "the committee builds the lessons, and a teacher's open page follows" with 
     tab.click("Add")
     tab.click("Change lesson 2")
     tab.click("Insert a lesson before this")
+    wait(15s)
+    expect teacher.is_visible("The committee hasn't listed the alphabet yet.")
 
+    tab.click("Adopt as order 1")
+    tab.click("Adopt it")
     wait(15s)
     for page in [tab, teacher] {
       expect page.is_visible("3 letters and 1 whole word, in 3 lessons")
@@ -247,17 +264,17 @@ test "a pasted list adds the letters that were meant, and asks about odd ones" w
     }
 
     agreed = "a:1 b:1 d:1 m:1 n:1 mb:9 nd:9 k':9"
-    expect admin.send(Server.lessons.order()) == sketch(agreed)
-    expect Story { title: "mba" }.earliest_lesson(admin.send(Server.lessons.order())) == 9
+    expect planned(admin) == sketch(agreed)
+    expect Story { title: "mba" }.earliest_lesson(planned(admin)) == 9
     expect tab.is_visible("Punctuation or a sign would be part of “a:” and “<ng>”.")
 
     tab.click("Go back")
-    expect admin.send(Server.lessons.order()) == sketch(agreed)
+    expect planned(admin) == sketch(agreed)
     expect tab.value("Letters") == "a: <ng> w" and tab.value("Lesson") == "9"
 
     tab.click("Add")
     tab.click("Add them all")
-    expect admin.send(Server.lessons.order()) == sketch("{agreed} a::9 <ng>:9 w:9")
+    expect planned(admin) == sketch("{agreed} a::9 <ng>:9 w:9")
     expect tab.count(css("dialog")) == 0
   })
 }
@@ -271,6 +288,10 @@ test "dragging moves a card to a lesson, and a letter within the alphabet" with 
     tab.press_in("Move g in the alphabet", "space")
     tab.press("left")
     tab.press("space")
+    expect planned(admin) == sketch("a:1 g:2 n:2")
+
+    tab.click("Adopt as order 2")
+    tab.click("Adopt it")
     expect admin.send(Server.lessons.order()) == sketch("a:1 g:2 n:2")
   })
 }

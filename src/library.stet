@@ -23,7 +23,7 @@ pub data ListedBook {
   is_withdrawn: Bool,
 }
 
-pub fn ListedBook.new(db: State, id: Str, book: Book, latest: Edition) -> ListedBook {
+pub fn ListedBook.new(db: State, id: Str, book: Book, latest: Edition, order: Order) -> ListedBook {
   ListedBook {
     id,
     edition: book.latest,
@@ -32,7 +32,7 @@ pub fn ListedBook.new(db: State, id: Str, book: Book, latest: Edition) -> Listed
     author: account.name_of(db, latest.author_id),
     page_count: latest.story.pages().size,
     lesson: latest.lesson,
-    lesson_today: latest.story.earliest_lesson(db.order),
+    lesson_today: latest.story.earliest_lesson(order),
     is_withdrawn: book.is_withdrawn(),
   }
 }
@@ -49,12 +49,13 @@ export query books(_: User, db: State) -> List<ListedBook> {
     }
   }
 
-  db.books.all().keys().map(id => listing(db, id)).filter_map(listed => listed)
+  today = db.today()
+  db.books.all().keys().map(id => listing(db, id, today)).filter_map(listed => listed)
 }
 
-fn listing(db: State, id: Str) -> ListedBook? {
+fn listing(db: State, id: Str, order: Order) -> ListedBook? {
   (book, latest) = try access.in_library(db, id)
-  ListedBook(db, id, book, latest)
+  ListedBook(db, id, book, latest, order)
 }
 
 // `editions` has the numbers of all those that the user may read.
@@ -66,6 +67,7 @@ pub data OpenBook {
   order: Order,
   lesson: Lesson,
   lesson_today: Lesson?,
+  today_number: Int,
   author: Text,
   approver: Text,
   approved_at: Moment,
@@ -85,7 +87,7 @@ export query open(user: User, db: State, id: Text, number: Int?) -> OpenBook {
       and result.story == approved.story
       and result.order == approved.order
       and result.lesson == approved.lesson
-      and result.lesson_today == approved.story.earliest_lesson(db.order)
+      and result.lesson_today == approved.story.earliest_lesson(db.today())
   }
 
   (book, edition) = access.edition(db, user, id, number)
@@ -97,7 +99,8 @@ export query open(user: User, db: State, id: Text, number: Int?) -> OpenBook {
     story: edition.story,
     order: edition.order,
     lesson: edition.lesson,
-    lesson_today: edition.story.earliest_lesson(db.order),
+    lesson_today: edition.story.earliest_lesson(db.today()),
+    today_number: db.today_number(),
     author: account.name_of(db, edition.author_id),
     approver: account.name_of(db, edition.approver_id),
     approved_at: edition.approved_at,
@@ -112,7 +115,7 @@ pub data KnownWord { key text: Text, lesson: Lesson }
 // lessons come first.
 export query vocabulary(_: User, db: State) -> List<KnownWord> {
   stories = db.books.all().keys().map(id => story_in_library(db, id))
-  known_words(stories.filter_map(story => story), db.order)
+  known_words(stories.filter_map(story => story), db.today())
 }
 
 fn story_in_library(db: State, id: Str) -> Story? {
@@ -146,7 +149,7 @@ spec fn lists_latest_edition(db: State, listed: ListedBook) -> Bool {
     and db.editions.row((listed.id, listed.edition)) is some(approved)
     and listed.title == approved.story.title
     and listed.lesson == approved.lesson
-    and listed.lesson_today == approved.story.earliest_lesson(db.order)
+    and listed.lesson_today == approved.story.earliest_lesson(db.today())
 }
 
 spec fn may_open(db: State, user: User, id: Text, number: Int) -> Bool {

@@ -5,6 +5,7 @@ import ./classes
 import ./drafts { rewrite, seen_story, submit }
 import ./lessons { reschedule, seen_letter, seen_order }
 import ./main { play }
+import ./plan { adopt_plan }
 import ./review { approve }
 import ./sample { Project, project }
 
@@ -22,6 +23,7 @@ test "a published story keeps its text and order through every later change, and
     maria.send(Server.drafts.delete(id, seen_story(maria, id)))
     reschedule(kila, "s", 7)
     kila.send(Server.lessons.remove(seen_letter(kila, "ng")))
+    adopt_plan(kila)
     kill()
     start([])
 
@@ -48,7 +50,7 @@ test "a correction is a new edition, and the first can still be read" {
 // Such a book can't be published any more, so this writes the rows that an earlier release did.
 test "a book that was approved with punctuation inside a word is listed, but fits no lesson" {
   (order, story) = (sketch("a:1 m:1 n:1 a\u{a789}:8"), Story { title: "Mama", text: "na:n" })
-  var db = State { order }
+  var db = State {}
   db.books.put("1", Book { latest: 1 })
   db.editions.put(("1", 1), Edition {
     story,
@@ -59,7 +61,7 @@ test "a book that was approved with punctuation inside a word is listed, but fit
     approved_at: Moment.epoch(),
   })
 
-  listed = listing(db, "1") else panic("it's in the library")
+  listed = listing(db, "1", order) else panic("it's in the library")
   expect listed.lesson == 1 and listed.lesson_today is none
 }
 
@@ -103,6 +105,7 @@ test "after a lesson is inserted, a class is offered only what it can read" with
     team = project()
     team.fill_library()
     team.kila.send(Server.lessons.insert_lesson(seen_order(team.kila), 3))
+    adopt_plan(team.kila)
     tab = team.ruth.open_tab("/")
     tab.type("My class is at lesson", "5")
     expect titles(tab, "Ready") == ["Pik i kam", "Mi na papa", "Mama"]

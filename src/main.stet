@@ -14,6 +14,7 @@ import server/private_rows
 import server/saved_state
 import ./access
 import ./people
+import ./plan
 import ./privacy  // so that its claims are proved
 import ./routes
 import ./state { database }
@@ -34,6 +35,7 @@ fn main() {
   with saved_state.Store = database.open(state.store_options) {
     // After a deploy, a returning visitor then downloads only what has changed in the scripts.
     earlier_pages.remember(edit page, database.upload_folder().path)
+    plan.upgrade_saved_order()
     people.add_first_admin()
 
     // Up to four cores serve requests. They share what's provided above, and each has its own

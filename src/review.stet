@@ -22,6 +22,7 @@ pub data WaitingStory {
 
 // The one that has waited longest comes first.
 export query waiting(staff: Staff, db: State) -> List<WaitingStory> {
+  today = db.today()
   var stories = List<WaitingStory>()
   for id in db.submissions.all().keys() {
     (author_id, Submission { story, sent_at, .. }) =
@@ -32,7 +33,7 @@ export query waiting(staff: Staff, db: State) -> List<WaitingStory> {
       picture: story.picture,
       author: account.name_of(db, author_id),
       sent_at,
-      lesson: story.earliest_lesson(db.order),
+      lesson: story.earliest_lesson(today),
     })
   }
 
@@ -50,6 +51,7 @@ pub data Proposal {
   id: Text,
   story: Story,
   order: Order,
+  order_number: Int,
   author: Text,
   sent_at: Moment,
   replaces: Story?,
@@ -66,7 +68,8 @@ fn Proposal.new(db: State, id: Str, author_id: Str, sent: Submission) -> Proposa
   Proposal {
     id,
     story: sent.story,
-    order: db.order,
+    order: db.today(),
+    order_number: db.today_number(),
     author: account.name_of(db, author_id),
     sent_at: sent.sent_at,
     replaces: db.latest_edition(id)?.story,

@@ -4,10 +4,11 @@ import test_tabs { css }
 import server/scenarios { TestClient, wait }
 import ./account { signed_in }
 import ./drafts { new_text, rewrite, seen_sent, seen_story, submit, write }
-import ./lessons { reschedule, seen_letter }
+import ./lessons { plan_lesson, reschedule }
 import ./library
 import ./main { play }
 import ./people { invited }
+import ./plan { adopt_plan, seen_plan }
 import ./sample { Project, project }
 import ./shelf { seen_version }
 
@@ -110,6 +111,7 @@ test "a story is published once, even if the server crashes or its disk fails" {
 // Maria sends a story that fits lesson 1. This returns its id.
 fn one_waiting_story(admin: TestClient, maria: TestClient) -> Text {
   admin.send(Server.lessons.add(:letter, "a m p", 1))
+  adopt_plan(admin)
   id = maria.send(Server.drafts.start(1, "Mama"))
   submit(maria, id, "Mama.")
   id
@@ -142,7 +144,7 @@ test "of two approvals and a taking back at the same moment, just one succeeds" 
   })
 }
 
-type Rival = send_again | change_lesson | send_back | delete
+type Rival = send_again | adopt | send_back | delete
 
 test "whatever an approval races with, it publishes what was on screen or nothing" {
   set_time_limit(2m)
@@ -150,14 +152,15 @@ test "whatever an approval races with, it publishes what was on screen or nothin
   play(() => {
     (admin, (maria, _)) = (signed_in("admin"), invited("maria", :committee))
     id = one_waiting_story(admin, maria)
-    (seen, letter) = (seen_proposal(admin, id), seen_letter(admin, "m"))
+    plan_lesson(admin, "m", 2)
+    (seen, plan) = (seen_proposal(admin, id), seen_plan(admin))
     (change, draft) = (new_text(maria, id, "Papa."), seen_story(maria, id))
     replies = simulate(only: [], () => tasks.map_index(2, i => {
       sim.sleep(gap * i)
       if i == turn { return admin.post_call(Server.review.publish(seen)) }
       match rival {
         :send_again => maria.post_call(Server.drafts.send(id, change))
-        :change_lesson => maria.post_call(Server.lessons.set_lesson(letter, 2))
+        :adopt => maria.post_call(Server.plan.adopt(plan))
         :send_back => maria.post_call(Server.review.send_back(seen, "Say more."))
         :delete => maria.post_call(Server.drafts.delete(id, draft))
       }
@@ -182,7 +185,7 @@ test "whatever an approval races with, it publishes what was on screen or nothin
     still_sent = admin.send(Server.review.proposal(id))?.story.text else ""
     expect still_sent == match rival {
       :send_again => "Papa."
-      :change_lesson if not is_published => "Mama."
+      :adopt if not is_published => "Mama."
       else => ""
     }
   })

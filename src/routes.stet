@@ -8,6 +8,7 @@ import ./drafts
 import ./lessons
 import ./library
 import ./people
+import ./plan
 import ./reset
 import ./review
 import ./shelf
@@ -27,6 +28,7 @@ pub fn add(edit router: backend.Router) {
   lessons.add_routes(edit router)
   library.add_routes(edit router)
   people.add_routes(edit router)
+  plan.add_routes(edit router)
   reset.add_routes(edit router)
   review.add_routes(edit router)
   shelf.add_routes(edit router)

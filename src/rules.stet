@@ -6,6 +6,15 @@ fn is_author(tx: saved_state.Tx) -> Bool { tx.role >= Role.author.rank() }
 
 fn is_committee(tx: saved_state.Tx) -> Bool { tx.role >= Role.committee.rank() }
 
+// An upgrade may make order 1 of the order that's already in use, and start the plan from it.
+fn keeps_teaching_order(before: State, after: State) -> Bool {
+  is_upgrade = before.today_number() == 0 and not before.unnumbered_order.items.is_empty()
+  (after.plan == before.plan or (is_upgrade and after.plan == before.unnumbered_order))
+    and after.orders.all_changes(before.orders, (_, _, adopted) => {
+      is_upgrade and adopted?.order == before.unnumbered_order
+    })
+}
+
 fn changes_only_own_drafts(before: State, after: State, tx: saved_state.Tx) -> Bool {
   after.drafts.all_changes(before.drafts, (key, _, draft) => {
     is_author(tx) and key.0 == tx.user_id and (draft is none or draft?.owner == tx.user_id)
@@ -58,7 +67,7 @@ fn publishes_only_as_committee(before: State, after: State, tx: saved_state.Tx) 
 fn publishes_for_earliest_lesson(before: State, after: State) -> Bool {
   after.editions.all_changes(before.editions, (_, _, edition) => {
     Edition { story, order, lesson, .. } = edition else return true
-    order == after.order and story.earliest_lesson(order) == lesson
+    order == after.today() and story.earliest_lesson(order) == lesson
   })
 }
 
@@ -76,8 +85,17 @@ fn publishes_only_what_was_sent(before: State, after: State) -> Bool {
 }
 
 // If one were listed twice, the splitter would use the last and the committee would edit the first.
-// A proof starts from any order at all, so this lets off one that already had a repeat. There's
-// never such an order, since a server's start compares its own with an empty one.
-fn adds_no_repeat(before: Order, after: Order) -> Bool {
-  after == before or after.lists_each_once() or not before.lists_each_once()
+fn adds_no_repeat(before: State, after: State) -> Bool {
+  (after.plan == before.plan or has_no_new_repeat(before, after.plan))
+    and (after.unnumbered_order == before.unnumbered_order
+      or after.unnumbered_order.lists_each_once())
+    and after.orders.all_changes(before.orders, (_, _, adopted) => {
+      has_no_new_repeat(before, adopted?.order else return true)
+    })
+}
+
+// A proof starts from any orders at all, so this lets off a repeat that was already there. There's
+// never one, since a server's start compares its orders with empty ones.
+fn has_no_new_repeat(before: State, order: Order) -> Bool {
+  order.lists_each_once() or not before.plan.lists_each_once() or order == before.today()
 }

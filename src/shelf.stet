@@ -9,18 +9,21 @@ import ./state { Book, Edition, State }
 
 // This includes those that have been withdrawn.
 export query books(_: Staff, db: State) -> List<ListedBook> {
+  today = db.today()
   db.books.all()
     .keys()
-    .filter_map(id => some(ListedBook(db, id, try db.books.get(id), try db.latest_edition(id))))
+    .filter_map(
+      id => some(ListedBook(db, id, try db.books.get(id), try db.latest_edition(id), today))
+    )
 }
 
-// A book and today's teaching order, as a committee member saw them.
-pub data Version { id: Text, revision: Int, order: Order }
+// A book and the number of today's teaching order, as a committee member saw them.
+pub data Version { id: Text, revision: Int, order_number: Int }
 
 fn unchanged_book(db: State, seen: Seen<Version>) -> Book {
   id = seen.value.id
   book = db.books.get(id) else fail calls.not_found("There's no such book.")
-  seen.check_unchanged(Version { id, revision: book.revision, order: db.order })
+  seen.check_unchanged(Version { id, revision: book.revision, order_number: db.today_number() })
   book
 }
 
@@ -58,7 +61,8 @@ export mutation approve_again(_: Staff, edit db: State, edit tx: Tx, seen: Seen<
     (old db).books.row(id) is some(book)
       and book.revision == seen.value.revision
       and (old db).editions.row((id, book.latest)) is some(last)
-      and was_published(old db, db, id, last.story, seen.value.order)
+      and (old db).order_numbered(seen.value.order_number) is some(order)
+      and was_published(old db, db, id, last.story, order)
   }
 
   if unchanged_book(db, seen).is_withdrawn() {
@@ -66,7 +70,7 @@ export mutation approve_again(_: Staff, edit db: State, edit tx: Tx, seen: Seen<
   }
 
   latest = db.latest_edition(seen.value.id) else panic("a book is saved with its edition")
-  if latest.story.earliest_lesson(db.order) == latest.lesson {
+  if latest.story.earliest_lesson(db.today()) == latest.lesson {
     fail calls.invalid("This book is already at the right lesson.")
   }
 
@@ -75,13 +79,14 @@ export mutation approve_again(_: Staff, edit db: State, edit tx: Tx, seen: Seen<
 
 // Publishes the story with today's teaching order, as its book's next edition.
 pub fn add_edition(edit db: State, tx: Tx, id: Str, author_id: Str, story: Story) {
-  lesson = story.earliest_lesson(db.order)
+  order = db.today()
+  lesson = story.earliest_lesson(order)
     else fail calls.invalid("This story fits no lesson, so it can't be published.")
   book = db.books.get(id) else Book {}
   latest = book.latest + 1
   edition = Edition {
     story,
-    order: db.order,
+    order,
     lesson,
     author_id,
     approver_id: tx.user_id,

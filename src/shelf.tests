@@ -9,8 +9,8 @@ import ./sample { project }
 with scenarios
 
 pub fn seen_version(member: TestClient, id: Str) -> Seen<Version> {
-  revision = member.send(Server.library.open(id, none)).revision
-  Seen.of(Version { id, revision, order: member.send(Server.lessons.order()) })
+  book = member.send(Server.library.open(id, none))
+  Seen.of(Version { id, revision: book.revision, order_number: book.today_number })
 }
 
 test "a withdrawn edition stays hidden, even after a corrected one is published" {

@@ -25,6 +25,9 @@ pub type Note = Text
 // note, and is removed once it's published.
 pub data Submission { story: Story, sent_at: Moment, note: Note? = none }
 
+// A teaching order that the committee has adopted.
+pub data Adopted { order: Order, at: Moment }
+
 // A story as it was approved, with its own copy of the teaching order.
 pub data Edition {
   story: Story,
@@ -48,8 +51,15 @@ pub type State {
   // The lesson that each person's class has reached, by user id.
   pub classes: store.Table<Text, Lesson> = store.Table(),
 
-  // Today's teaching order.
-  pub order: Order = Order {},
+  // By number, from 1. The latest is today's.
+  pub orders: store.Table<Int, Adopted> = store.Table(),
+
+  // Order 0, which stands in until there's an order 1. It's empty, unless it was saved before
+  // orders were numbered.
+  pub unnumbered_order: Order = Order {},
+
+  // Today's order, with the changes that the committee hasn't adopted yet.
+  pub plan: Order = Order {},
 
   // By the author's id and the story's.
   pub drafts: store.Table<(Text, Text), Private<SavedDraft>> = store.Table(),
@@ -61,7 +71,7 @@ pub type State {
   pub editions: store.Table<(Text, Int), Edition> = store.Table(),  // By that id and a number.
 }
 
-pub State is store.Tables
+pub State is store.Tables { unnumbered_order as "order" }
 
 pub const database = saved_state.Database<State>.new()
 
@@ -84,7 +94,17 @@ pub State is saved_state.Stored {
   // This runs after every change, whichever mutation, job or sign-up made it. If a rule is broken,
   // nothing is saved. Each `proved require` has `stet prove` show that no change breaks that rule.
   fn rules(before: State, after: State, edit tx: saved_state.Tx) {
-    State { names, classes, order, drafts: _, submissions: _, books: _, editions } = after
+    State {
+      names,
+      classes,
+      orders,
+      unnumbered_order,
+      plan: _,
+      drafts: _,
+      submissions: _,
+      books: _,
+      editions,
+    } = after
 
     only_own_name = names.all_changes(before.names, (member_id, _, _) => member_id == tx.user_id)
     tx.guard_rule(
@@ -96,9 +116,14 @@ pub State is saved_state.Stored {
     kept_classes = tx.keeps_rule("only its teacher moves a class to another lesson", only_own_class)
     proved require kept_classes
 
-    may_set_order = is_committee(tx) or order == before.order
+    may_set_order = is_committee(tx) or keeps_teaching_order(before, after)
     kept_order = tx.keeps_rule("only the committee changes the teaching order", may_set_order)
     proved require kept_order
+
+    stay_adopted =
+      orders.all_old_rows(before.orders, _ => false) and unnumbered_order == before.unnumbered_order
+    kept_adopted = tx.keeps_rule("an adopted order never changes", stay_adopted)
+    proved require kept_adopted
 
     own_drafts = changes_only_own_drafts(before, after, tx)
     kept_drafts = tx.keeps_rule("only its author writes or deletes a draft", own_drafts)
@@ -136,12 +161,26 @@ pub State is saved_state.Stored {
 
   // This also runs on all that's saved when a new release starts, with an empty `before`.
   fn invariants(before: State, after: State, edit checks: saved_state.Checks) {
-    kept_once = checks.keeps_rule(
-      "a letter or whole word is listed once",
-      adds_no_repeat(before.order, after.order),
-    )
+    kept_once =
+      checks.keeps_rule("a letter or whole word is listed once", adds_no_repeat(before, after))
     proved require kept_once
+
+    in_turn =
+      after.orders.all_changes(before.orders, (number, _, _) => 1 <= number <= after.today_number())
+    kept_numbers = checks.keeps_rule("adopted orders are numbered from 1", in_turn)
+    proved require kept_numbers
   }
+}
+
+pub fn State.order_numbered(self, number: Int) -> Order? {
+  if number == 0 { @unnumbered_order } else { @orders.get(number)?.order }
+}
+
+// This is 0 until an order has been adopted.
+pub fn State.today_number(self) -> Int { @orders.size() }
+
+pub fn State.today(self) -> Order {
+  @order_numbered(@today_number()) else panic("adopted orders are numbered from 1")
 }
 
 pub fn State.latest_edition(self, id: Str) -> Edition? {

@@ -3,11 +3,16 @@
 import ../share/order { sketch }
 
 fn sample_state() -> State {
-  var sample = State { order: sketch("a:1 m:2 p:3") }
+  var sample = State {}
+  force_order(edit sample, 1, sketch("a:1 m:2 p:3"))
   sample.drafts.insert(("ann", "1"), draft_by("ann"))
   sample.submissions.insert("1", sent_by("ann", "Mama."))
   force_edition(edit sample, "9", 1, edition_of("Papa.", 3))
   sample
+}
+
+fn force_order(edit current: State, number: Int, order: Order) {
+  current.orders.put(number, Adopted { order, at: Moment.epoch() })
 }
 
 // Returns whether the rules let `user_id` make this edit.
@@ -35,14 +40,40 @@ test "only its teacher moves a class to another lesson" {
 
 test "only the committee changes the teaching order" {
   role = each(Role.teacher, Role.author, Role.committee)
-  is_changed = is_allowed("ann", role.rank(), current => { current.order = sketch("a:7") })
+  is_changed = is_allowed("ann", role.rank(), current => { current.plan = sketch("a:7") })
   expect is_changed == (role is :committee)
+  is_adopted =
+    is_allowed("ann", role.rank(), current => force_order(edit current, 2, sketch("a:7")))
+  expect is_adopted == (role is :committee)
+}
+
+test "an upgrade may number the order that's in use, but no other" {
+  (saved, numbered, planned) =
+    (sketch("a:1"), sketch(each("a:1", "a:2")), sketch(each("a:1", "a:2")))
+  is_saved = is_allowed_in(State { unnumbered_order: saved }, "", 0, current => {
+    force_order(edit current, 1, numbered)
+    current.plan = planned
+  })
+
+  expect is_saved == (numbered == saved and planned == saved)
+}
+
+test "an adopted order never changes" {
+  expect not committee_may(current => force_order(edit current, 1, sketch("a:7")))
+  expect not committee_may(current => { current.unnumbered_order = sketch("a:7") })
+  expect not committee_may(current => current.orders.remove(1))
+}
+
+test "adopted orders are numbered from 1" {
+  number = each(-1, 0, 2, 3)
+  expect committee_may(current => force_order(edit current, number, sketch("a:7"))) == (number == 2)
 }
 
 test "a letter or whole word is listed once" {
-  expect committee_may(current => { current.order = sketch("a:1 n:2 na", words: "a:3 na") })
+  expect committee_may(current => { current.plan = sketch("a:1 n:2 na", words: "a:3 na") })
   for repeated in [sketch("a:1 n:2 a:3"), sketch("ng ng"), sketch("a", words: "na:1 an na")] {
-    expect not committee_may(current => { current.order = repeated })
+    expect not committee_may(current => { current.plan = repeated })
+    expect not committee_may(current => force_order(edit current, 2, repeated))
   }
 }
 
@@ -120,7 +151,7 @@ test "a published story keeps its text and teaching order" {
 
   number = each(1, 2)
   is_saved = committee_may(current => {
-    current.order = sketch("a:1 m:2 p:5")
+    force_order(edit current, 2, sketch("a:1 m:2 p:5"))
     force_edition(edit current, "9", number, edition_of("Papa.", 5, "a:1 m:2 p:5"))
   })
 

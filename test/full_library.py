@@ -41,6 +41,10 @@ def publish(text):
     call("review/publish", seen=call("review/proposal", id=story_id))
 
 
+def adopt():
+    call("plan/adopt", seen=call("plan/current")["plan"])
+
+
 def timed(name):
     began = time.monotonic()
     result = call(name)
@@ -52,6 +56,7 @@ def check():
     call("account/sign_in", **ADMIN)
     call("lessons/add", kind="letter", text=" ".join("abcdefghijklmnopqrstuvwxyzŋäɨ"), lesson=1)
     call("lessons/add", kind="word", text=" ".join(f"word{i}" for i in range(570)), lesson=2)
+    adopt()
 
     # The first story is as long as one can be, which is 5,000 characters.
     publish(SENTENCE * 250)
@@ -60,6 +65,7 @@ def check():
 
     # This is the 600th item, and it moves every book to a later lesson.
     call("lessons/add", kind="letter", text="ng", lesson=9)
+    adopt()
     books = timed("library/books")
     assert [(book["lesson"], book["lesson_today"]) for book in books] == [(1, 9)] * BOOKS
     assert [word["text"] for word in timed("library/vocabulary")] == ["singsing", "i", "mama", "ŋä"]

@@ -1,12 +1,15 @@
 // What the committee can do with a book that's open.
 import calls
 import widgets/dialog
-import ../../share/order { Order }
 import ../../src/library { OpenBook }
 import ../../src/shelf { Version }
 
-pub view BookDecisions(book: OpenBook, today: Order) {
-  live decision = calls.deciding_on(Version { id: book.id, revision: book.revision, order: today })
+pub view BookDecisions(book: OpenBook) {
+  live decision = calls.deciding_on(Version {
+    id: book.id,
+    revision: book.revision,
+    order_number: book.today_number,
+  })
 
   action withdraw() {
     skip if running

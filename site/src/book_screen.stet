@@ -45,7 +45,7 @@ view BookScreen(id: Text, edition: Int? = none) at "/books/{id}" in Shell {
       <Translation text={@story.translation}/>
       <Approval book={@book}/>
       if @me.is_on_committee and @book.editions.last() == @book.edition {
-        <BookDecisions book={@book} today={@today}/>
+        <BookDecisions book={@book}/>
       }
     </aside>
   </div>

@@ -69,7 +69,7 @@ pub view ItemDialog(item: Item, on.close) {
   action remove() {
     skip if running
 
-    detail = "Drafts will be checked without it. Published books won't change, but may be shelved elsewhere."
+    detail = "Once the plan is adopted, drafts will be checked without it. Published books won't change, but may be shelved elsewhere."
     if await dialog.confirm(
       "Remove the {@name}?",
       detail,

@@ -7,6 +7,17 @@ import ../../share/order { Item, Lesson, Order, lessons_through }
 import ../../src/lessons
 import ./tiles { Tiles }
 
+pub view OrderHeading(order: Order) {
+  <hgroup>
+    <h1>"Alphabet and lessons"</h1>
+    <p>
+      "{order.of_kind(:letter).size.with_noun("letter", "letters")} and "
+      "{order.of_kind(:word).size.with_noun("whole word", "whole words")}, "
+      "in {order.last_lesson().with_noun("lesson", "lessons")}"
+    </p>
+  </hgroup>
+}
+
 pub view LessonList(order: Order) {
   <ol class="lessons">
     for lesson in lessons_through(order.last_lesson()) {
@@ -45,7 +56,7 @@ pub view LessonBoard(order: Order, on.open: Item, on.add: Lesson) {
   }
 
   <p class="muted">
-    "Drag a card to another lesson, or press it to type the lesson's number. Published books keep the order that they were approved with, but are shelved by this one."
+    "Drag a card to another lesson, or press it to type the lesson's number. Each change is saved in the plan, which only the committee sees."
   </p>
   <ol class="lessons">
     <li>

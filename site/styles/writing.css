@@ -20,7 +20,7 @@ mark.never { background: var(--never); box-shadow: none; text-decoration: underl
 
 .notice { display: flex; flex-wrap: wrap; align-items: center; gap: .5rem 1rem; padding: .65rem 1rem; border-radius: var(--radius); background: var(--whole) }
 .notice.attention { background: color-mix(in srgb, var(--later) 55%, transparent) }
-.notice button { background: var(--background) }
+.notice button:not(.primary) { background: var(--background) }
 .notice p { flex: 1 1 18rem; max-width: none; margin: 0; white-space: pre-line; overflow-wrap: anywhere }
 
 .keys { max-height: 8rem; overflow-y: auto }

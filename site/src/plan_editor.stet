@@ -1,0 +1,64 @@
+// Where the committee changes its plan for the alphabet and the lessons.
+import icons { Icon }
+import ../../share/order { Item, Kind, Lesson }
+import ../../src/plan { Comparison }
+import ./alphabet_chart { SortableAlphabet }
+import ./item_dialogs { AddDialog, ItemDialog }
+import ./lesson_list { LessonBoard, OrderHeading }
+import ./plan_decisions { PlanDecisions }
+
+pub view PlanEditor() {
+  live current = Server.plan.current()
+
+  if @current is some(comparison) {
+    <Editor comparison={comparison}/>
+  } else {
+    <p class="empty">{@current.failure?.message else "Opening the plan…"}</p>
+  }
+}
+
+view Editor(comparison: Comparison) {
+  live order = comparison.plan.order
+  var adding: (Kind, Lesson?)? = none
+  var opened: Item? = none
+
+  <header>
+    <OrderHeading order={@order}/>
+    <button on.click={@adding = (Kind.word, none)}>"Add whole words"</button>
+    <button class.primary={@order.items.is_empty()} on.click={@adding = (Kind.letter, none)}>
+      <Icon name={icons.plus}/>"Add letters"
+    </button>
+  </header>
+  <PlanDecisions plan={comparison.plan} today={comparison.today}/>
+  <div class="with-aside">
+    if @order.items.is_empty() {
+      <p class="empty">
+        "Start by adding every letter of the alphabet, including those written with several characters, such as ng."
+      </p>
+    } else {
+      <section class="stack">
+        <h2>"Planned teaching order"</h2>
+        <LessonBoard
+          order={@order}
+          on.open={@opened = value}
+          on.add={@adding = (Kind.word, some(value))}
+        />
+      </section>
+    }
+    <aside class="stack">
+      if not @order.items.is_empty() {
+        <section class="stack">
+          <h2>"The alphabet"</h2>
+          <SortableAlphabet letters={@order.of_kind(:letter)} on.open={@opened = value}/>
+        </section>
+      }
+    </aside>
+  </div>
+
+  if @adding is some((kind, lesson)) {
+    <AddDialog kind={kind} lesson={lesson} on.close={@adding = none}/>
+  }
+  if @opened is some(item) and @order.position(item.kind, item.text()) is some(position) {
+    <ItemDialog item={@order.items[position]} on.close={@opened = none}/>
+  }
+}

@@ -1,0 +1,56 @@
+// The committee's plan for the next teaching order. lessons.stet makes the changes to it.
+import calls { Seen }
+import server/backend { Now, Staff }
+import server/rules
+import ../share/changes
+import ../share/order { Order }
+import ./state { Adopted, State, database }
+
+// `based_on` is the number of today's order, or 0 if there's none yet.
+pub data Plan { order: Order, based_on: Int }
+
+fn Plan.new(db: State) -> Plan { Plan { order: db.plan, based_on: db.today_number() } }
+
+pub data Comparison { plan: Plan, today: Order }
+
+export query current(_: Staff, db: State) -> Comparison {
+  Comparison { plan: Plan(db), today: db.today() }
+}
+
+// allow(mass-assignment): `seen` is only compared.
+export mutation adopt(_: Staff, edit db: State, now: Now, seen: Seen<Plan>) {
+  check_can_decide(db, seen)
+  add_order(edit db, now)
+}
+
+// allow(mass-assignment): `seen` is only compared.
+export mutation discard(_: Staff, edit db: State, seen: Seen<Plan>) {
+  check_can_decide(db, seen)
+  db.plan = db.today()
+}
+
+fn check_can_decide(db: State, seen: Seen<Plan>) {
+  seen.check_unchanged(Plan(db))
+  if not changes.are_any(db.today(), db.plan) { fail calls.invalid("The plan has no changes.") }
+}
+
+fn add_order(edit db: State, now: Moment) {
+  db.orders.insert(db.today_number() + 1, Adopted { order: db.plan, at: now })
+}
+
+// The server calls this as it starts, for data that was saved before orders were numbered.
+pub fn upgrade_saved_order() {
+  if needs_upgrade(database.state()) {
+    database.change(rules.no_caller(), (db, tx) => upgrade(edit db, tx.now))
+  }
+}
+
+fn needs_upgrade(db: State) -> Bool {
+  db.today_number() == 0 and not db.unnumbered_order.items.is_empty()
+}
+
+fn upgrade(edit db: State, now: Moment) {
+  if not needs_upgrade(db) { return }
+  db.plan = db.unnumbered_order
+  add_order(edit db, now)
+}

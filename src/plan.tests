@@ -1,0 +1,206 @@
+import sim
+import tasks
+import test_tabs { css }
+import server/scenarios { TestClient, kill, start, wait }
+import ../share/order { Lesson, sketch }
+import ./account { signed_in }
+import ./drafts { submit, write }
+import ./lessons { plan_items, plan_lesson, planned, reschedule, seen_letter, teach }
+import ./main { play }
+import ./people { invited }
+import ./review { seen_proposal }
+import ./sample { project }
+import ./shelf { seen_version }
+import ./library
+
+with scenarios
+
+pub fn seen_plan(member: TestClient) -> Seen<Plan> {
+  Seen.of(member.send(Server.plan.current()).plan)
+}
+
+pub fn adopt_plan(member: TestClient) { member.send(Server.plan.adopt(seen_plan(member))) }
+
+test "in a new project, no story can be sent until the first order is adopted" {
+  play(() => {
+    (admin, (maria, _)) = (signed_in("admin"), invited("maria", :author))
+    plan_items(admin, "a:1 m:1")
+    kill()
+    start([])
+    id = write(maria, "Mama", "")
+    expect submit(maria, id, "Mama.") fails e and e.message.contains("fits no lesson")
+    expect seen_plan(admin).value.based_on == 0
+
+    adopt_plan(admin)
+    expect seen_plan(admin).value.based_on == 1
+    submit(maria, id, "Mama.")
+  })
+}
+
+test "a plan whose changes were undone by hand has nothing to adopt or discard" {
+  play(() => {
+    admin = signed_in("admin")
+    teach(admin, "a:1 m:2", "ma:1 am:1")
+    plan_lesson(admin, "m", 3)
+    plan_lesson(admin, "m", 2)
+    admin.send(Server.lessons.move_letter("m", "a"))
+    admin.send(Server.lessons.move_letter("m", none))
+    admin.send(Server.lessons.remove(Seen.of(sketch("", "ma:1").items[0])))
+    plan_items(admin, "", "ma:1")
+
+    seen = seen_plan(admin)
+    expect admin.send(each(Server.plan.adopt(seen), Server.plan.discard(seen))) fails e
+      and e.message == "The plan has no changes."
+  })
+}
+
+test "a late call can't decide on the same plan, once it's for changing another order" {
+  play(() => {
+    admin = signed_in("admin")
+    teach(admin, "a:1")
+    plan_lesson(admin, "a", 2)
+    stale = seen_plan(admin)
+    reschedule(admin, "a", 3)
+    plan_lesson(admin, "a", 2)
+    expect admin.send(each(Server.plan.adopt(stale), Server.plan.discard(stale))) fails e
+      and e.code == "changed_elsewhere"
+  })
+}
+
+test "an approval is refused if it showed an earlier order, even one that's just like today's" {
+  play(() => {
+    team = project()
+    (book, story) = (team.published("Pik", "Pik."), team.sent("Mama", "Mama."))
+    reschedule(team.kila, "k", 9)
+    approvals = [
+      Server.review.publish(seen_proposal(team.kila, story)),
+      Server.shelf.approve_again(seen_version(team.kila, book)),
+    ]
+
+    for lesson in [8, 9] { reschedule(team.kila, "k", Lesson(lesson)) }
+    for approval in approvals {
+      expect team.kila.send(approval) fails e and e.code == "changed_elsewhere"
+    }
+
+    expect team.ruth.send(Server.library.books()).map(it => (it.id, it.edition)) == [(book, 1)]
+  })
+}
+
+test "an author or a teacher can't read, change, adopt or discard the plan" {
+  play(() => {
+    team = project()
+    team.plan_the_swap()
+    (seen, letter) = (seen_plan(team.kila), seen_letter(team.kila, "s"))
+    for outsider in [team.maria, team.ruth] {
+      expect outsider.send(Server.plan.current()) fails e and e.kind is :forbidden
+      for call in [
+        Server.lessons.set_lesson(letter, 7),
+        Server.plan.adopt(seen),
+        Server.plan.discard(seen),
+      ] {
+        expect outsider.send(call) fails e and e.kind is :forbidden
+      }
+    }
+
+    expect seen_plan(team.kila).value == seen.value
+  })
+}
+
+test "a plan is adopted once, even if the server crashes or its disk fails" {
+  set_time_limit(5m)
+  play(() => {
+    admin = signed_in("admin")
+    plan_items(admin, "a:1")
+    adopting = Server.plan.adopt(seen_plan(admin))
+    same_call = admin.with_header("idempotency-key", "adopt")
+    _ = simulate(() => same_call.post_call(adopting))
+    same_call.send(adopting)
+    expect seen_plan(admin).value.based_on == 1
+      and admin.send(Server.lessons.order()) == sketch("a:1")
+  })
+}
+
+type Rival = adopt | discard | move_a_letter
+
+test "whatever an adoption races with, it adopts what was on screen or nothing" {
+  set_time_limit(2m)
+  (rival, turn, gap) = (each(Rival.all), each(0, 1), each(0ms, 1ms))
+  play(() => {
+    (admin, (kila, _)) = (signed_in("admin"), invited("kila", :committee))
+    plan_items(admin, "a:1")
+    (seen, letter) = (seen_plan(admin), seen_letter(admin, "a"))
+    replies = simulate(only: [], () => tasks.map_index(2, i => {
+      sim.sleep(gap * i)
+      if i == turn { return admin.post_call(Server.plan.adopt(seen)) }
+      kila.post_call(match rival {
+        :adopt => Server.plan.adopt(seen)
+        :discard => Server.plan.discard(seen)
+        :move_a_letter => Server.lessons.set_lesson(letter, 2)
+      })
+    }))
+
+    has_won = replies[turn].status() == 200
+    expect replies[1 - turn].status()
+      == (if has_won and rival is not :move_a_letter { 400 } else { 200 })
+    is_adopted = has_won or rival is :adopt
+    expect seen_plan(admin).value.based_on == (if is_adopted { 1 } else { 0 })
+    today = admin.send(Server.lessons.order())
+    expect today == sketch(if is_adopted { "a:1" } else { "" })
+    expect planned(admin) == (if rival is :move_a_letter { sketch("a:2") } else { today })
+  })
+}
+
+// ## Through the page
+
+test "a plan changes nothing for others, outlasts a restart, and can be discarded" with test_tabs {
+  set_time_limit(2m)
+  play(() => {
+    team = project()
+    team.fill_library()
+    first_order = team.ruth.send(Server.lessons.order())
+    team.plan_the_swap()
+    for outsider in [team.ruth, team.maria] {
+      page = outsider.open_tab("/lessons")
+      expect page.texts(css("[aria-label='Taught in lesson 4'] .tile")) == ["k"]
+      expect not page.screen().lower_ascii().contains("plan")
+    }
+
+    susu = team.ruth.send(Server.library.open(team.published("Susu", "Mi na susu."), none))
+    expect susu.lesson == 5 and susu.order == first_order
+    kill()
+    start([])
+
+    tab = team.kila.open_tab("/lessons")
+    expect tab.texts(css("[aria-label='Taught in lesson 4'] .tile")) == ["s", "u"]
+    expect tab.texts(css(".plan-status p")) == ["Not adopted yet. Today's order is order 1."]
+    tab.click("Discard")
+    tab.click("Cancel")
+    expect planned(team.kila) != first_order
+    tab.click("Discard")
+    tab.click("Discard it")
+    expect tab.texts(css(".plan-status p")) == ["No changes are planned. Today's order is order 1."]
+    expect tab.count(css(".plan-status button")) == 0 and planned(team.kila) == first_order
+    expect adopt_plan(team.kila) fails e and e.message == "The plan has no changes."
+  })
+}
+
+test "a member can't adopt or discard a plan that has changed behind their screen" with test_tabs {
+  (button, confirmation) = each(("Adopt as order 2", "Adopt it"), ("Discard", "Discard it"))
+  is_late = each(false, true)
+  play(() => {
+    (kila, admin) = (project().kila, signed_in("admin"))
+    plan_lesson(kila, "s", none)
+    tab = kila.open_tab("/lessons")
+    tab.click(button)
+    if is_late {
+      tab.set_network(:late_request(5s))
+      tab.click(confirmation)
+    }
+
+    plan_lesson(admin, "s", 7)
+    wait(10s)
+    if not is_late { tab.click(confirmation) }
+    expect tab.has_text(css("body"), "has changed since")
+    expect seen_letter(kila, "s").value.lesson == 7 and seen_plan(kila).value.based_on == 1
+  })
+}
