@@ -2,7 +2,7 @@
 
 ## Open questions
 - Which order should Lessons open on for an author or a member who also has a class? It opens on today's for an author, who writes by that, and on the plan for a member. Their class's order is marked in the list of orders.
-- What about a class that was saved before orders were numbered, in a project whose order was then empty? It keeps its lesson, and is on no order, with nothing taught. It joins one as any other class would.
+- What about a class that was saved before orders were numbered, in a project whose order was then empty? It keeps its lesson, and stays on that empty order, which has no number. It leaves it as a class leaves any other.
 
 ## Rules that must always hold
 

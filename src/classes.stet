@@ -1,10 +1,55 @@
-// The lesson that a teacher's class has reached, which is where the library opens for them.
+// A teacher's class: its own teaching order, and the lesson that it has reached in that.
+import calls
 import server/backend { User }
-import ../share/order { Lesson }
-import ./state { State }
+import ../share/class_order
+import ../share/order { Lesson, Order }
+import ./state { Class, State }
 
-export query lesson_reached(user: User, db: State) -> Lesson { db.classes.get(user.id) else 1 }
+// `order` is the one that its books are checked with, so it has today's other letters too.
+pub data OwnClass { order_number: Int, lesson: Lesson, order: Order, today_number: Int }
 
-export mutation reach(user: User, edit db: State, lesson: Lesson) {
-  db.classes.put(user.id, lesson)
+export query mine(user: User, db: State) -> OwnClass {
+  Class { order_number, lesson } = class_of(db, user)
+  order = reading_order(db, order_number)
+  OwnClass { order_number, lesson, order, today_number: db.today_number() }
+}
+
+// Until a teacher sets a lesson, they see lesson 1 of today's order.
+fn class_of(db: State, user: User) -> Class {
+  db.classes.get(user.id) else Class { order_number: db.today_number(), lesson: 1 }
+}
+
+pub fn reading_order(db: State, number: Int) -> Order {
+  own = db.order_numbered(number) else fail calls.not_found("There's no such teaching order.")
+  class_order.for_reading(own, db.today())
+}
+
+// `shown_order` is the number of the order that the teacher's screen had the class on.
+export mutation reach(user: User, edit db: State, shown_order: Int, lesson: Lesson) {
+  check_is_still_on(db, user, shown_order)
+  db.classes.put(user.id, Class { order_number: shown_order, lesson })
+}
+
+fn check_is_still_on(db: State, user: User, shown_order: Int) {
+  if db.today_number() == 0 {
+    fail calls.invalid("The committee hasn't adopted a teaching order yet.")
+  }
+
+  if class_of(db, user).order_number != shown_order {
+    fail calls.invalid(
+      "Your class is now on another order, so nothing was changed. Check it, and try again."
+    )
+  }
+}
+
+// The ids of the teachers whose classes would move to the plan by themselves, if it were adopted.
+pub fn following_the_plan(db: State) -> List<Text> {
+  last_lessons = List.filled_by(db.today_number() + 1, number => {
+    own = db.order_numbered(number) else panic("adopted orders are numbered from 1")
+    class_order.last_lesson_to_follow(own, db.plan)
+  })
+
+  db.classes.all().keys().filter(id => {
+    db.classes.get(id) is some(class) and class.lesson <= last_lessons[class.order_number]
+  })
 }

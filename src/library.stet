@@ -1,16 +1,19 @@
 // The published books, which everyone who has signed in may read.
 import calls
 import server/backend { User }
+import ../share/class_order
 import ../share/order { Lesson, Order }
 import ../share/reading
 import ../share/story { Picture, Story }
 import ./access
 import ./account
+import ./classes
 import ./roles { Role }
 import ./state { Book, Edition, State }
 
-// `lesson` is the one that the book was approved for, and `lesson_today` is its earliest in today's
-// teaching order. They can differ even if the order is the same, as the check has become stricter.
+// `lesson` is the one that the book was approved for, and `earliest` is its first in the teaching
+// order that the list is for. They can differ even if the order is the same, as the check has
+// become stricter.
 pub data ListedBook {
   key id: Text,
   edition: Int,
@@ -19,7 +22,7 @@ pub data ListedBook {
   author: Text,
   page_count: Int,
   lesson: Lesson,
-  lesson_today: Lesson?,
+  earliest: Lesson?,
   is_withdrawn: Bool,
 }
 
@@ -32,25 +35,33 @@ pub fn ListedBook.new(db: State, id: Str, book: Book, latest: Edition, order: Or
     author: account.name_of(db, latest.author_id),
     page_count: latest.story.pages().size,
     lesson: latest.lesson,
-    lesson_today: latest.story.earliest_lesson(order),
+    earliest: latest.story.earliest_lesson(order),
     is_withdrawn: book.is_withdrawn(),
   }
 }
 
-// This doesn't read the user, so after a change it runs once for all the pages that are open.
-export query books(_: User, db: State) -> List<ListedBook> {
-  claim succeeds and every listed in result {
-    is_in_library(db, listed.id) and lists_latest_edition(db, listed)
-  }
-
-  claim succeeds and every id: Text {
-    if is_in_library(db, id) {
-      any listed in result { listed.id == id }
+// The library for a class that's on this order, or else on today's. This doesn't read the user, so
+// after a change it runs once for all the pages that are open on one order.
+export query books(_: User, db: State, order_number: Int? = none) -> List<ListedBook> {
+  spec own = db.order_numbered(order_number else db.today_number())
+  claim succeeds == (own is not none)
+  claim if succeeds and own is some(adopted) {
+    every listed in result {
+      is_in_library(db, listed.id)
+        and lists_latest_edition(db, listed, class_order.for_reading(adopted, db.today()))
     }
   }
 
-  today = db.today()
-  db.books.all().keys().map(id => listing(db, id, today)).filter_map(listed => listed)
+  claim if succeeds {
+    every id: Text {
+      if is_in_library(db, id) {
+        any listed in result { listed.id == id }
+      }
+    }
+  }
+
+  order = classes.reading_order(db, order_number else db.today_number())
+  db.books.all().keys().map(id => listing(db, id, order)).filter_map(listed => listed)
 }
 
 fn listing(db: State, id: Str, order: Order) -> ListedBook? {
@@ -144,12 +155,12 @@ spec fn is_in_library(db: State, id: Text) -> Bool {
     and db.editions.row((id, book.latest)) is not none
 }
 
-spec fn lists_latest_edition(db: State, listed: ListedBook) -> Bool {
+spec fn lists_latest_edition(db: State, listed: ListedBook, order: Order) -> Bool {
   db.books.row(listed.id)?.latest == listed.edition
     and db.editions.row((listed.id, listed.edition)) is some(approved)
     and listed.title == approved.story.title
     and listed.lesson == approved.lesson
-    and listed.lesson_today == approved.story.earliest_lesson(db.today())
+    and listed.earliest == approved.story.earliest_lesson(order)
 }
 
 spec fn may_open(db: State, user: User, id: Text, number: Int) -> Bool {

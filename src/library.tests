@@ -1,7 +1,7 @@
 import test_tabs { BrowserTab, css }
 import server/scenarios { kill, start, wait }
 import ../share/order { sketch }
-import ./classes
+import ./classes { reach_lesson, teacher_at }
 import ./drafts { rewrite, seen_story, submit }
 import ./lessons { reschedule, seen_letter, seen_order }
 import ./main { play }
@@ -62,14 +62,16 @@ test "a book that was approved with punctuation inside a word is listed, but fit
   })
 
   listed = listing(db, "1", order) else panic("it's in the library")
-  expect listed.lesson == 1 and listed.lesson_today is none
+  expect listed.lesson == 1 and listed.earliest is none
 }
 
 // ## Through the page
 
-fn titles(tab: BrowserTab, shelf: Str) -> List<Text> { tab.texts(css("[aria-label={shelf}] b")) }
+pub fn titles(tab: BrowserTab, shelf: Str) -> List<Text> {
+  tab.texts(css("[aria-label={shelf}] b"))
+}
 
-fn badges(tab: BrowserTab, shelf: Str) -> List<Text> {
+pub fn badges(tab: BrowserTab, shelf: Str) -> List<Text> {
   tab.texts(css("[aria-label={shelf}] .badge"))
 }
 
@@ -130,11 +132,11 @@ test "a book comes forward with its letters, and comes last if it fits no lesson
     team = project()
     team.fill_library()
     for letter in ["s", "u"] { reschedule(team.kila, letter, 4) }
-    tab = team.ruth.open_tab("/")
-    tab.type("My class is at lesson", "4")
-    expect titles(tab, "Ready") == ["Pik i kam", "Kukim pis", "Mi na papa", "Mama"]
+    earlier = teacher_at("peter", 4).open_tab("/")
+    expect titles(earlier, "Ready") == ["Pik i kam", "Kukim pis", "Mi na papa", "Mama"]
 
     reschedule(team.kila, "s", none)
+    tab = team.ruth.open_tab("/")
     tab.type("My class is at lesson", "12")
     expect titles(tab, "Ready") == ["Pik i kam", "Mi na papa", "Mama"]
     tab.click("5 books for later lessons")
@@ -158,7 +160,6 @@ test "a book follows the order as it changes, and says what it was approved for"
     team = project()
     _ = team.published("Pik", "Pik i kam.\n\nPapa!")
     tab = team.ruth.open_tab("/")
-    tab.type("My class is at lesson", "4")
     tab.type("Search", "pik")
     for (lesson, badge) in [(1, "Lesson 2"), (0, "Now fits no lesson"), (9, "Lesson 9")] {
       reschedule(team.kila, "k", Lesson.of(lesson))
@@ -166,6 +167,7 @@ test "a book follows the order as it changes, and says what it was approved for"
       expect tab.texts(css(".shelf .badge")) == [badge, "Approved for 4"]
     }
 
+    tab.type("My class is at lesson", "4")
     tab.click("Pik")
     expect tab.is_visible("Lesson 9 (approved for 4) · by Maria")
     expect tab.texts(css(".pages li")) == ["Pik i kam.", "Papa!"]
@@ -176,7 +178,7 @@ test "a book follows the order as it changes, and says what it was approved for"
   })
 }
 
-fn hard_words(tab: BrowserTab) -> List<Text> {
+pub fn hard_words(tab: BrowserTab) -> List<Text> {
   tab.texts(css(".hard-words .split-word")).map(letters => letters.replace(" ", ""))
 }
 
@@ -208,12 +210,13 @@ test "a book's page and the shelves agree, wherever a class and a letter are" wi
   play(() => {
     team = project()
     address = "/books/{team.published("Pik", "Nam.")}"  // It's approved for lesson 4, by its k.
-    team.kila.send(Server.classes.reach(12))
-    (page, shelves) = (team.ruth.open_tab(address), team.ruth.open_tab("/"))
+    reach_lesson(team.kila, 12)
     for k_in in [2, 4, 5, 0] {
       reschedule(team.kila, "k", Lesson.of(k_in))
+      teacher = teacher_at("teacher{k_in}", 1)
+      (page, shelves) = (teacher.open_tab(address), teacher.open_tab("/"))
       for lesson in 2..=5 {
-        team.ruth.send(Server.classes.reach(Lesson(lesson)))
+        reach_lesson(teacher, Lesson(lesson))
         wait(15s)
         var expected = List<Text>()
         if k_in == 0 or k_in > lesson { expected.push("Pik") }
@@ -221,6 +224,8 @@ test "a book's page and the shelves agree, wherever a class and a letter are" wi
         expect (k_in, lesson, hard_words(page)) == (k_in, lesson, expected)
         expect (titles(shelves, "Ready") == ["Pik"]) == expected.is_empty()
       }
+
+      for tab in [page, shelves] { tab.close() }
     }
   })
 }

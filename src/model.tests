@@ -110,7 +110,7 @@ fn check_lists(teacher: TestClient, books: [ModelBook], ng_in: Int) {
   for i, book in shown {
     today = lesson_of(book.latest().wording, ng_in)
     expect listed[i].edition == book.editions.size
-    expect listed[i].lesson == book.latest().lesson() and listed[i].lesson_today == today
+    expect listed[i].lesson == book.latest().lesson() and listed[i].earliest == today
     expected["a"] = 1
     expected[book.latest().wording.name] = today
   }

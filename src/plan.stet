@@ -4,6 +4,7 @@ import server/backend { Now, Staff }
 import server/rules
 import ../share/changes
 import ../share/order { Order }
+import ./classes
 import ./state { Adopted, State, database }
 
 // `based_on` is the number of today's order, or 0 if there's none yet.
@@ -35,7 +36,11 @@ fn check_can_decide(db: State, seen: Seen<Plan>) {
 }
 
 fn add_order(edit db: State, now: Moment) {
-  db.orders.insert(db.today_number() + 1, Adopted { order: db.plan, at: now })
+  (number, followers) = (db.today_number() + 1, classes.following_the_plan(db))
+  db.orders.insert(number, Adopted { order: db.plan, at: now })
+  for id in followers {
+    _ = db.classes.update(id, class => { class.order_number = number })
+  }
 }
 
 // The server calls this as it starts, for data that was saved before orders were numbered.

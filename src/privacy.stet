@@ -78,12 +78,7 @@ fn makes_no_difference<T: Owned>(
 // ## The queries
 // Add each new one that takes `db`. One that walks a table is quicker to prove by itself.
 
-pub type Query =
-  | me
-  | lesson_reached
-  | order
-  | one_draft(id: Text)
-  | open_book(id: Text, number: Int?)
+pub type Query = me | own_class | order | one_draft(id: Text) | open_book(id: Text, number: Int?)
 
 pub fn no_simple_query_tells(
   edit db: State,
@@ -95,8 +90,7 @@ pub fn no_simple_query_tells(
 
   match query {
     :me => makes_no_difference(edit db, user, secret, it => account.me(user, it))
-    :lesson_reached =>
-      makes_no_difference(edit db, user, secret, it => classes.lesson_reached(user, it))
+    :own_class => makes_no_difference(edit db, user, secret, it => classes.mine(user, it))
     :order => makes_no_difference(edit db, user, secret, it => lessons.order(user, it))
     :one_draft(id) => makes_no_difference(edit db, user, secret, it => drafts.one(user, it, id))
     :open_book(id, number) =>
@@ -104,11 +98,15 @@ pub fn no_simple_query_tells(
   }
 }
 
-pub fn the_library_does_not_tell(edit db: State, user: User, secret: Secret) -> ProofOnly<Bool>
-    fails nothing {
+pub fn the_library_does_not_tell(
+  edit db: State,
+  user: User,
+  secret: Secret,
+  order_number: Int?,
+) -> ProofOnly<Bool> fails nothing {
   claim result
 
-  makes_no_difference(edit db, user, secret, it => library.books(user, it))
+  makes_no_difference(edit db, user, secret, it => library.books(user, it, order_number))
 }
 
 pub fn the_words_to_use_do_not_tell(edit db: State, user: User, secret: Secret) -> ProofOnly<Bool>

@@ -15,6 +15,19 @@ fn keeps_teaching_order(before: State, after: State) -> Bool {
     })
 }
 
+// Someone else may take a class along to an order that they're adopting, if it counts just the same
+// as taught there. A class that's left alone keeps its order, which never changes.
+fn keeps_what_was_taught(before: State, after: State, tx: saved_state.Tx) -> Bool {
+  after.classes.all_changes(before.classes, (id, old_class, new_class) => {
+    if id == tx.user_id { return true }
+    (some(was), some(class)) = (old_class, new_class) else return false
+    own = before.order_numbered(was.order_number) else return false
+    next = after.order_numbered(class.order_number) else return false
+    class.order_number > before.today_number()
+      and Set.of(own.taught_by(was.lesson)).same_as(Set.of(next.taught_by(class.lesson)))
+  })
+}
+
 fn changes_only_own_drafts(before: State, after: State, tx: saved_state.Tx) -> Bool {
   after.drafts.all_changes(before.drafts, (key, _, draft) => {
     is_author(tx) and key.0 == tx.user_id and (draft is none or draft?.owner == tx.user_id)

@@ -28,6 +28,15 @@ pub data Submission { story: Story, sent_at: Moment, note: Note? = none }
 // A teaching order that the committee has adopted.
 pub data Adopted { order: Order, at: Moment }
 
+// A teacher's class is at a lesson of its own order, which needn't be today's.
+pub data Class { order_number: Int, lesson: Lesson }
+
+pub Class is store.Row {
+  version = 2
+
+  fn upgrade(take lesson: Lesson) -> Class { Class { order_number: 0, lesson } }
+}
+
 // A story as it was approved, with its own copy of the teaching order.
 pub data Edition {
   story: Story,
@@ -48,8 +57,8 @@ pub type State {
   // By user id. Show these to others, and not email addresses.
   pub names: store.Table<Text, UserName> = store.Table(),
 
-  // The lesson that each person's class has reached, by user id.
-  pub classes: store.Table<Text, Lesson> = store.Table(),
+  // By the teacher's id, once they've set a lesson.
+  pub classes: store.Table<Text, Class> = store.Table(),
 
   // By number, from 1. The latest is today's.
   pub orders: store.Table<Int, Adopted> = store.Table(),
@@ -112,9 +121,16 @@ pub State is saved_state.Stored {
       only_own_name or is_committee(tx),
     )
 
-    only_own_class = classes.all_changes(before.classes, (id, _, _) => id == tx.user_id)
+    only_own_class = classes.all_changes(before.classes, (id, was, now) => {
+      id == tx.user_id or was?.lesson == now?.lesson
+    })
+
     kept_classes = tx.keeps_rule("only its teacher moves a class to another lesson", only_own_class)
     proved require kept_classes
+
+    same_teaching = keeps_what_was_taught(before, after, tx)
+    kept_taught = tx.keeps_rule("only its teacher changes what a class was taught", same_teaching)
+    proved require kept_taught
 
     may_set_order = is_committee(tx) or keeps_teaching_order(before, after)
     kept_order = tx.keeps_rule("only the committee changes the teaching order", may_set_order)
@@ -169,6 +185,14 @@ pub State is saved_state.Stored {
       after.orders.all_changes(before.orders, (number, _, _) => 1 <= number <= after.today_number())
     kept_numbers = checks.keeps_rule("adopted orders are numbered from 1", in_turn)
     proved require kept_numbers
+
+    have_orders = after.classes.all_new_values(
+      before.classes,
+      class => class.order_number,
+      number => 0 <= number <= after.today_number(),
+    )
+    kept_orders = checks.keeps_rule("a class's order has been adopted", have_orders)
+    proved require kept_orders
   }
 }
 

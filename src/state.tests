@@ -5,6 +5,7 @@ import ../share/order { sketch }
 fn sample_state() -> State {
   var sample = State {}
   force_order(edit sample, 1, sketch("a:1 m:2 p:3"))
+  sample.classes.insert("ruth", Class { order_number: 1, lesson: 3 })
   sample.drafts.insert(("ann", "1"), draft_by("ann"))
   sample.submissions.insert("1", sent_by("ann", "Mama."))
   force_edition(edit sample, "9", 1, edition_of("Papa.", 3))
@@ -34,8 +35,30 @@ test "only the committee can set someone else's name" {
 }
 
 test "only its teacher moves a class to another lesson" {
-  expect is_allowed("ann", current => current.classes.put("ann", 4))
-  expect not is_allowed("bo", Role.admin.rank(), current => current.classes.put("ann", 4))
+  // Nothing is taught after lesson 3, so only the lesson would change.
+  (id, class) = (each("ann", "ruth"), Class { order_number: 1, lesson: 4 })
+  expect is_allowed(id, current => current.classes.put(id, class))
+  expect not is_allowed("bo", Role.admin.rank(), current => current.classes.put(id, class))
+  expect not committee_may(current => current.classes.remove("ruth"))
+  expect not committee_may(current => {
+    force_order(edit current, 2, sketch("a:1 m:2 p:3"))
+    current.classes.put("ruth", Class { order_number: 2, lesson: 4 })
+  })
+}
+
+test "only its teacher changes what a class was taught" {
+  next = each("a:1 m:2 p:3 k:4", "a:1 m:2 p:3 k:3", "a:1 m:2 p:4")
+  is_saved = committee_may(current => {
+    force_order(edit current, 2, sketch(next))
+    current.classes.put("ruth", Class { order_number: 2, lesson: 3 })
+  })
+
+  expect is_saved == next.ends_with("k:4")
+}
+
+test "a class's order has been adopted" {
+  class = Class { order_number: each(-1, 2), lesson: 1 }
+  expect not is_allowed("ann", current => current.classes.put("ann", class))
 }
 
 test "only the committee changes the teaching order" {

@@ -67,7 +67,7 @@ def check():
     call("lessons/add", kind="letter", text="ng", lesson=9)
     adopt()
     books = timed("library/books")
-    assert [(book["lesson"], book["lesson_today"]) for book in books] == [(1, 9)] * BOOKS
+    assert [(book["lesson"], book["earliest"]) for book in books] == [(1, 9)] * BOOKS
     assert [word["text"] for word in timed("library/vocabulary")] == ["singsing", "i", "mama", "ŋä"]
     assert len(timed("drafts/mine")) == BOOKS
 

@@ -49,21 +49,13 @@ pub view BigBook(story: Story, on.close) {
   </dialog.Dialog>
 }
 
-pub fn lesson_label(book: OpenBook) -> Text {
-  match book.lesson_today {
-    some(today) if today == book.lesson => "Lesson {today}"
-    some(today) => "Lesson {today} (approved for {book.lesson})"
-    none => "Now fits no lesson (approved for {book.lesson})"
-  }
-}
-
 // This shows only on paper, where it takes the screen's place. Each page has a frame to draw in.
-pub view PrintedBook(book: OpenBook) {
+pub view PrintedBook(book: OpenBook, lesson_label: Str) {
   <div class="printed-book local" translate="no">
     <div>
       <Cover picture={book.story.picture}/>
       <p>{book.story.title}</p>
-      <small>"{book.author} · {lesson_label(book)} · Edition {book.edition}"</small>
+      <small>"{book.author} · {lesson_label} · Edition {book.edition}"</small>
     </div>
     for i, page in book.story.pages() key i {
       <div><div class="frame"></div><p>{page}</p><small>"{i + 1}"</small></div>

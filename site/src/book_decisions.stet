@@ -27,6 +27,15 @@ pub view BookDecisions(book: OpenBook) {
 
   <section class="stack">
     <h2>"For the committee"</h2>
+
+    // The rest of the page goes by the member's own class, which may be on an earlier order.
+    <small class="muted">
+      if book.lesson_today is some(lesson) {
+        "Today's order puts it in lesson {lesson}."
+      } else {
+        "Today's order has no lesson for it."
+      }
+    </small>
     <div class="row">
       if book.is_withdrawn {
         <button on.click={await Server.shelf.put_back(@decision.seen)}>

@@ -1,24 +1,26 @@
 // One edition of a book, with the teaching order that it was approved with.
 import icons { Icon }
 import locale
+import ../../share/order { Lesson }
 import ../../src/account
-import ../../src/classes
-import ../../src/lessons
+import ../../src/classes { OwnClass }
 import ../../src/library { OpenBook }
-import ./big_book { BigBook, PrintedBook, lesson_label }
+import ./big_book { BigBook, PrintedBook }
 import ./book_decisions { BookDecisions }
 import ./covers { Cover }
 import ./layout { Shell }
 import ./lesson_list { LessonList }
+import ./own_class { earlier_order, fits_no_lesson, of_order }
 import ./story_check { HardWords }
 import ./tiles { Tiles }
 
 view BookScreen(id: Text, edition: Int? = none) at "/books/{id}" in Shell {
   live book = await Server.library.open(id, edition)
-  live today = await Server.lessons.order()
-  live reached = await Server.classes.lesson_reached()
+  live class = await Server.classes.mine()
   live me = await Server.account.me()
   live story = @book.story
+  live earliest = @story.earliest_lesson(@class.order)
+  live label = lesson_label(@earliest, @book.lesson, @class)
   var is_reading = false
 
   <title>{@story.title}</title>
@@ -26,21 +28,21 @@ view BookScreen(id: Text, edition: Int? = none) at "/books/{id}" in Shell {
     <Cover picture={@story.picture}/>
     <hgroup>
       <h1 class="local" translate="no">{@story.title}</h1>
-      <p>"{lesson_label(@book)} · by {@book.author}"</p>
+      <p>"{@label} · by {@book.author}"</p>
     </hgroup>
     <button on.click={Window.print()}><Icon name={icons.printer}/>"Print"</button>
     <button class="primary" on.click={@is_reading = true}>
       <Icon name={icons.book_open}/>"Read together"
     </button>
   </header>
-  <BookNotices book={@book}/>
+  <BookNotices book={@book} earliest={@earliest} class={@class}/>
   <div class="with-aside">
     <ol class="pages local" translate="no">
       for i, page in @story.pages() key i { <li class="story-text">{page}</li> }
     </ol>
     <aside class="stack">
-      <HardWords words={@story.words(@today)} lesson={@reached}>
-        <small class="muted">"Your class is at lesson {@reached}."</small>
+      <HardWords words={@story.words(@class.order)} lesson={@class.lesson}>
+        <small class="muted">"Your class is at lesson {@class.lesson}{of_order(@class)}."</small>
       </HardWords>
       <Translation text={@story.translation}/>
       <Approval book={@book}/>
@@ -49,13 +51,23 @@ view BookScreen(id: Text, edition: Int? = none) at "/books/{id}" in Shell {
       }
     </aside>
   </div>
-  <PrintedBook book={@book}/>
+  <PrintedBook book={@book} lesson_label={@label}/>
   if @is_reading {
     <BigBook key={@book.edition} story={@story} on.close={@is_reading = false}/>
   }
 }
 
-view BookNotices(book: OpenBook) {
+fn lesson_label(earliest: Lesson?, approved: Lesson, class: OwnClass) -> Text {
+  match earliest {
+    some(lesson) if lesson == approved => "Lesson {lesson}{of_order(class)}"
+    some(lesson) => "Lesson {lesson}{of_order(class)} (approved for {approved})"
+    none => "{fits_no_lesson(class)}{of_order(class)} (approved for {approved})"
+  }
+}
+
+view BookNotices(book: OpenBook, earliest: Lesson?, class: OwnClass) {
+  live whose = if earlier_order(class) is none { "today's" } else { "your class's" }
+
   if book.is_withdrawn {
     <div class="notice attention">
       <p>"This has been withdrawn, so only the committee sees it."</p>
@@ -67,15 +79,15 @@ view BookNotices(book: OpenBook) {
       <a href="/books/{book.id}">"Read the latest"</a>
     </div>
   }
-  if book.lesson_today != book.lesson {
+  if earliest != book.lesson {
     <div class="notice attention">
       <Icon name={icons.circle_alert}/>
       <p>
         "This was approved for lesson {book.lesson}. "
-        if book.lesson_today is some(lesson) {
-          "In today's order, its earliest lesson is {lesson}."
+        if earliest is some(lesson) {
+          "In {@whose} order, its earliest lesson is {lesson}."
         } else {
-          "In today's order, it fits no lesson."
+          "In {@whose} order, it fits no lesson."
         }
       </p>
     </div>

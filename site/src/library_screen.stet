@@ -2,22 +2,22 @@
 import text_search
 import ../../share/order { Lesson, Order }
 import ../../src/account
-import ../../src/classes
-import ../../src/lessons
+import ../../src/classes { OwnClass }
 import ../../src/library { ListedBook }
 import ./covers { Cover }
 import ./layout { Shell }
 import ./lesson_stepper { LessonStepper }
+import ./own_class { earlier_order, fits_no_lesson }
 import ./shelves
 import ./tiles { Tiles }
 
 view LibraryScreen(edit search: Text = "") at "/" in Shell {
   live books = await Server.library.books()
-  live order = await Server.lessons.order()
-  live saved_lesson = await Server.classes.lesson_reached()
+  live saved = await Server.classes.mine()
   live me = await Server.account.me()
-  live lesson = Server.classes.reach.pending.last()?.args.lesson else @saved_lesson
-  live found = @books.filter(book => text_search.contains("{book.title} {book.author}", @search))
+  live saving =
+    Server.classes.reach.pending.last_where(call => call.args.shown_order == @saved.order_number)
+  live class = OwnClass { ..@saved, lesson: @saving?.args.lesson else @saved.lesson }
 
   <title>"Library"</title>
   <div class="row">
@@ -30,9 +30,16 @@ view LibraryScreen(edit search: Text = "") at "/" in Shell {
       value={edit @search}
     />
   </div>
-  if @order.items.is_empty() and @books.is_empty() {
+  if earlier_order(@class) is some(name) {
+    <div class="notice">
+      <p>"Your class is on {name}. The committee has since adopted order {@class.today_number}."</p>
+    </div>
+  }
+  if @class.order.items.is_empty() and @books.is_empty() {
     <div class="empty">
-      <p>"There are no books yet. The first step is for the committee to list the alphabet."</p>
+      <p>
+        "There are no books yet. The first step is for the committee to list the alphabet and adopt a teaching order."
+      </p>
       if @me.is_on_committee {
         <a class="button primary" href="/lessons">"List the alphabet"</a>
       }
@@ -41,19 +48,40 @@ view LibraryScreen(edit search: Text = "") at "/" in Shell {
     <div class="blackboard">
       <LessonStepper
         label="My class is at lesson"
-        lesson={@lesson}
-        last={@order.last_lesson()}
-        on.choose={Server.classes.reach(value)}
+        lesson={@class.lesson}
+        last={@class.order.last_lesson()}
+        on.choose={Server.classes.reach(@class.order_number, value)}
       />
-      <KnownSoFar order={@order} lesson={@lesson}/>
+      <KnownSoFar order={@class.order} lesson={@class.lesson}/>
     </div>
-    if @search.is_blank() {
-      <Shelves books={@books} lesson={@lesson}/>
-    } else if @found.is_empty() {
-      <p class="empty">"No book matches that."</p>
+    if earlier_order(@class) is none {
+      <Books books={@books} class={@class} search={@search}/>
     } else {
-      <Shelf label="Found" books={shelves.earliest_first(@found)} reached={@lesson}/>
+      <BooksInEarlierOrder class={@class} search={@search}/>
     }
+  }
+}
+
+// A screen can't await this list, since it has to know the class's order first.
+view BooksInEarlierOrder(class: OwnClass, search: Str) {
+  live listed = Server.library.books(class.order_number)
+
+  if @listed is some(books) {
+    <Books books={books} class={class} search={search}/>
+  } else {
+    <p class="empty">{@listed.failure?.message else "Finding your class's books…"}</p>
+  }
+}
+
+view Books(books: [ListedBook], class: OwnClass, search: Str) {
+  live found = books.filter(book => text_search.contains("{book.title} {book.author}", search))
+
+  if search.is_blank() {
+    <Shelves books={books} class={class}/>
+  } else if @found.is_empty() {
+    <p class="empty">"No book matches that."</p>
+  } else {
+    <Shelf label="Found" books={shelves.earliest_first(@found)} class={class}/>
   }
 }
 
@@ -73,45 +101,45 @@ view KnownSoFar(order: Order, lesson: Lesson) {
   </div>
 }
 
-view Shelves(books: [ListedBook], lesson: Lesson) {
-  live ready = shelves.ready(books, lesson)
-  live later = shelves.later(books, lesson)
+view Shelves(books: [ListedBook], class: OwnClass) {
+  live ready = shelves.ready(books, class.lesson)
+  live later = shelves.later(books, class.lesson)
 
-  <h2>"{@ready.size.with_noun("book", "books")} up to lesson {lesson}"</h2>
+  <h2>"{@ready.size.with_noun("book", "books")} up to lesson {class.lesson}"</h2>
   if @ready.is_empty() {
     <p class="empty">"No book fits this lesson or an earlier one."</p>
   } else {
-    <Shelf label="Ready" books={@ready} reached={lesson}/>
+    <Shelf label="Ready" books={@ready} class={class}/>
   }
   if not @later.is_empty() {
     <details>
       <summary>"{@later.size.with_noun("book", "books")} for later lessons"</summary>
-      <Shelf label="Later" books={@later} reached={lesson}/>
+      <Shelf label="Later" books={@later} class={class}/>
     </details>
   }
 }
 
-view Shelf(label: Str, books: [ListedBook], reached: Lesson) {
+view Shelf(label: Str, books: [ListedBook], class: OwnClass) {
   <ul class="shelf" aria-label={label}>
     for book in books {
       <li>
         <a href="/books/{book.id}">
           <Cover picture={book.picture}><b class="local" translate="no">{book.title}</b></Cover>
         </a>
-        <LessonBadges book={book} reached={reached}/>
+        <LessonBadges book={book} class={class}/>
         <small>"{book.author} · {book.page_count.with_noun("page", "pages")}"</small>
       </li>
     }
   </ul>
 }
 
-view LessonBadges(book: ListedBook, reached: Lesson) {
+view LessonBadges(book: ListedBook, class: OwnClass) {
   <div class="row">
-    if book.lesson_today is some(lesson) {
-      <span class="badge" class.primary={lesson == reached}>"Lesson {lesson}"</span>
+    if book.earliest is some(lesson) {
+      <span class="badge" class.primary={lesson == class.lesson}>"Lesson {lesson}"</span>
     } else {
-      <span class="badge danger">"Now fits no lesson"</span>
+      <span class="badge danger">{fits_no_lesson(class)}</span>
     }
-    if book.lesson_today != book.lesson { <span class="badge">"Approved for {book.lesson}"</span> }
+    if book.earliest != book.lesson { <span class="badge">"Approved for {book.lesson}"</span> }
   </div>
 }

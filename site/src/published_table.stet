@@ -18,14 +18,14 @@ BookRow is fields.Fields
 fn BookRow.new(book: ListedBook) -> BookRow {
   status = if book.is_withdrawn {
     "Withdrawn"
-  } else if book.lesson_today != book.lesson {
+  } else if book.earliest != book.lesson {
     "Out of step"
   } else {
     "In the library"
   }
 
-  ListedBook { id, title, author, edition, lesson, lesson_today, .. } = book
-  BookRow { id, title, author, edition, lesson, today: lesson_today, status }
+  ListedBook { id, title, author, edition, lesson, earliest, .. } = book
+  BookRow { id, title, author, edition, lesson, today: earliest, status }
 }
 
 pub view PublishedTable(books: [ListedBook]) {

@@ -5,15 +5,15 @@ import ../../src/library { ListedBook }
 
 // The ones that the class has only just become able to read come first.
 pub fn ready(books: [ListedBook], reached: Lesson) -> List<ListedBook> {
-  // They're just those that the class can read in today's order.
-  claim is_permutation(result, books.filter(book => has_come(book.lesson_today, reached)))
+  // They're just those that the class can read in the order that the list is for.
+  claim is_permutation(result, books.filter(book => has_come(book.earliest, reached)))
   claim every i in 1..result.size { is_no_later(result[i], result[i - 1]) }
 
   books.filter(book => place(book) <= reached).sorted_by(book => -place(book))
 }
 
 pub fn later(books: [ListedBook], reached: Lesson) -> List<ListedBook> {
-  claim is_permutation(result, books.filter(book => not has_come(book.lesson_today, reached)))
+  claim is_permutation(result, books.filter(book => not has_come(book.earliest, reached)))
   claim every i in 1..result.size { is_no_later(result[i - 1], result[i]) }
 
   earliest_first(books.filter(book => place(book) > reached))
@@ -27,11 +27,11 @@ pub fn earliest_first(books: [ListedBook]) -> List<ListedBook> {
 }
 
 // No class ever reaches a book that fits no lesson.
-fn place(book: ListedBook) -> Int { book.lesson_today else (max_lesson + 1) }
+fn place(book: ListedBook) -> Int { book.earliest else (max_lesson + 1) }
 
 // ## What's proved
 
 // A book that fits no lesson is later than any that does.
 spec fn is_no_later(a: ListedBook, b: ListedBook) -> Bool {
-  if b.lesson_today is some(lesson) { has_come(a.lesson_today, lesson) } else { true }
+  if b.earliest is some(lesson) { has_come(a.earliest, lesson) } else { true }
 }

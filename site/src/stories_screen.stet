@@ -19,7 +19,7 @@ view StoriesScreen() at "/stories" in Shell {
   live order = await Server.lessons.order()
   live books = await Server.library.books()
   live bare = lessons_through(@order.last_lesson())
-    .filter(lesson => not @books.any(book => book.lesson_today == lesson))
+    .filter(lesson => not @books.any(book => book.earliest == lesson))
   var starting_for: Lesson? = none
 
   <title>"My stories"</title>
