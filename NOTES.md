@@ -61,6 +61,7 @@ Each role can also do all that the ones above it in this table can.
 - With the plan, the committee sees each letter and whole word that's added, removed or moved, each library book whose earliest lesson would change, each waiting story that would fit no lesson, and how many classes would be left on earlier orders. Every screen of theirs says so while the plan has changes.
 - Rearranging the alphabet is a change, and is shown with the others. A change that's undone by hand is none.
 - An approval is refused from a screen that showed an earlier order, even one that lists just what today's does.
+- Lessons opens on a teacher's own order, and anyone can choose any other that was adopted.
 - A class begins on today's order when its teacher first sets a lesson, which they can't do before there is one. Until then they see lesson 1 of today's, and aren't counted as a class. A class that stays on an earlier order is told of today's.
 - A teacher can move their class to any adopted order, at any lesson. They're first told each letter taught by then that it hasn't been taught, and each such whole word that it can't already read. The move is stopped once if that list is out of date. The lesson that's suggested is the latest with nothing missed, up to that order's last, or else 1.
 - An order that was saved before orders were numbered becomes order 1 if it lists anything, with every class on it. Its date is that of the upgrade.

@@ -21,6 +21,7 @@ test "each route keeps users apart" with scenarios {
     :shared("/_calls/reset/*"),
     :shared("/_calls/lessons/order"),
     :shared("/_calls/library/*"),
+    :shared("/_calls/orders/open"),
   ])
 }
 
@@ -191,7 +192,7 @@ fn set_up_users(name: Str) -> Customer {
       "/_calls/lessons/* except /_calls/lessons/order",
     ],
     refused: [
-      (signed_out, "/_calls/account/me /_calls/library/* /_calls/lessons/*"),
+      (signed_out, "/_calls/account/me /_calls/library/* /_calls/lessons/* /_calls/orders/*"),
       (teacher, "/_calls/drafts/*"),
     ],
     leavers: [(leaver, admin.new_call(Server.people.set_disabled(leaver_id, true)))],

@@ -15,7 +15,7 @@ export query mine(user: User, db: State) -> OwnClass {
 }
 
 // Until a teacher sets a lesson, they see lesson 1 of today's order.
-fn class_of(db: State, user: User) -> Class {
+pub fn class_of(db: State, user: User) -> Class {
   db.classes.get(user.id) else Class { order_number: db.today_number(), lesson: 1 }
 }
 

@@ -11,6 +11,7 @@ import ./classes
 import ./drafts
 import ./lessons
 import ./library
+import ./orders
 import ./review
 import ./roles { Role }
 import ./shelf
@@ -78,7 +79,7 @@ fn makes_no_difference<T: Owned>(
 // ## The queries
 // Add each new one that takes `db`. One that walks a table is quicker to prove by itself.
 
-pub type Query = me | own_class | order | one_draft(id: Text) | open_book(id: Text, number: Int?)
+pub type Query = me | own_class | order | open_order(number: Int?) | one_draft(id: Text) | open_book(id: Text, number: Int?)
 
 pub fn no_simple_query_tells(
   edit db: State,
@@ -92,6 +93,7 @@ pub fn no_simple_query_tells(
     :me => makes_no_difference(edit db, user, secret, it => account.me(user, it))
     :own_class => makes_no_difference(edit db, user, secret, it => classes.mine(user, it))
     :order => makes_no_difference(edit db, user, secret, it => lessons.order(user, it))
+    :open_order(number) => makes_no_difference(edit db, user, secret, it => orders.open(user, it, number))
     :one_draft(id) => makes_no_difference(edit db, user, secret, it => drafts.one(user, it, id))
     :open_book(id, number) =>
       makes_no_difference(edit db, user, secret, it => library.open(user, it, id, number))

@@ -7,6 +7,7 @@ import ./classes
 import ./drafts
 import ./lessons
 import ./library
+import ./orders
 import ./people
 import ./plan
 import ./reset
@@ -27,6 +28,7 @@ pub fn add(edit router: backend.Router) {
   drafts.add_routes(edit router)
   lessons.add_routes(edit router)
   library.add_routes(edit router)
+  orders.add_routes(edit router)
   people.add_routes(edit router)
   plan.add_routes(edit router)
   reset.add_routes(edit router)

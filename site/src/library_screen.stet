@@ -33,6 +33,7 @@ view LibraryScreen(edit search: Text = "") at "/" in Shell {
   if earlier_order(@class) is some(name) {
     <div class="notice">
       <p>"Your class is on {name}. The committee has since adopted order {@class.today_number}."</p>
+      <a href="/lessons?order={@class.today_number}">"Read order {@class.today_number}"</a>
     </div>
   }
   if @class.order.items.is_empty() and @books.is_empty() {

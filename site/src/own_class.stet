@@ -15,3 +15,20 @@ pub fn of_order(class: OwnClass) -> Text {
 pub fn fits_no_lesson(class: OwnClass) -> Str {
   if earlier_order(class) is none { "Now fits no lesson" } else { "Fits no lesson" }
 }
+
+// A select's options for all the adopted orders, with the latest first.
+pub view OrderOptions(class: OwnClass) {
+  for number in List.filled_by(class.today_number, i => class.today_number - i) {
+    <option value={number}>"Order {number}{remark(number, class)}"</option>
+  }
+}
+
+fn remark(number: Int, class: OwnClass) -> Str {
+  if number == class.today_number {
+    " (today's)"
+  } else if number == class.order_number {
+    " (your class's)"
+  } else {
+    ""
+  }
+}

@@ -35,6 +35,8 @@ button.tile:hover { border-color: var(--primary) }
   .lessons h3 { flex-basis: 4.8rem; font-size: .85rem }
 }
 
+.order-chooser { width: auto; align-self: start; justify-self: start }
+
 .stepper { display: flex; align-items: center; gap: .35rem }
 .stepper > span { margin-inline-end: .4rem; font-weight: 600 }
 .stepper select { width: auto; min-width: 4.2rem; font-weight: 700 }
