@@ -2,7 +2,8 @@
 import calls
 import server/backend { User }
 import ../share/class_order
-import ../share/order { Lesson, Order }
+import ../share/moving
+import ../share/order { Item, Lesson, Order }
 import ./state { Class, State }
 
 // `order` is the one that its books are checked with, so it has today's other letters too.
@@ -28,6 +29,27 @@ pub fn reading_order(db: State, number: Int) -> Order {
 export mutation reach(user: User, edit db: State, shown_order: Int, lesson: Lesson) {
   check_is_still_on(db, user, shown_order)
   db.classes.put(user.id, Class { order_number: shown_order, lesson })
+}
+
+// `shown_missed` is what the teacher was told that the class would miss.
+export mutation move(
+  user: User,
+  edit db: State,
+  shown_order: Int,
+  order_number: Int,
+  lesson: Lesson,
+  shown_missed: List<Item>,
+) {
+  check_is_still_on(db, user, shown_order)
+  next = db.orders.get(order_number) else fail calls.not_found("There's no such teaching order.")
+  class = mine(user, db)
+  if moving.missed(class.order, class.lesson, next.order, lesson) != shown_missed {
+    fail calls.invalid(
+      "What your class would miss has changed, so it wasn't moved. Check it, and try again."
+    )
+  }
+
+  db.classes.put(user.id, Class { order_number, lesson })
 }
 
 fn check_is_still_on(db: State, user: User, shown_order: Int) {

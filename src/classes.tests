@@ -1,10 +1,14 @@
-import test_tabs { css }
+import calls { ExportCall }
+import sim
+import tasks
+import test_tabs { BrowserTab, css }
 import server/scenarios { TestClient, kill, start, wait }
 import ./account { joined, signed_in }
-import ./lessons { plan_lesson, reschedule, teach }
+import ./lessons { plan_lesson, reschedule, seen_order, teach }
 import ./library { badges, hard_words, titles }
 import ./main { play }
-import ./plan { adopt_plan }
+import ./orders
+import ./plan { adopt_plan, seen_plan }
 import ./sample { project }
 
 with scenarios
@@ -23,6 +27,18 @@ pub fn teacher_at(name: Str, lesson: Lesson) -> TestClient {
   teacher = joined(name)
   reach_lesson(teacher, lesson)
   teacher
+}
+
+pub fn move_class(teacher: TestClient, number: Int, lesson: Lesson) {
+  teacher.send(moving_call(teacher, number, lesson))
+}
+
+// The call that the teacher's page would make now.
+fn moving_call(teacher: TestClient, number: Int, lesson: Lesson) -> ExportCall<()> {
+  class = teacher.send(Server.classes.mine())
+  next = teacher.send(Server.orders.open(number))?.order else panic("it has been adopted")
+  missed = moving.missed(class.order, class.lesson, next, lesson)
+  Server.classes.move(class.order_number, number, lesson, missed)
 }
 
 test "a class begins on today's order when its teacher first sets a lesson" {
@@ -50,6 +66,45 @@ test "a class that was left behind follows a later order that only adds to its o
     plan_lesson(admin, "m", 2)
     teach(admin, "p:3")
     expect place_of(ruth) == (3, 2)
+  })
+}
+
+test "a move is refused if the class's order, or what it would miss, isn't what was shown" {
+  play(() => {
+    admin = signed_in("admin")
+    teach(admin, "a:1 m:2 p:3")
+    ruth = teacher_at("ruth", 3)
+    reschedule(admin, "p", 2)
+    stale = moving_call(ruth, 2, 2)
+    reach_lesson(ruth, 2)
+    expect ruth.send(stale) fails e and e.message.contains("would miss has changed")
+    for number in [0, 3] {
+      expect ruth.send(Server.classes.move(1, number, 1, [])) fails e and e.kind is :not_found
+    }
+
+    expect place_of(ruth) == (1, 2)
+    move_class(ruth, 2, 200)
+    expect ruth.send(stale) fails e and e.message.contains("another order")
+    expect place_of(ruth) == (2, 200)
+  })
+}
+
+test "a lesson that's set during an adoption never lands in an order that the teacher didn't see" {
+  set_time_limit(2m)
+  (turn, gap) = (each(0, 1), each(0ms, 1ms))
+  play(() => {
+    admin = signed_in("admin")
+    teach(admin, "a:1 m:2")
+    ruth = teacher_at("ruth", 1)
+    admin.send(Server.lessons.add(:letter, "p", 2))
+    adopting = Server.plan.adopt(seen_plan(admin))
+    replies = simulate(only: [], () => tasks.map_index(2, i => {
+      sim.sleep(gap * i)
+      if i == turn { ruth.post_call(Server.classes.reach(1, 2)) } else { admin.post_call(adopting) }
+    }))
+
+    expect replies[1 - turn].status() == 200
+    expect place_of(ruth) == (if replies[turn].status() == 200 { (1, 2) } else { (2, 1) })
   })
 }
 
@@ -131,5 +186,92 @@ test "a member whose class is on an earlier order still approves by today's" wit
     expect tab.is_visible("Today's order puts it in lesson 9.")
     tab.click("New edition for lesson 9")
     expect tab.is_visible("Lesson 4 of order 1 (approved for 9) · by Maria")
+  })
+}
+
+fn start_moving(teacher: TestClient) -> BrowserTab {
+  tab = teacher.open_tab("/")
+  tab.click("Move my class")
+  tab
+}
+
+fn missed(tab: BrowserTab) -> List<Text> { tab.texts(css("[aria-label=Missed] li")) }
+
+fn is_suggested(tab: BrowserTab, lesson: Int) -> Bool {
+  tab.is_visible("Suggested: lesson {lesson}.")
+    and tab.value("At lesson") == "{lesson}"
+    and tab.is_visible("Your class would miss nothing.")
+}
+
+test "a teacher moves their class and back, and is told what it would miss" with test_tabs {
+  set_time_limit(2m)
+  play(() => {
+    team = project()
+    team.fill_library()
+    reach_lesson(team.ruth, 4)
+    peter = teacher_at("peter", 5)
+    team.plan_the_swap()
+    adopt_plan(team.kila)
+    expect is_suggested(start_moving(peter), 5)
+
+    phone = team.ruth.open_tab("/", browser: "phone")
+    tab = start_moving(team.ruth)
+    expect is_suggested(tab, 3)
+    tab.type("At lesson", "4")
+    expect missed(tab) == ["s", "u"] and place_of(team.ruth) == (1, 4)
+    phone.set_network(:offline)
+    tab.click("Move to lesson 4 of order 2")
+    expect titles(tab, "Ready") == ["Mi na papa", "Mama"] and tab.count(css("dialog")) == 0
+
+    expect phone.has_text(css("main"), "Your class is on order 1.")
+    phone.click("Next lesson")
+    phone.set_network(:ok)
+    wait(15s)
+    expect phone.has_text(css("body"), "Your class is now on another order")
+    expect place_of(team.ruth) == (2, 4) and phone.value("My class is at lesson") == "4"
+
+    tab.click("Move my class")
+    tab.type("At lesson", "4")
+    expect missed(tab) == ["k"]
+    tab.click("Move to lesson 4 of order 1")
+    expect titles(tab, "Ready") == ["Pik i kam", "Mi na papa", "Mama"]
+  })
+}
+
+test "additions take along just the classes that haven't reached them" with test_tabs {
+  set_time_limit(2m)
+  play(() => {
+    kila = project().kila
+    teachers = [6, 7, 12].map(lesson => teacher_at("teacher{lesson}", Lesson(lesson)))
+    plan_lesson(kila, "y", 13)
+    teach(kila, "", "haus:7")
+    expect teachers.map(teacher => place_of(teacher)) == [(2, 6), (1, 7), (1, 12)]
+    expect teachers[0].open_tab("/").count(css(".notice")) == 0
+    expect is_suggested(start_moving(teachers[2]), 12)
+
+    tab = start_moving(teachers[1])
+    expect is_suggested(tab, 6)
+    tab.type("At lesson", "7")
+    expect missed(tab) == ["haus"]
+    tab.type("Move to", "Order 1 (your class's)")
+    expect is_suggested(tab, 7)
+  })
+}
+
+test "after a lesson is inserted, a class keeps its books, and can move to the next number"
+    with test_tabs {
+  set_time_limit(2m)
+  play(() => {
+    team = project()
+    team.fill_library()
+    reach_lesson(team.ruth, 5)
+    team.kila.send(Server.lessons.insert_lesson(seen_order(team.kila), 3))
+    adopt_plan(team.kila)
+    tab = team.ruth.open_tab("/")
+    expect titles(tab, "Ready") == ["Kukim pis", "Pik i kam", "Mi na papa", "Mama"]
+    expect badges(tab, "Ready")[0] == "Lesson 5"
+    tab.click("Move my class")
+    expect is_suggested(tab, 6)
+    expect team.ruth.send(Server.library.books()).map(book => book.edition) == List.filled(8, 1)
   })
 }

@@ -10,7 +10,7 @@ import ./book_decisions { BookDecisions }
 import ./covers { Cover }
 import ./layout { Shell }
 import ./lesson_list { LessonList }
-import ./own_class { earlier_order, fits_no_lesson, of_order }
+import ./own_class { fits_no_lesson, is_behind, of_order }
 import ./story_check { HardWords }
 import ./tiles { Tiles }
 
@@ -66,7 +66,7 @@ fn lesson_label(earliest: Lesson?, approved: Lesson, class: OwnClass) -> Text {
 }
 
 view BookNotices(book: OpenBook, earliest: Lesson?, class: OwnClass) {
-  live whose = if earlier_order(class) is none { "today's" } else { "your class's" }
+  live whose = if is_behind(class) { "your class's" } else { "today's" }
 
   if book.is_withdrawn {
     <div class="notice attention">

@@ -7,7 +7,8 @@ import ../../src/library { ListedBook }
 import ./covers { Cover }
 import ./layout { Shell }
 import ./lesson_stepper { LessonStepper }
-import ./own_class { earlier_order, fits_no_lesson }
+import ./move_dialog { MoveDialog }
+import ./own_class { fits_no_lesson, is_behind, order_name }
 import ./shelves
 import ./tiles { Tiles }
 
@@ -30,12 +31,7 @@ view LibraryScreen(edit search: Text = "") at "/" in Shell {
       value={edit @search}
     />
   </div>
-  if earlier_order(@class) is some(name) {
-    <div class="notice">
-      <p>"Your class is on {name}. The committee has since adopted order {@class.today_number}."</p>
-      <a href="/lessons?order={@class.today_number}">"Read order {@class.today_number}"</a>
-    </div>
-  }
+  if is_behind(@class) or @class.today_number > 1 { <ClassOrder class={@class}/> }
   if @class.order.items.is_empty() and @books.is_empty() {
     <div class="empty">
       <p>
@@ -55,12 +51,28 @@ view LibraryScreen(edit search: Text = "") at "/" in Shell {
       />
       <KnownSoFar order={@class.order} lesson={@class.lesson}/>
     </div>
-    if earlier_order(@class) is none {
-      <Books books={@books} class={@class} search={@search}/>
-    } else {
+    if is_behind(@class) {
       <BooksInEarlierOrder class={@class} search={@search}/>
+    } else {
+      <Books books={@books} class={@class} search={@search}/>
     }
   }
+}
+
+view ClassOrder(class: OwnClass) {
+  live today = class.today_number
+  var is_moving = false
+
+  <div class={if is_behind(class) { "notice" } else { "row" }}>
+    if is_behind(class) {
+      <p>"Your class is on {order_name(class)}. The committee has since adopted order {@today}."</p>
+      <a href="/lessons?order={@today}">"Read order {@today}"</a>
+    } else {
+      <small class="muted">"Your class is on today's order."</small>
+    }
+    <button class="small" on.click={@is_moving = true}>"Move my class"</button>
+  </div>
+  if @is_moving { <MoveDialog class={class} on.close={@is_moving = false}/> }
 }
 
 // A screen can't await this list, since it has to know the class's order first.

@@ -1,19 +1,19 @@
 // What the screens say of the viewer's class and its order.
 import ../../src/classes { OwnClass }
 
-// The name of the class's order, unless that's today's.
-pub fn earlier_order(class: OwnClass) -> Text? {
-  if class.order_number == class.today_number { return none }
+pub fn is_behind(class: OwnClass) -> Bool { class.order_number != class.today_number }
+
+pub fn order_name(class: OwnClass) -> Text {
   if class.order_number == 0 { "an empty order" } else { "order {class.order_number}" }
 }
 
 // As in "Lesson 5 of order 1", if it follows a lesson.
 pub fn of_order(class: OwnClass) -> Text {
-  if earlier_order(class) is some(name) { " of {name}" } else { "" }
+  if is_behind(class) { " of {order_name(class)}" } else { "" }
 }
 
 pub fn fits_no_lesson(class: OwnClass) -> Str {
-  if earlier_order(class) is none { "Now fits no lesson" } else { "Fits no lesson" }
+  if is_behind(class) { "Fits no lesson" } else { "Now fits no lesson" }
 }
 
 // A select's options for all the adopted orders, with the latest first.
