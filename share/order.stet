@@ -33,6 +33,8 @@ pub Order is Json
 
 pub fn Order.of_kind(self, kind: Kind) -> List<Item> { @items.filter(item => item.kind == kind) }
 
+pub fn Order.alphabet(self) -> List<Text> { @of_kind(:letter).map(letter => letter.text()) }
+
 pub fn Order.position(self, kind: Kind, text: Str) -> Size? {
   @items.find_where(item => item.kind == kind and item.text() == text)
 }

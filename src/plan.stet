@@ -3,9 +3,10 @@ import calls { Seen }
 import server/backend { Now, Staff }
 import server/rules
 import ../share/changes
-import ../share/order { Order }
+import ../share/order { Lesson, Order }
+import ./access
 import ./classes
-import ./state { Adopted, State, database }
+import ./state { Adopted, Edition, State, Submission, database }
 
 // `based_on` is the number of today's order, or 0 if there's none yet.
 pub data Plan { order: Order, based_on: Int }
@@ -16,6 +17,38 @@ pub data Comparison { plan: Plan, today: Order }
 
 export query current(_: Staff, db: State) -> Comparison {
   Comparison { plan: Plan(db), today: db.today() }
+}
+
+// A book's earliest lesson in today's order, and in the plan.
+pub data MovedBook { key id: Text, title: Text, today: Lesson?, planned: Lesson? }
+
+pub data UnfitStory { key id: Text, title: Text }
+
+// What adopting the plan would do. `classes_left` would be on earlier orders.
+pub data Effects { books: List<MovedBook>, stories: List<UnfitStory>, classes_left: Int }
+
+// This checks every book twice, so it's apart from the plan, which can be edited meanwhile.
+export query effects(staff: Staff, db: State) -> Effects {
+  today = db.today()
+  Effects {
+    books: db.books.all().keys().map(id => moved_book(db, id, today)).filter_map(book => book),
+    stories: db.submissions.all()
+      .keys()
+      .map(id => unfit_story(db, staff, id))
+      .filter_map(story => story),
+    classes_left: db.classes.size() - classes.following_the_plan(db).size,
+  }
+}
+
+fn moved_book(db: State, id: Str, order: Order) -> MovedBook? {
+  (_, Edition { story, .. }) = try access.in_library(db, id)
+  (today, planned) = (story.earliest_lesson(order), story.earliest_lesson(db.plan))
+  if today == planned { none } else { MovedBook { id, title: story.title, today, planned } }
+}
+
+fn unfit_story(db: State, staff: Staff, id: Str) -> UnfitStory? {
+  (_, Submission { story, .. }) = try access.waiting_submission(db, staff, id)
+  if story.earliest_lesson(db.plan) is none { UnfitStory { id, title: story.title } } else { none }
 }
 
 // allow(mass-assignment): `seen` is only compared.

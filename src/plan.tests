@@ -1,9 +1,10 @@
 import sim
 import tasks
-import test_tabs { css }
+import test_tabs { BrowserTab, css }
 import server/scenarios { TestClient, kill, start, wait }
 import ../share/order { Lesson, sketch }
 import ./account { signed_in }
+import ./classes { teacher_at }
 import ./drafts { submit, write }
 import ./lessons { plan_items, plan_lesson, planned, reschedule, seen_letter, teach }
 import ./main { play }
@@ -93,6 +94,7 @@ test "an author or a teacher can't read, change, adopt or discard the plan" {
     (seen, letter) = (seen_plan(team.kila), seen_letter(team.kila, "s"))
     for outsider in [team.maria, team.ruth] {
       expect outsider.send(Server.plan.current()) fails e and e.kind is :forbidden
+      expect outsider.send(Server.plan.effects()) fails e and e.kind is :forbidden
       for call in [
         Server.lessons.set_lesson(letter, 7),
         Server.plan.adopt(seen),
@@ -202,5 +204,89 @@ test "a member can't adopt or discard a plan that has changed behind their scree
     if not is_late { tab.click(confirmation) }
     expect tab.has_text(css("body"), "has changed since")
     expect seen_letter(kila, "s").value.lesson == 7 and seen_plan(kila).value.based_on == 1
+  })
+}
+
+fn listed(tab: BrowserTab, label: Str) -> List<Text> { tab.texts(css("[aria-label='{label}'] li")) }
+
+test "the committee is shown the letters and books that a plan would move" with test_tabs {
+  set_time_limit(2m)
+  play(() => {
+    team = project()
+    team.fill_library()
+    team.kila.send(Server.shelf.withdraw(seen_version(team.kila, team.published("Kam", "Kam."))))
+    team.plan_the_swap()
+    tab = team.kila.open_tab("/lessons")
+    expect listed(tab, "Changes") == [
+      "The letter k moves from lesson 4 to lesson 5",
+      "The letter s moves from lesson 5 to lesson 4",
+      "The letter u moves from lesson 5 to lesson 4",
+    ]
+    expect listed(tab, "Books that would move") == ["Pik i kam moves from lesson 4 to lesson 5"]
+    expect tab.is_visible("0 classes would be left on earlier orders.")
+
+    tab.click("Discard")
+    tab.click("Discard it")
+    expect not tab.is_visible("What would change")
+    tab.click("Change lesson 3")
+    tab.click("Insert a lesson before this")
+    expect listed(tab, "Books that would move") == [
+      "Singsing moves from lesson 10 to lesson 11",
+      "Pik i kam moves from lesson 4 to lesson 5",
+      "Kukim pis moves from lesson 5 to lesson 6",
+      "Kanu i go moves from lesson 6 to lesson 7",
+      "Dok bilong mi moves from lesson 8 to lesson 9",
+      "Kokomo moves from lesson 6 to lesson 7",
+    ]
+  })
+}
+
+test "the committee is shown what would fit no lesson, if it's waiting or in the library"
+    with test_tabs {
+  set_time_limit(2m)
+  play(() => {
+    team = project()
+    team.fill_library()
+    (_, _, returned) =
+      (team.sent("Susu", "Mi na susu."), team.sent("Papa", "Papa."), team.sent("Pis", "Pis."))
+    team.kila.send(Server.review.send_back(seen_proposal(team.kila, returned), "Say more."))
+    plan_lesson(team.kila, "s", none)
+    tab = team.kila.open_tab("/lessons")
+    expect listed(tab, "Stories that would fit no lesson") == ["Susu"]
+    expect listed(tab, "Books that would move") == [
+      "Singsing moves from lesson 10 to no lesson",
+      "Kukim pis moves from lesson 5 to no lesson",
+      "Kanu i go moves from lesson 6 to no lesson",
+      "Dok bilong mi moves from lesson 8 to no lesson",
+      "Kokomo moves from lesson 6 to no lesson",
+    ]
+  })
+}
+
+test "the committee is shown what's added or removed, and how many classes would be left"
+    with test_tabs {
+  set_time_limit(2m)
+  play(() => {
+    kila = project().kila
+    for lesson in [6, 7, 12] { _ = teacher_at("teacher{lesson}", Lesson(lesson)) }
+    plan_lesson(kila, "y", 13)
+    plan_items(kila, "", "haus:7")
+    tab = kila.open_tab("/lessons")
+    expect listed(tab, "Changes") == [
+      "The letter y moves from no lesson to lesson 13",
+      "The whole word haus is added, with lesson 7",
+    ]
+    expect tab.is_visible("2 classes would be left on earlier orders.")
+    expect tab.is_visible("No book's earliest lesson would change.")
+
+    adopt_plan(kila)
+    kila.send(Server.lessons.remove(seen_letter(kila, "w")))
+    kila.send(Server.lessons.move_letter("b", "a"))
+    wait(15s)
+    expect listed(tab, "Changes") == [
+      "The letter w is removed",
+      "The alphabet is rearranged. Today it goes: a ai b d e g h i k l m n ng o p r s t u w y",
+    ]
+    expect tab.is_visible("3 classes would be left on earlier orders.")
   })
 }

@@ -12,6 +12,7 @@ import ./drafts
 import ./lessons
 import ./library
 import ./orders
+import ./plan
 import ./review
 import ./roles { Role }
 import ./shelf
@@ -137,7 +138,7 @@ pub fn my_stories_do_not_tell(edit db: State, user: User, secret: Secret) -> Pro
   proof_only(identical(before, after))
 }
 
-pub type CommitteeQuery = waiting | waiting_count | proposal(id: Text) | shelf
+pub type CommitteeQuery = waiting | waiting_count | proposal(id: Text) | shelf | plan | plan_effects
 
 // Only drafts are hidden from the committee.
 pub fn no_committee_query_tells(
@@ -157,5 +158,7 @@ pub fn no_committee_query_tells(
     :proposal(id) =>
       makes_no_difference(edit db, user, secret, it => review.proposal(staff, it, id))
     :shelf => makes_no_difference(edit db, user, secret, it => shelf.books(staff, it))
+    :plan => makes_no_difference(edit db, user, secret, it => plan.current(staff, it))
+    :plan_effects => makes_no_difference(edit db, user, secret, it => plan.effects(staff, it))
   }
 }

@@ -2,13 +2,10 @@
 import calls
 import widgets/dialog
 import widgets/toasts
-import ../../share/changes
-import ../../share/order { Order }
 import ../../src/plan { Plan }
 
-pub view PlanDecisions(plan: Plan, today: Order) {
+pub view PlanDecisions(plan: Plan, has_changes: Bool) {
   live decision = calls.deciding_on(plan)
-  live has_changes = changes.are_any(today, plan.order)
 
   action adopt() {
     skip if running
@@ -35,16 +32,16 @@ pub view PlanDecisions(plan: Plan, today: Order) {
     }
   }
 
-  <div class="notice plan-status" class.attention={@has_changes}>
+  <div class="notice plan-status" class.attention={has_changes}>
     <p role="status">
-      if @has_changes { <strong>"Not adopted yet. "</strong> } else { "No changes are planned. " }
+      if has_changes { <strong>"Not adopted yet. "</strong> } else { "No changes are planned. " }
       if plan.based_on == 0 {
         "Teachers and authors have no order."
       } else {
         "Today's order is order {plan.based_on}."
       }
     </p>
-    if @has_changes {
+    if has_changes {
       <div class="row">
         <button on.click={discard()}>"Discard"</button>
         <button class="primary" on.click={adopt()}>"Adopt as order {plan.based_on + 1}"</button>

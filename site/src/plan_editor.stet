@@ -1,11 +1,13 @@
 // Where the committee changes its plan for the alphabet and the lessons.
 import icons { Icon }
+import ../../share/changes
 import ../../share/order { Item, Kind, Lesson }
 import ../../src/plan { Comparison }
 import ./alphabet_chart { SortableAlphabet }
 import ./item_dialogs { AddDialog, ItemDialog }
 import ./lesson_list { LessonBoard, OrderHeading }
 import ./plan_decisions { PlanDecisions }
+import ./plan_effects { PlanEffects }
 
 pub view PlanEditor() {
   live current = Server.plan.current()
@@ -19,6 +21,7 @@ pub view PlanEditor() {
 
 view Editor(comparison: Comparison) {
   live order = comparison.plan.order
+  live has_changes = changes.are_any(comparison.today, @order)
   var adding: (Kind, Lesson?)? = none
   var opened: Item? = none
 
@@ -29,7 +32,7 @@ view Editor(comparison: Comparison) {
       <Icon name={icons.plus}/>"Add letters"
     </button>
   </header>
-  <PlanDecisions plan={comparison.plan} today={comparison.today}/>
+  <PlanDecisions plan={comparison.plan} has_changes={@has_changes}/>
   <div class="with-aside">
     if @order.items.is_empty() {
       <p class="empty">
@@ -46,6 +49,7 @@ view Editor(comparison: Comparison) {
       </section>
     }
     <aside class="stack">
+      if @has_changes { <PlanEffects plan={@order} today={comparison.today}/> }
       if not @order.items.is_empty() {
         <section class="stack">
           <h2>"The alphabet"</h2>

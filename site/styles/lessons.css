@@ -35,6 +35,9 @@ button.tile:hover { border-color: var(--primary) }
   .lessons h3 { flex-basis: 4.8rem; font-size: .85rem }
 }
 
+.changes { margin: 0; padding: 0; list-style: none }
+.changes li { margin: 0; padding-block: .4rem; border-top: 1px solid var(--border); overflow-wrap: anywhere }
+
 .order-chooser { width: auto; align-self: start; justify-self: start }
 
 .stepper { display: flex; align-items: center; gap: .35rem }
