@@ -19,6 +19,8 @@ export query current(_: Staff, db: State) -> Comparison {
   Comparison { plan: Plan(db), today: db.today() }
 }
 
+export query has_changes(_: Staff, db: State) -> Bool { changes.are_any(db.today(), db.plan) }
+
 // A book's earliest lesson in today's order, and in the plan.
 pub data MovedBook { key id: Text, title: Text, today: Lesson?, planned: Lesson? }
 

@@ -290,3 +290,30 @@ test "the committee is shown what's added or removed, and how many classes would
     expect tab.is_visible("3 classes would be left on earlier orders.")
   })
 }
+
+test "on a phone, the committee can always see that its changes aren't adopted" with test_tabs {
+  set_time_limit(2m)
+  play(() => {
+    team = project()
+    tab = team.kila.open_tab("/")
+    tab.resize(360, 640)
+    expect tab.count(css(".plan-reminder")) == 0
+    team.plan_the_swap()
+    for address in ["/", "/review", "/stories", "/lessons?order=1"] {
+      tab.visit(address)
+      expect tab.is_visible("The committee's changes to the lessons aren't adopted yet.")
+    }
+
+    tab.click("See the plan")
+    tab.hover("Change the letter w")
+    expect tab.bounding_box(css("h1")).y < 0.0
+    (bar, status) =
+      (tab.bounding_box(css(".shell > header")), tab.bounding_box(css(".plan-status")))
+    expect bar.y + bar.height <= status.y < 200.0 and status.x + status.width <= 360.0
+
+    tab.click("Adopt as order 2")
+    tab.click("Adopt it")
+    tab.click("Library")
+    expect tab.count(css(".plan-reminder")) == 0
+  })
+}

@@ -138,7 +138,7 @@ pub fn my_stories_do_not_tell(edit db: State, user: User, secret: Secret) -> Pro
   proof_only(identical(before, after))
 }
 
-pub type CommitteeQuery = waiting | waiting_count | proposal(id: Text) | shelf | plan | plan_effects
+pub type CommitteeQuery = waiting | waiting_count | proposal(id: Text) | shelf | plan | plan_has_changes | plan_effects
 
 // Only drafts are hidden from the committee.
 pub fn no_committee_query_tells(
@@ -159,6 +159,7 @@ pub fn no_committee_query_tells(
       makes_no_difference(edit db, user, secret, it => review.proposal(staff, it, id))
     :shelf => makes_no_difference(edit db, user, secret, it => shelf.books(staff, it))
     :plan => makes_no_difference(edit db, user, secret, it => plan.current(staff, it))
+    :plan_has_changes => makes_no_difference(edit db, user, secret, it => plan.has_changes(staff, it))
     :plan_effects => makes_no_difference(edit db, user, secret, it => plan.effects(staff, it))
   }
 }

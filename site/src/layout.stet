@@ -8,6 +8,7 @@ import widgets/menus
 import widgets/toasts
 import widgets/tooltips
 import ../../src/account
+import ../../src/plan
 import ../../src/review
 import ./sign_in { SignInAgain }
 
@@ -59,6 +60,7 @@ pub view Shell(children: view()) in Layout {
       <div class="row"><AccountMenu name={@me.name}/></div>
     </header>
     <main class="flow">
+      if @me.is_on_committee and current_if_in("lessons") is none { <PlanReminder/> }
       children()
       <drafts.UnsavedDrafts/>
     </main>
@@ -80,6 +82,18 @@ view ReviewLink() {
     <Icon name={icons.stamp}/>
     if @waiting is some(count) and count > 0 { "Review ({count})" } else { "Review" }
   </a>
+}
+
+// Lessons draws this for itself, since it isn't needed above the plan.
+pub view PlanReminder() {
+  live has_changes = Server.plan.has_changes()
+
+  if @has_changes == true {
+    <div class="notice attention plan-reminder">
+      <p>"The committee's changes to the lessons aren't adopted yet."</p>
+      <a href="/lessons">"See the plan"</a>
+    </div>
+  }
 }
 
 view AccountMenu(name: Str) {

@@ -4,7 +4,7 @@ import ../../src/account
 import ../../src/classes { OwnClass }
 import ../../src/orders { OpenOrder }
 import ./alphabet_chart { AlphabetChart }
-import ./layout { Shell }
+import ./layout { PlanReminder, Shell }
 import ./lesson_list { LessonList, OrderHeading }
 import ./own_class { OrderOptions }
 import ./plan_editor { PlanEditor }
@@ -17,6 +17,7 @@ view LessonsScreen(edit order: Int? = none) at "/lessons" in Shell {
   live chosen: Int? = if @is_plan { none } else if @order is none { @opened?.number } else { @order }
 
   <title>"Lessons"</title>
+  if @me.is_on_committee and not @is_plan { <PlanReminder/> }
   if @class.today_number > 0 {
     <select class="order-chooser" aria-label="Order shown" value={@chosen} on.change={@order = value}>
       if @me.is_on_committee {

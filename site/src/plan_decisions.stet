@@ -43,6 +43,7 @@ pub view PlanDecisions(plan: Plan, has_changes: Bool) {
     </p>
     if has_changes {
       <div class="row">
+        <a href="#changes">"Changes"</a>
         <button on.click={discard()}>"Discard"</button>
         <button class="primary" on.click={adopt()}>"Adopt as order {plan.based_on + 1}"</button>
       </div>

@@ -35,6 +35,10 @@ button.tile:hover { border-color: var(--primary) }
   .lessons h3 { flex-basis: 4.8rem; font-size: .85rem }
 }
 
+/* This stays in sight below the header, however far down the board a card is dragged. */
+.notice.plan-status.attention { position: sticky; top: 3.75rem; z-index: 2; background: color-mix(in srgb, var(--later) 55%, var(--background)) }
+#changes { scroll-margin-top: 10rem }
+
 .changes { margin: 0; padding: 0; list-style: none }
 .changes li { margin: 0; padding-block: .4rem; border-top: 1px solid var(--border); overflow-wrap: anywhere }
 
