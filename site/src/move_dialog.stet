@@ -47,7 +47,7 @@ view Destination(class: OwnClass, next: OpenOrder, on.close) {
       <Tiles items={@missed} label="Missed"/>
     }
   </div>
-  <footer>
+  <div class="row" style.justify-content="end">
     <button on.click={on.close()}>"Cancel"</button>
     <button
       class="primary"
@@ -58,5 +58,5 @@ view Destination(class: OwnClass, next: OpenOrder, on.close) {
     >
       "Move to lesson {@lesson} of order {next.number}"
     </button>
-  </footer>
+  </div>
 }
