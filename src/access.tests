@@ -4,13 +4,14 @@ import server/scenarios { TestClient, anonymous }
 import server/two_worlds
 import ../share/story { Picture, Story, Title }
 import ./account { joined, signed_in }
+import ./classes { move_class, teacher_at }
 import ./main { play }
 import ./people { invited }
 import ./plan { adopt_plan, seen_plan }
 import ./review { approve, seen_proposal }
 import ./drafts { Sent, Writing, new_text, seen_sent, submit, write, writing_of }
 import ./lessons { reschedule }
-import ./shelf { seen_version }
+import ./shelf { Version, seen_version }
 
 // This fails if a user can see or change what's another's, or use what's only for a higher role. It
 // finds each export by itself.
@@ -92,6 +93,7 @@ test "neither a teacher nor another author can tell what was in a withdrawn edit
     try_to_take_back(outsiders, id, "Papa.")
     approve(admin, id)
     admin.send(Server.shelf.withdraw(seen_version(admin, id)))
+    try_to_decide(outsiders, seen_version(admin, id))
     submit(admin, id, "Mama i go.")
     approve(admin, id)
   })
@@ -113,6 +115,24 @@ test "neither a teacher nor another author can tell that a correction is waiting
   })
 }
 
+test "neither a teacher nor an author can tell that there's a plan" with scenarios {
+  set_time_limit(5m)
+  two_worlds.run(play_with_alphabet, worlds => {
+    (admin, (bo, _), ruth) = (signed_in("admin"), invited("bo", :author), teacher_at("ruth", 1))
+    outsiders = [copy bo, ruth]
+    _ = worlds.secretly(
+      owner: copy admin,
+      outsiders,
+      () => admin.post_call(Server.lessons.add(:letter, "ng", none)),
+    )
+    id = write(bo, "Mama", "")
+    submit(bo, id, "Mi singsing.")
+    approve(admin, id)
+    try_to_take_back(outsiders[1..], id, "Mi singsing.")
+    try_to_decide(outsiders, seen_version(admin, id))
+  })
+}
+
 // The test can't make up these calls' arguments, so each outsider guesses what was sent.
 fn try_to_take_back(outsiders: [TestClient], id: Str, text: Str) {
   guess = Sent { story: Story { title: "Mama", text }, at: Moment.epoch(), note: none }
@@ -124,6 +144,18 @@ fn try_to_take_back(outsiders: [TestClient], id: Str, text: Str) {
   }
 }
 
+fn try_to_decide(outsiders: [TestClient], book: Seen<Version>) {
+  for outsider in outsiders {
+    for call in [
+      Server.shelf.withdraw(book),
+      Server.shelf.put_back(book),
+      Server.shelf.approve_again(book),
+    ] {
+      expect outsider.send(call) fails e and e.kind is :forbidden
+    }
+  }
+}
+
 fn play_with_alphabet(scene: fn()) {
   play(() => {
     alphabet = "a b c d e f g h i j k l m n o p q r s t u v w x y z"
@@ -132,6 +164,7 @@ fn play_with_alphabet(scene: fn()) {
     admin.send(Server.plan.discard(seen_plan(admin)))
     admin.send(Server.lessons.add(:letter, alphabet, 1))
     adopt_plan(admin)
+    move_class(admin, 1, 1)
     scene()
   })
 }
@@ -181,6 +214,7 @@ fn set_up_users(name: Str) -> Customer {
   teacher = joined("teacher-{name}")
   work_on_a_story(user, "{name}story")
   try_each_cover(user, "{name}cover")
+  move_class(user, 1, 1)
   Customer {
     people: [user],
     staff: [copy admin, clerk],  // They may see every user's data.
