@@ -10,7 +10,7 @@ import ./people { invited }
 import ./plan { adopt_plan, seen_plan }
 import ./review { approve, seen_proposal }
 import ./drafts { Sent, Writing, new_text, seen_sent, submit, write, writing_of }
-import ./lessons { reschedule }
+import ./lessons { plan_items, reschedule }
 import ./shelf { Version, seen_version }
 
 // This fails if a user can see or change what's another's, or use what's only for a higher role. It
@@ -126,6 +126,8 @@ test "neither a teacher nor an author can tell that there's a plan" with scenari
       () => admin.post_call(Server.lessons.add(:letter, "ng", none)),
     )
     id = write(bo, "Mama", "")
+    submit(bo, id, "Mi sindaun.")
+    bo.send(Server.drafts.take_back(id, seen_sent(bo, id)))
     submit(bo, id, "Mi singsing.")
     approve(admin, id)
     try_to_take_back(outsiders[1..], id, "Mi singsing.")
@@ -163,6 +165,7 @@ fn play_with_alphabet(scene: fn()) {
     admin.send(Server.lessons.add(:letter, "ng", 1))
     admin.send(Server.plan.discard(seen_plan(admin)))
     admin.send(Server.lessons.add(:letter, alphabet, 1))
+    plan_items(admin, "ŋ:2", "ŋa:2")  // A class that's moved to lesson 2 misses these.
     adopt_plan(admin)
     move_class(admin, 1, 1)
     scene()
@@ -214,7 +217,7 @@ fn set_up_users(name: Str) -> Customer {
   teacher = joined("teacher-{name}")
   work_on_a_story(user, "{name}story")
   try_each_cover(user, "{name}cover")
-  move_class(user, 1, 1)
+  move_class(user, 1, 2)
   Customer {
     people: [user],
     staff: [copy admin, clerk],  // They may see every user's data.
