@@ -12,6 +12,7 @@ import ./people { invited }
 import ./review { seen_proposal }
 import ./sample { project }
 import ./shelf { seen_version }
+import ./state { Class }
 import ./library
 
 with scenarios
@@ -36,6 +37,20 @@ test "in a new project, no story can be sent until the first order is adopted" {
     expect seen_plan(admin).value.based_on == 1
     submit(maria, id, "Mama.")
   })
+}
+
+// test/upgrade.py opens real data from before orders were numbered.
+test "a class that was saved with an empty order keeps its lesson, and is taught nothing unasked" {
+  var db = State {}
+  db.classes.put("ruth", Class { order_number: 0, lesson: 5 })
+  db.classes.put("peter", Class { order_number: 0, lesson: 1 })
+  upgrade(edit db, Moment.epoch())
+  expect db.today_number() == 0
+
+  db.plan = sketch("a:2")
+  add_order(edit db, Moment.epoch())
+  expect db.classes.get("ruth") == Class { order_number: 0, lesson: 5 }
+  expect db.classes.get("peter") == Class { order_number: 1, lesson: 1 }
 }
 
 test "a plan whose changes were undone by hand has nothing to adopt or discard" {

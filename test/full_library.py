@@ -1,37 +1,11 @@
 #!/usr/bin/env python3
 """Fills the built server with the largest teaching order and a large library, and times its lists."""
-import http.cookiejar
-import json
-import os
-import subprocess
 import time
-import urllib.request
-import uuid
 
-URL = os.environ["URL"]
-ADMIN = {"email": "admin@example.com", "password": "a-long-password"}
+from built_server import call, running
+
 SENTENCE = "Mama i singsing ŋä. "
 BOOKS = 300
-
-opener = urllib.request.build_opener(
-    urllib.request.ProxyHandler({}), urllib.request.HTTPCookieProcessor(http.cookiejar.CookieJar())
-)
-
-
-def call(name, **arguments):
-    headers = {"content-type": "application/json", "origin": URL, "idempotency-key": uuid.uuid4().hex}
-    request = urllib.request.Request(f"{URL}/_calls/{name}", json.dumps(arguments).encode(), headers)
-    with opener.open(request, timeout=60) as reply:
-        return json.loads(reply.read() or "null")
-
-
-def wait_for_server():
-    for _ in range(300):
-        try:
-            return opener.open(f"{URL}/healthz", timeout=5).close()
-        except OSError:
-            time.sleep(0.1)
-    raise SystemExit("The server didn't start.")
 
 
 def publish(text):
@@ -41,19 +15,18 @@ def publish(text):
     call("review/publish", seen=call("review/proposal", id=story_id))
 
 
-def adopt():
-    call("plan/adopt", seen=call("plan/current")["plan"])
-
-
-def timed(name):
+def timed(name, **arguments):
     began = time.monotonic()
-    result = call(name)
+    result = call(name, **arguments)
     print(f"{name}: {time.monotonic() - began:.2f} s")
     return result
 
 
+def adopt():
+    timed("plan/adopt", seen=call("plan/current")["plan"])
+
+
 def check():
-    call("account/sign_in", **ADMIN)
     call("lessons/add", kind="letter", text=" ".join("abcdefghijklmnopqrstuvwxyzŋäɨ"), lesson=1)
     call("lessons/add", kind="word", text=" ".join(f"word{i}" for i in range(570)), lesson=2)
     adopt()
@@ -65,17 +38,22 @@ def check():
 
     # This is the 600th item, and it moves every book to a later lesson.
     call("lessons/add", kind="letter", text="ng", lesson=9)
+    call("classes/reach", shown_order=1, lesson=9)
+    effects = timed("plan/effects")
+    assert [(book["today"], book["planned"]) for book in effects["books"]] == [(1, 9)] * BOOKS
+    assert effects["classes_left"] == 1
     adopt()
     books = timed("library/books")
     assert [(book["lesson"], book["earliest"]) for book in books] == [(1, 9)] * BOOKS
     assert [word["text"] for word in timed("library/vocabulary")] == ["singsing", "i", "mama", "ŋä"]
     assert len(timed("drafts/mine")) == BOOKS
 
+    # The class stayed on order 1, which has no ng.
+    assert [book.get("earliest") for book in timed("library/books", order_number=1)] == [None] * BOOKS
+    call("classes/reach", shown_order=1, lesson=1)
+    missed = call("orders/open", number=2)["order"]["items"][29:]
+    timed("classes/move", shown_order=1, order_number=2, lesson=9, shown_missed=missed)
 
-settings = {**os.environ, "ADMIN_EMAIL": ADMIN["email"], "ADMIN_PASSWORD": ADMIN["password"]}
-with open("server.log", "w") as log, subprocess.Popen([os.environ["PROGRAM"]], env=settings, stderr=log) as server:
-    try:
-        wait_for_server()
-        check()
-    finally:
-        server.terminate()
+
+with running():
+    check()
