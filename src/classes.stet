@@ -10,6 +10,12 @@ import ./state { Class, State }
 pub data OwnClass { order_number: Int, lesson: Lesson, order: Order, today_number: Int }
 
 export query mine(user: User, db: State) -> OwnClass {
+  claim if succeeds {
+    own_row(db, user) == Class { order_number: result.order_number, lesson: result.lesson }
+      and db.order_numbered(result.order_number) is some(own)
+      and result.order == class_order.for_reading(own, db.today())
+  }
+
   Class { order_number, lesson } = class_of(db, user)
   order = reading_order(db, order_number)
   OwnClass { order_number, lesson, order, today_number: db.today_number() }
@@ -27,6 +33,12 @@ pub fn reading_order(db: State, number: Int) -> Order {
 
 // `shown_order` is the number of the order that the teacher's screen had the class on.
 export mutation reach(user: User, edit db: State, shown_order: Int, lesson: Lesson) {
+  claim succeeds
+    == (old db.today_number() > 0 and own_row(old db, user).order_number == shown_order)
+  claim if succeeds {
+    db.classes.row(user.id) == Class { order_number: shown_order, lesson }
+  }
+
   check_is_still_on(db, user, shown_order)
   db.classes.put(user.id, Class { order_number: shown_order, lesson })
 }
@@ -40,8 +52,29 @@ export mutation move(
   lesson: Lesson,
   shown_missed: List<Item>,
 ) {
+  spec was = own_row(old db, user)
+  claim if succeeds {
+    was.order_number == shown_order and db.classes.row(user.id) == Class { order_number, lesson }
+  }
+
+  // The teacher was told just what the class misses.
+  claim if succeeds {
+    db.order_numbered(was.order_number) is some(own)
+      and db.orders.row(order_number) is some(adopted)
+      and shown_missed == moving.missed(
+        class_order.for_reading(own, db.today()),
+        was.lesson,
+        adopted.order,
+        lesson,
+      )
+  }
+
   check_is_still_on(db, user, shown_order)
-  next = db.orders.get(order_number) else fail calls.not_found("There's no such teaching order.")
+  if not (1 <= order_number <= db.today_number()) {
+    fail calls.not_found("There's no such teaching order.")
+  }
+
+  next = db.orders.get(order_number) else panic("adopted orders are numbered from 1")
   class = mine(user, db)
   if moving.missed(class.order, class.lesson, next.order, lesson) != shown_missed {
     fail calls.invalid(
@@ -66,12 +99,32 @@ fn check_is_still_on(db: State, user: User, shown_order: Int) {
 
 // The ids of the teachers whose classes would move to the plan by themselves, if it were adopted.
 pub fn following_the_plan(db: State) -> List<Text> {
-  last_lessons = List.filled_by(db.today_number() + 1, number => {
-    own = db.order_numbered(number) else panic("adopted orders are numbered from 1")
-    class_order.last_lesson_to_follow(own, db.plan)
-  })
+  claim every id: Text {
+    result.has(id) == (db.classes.row(id) is some(class) and would_follow(db, class))
+  }
 
-  db.classes.all().keys().filter(id => {
-    db.classes.get(id) is some(class) and class.lesson <= last_lessons[class.order_number]
-  })
+  numbers = List.filled_by(db.today_number() + 1, number => number)
+  last_lessons = numbers.map(number => last_lesson_to_follow(db, number))
+  db.classes.all().keys().map(id => follower(db, id, last_lessons)).filter_map(id => id)
+}
+
+fn last_lesson_to_follow(db: State, number: Int) -> Int {
+  own = db.order_numbered(number) else panic("adopted orders are numbered from 1")
+  class_order.last_lesson_to_follow(own, db.plan)
+}
+
+fn follower(db: State, id: Str, last_lessons: [Int]) -> Text? {
+  class = try db.classes.get(id)
+  if class.lesson <= last_lessons[class.order_number] { Text(id) } else { none }
+}
+
+// ## What's proved
+
+spec fn own_row(db: State, user: User) -> Class {
+  db.classes.row(user.id) else Class { order_number: db.today_number(), lesson: 1 }
+}
+
+pub spec fn would_follow(db: State, class: Class) -> Bool {
+  db.order_numbered(class.order_number) is some(own)
+    and class_order.only_adds(own, db.plan, class.lesson)
 }

@@ -31,6 +31,8 @@ export mutation add(
   lesson: Lesson?,
   is_confirmed: Bool = false,
 ) {
+  claim changes_only_the_plan(old db, db)
+
   db.plan = with_added(copy db.plan, kind, text, lesson, is_confirmed)
 }
 
@@ -97,17 +99,23 @@ fn is_one_word(current: Order, text: Str) -> Bool {
 }
 
 export mutation set_lesson(_: Staff, edit db: State, seen: Seen<Item>, lesson: Lesson?) {
+  claim changes_only_the_plan(old db, db)
+
   position = position_of_seen(db.plan, seen)
   db.plan.items[position].lesson = lesson
 }
 
 export mutation remove(_: Staff, edit db: State, seen: Seen<Item>) {
+  claim changes_only_the_plan(old db, db)
+
   position = position_of_seen(db.plan, seen)
   _ = db.plan.items.remove(position)
 }
 
 // Moves a letter within the alphabet, to just before another or else to the end.
 export mutation move_letter(_: Staff, edit db: State, letter: Text, before: Text?) {
+  claim changes_only_the_plan(old db, db)
+
   from = position_of(db.plan, :letter, letter)
   moved = db.plan.items.remove(from)
   to = if before is some(next) { position_of(db.plan, :letter, next) } else { db.plan.items.size }
@@ -127,6 +135,8 @@ fn position_of_seen(current: Order, seen: Seen<Item>) -> Size {
 // Makes `lesson` an empty one, by moving it and those after it one later.
 // allow(mass-assignment): `seen` is only compared.
 export mutation insert_lesson(_: Staff, edit db: State, seen: Seen<Order>, lesson: Lesson) {
+  claim changes_only_the_plan(old db, db)
+
   seen.check_unchanged(db.plan)
   renumber(edit db.plan, lesson, 1)
 }
@@ -134,6 +144,8 @@ export mutation insert_lesson(_: Staff, edit db: State, seen: Seen<Order>, lesso
 // Closes the gap that an empty lesson leaves.
 // allow(mass-assignment): `seen` is only compared.
 export mutation remove_lesson(_: Staff, edit db: State, seen: Seen<Order>, lesson: Lesson) {
+  claim changes_only_the_plan(old db, db)
+
   seen.check_unchanged(db.plan)
   if not db.plan.taught_in(lesson).is_empty() {
     fail calls.invalid("Move everything out of lesson {lesson} first.")
@@ -149,4 +161,11 @@ fn renumber(edit current: Order, first: Lesson, step: Int) {
         Lesson.of(lesson + step) else fail calls.invalid("There can be up to {max_lesson} lessons.")
     }
   }
+}
+
+// ## What's proved
+
+// privacy.stet proves that the plan itself tells teachers and authors nothing.
+spec fn changes_only_the_plan(before: State, after: State) -> Bool {
+  identical(after, State { ..before, plan: after.plan })
 }

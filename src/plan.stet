@@ -6,7 +6,7 @@ import ../share/changes
 import ../share/order { Lesson, Order }
 import ./access
 import ./classes
-import ./state { Adopted, Edition, State, Submission, database }
+import ./state { Adopted, Class, Edition, State, Submission, database }
 
 // `based_on` is the number of today's order, or 0 if there's none yet.
 pub data Plan { order: Order, based_on: Int }
@@ -55,12 +55,31 @@ fn unfit_story(db: State, staff: Staff, id: Str) -> UnfitStory? {
 
 // allow(mass-assignment): `seen` is only compared.
 export mutation adopt(_: Staff, edit db: State, now: Now, seen: Seen<Plan>) {
+  // Nothing is published, and no story changes.
+  claim identical(db, State { ..old db, orders: db.orders, classes: db.classes })
+
+  claim if succeeds {
+    was_on_screen(old db, seen.value)
+      and db.today_number() == seen.value.based_on + 1
+      and db.orders.row(db.today_number()) is some(adopted)
+      and adopted.order == seen.value.order
+      and adopted.at == now
+  }
+
+  claim if succeeds { takes_along_just_the_followers(old db, db) }
+
   check_can_decide(db, seen)
   add_order(edit db, now)
 }
 
 // allow(mass-assignment): `seen` is only compared.
 export mutation discard(_: Staff, edit db: State, seen: Seen<Plan>) {
+  claim if succeeds {
+    was_on_screen(old db, seen.value)
+      and identical(db, State { ..old db, plan: db.plan })
+      and db.plan == db.today()
+  }
+
   check_can_decide(db, seen)
   db.plan = db.today()
 }
@@ -71,6 +90,8 @@ fn check_can_decide(db: State, seen: Seen<Plan>) {
 }
 
 fn add_order(edit db: State, now: Moment) {
+  claim takes_along_just_the_followers(old db, db)
+
   (number, followers) = (db.today_number() + 1, classes.following_the_plan(db))
   db.orders.insert(number, Adopted { order: db.plan, at: now })
   for id in followers {
@@ -93,4 +114,20 @@ fn upgrade(edit db: State, now: Moment) {
   if not needs_upgrade(db) { return }
   db.plan = db.unnumbered_order
   add_order(edit db, now)
+}
+
+// ## What's proved
+
+spec fn was_on_screen(db: State, shown: Plan) -> Bool {
+  shown.order == db.plan and shown.based_on == db.today_number()
+}
+
+spec fn takes_along_just_the_followers(before: State, after: State) -> Bool {
+  every id: Text {
+    if before.classes.row(id) is some(was) and classes.would_follow(before, was) {
+      after.classes.row(id) == Class { order_number: after.today_number(), lesson: was.lesson }
+    } else {
+      after.classes.row(id) == before.classes.row(id)
+    }
+  }
 }

@@ -2,13 +2,14 @@
 // changes one hidden row to anything at all, and asks again. Nothing calls this code.
 //
 // They don't ask access.stet who may see what, or a slip there would change the rule with the code.
-import calls { CallError }
+import calls { CallError, Edit }
 import error
-import server/backend { Staff, User }
+import server/backend { Now, Staff, User }
 import server/private_rows { Private }
+import ../share/order { Order }
 import ./account
 import ./classes
-import ./drafts
+import ./drafts { Sent, Writing }
 import ./lessons
 import ./library
 import ./orders
@@ -18,11 +19,12 @@ import ./roles { Role }
 import ./shelf
 import ./state { Edition, SavedDraft, State, Submission }
 
-// A row, and what to put in its place. None removes it.
+// A row or the plan, and what to put in its place. None removes a row.
 pub type Secret =
   | draft(author_id: Text, id: Text, row: Private<SavedDraft>?)
   | submission(id: Text, row: Private<Submission>?)
   | edition(id: Text, number: Int, row: Edition?)
+  | plan(Order)
 
 fn is_hidden_from(user: User, db: State, secret: Secret) -> Bool {
   match secret {
@@ -31,6 +33,7 @@ fn is_hidden_from(user: User, db: State, secret: Secret) -> Bool {
     :edition(id, number, _) => is_outsider(user, db, id)
       and db.books.get(id) is some(book)
       and number <= book.withdrawn_through
+    :plan(_) => user.role < Role.committee.rank()
   }
 }
 
@@ -48,6 +51,7 @@ fn change(edit db: State, secret: Secret) {
     :submission(id, none) => db.submissions.remove(id)
     :edition(id, number, some(row)) => db.editions.put((id, number), row)
     :edition(id, number, none) => db.editions.remove((id, number))
+    :plan(order) => db.plan = order
   }
 }
 
@@ -80,7 +84,13 @@ fn makes_no_difference<T: Owned>(
 // ## The queries
 // Add each new one that takes `db`. One that walks a table is quicker to prove by itself.
 
-pub type Query = me | own_class | order | open_order(number: Int?) | one_draft(id: Text) | open_book(id: Text, number: Int?)
+pub type Query =
+  | me
+  | own_class
+  | order
+  | open_order(number: Int?)
+  | one_draft(id: Text)
+  | open_book(id: Text, number: Int?)
 
 pub fn no_simple_query_tells(
   edit db: State,
@@ -94,7 +104,8 @@ pub fn no_simple_query_tells(
     :me => makes_no_difference(edit db, user, secret, it => account.me(user, it))
     :own_class => makes_no_difference(edit db, user, secret, it => classes.mine(user, it))
     :order => makes_no_difference(edit db, user, secret, it => lessons.order(user, it))
-    :open_order(number) => makes_no_difference(edit db, user, secret, it => orders.open(user, it, number))
+    :open_order(number) =>
+      makes_no_difference(edit db, user, secret, it => orders.open(user, it, number))
     :one_draft(id) => makes_no_difference(edit db, user, secret, it => drafts.one(user, it, id))
     :open_book(id, number) =>
       makes_no_difference(edit db, user, secret, it => library.open(user, it, id, number))
@@ -138,7 +149,36 @@ pub fn my_stories_do_not_tell(edit db: State, user: User, secret: Secret) -> Pro
   proof_only(identical(before, after))
 }
 
-pub type CommitteeQuery = waiting | waiting_count | proposal(id: Text) | shelf | plan | plan_has_changes | plan_effects
+// Sending a story checks it, and a refusal names the word that doesn't fit.
+pub fn sending_does_not_tell_of_the_plan(
+  db: State,
+  other_plan: Order,
+  user: User,
+  now: Now,
+  id: Text,
+  writing: Edit<Writing>,
+  shown: Sent?,
+) -> ProofOnly<Bool> fails nothing {
+  claim result
+
+  var first = copy db, second = copy db
+  second.plan = other_plan
+
+  // allow(lost-edit): only the replies are compared.
+  before = outcome(() => drafts.send(user, edit first, now, id, writing, shown))
+
+  // allow(lost-edit): only the replies are compared.
+  after = outcome(() => drafts.send(user, edit second, now, id, writing, shown))
+  proof_only(identical(before, after))
+}
+
+pub type CommitteeQuery =
+  | waiting
+  | waiting_count
+  | proposal(id: Text)
+  | shelf
+  | plan
+  | plan_has_changes
 
 // Only drafts are hidden from the committee.
 pub fn no_committee_query_tells(
@@ -159,7 +199,18 @@ pub fn no_committee_query_tells(
       makes_no_difference(edit db, user, secret, it => review.proposal(staff, it, id))
     :shelf => makes_no_difference(edit db, user, secret, it => shelf.books(staff, it))
     :plan => makes_no_difference(edit db, user, secret, it => plan.current(staff, it))
-    :plan_has_changes => makes_no_difference(edit db, user, secret, it => plan.has_changes(staff, it))
-    :plan_effects => makes_no_difference(edit db, user, secret, it => plan.effects(staff, it))
+    :plan_has_changes =>
+      makes_no_difference(edit db, user, secret, it => plan.has_changes(staff, it))
   }
+}
+
+pub fn the_effects_of_the_plan_do_not_tell(
+  edit db: State,
+  staff: Staff,
+  secret: Secret,
+) -> ProofOnly<Bool> fails nothing {
+  claim result
+
+  if secret is not :draft(_, _, _) { return proof_only(true) }
+  makes_no_difference(edit db, User.of_staff(staff), secret, it => plan.effects(staff, it))
 }

@@ -24,8 +24,25 @@ fn keeps_what_was_taught(before: State, after: State, tx: saved_state.Tx) -> Boo
     own = before.order_numbered(was.order_number) else return false
     next = after.order_numbered(class.order_number) else return false
     class.order_number > before.today_number()
-      and Set.of(own.taught_by(was.lesson)).same_as(Set.of(next.taught_by(class.lesson)))
+      and class.lesson == was.lesson
+      and teach_the_same(own, next, was.lesson)
   })
+}
+
+fn teach_the_same(own: Order, next: Order, reached: Lesson) -> Bool {
+  claim result == (is_taught_too(own, next, reached) and is_taught_too(next, own, reached))
+
+  (had, has) = (Set.of(own.items), Set.of(next.items))
+  own.items.all(item => has.has(item) or not is_taught(item, reached))
+    and next.items.all(item => had.has(item) or not is_taught(item, reached))
+}
+
+fn is_taught(item: Item, reached: Lesson) -> Bool {
+  item.lesson is some(lesson) and lesson <= reached
+}
+
+spec fn is_taught_too(one: Order, other: Order, reached: Lesson) -> Bool {
+  every item in one.items { other.items.has(item) or not is_taught(item, reached) }
 }
 
 fn changes_only_own_drafts(before: State, after: State, tx: saved_state.Tx) -> Bool {

@@ -1,4 +1,5 @@
-// The alphabet and what each lesson teaches, in any adopted order. The committee starts on its plan.
+// The alphabet and what each lesson teaches, in any adopted order. The committee starts on its
+// plan.
 import locale
 import ../../src/account
 import ../../src/classes { OwnClass }
@@ -14,12 +15,23 @@ view LessonsScreen(edit order: Int? = none) at "/lessons" in Shell {
   live class = await Server.classes.mine()
   live me = await Server.account.me()
   live is_plan = @me.is_on_committee and @order is none
-  live chosen: Int? = if @is_plan { none } else if @order is none { @opened?.number } else { @order }
+  live chosen: Int? = if @is_plan {
+    none
+  } else if @order is none {
+    @opened?.number
+  } else {
+    @order
+  }
 
   <title>"Lessons"</title>
   if @me.is_on_committee and not @is_plan { <PlanReminder/> }
   if @class.today_number > 0 {
-    <select class="order-chooser" aria-label="Order shown" value={@chosen} on.change={@order = value}>
+    <select
+      class="order-chooser"
+      aria-label="Order shown"
+      value={@chosen}
+      on.change={@order = value}
+    >
       if @me.is_on_committee {
         <option value="">"The plan"</option>
       } else if @opened is none {

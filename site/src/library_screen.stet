@@ -72,7 +72,9 @@ view ClassOrder(class: OwnClass) {
     }
     <button class="small" on.click={@is_moving = true}>"Move my class"</button>
   </div>
-  if @is_moving { <MoveDialog class={class} on.close={@is_moving = false}/> }
+  if @is_moving {
+    <MoveDialog class={class} on.close={@is_moving = false}/>
+  }
 }
 
 // A screen can't await this list, since it has to know the class's order first.

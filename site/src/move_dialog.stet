@@ -9,7 +9,12 @@ import ./own_class { OrderOptions, order_name }
 import ./tiles { Tiles }
 
 pub view MoveDialog(class: OwnClass, on.close) {
-  var number = if class.order_number < class.today_number { class.today_number } else { class.today_number - 1 }
+  var number = if class.order_number < class.today_number {
+    class.today_number
+  } else {
+    class.today_number - 1
+  }
+
   live opened = Server.orders.open(@number)
 
   <dialog.Dialog aria-label="Moving your class" on.close={on.close()}>

@@ -28,7 +28,9 @@ pub view PlanEffects(plan: Order, today: Order) {
 view ChangeRow(change: Change) {
   <li>
     match change {
-      :added(item) => { <Name item={item}/> " is added, with {lesson_name(item.lesson)}" }
+      :added(item) => {
+        <Name item={item}/> " is added, with {lesson_name(item.lesson)}"
+      }
       :removed(item) => { <Name item={item}/> " is removed" }
       :moved(item, to) => {
         <Name item={item}/> " moves from {lesson_name(item.lesson)} to {lesson_name(to)}"
@@ -37,7 +39,9 @@ view ChangeRow(change: Change) {
   </li>
 }
 
-view Name(item: Item) { "The {item.kind.noun} " <b class="local" translate="no">{item.text()}</b> }
+view Name(item: Item) {
+  "The {item.kind.noun} " <b class="local" translate="no">{item.text()}</b>
+}
 
 fn lesson_name(lesson: Lesson?) -> Text {
   if lesson is some(number) { "lesson {number}" } else { "no lesson" }
