@@ -58,7 +58,7 @@ Each role can also do all that the ones above it in this table can.
 - Dropping a returned copy removes its note too, and leaves the draft and any book as they are. From a screen that's out of date, it never removes a newer copy or note.
 - Deleting a draft also takes back what was sent. Its book stays, but can no longer be corrected.
 - Delete is stopped once if the story has been changed, sent or decided on since it was shown, and so is taking back a copy that has been replaced.
-- With the plan, the committee sees each letter and whole word that's added, removed or moved, each library book whose earliest lesson would change, each waiting story that would fit no lesson, and how many classes would be left on earlier orders. Every screen of theirs says so while the plan has changes.
+- With the plan, the committee sees each letter and whole word that's added, removed or moved, each library book whose earliest lesson would change, each waiting story that would fit no lesson, and how many classes would be left on earlier orders. That counts those that are behind already, and those whose teacher has been disabled. While the plan has changes, each of the committee's screens says that they aren't adopted yet.
 - Rearranging the alphabet is a change, and is shown with the others. A change that's undone by hand is none.
 - An approval is refused from a screen that showed an earlier order, even one that lists just what today's does.
 - Lessons opens on a teacher's own order, and anyone can choose any other that was adopted.
