@@ -1,8 +1,7 @@
 # Notes
 
 ## Open questions
-- Which order should Lessons open on for an author or a member who also has a class? It opens on today's for an author, who writes by that, and on the plan for a member. Their class's order is marked in the list of orders.
-- What about a class that was saved before orders were numbered, in a project whose order was then empty? It keeps its lesson, and stays on that empty order, which has no number. It leaves it as a class leaves any other.
+- Should the stories under Lessons include those that the viewer may not open? They don't, not even as a number, since rules 9 and 10 hide them. So two authors can write for the same lesson without knowing it, and the committee's numbers leave out other people's drafts.
 
 ## Rules that must always hold
 
@@ -45,6 +44,11 @@ Each role can also do all that the ones above it in this table can.
 16. On adoption, a class moves to the new order by itself just when everything that has a lesson in its own order has the same lesson there, and nothing else is taught there in a lesson that it has reached.
 17. Setting a lesson or moving a class is refused from a screen that showed it on another order.
 
+### Each lesson's stories
+18. No story is counted twice, or under any lesson but its earliest in the order that's shown. An adopted order checks it as for a class on that order, and the plan as if it were adopted.
+19. Each number is the length of the list that it opens.
+20. Only the stories that the viewer may see are counted. A teacher gets the library, an author also their own waiting stories and drafts, and the committee also all that are waiting.
+
 ## Other rules that a user would notice
 - Capitals make no difference, and nor does how an accent was typed. Invisible characters are ignored, but for the four that can make text run from right to left. In a story, those are outside the alphabet, and are reported as �.
 - A letter with a tone mark is its own letter. Knowing a doesn't count as knowing á, so the alphabet has to list both.
@@ -61,10 +65,14 @@ Each role can also do all that the ones above it in this table can.
 - With the plan, the committee sees each letter and whole word that's added, removed or moved, each library book whose earliest lesson would change, each waiting story that would fit no lesson, and how many classes would be left on earlier orders. That counts those that are behind already, and those whose teacher has been disabled. While the plan has changes, each of the committee's screens says that they aren't adopted yet.
 - Rearranging the alphabet is a change, and is shown with the others. A change that's undone by hand is none.
 - An approval is refused from a screen that showed an earlier order, even one that lists just what today's does.
-- Lessons opens on a teacher's own order, and anyone can choose any other that was adopted.
+- Lessons opens on a teacher's own order, on today's for an author and on the plan for a member, even if they have a class. Their class's order is marked in the list of orders, and anyone can choose any that was adopted.
+- Under Lessons, each lesson has its number of stories or says that it has none, and so do the stories that fit no lesson. The number opens a list of their titles, authors and stages. That's in order of stage, and then of title, where capitals and accents make no difference.
+- A story counts at the first stage that it's in, by the title and text that it has there: in the library, waiting or draft. A returned story is a draft, and so is a withdrawn book with no correction waiting, so only their author sees them. A draft isn't counted if its text has no words.
+- A title in those lists opens the book, or the draft. A waiting story's opens its review for a member, and its draft for an author.
+- The numbers follow changes without a reload. After a change to the plan they say that they're being counted, and the plan can be edited meanwhile.
 - A class begins on today's order when its teacher first sets a lesson, which they can't do before there is one. Until then they see lesson 1 of today's, and aren't counted as a class. A class that stays on an earlier order is told of today's.
 - A teacher can move their class to any adopted order, at any lesson. They're first told each letter taught by then that it hasn't been taught, and each such whole word that it can't already read. The move is stopped once if that list is out of date. The lesson that's suggested is the latest with nothing missed, up to that order's last, or else 1.
-- An order that was saved before orders were numbered becomes order 1 if it lists anything, with every class on it. Its date is that of the upgrade.
+- An order that was saved before orders were numbered becomes order 1 if it lists anything, with every class on it. Its date is that of the upgrade. If it was empty, a class keeps its lesson and stays on that empty order, which has no number. It leaves it as a class leaves any other.
 - Every library book is shelved, counted and sorted by its earliest lesson in the class's order, and so are search results. One that fits no lesson comes last, and is never ready. Its badge, its page and its printed cover give that lesson, and the approved one too if that differs. If the class's order isn't today's, the library, the page and the cover give its number. The committee can approve a book again for its lesson in today's order, as a new edition.
 - A book's page lists the words that the viewer's own class can't read by its lesson in its own order, and names that lesson.
 - A book that was published before punctuation inside a word was reported still opens as it was approved. It's shelved by today's check like any other, so it may fit no lesson.
