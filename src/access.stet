@@ -32,6 +32,11 @@ pub fn draft_ids(db: State, user: User) -> List<Text> {
   db.drafts.keys_in(:under(user.id)).map(key => key.1)
 }
 
+// This is none if they have no such draft, or are no longer an author.
+pub fn own_draft(db: State, user: User, id: Str) -> SavedDraft? {
+  if is_author(user) { open_own(user, try db.drafts.get((user.id, id))) } else { none }
+}
+
 pub fn open_own<T: Copy>(user: User, stored: Private<T>) -> T? {
   claim if result is not none { stored.owner == user.id }
 
@@ -57,6 +62,21 @@ pub fn waiting_submission(db: State, _: Staff, id: Str) -> (Text, Submission)? {
   if submission.note is none { (stored.owner, submission) } else { none }
 }
 
+// The same, for a list that anyone may ask for. An author gets only their own, and a teacher none.
+pub fn visible_submission(db: State, user: User, id: Str) -> (Text, Submission)? {
+  claim if result is some((author_id, sent)) {
+    db.submissions.row(id)?.owner == author_id
+      and sent.note is none
+      and (user.role >= Role.committee.rank() or author_id == user.id)
+  }
+
+  if not is_on_committee(user) and own_draft(db, user, id) is none { return none }
+  stored = try db.submissions.get(id)
+  reader_id = if is_on_committee(user) { stored.owner } else { user.id }
+  submission = try stored.read(private_rows.read_as(reader_id))
+  if submission.note is none { (stored.owner, submission) } else { none }
+}
+
 // ## Books
 
 // A book and its latest edition, if everyone may read that.
@@ -79,6 +99,16 @@ pub fn edition(db: State, user: User, id: Str, number: Int?) -> (Book, Edition)?
   book = try db.books.get(id)
   wanted = number else book.latest
   if may_read(user, book, wanted) { (book, try db.editions.get((id, wanted))) } else { none }
+}
+
+// ## Stories at any stage
+
+// These include all that the user may see, and some may come twice.
+pub fn story_ids(db: State, user: User) -> List<Text> {
+  var ids = db.books.all().keys()
+  if is_on_committee(user) { ids += db.submissions.all().keys() }
+  if is_author(user) { ids += db.drafts.keys_in(:under(user.id)).map(key => key.1) }
+  ids
 }
 
 // ## People

@@ -20,6 +20,7 @@ test "each route keeps users apart" with scenarios {
   access_test.run(play_with_alphabet, set_up_users, [
     :shared("/_calls/account/join"),
     :shared("/_calls/reset/*"),
+    :shared("/_calls/lesson_stories/in_order"),
     :shared("/_calls/lessons/order"),
     :shared("/_calls/library/*"),
     :shared("/_calls/orders/open"),
@@ -222,6 +223,7 @@ fn set_up_users(name: Str) -> Customer {
     people: [user],
     staff: [copy admin, clerk],  // They may see every user's data.
     staff_only: [
+      "/_calls/lesson_stories/in_plan",
       "/_calls/people/*",
       "/_calls/plan/*",
       "/_calls/review/*",
@@ -229,6 +231,7 @@ fn set_up_users(name: Str) -> Customer {
       "/_calls/lessons/* except /_calls/lessons/order",
     ],
     refused: [
+      (copy signed_out, "/_calls/lesson_stories/*"),
       (signed_out, "/_calls/account/me /_calls/library/* /_calls/lessons/* /_calls/orders/*"),
       (teacher, "/_calls/drafts/*"),
     ],

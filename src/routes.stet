@@ -5,6 +5,7 @@ import ./account
 import ./account_mail
 import ./classes
 import ./drafts
+import ./lesson_stories
 import ./lessons
 import ./library
 import ./orders
@@ -26,6 +27,7 @@ pub fn add(edit router: backend.Router) {
   account.add_routes(edit router)
   classes.add_routes(edit router)
   drafts.add_routes(edit router)
+  lesson_stories.add_routes(edit router)
   lessons.add_routes(edit router)
   library.add_routes(edit router)
   orders.add_routes(edit router)
