@@ -21,6 +21,7 @@ test "each route keeps users apart" with scenarios {
     :shared("/_calls/account/join"),
     :shared("/_calls/reset/*"),
     :shared("/_calls/lesson_stories/in_order"),
+    :shared("/_calls/lesson_stories/stamp"),
     :shared("/_calls/lessons/order"),
     :shared("/_calls/library/*"),
     :shared("/_calls/orders/open"),

@@ -1,6 +1,8 @@
 // The stories that each lesson has, and those that are on their way. Each person is told only of
 // those that they may see.
 import calls
+import json { Json }
+import xxh
 import extra/text_order
 import server/backend { Staff, User }
 import ../share/order { Lesson, Order }
@@ -18,23 +20,37 @@ pub type Stage = in_library | waiting | draft
 pub data PlacedStory { key id: Text, title: Text, author: Text, stage: Stage, earliest: Lesson? }
 
 // The stories are in the order that they're listed in. `order` is the teaching order that they've
-// been placed in, as Lessons shows it.
-pub data Placement { order: Order, stories: List<PlacedStory> }
+// been placed in, as Lessons shows it, and `stamp` is what the query of that name gave at the time.
+pub data Placement { order: Order, stamp: Text, stories: List<PlacedStory> }
 
 export query in_order(user: User, db: State, number: Int) -> Placement {
   adopted = db.orders.get(number) else fail calls.not_found("There's no such teaching order.")
-  stories = place_all(visible_stories(db, user), classes.reading_order(db, number))
-  Placement { order: adopted.order, stories }
+  visible = visible_stories(db, user)
+  stories = place_all(visible, classes.reading_order(db, number))
+  Placement { order: adopted.order, stamp: stamp_of(visible, db.today_number()), stories }
 }
 
 // Once adopted, the plan would be today's order, and so would lack none of today's letters.
 export query in_plan(staff: Staff, db: State) -> Placement {
-  stories = place_all(visible_stories(db, User.of_staff(staff)), db.plan)
-  Placement { order: db.plan, stories }
+  visible = visible_stories(db, User.of_staff(staff))
+  stories = place_all(visible, db.plan)
+  Placement { order: db.plan, stamp: stamp_of(visible, db.today_number()), stories }
+}
+
+// Placing checks every word of every story, which is too slow to repeat after each save. So a page
+// follows this, which changes with all that a placement rests on but the order that's shown.
+export query stamp(user: User, db: State) -> Text {
+  stamp_of(visible_stories(db, user), db.today_number())
+}
+
+fn stamp_of(stories: List<StagedStory>, today_number: Int) -> Text {
+  "{today_number}-{xxh.xxh64(json.encode(stories))}"
 }
 
 // A story as it is at the first stage that the viewer sees it in.
 data StagedStory { id: Text, stage: Stage, story: Story, author: Text }
+
+StagedStory is Json
 
 fn visible_stories(db: State, user: User) -> List<StagedStory> {
   ids = Set.of(access.story_ids(db, user)).into_list()

@@ -1,14 +1,18 @@
 import calls { Edit }
-import server/scenarios { TestClient, anonymous }
+import test_server
+import test_tabs { BrowserTab, becomes_true, css }
+import server/scenarios { TestClient, anonymous, wait }
 import ./account { signed_in }
+import ./classes { reach_lesson }
 import ./drafts { Writing, rewrite, submit, write, writing_of }
 import ./lessons { plan_items, seen_letter, teach }
 import ./main { play }
 import ./people { invited }
 import ./plan { adopt_plan }
-import ./review { seen_proposal }
-import ./sample { project }
+import ./review { approve, seen_proposal }
+import ./sample { Project, project }
 import ./shelf { seen_version }
+import ./library
 
 with scenarios
 
@@ -117,5 +121,198 @@ test "an adopted order is checked with today's letters, and the plan with only i
     admin.send(Server.lessons.remove(seen_letter(admin, "mb")))
     expect told(admin, 1) == ["A by Admin, draft, 0"] and told(admin, 2) == ["A by Admin, draft, 3"]
     expect described(admin.send(Server.lesson_stories.in_plan())) == ["A by Admin, draft, 2"]
+  })
+}
+
+test "a person's stamp stays the same until something that they're told of changes" {
+  play(() => {
+    team = project()
+    (id, asking) = (team.sent("Mama", "Mama."), Server.lesson_stories.stamp())
+    (kilas, marias) = (team.kila.send(asking), team.maria.send(asking))
+    expect team.kila.send(Server.lesson_stories.in_plan()).stamp == kilas
+
+    reach_lesson(team.ruth, 3)
+    _ = write(team.maria, "Papa", "Papa.")
+    expect team.kila.send(asking) == kilas and team.maria.send(asking) != marias
+    submit(team.maria, id, "Mama!")
+    expect team.kila.send(asking) != kilas
+  })
+}
+
+// ## Through the page
+
+fn project_with_books() -> Project {
+  team = project()
+  team.fill_library()
+  team
+}
+
+// What's beside each lesson in turn, and then beside the stories that fit none.
+fn numbers(tab: BrowserTab) -> Text {
+  tab.texts(css(".story-count"))
+    .join(" ")
+    .replace("No stories", "-")
+    .replace(" stories", "")
+    .replace(" story", "")
+}
+
+const first_numbers = "1 1 - 1 1 2 - 1 - 1 - - -"
+
+// Opens the list if it's closed, and checks it against its number.
+fn listed(tab: BrowserTab, place: Str) -> List<Text> {
+  (button, list) = (css("button[aria-label$=' for {place}']"), "[aria-label='Stories for {place}']")
+  if tab.attribute(button, "aria-expanded") == "false" { tab.click(button) }
+  (titles, authors, stages) =
+    (tab.texts(css("{list} a")), tab.texts(css("{list} small")), tab.texts(css("{list} .badge")))
+  expect tab.texts(button) == [titles.size.with_noun("story", "stories")]
+  List.filled_by(titles.size, i => "{titles[i]}, {authors[i]}, {stages[i]}")
+}
+
+test "a teacher sees each lesson's number of stories, and opens a book from its list"
+    with test_tabs {
+  set_time_limit(2m)
+  play(() => {
+    tab = project_with_books().ruth.open_tab("/lessons")
+    expect numbers(tab) == first_numbers and not tab.is_visible("Kokomo")
+    expect listed(tab, "lesson 6")
+      == ["Kanu i go, Maria, In the library", "Kokomo, Maria, In the library"]
+    tab.click("Kokomo")
+    expect tab.address().starts_with("/books/") and tab.texts(css("h1"))[0] == "Kokomo"
+    expect tab.count(css(".story-count")) == 0
+  })
+}
+
+test "open pages follow a story from its draft to the library" with test_tabs {
+  set_time_limit(2m)
+  play(() => {
+    team = project_with_books()
+    (author, member, teacher) = (
+      team.maria.open_tab("/lessons"),
+      team.kila.open_tab("/lessons?order=1"),
+      team.ruth.open_tab("/lessons"),
+    )
+
+    id = write(team.maria, "Nana", "Nana na mama.", target: 6)
+    wait(5s)
+    expect listed(author, "lesson 3") == ["Nana, Maria, Draft"]
+    expect author.attribute("Nana", "href") == "/stories/{id}"
+    expect numbers(member) == first_numbers and numbers(teacher) == first_numbers
+
+    submit(team.maria, id, "Nana na mama.")
+    wait(5s)
+    for tab in [author, member] { expect listed(tab, "lesson 3") == ["Nana, Maria, Waiting"] }
+    expect author.attribute("Nana", "href") == "/stories/{id}"
+    expect member.attribute("Nana", "href") == "/review/{id}"
+    expect numbers(teacher) == first_numbers
+
+    approve(team.kila, id)
+    wait(5s)
+    for tab in [author, member, teacher] {
+      expect numbers(tab) == "1 1 1 1 1 2 - 1 - 1 - - -"
+      expect listed(tab, "lesson 3") == ["Nana, Maria, In the library"]
+      expect tab.attribute("Nana", "href") == "/books/{id}"
+    }
+  })
+}
+
+test "a story counts by the text that was sent, until it's returned" with test_tabs {
+  set_time_limit(2m)
+  play(() => {
+    team = project_with_books()
+    id = team.sent("Nana", "Nana na mama.")
+    rewrite(team.maria, id, "Nana i kam.")
+    tab = team.maria.open_tab("/lessons")
+    expect numbers(tab) == "1 1 1 1 1 2 - 1 - 1 - - -"
+    expect listed(tab, "lesson 3") == ["Nana, Maria, Waiting"]
+
+    team.kila.send(Server.review.send_back(seen_proposal(team.kila, id), "Say more."))
+    wait(5s)
+    expect numbers(tab) == "1 1 - 2 1 2 - 1 - 1 - - -"
+    expect listed(tab, "lesson 4") == ["Pik i kam, Maria, In the library", "Nana, Maria, Draft"]
+  })
+}
+
+test "a list goes by stage, what fits no lesson has its own, and an empty draft is in none"
+    with test_tabs {
+  set_time_limit(2m)
+  play(() => {
+    team = project_with_books()
+    _ = (team.sent("Susu", "Mi na susu."), write(team.maria, "Mun", "Mun i kam."))
+    _ = (write(team.maria, "Yam", "Mi kisim yam."), write(team.maria, "Papa", ""))
+    tab = team.maria.open_tab("/lessons")
+    expect numbers(tab) == "1 1 - 1 3 2 - 1 - 1 - - 1"
+    expect listed(tab, "lesson 5")
+      == ["Kukim pis, Maria, In the library", "Susu, Maria, Waiting", "Mun, Maria, Draft"]
+    expect listed(tab, "no lesson") == ["Yam, Maria, Draft"]
+  })
+}
+
+test "a book with a correction waiting counts once, and moves when that's published"
+    with test_tabs {
+  set_time_limit(2m)
+  play(() => {
+    team = project_with_books()
+    id = team.ruth.send(Server.library.books())[1].id
+    submit(team.maria, id, "Mama i kam.")
+    tabs = [team.maria.open_tab("/lessons"), team.kila.open_tab("/lessons?order=1")]
+    for tab in tabs {
+      expect numbers(tab) == first_numbers
+      expect listed(tab, "lesson 1") == ["Mama, Maria, In the library"]
+    }
+
+    approve(team.kila, id)
+    wait(5s)
+    for tab in tabs {
+      expect numbers(tab) == "- 1 - 2 1 2 - 1 - 1 - - -"
+      expect listed(tab, "lesson 4")
+        == ["Mama, Maria, In the library", "Pik i kam, Maria, In the library"]
+    }
+  })
+}
+
+test "a book with a new letter fits no lesson of an earlier order" with test_tabs {
+  set_time_limit(2m)
+  play(() => {
+    team = project_with_books()
+    teach(team.kila, "mb:13")
+    _ = team.published("Mambu", "Mi kisim mambu.")
+    tab = team.ruth.open_tab("/lessons")
+    expect numbers(tab) == "1 1 - 1 1 2 - 1 - 1 - - 1 -"
+    expect listed(tab, "lesson 13") == ["Mambu, Maria, In the library"]
+
+    tab.type("Order shown", "Order 1")
+    expect numbers(tab) == "1 1 - 1 1 2 - 1 - 1 - - 1"
+    expect listed(tab, "no lesson") == ["Mambu, Maria, In the library"]
+  })
+}
+
+test "an open page of an earlier order follows the adoption of a new letter" with test_tabs {
+  set_time_limit(2m)
+  play(() => {
+    team = project()
+    _ = team.published("Mambu", "Mi kisim mambu.")
+    tab = team.ruth.open_tab("/lessons?order=1")
+    expect numbers(tab) == "- - - - - - - - 1 - - - -"
+    teach(team.kila, "mb:13")
+    wait(5s)
+    expect numbers(tab) == "- - - - - - - - - - - - 1"
+  })
+}
+
+test "if the stories can't be counted, the page says so, shows no old numbers, and tries again"
+    with test_tabs {
+  set_time_limit(2m)
+  play(() => {
+    team = project()
+    tab = team.ruth.open_tab("/lessons")
+    tab.set_network(:lost_request(test_server.every_time), only: "/_calls/lesson_stories/in_order")
+    _ = team.published("Mama", "Mama.")
+    expect becomes_true(1m, () => tab.has_text(css("main"), "The stories couldn't be counted."))
+    expect tab.texts(css(".story-count")) == List.filled(13, Text("Not counted"))
+
+    tab.set_network(:ok)
+    wait(1m)
+    expect numbers(tab) == "1 - - - - - - - - - - - -"
+    expect not tab.has_text(css("main"), "couldn't be counted")
   })
 }

@@ -18,12 +18,13 @@ pub view OrderHeading(order: Order) {
   </hgroup>
 }
 
-pub view LessonList(order: Order) {
+pub view LessonList(order: Order, beside: view(Lesson)) {
   <ol class="lessons">
     for lesson in lessons_through(order.last_lesson()) {
       <li>
         <h3>"Lesson {lesson}"</h3>
         <Tiles items={order.taught_in(lesson)} label="Taught in lesson {lesson}"/>
+        beside(lesson)
       </li>
     }
   </ol>

@@ -7,6 +7,7 @@ import ../../src/orders { OpenOrder }
 import ./alphabet_chart { AlphabetChart }
 import ./layout { PlanReminder, Shell }
 import ./lesson_list { LessonList, OrderHeading }
+import ./lesson_stories { LessonStories, UnfitStories, story_lists }
 import ./own_class { OrderOptions }
 import ./plan_editor { PlanEditor }
 
@@ -43,7 +44,7 @@ view LessonsScreen(edit order: Int? = none) at "/lessons" in Shell {
   if @is_plan {
     <PlanEditor/>
   } else if @opened is some(adopted) {
-    <AdoptedOrder adopted={adopted} class={@class}/>
+    <AdoptedOrder adopted={adopted} class={@class} is_on_committee={@me.is_on_committee}/>
   } else {
     <h1>"Alphabet and lessons"</h1>
     <p class="empty">
@@ -56,7 +57,9 @@ view LessonsScreen(edit order: Int? = none) at "/lessons" in Shell {
   }
 }
 
-view AdoptedOrder(adopted: OpenOrder, class: OwnClass) {
+view AdoptedOrder(adopted: OpenOrder, class: OwnClass, is_on_committee: Bool) {
+  live lists = story_lists(adopted.order, adopted.number, is_on_committee)
+
   <header><OrderHeading order={adopted.order}/></header>
   <div class="with-aside">
     <section class="stack">
@@ -65,7 +68,10 @@ view AdoptedOrder(adopted: OpenOrder, class: OwnClass) {
         "Adopted on {locale.moment_date(adopted.adopted_at)}."
         if adopted.number < class.today_number { " Today's order is order {class.today_number}." }
       </p>
-      <LessonList order={adopted.order}/>
+      <LessonList order={adopted.order}>
+        view beside(lesson) { <LessonStories lists={@lists} lesson={lesson}/> }
+      </LessonList>
+      <UnfitStories lists={@lists}/>
     </section>
     <aside class="stack">
       <h2>"The alphabet"</h2>

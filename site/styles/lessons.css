@@ -26,13 +26,26 @@ button.tile:hover { border-color: var(--primary) }
 .chart-letter small:not(.warning) { color: var(--muted-foreground) }
 
 .lessons { margin: 0; padding: 0; list-style: none }
-.lessons > li { display: flex; align-items: center; gap: .75rem; min-height: 3.75rem; margin: 0; padding-block: .5rem; border-top: 1px solid var(--border) }
+.lessons > li { display: flex; flex-wrap: wrap; align-items: center; gap: .4rem .75rem; min-height: 3.75rem; margin: 0; padding-block: .5rem; border-top: 1px solid var(--border) }
 .lessons h3 { flex: 0 0 7rem; margin: 0; font-size: .95rem }
 .lessons .tiles { flex: 1; min-width: 0; min-height: 2.4rem }
 .lessons .tiles > li:not(.tile) { gap: 0; padding: 0; border: 0; background: none; box-shadow: none }
 
+/* A number is as wide as the words that stand in for it, so that no card moves when it comes. */
+.story-count { flex: 0 0 7.5rem; justify-content: end; font-size: .9rem; text-align: end; white-space: nowrap }
+span.story-count { padding-inline-end: .6rem }
+.story-count[aria-expanded=true] svg { rotate: 180deg }
+.lessons.unfit h3 { flex: 1 }
+
+.lesson-stories { flex: 0 0 100%; order: 1; min-width: 0; margin: 0; padding: 0 0 0 7.75rem; list-style: none }
+.lesson-stories li { display: flex; align-items: center; gap: .75rem; margin: 0; padding-block: .35rem }
+.lesson-stories div { flex: 1; min-width: 0; overflow-wrap: anywhere }
+.lesson-stories small { display: block }
+.lesson-stories .badge { flex: none }
+
 @media (width < 40rem) {
   .lessons h3 { flex-basis: 4.8rem; font-size: .85rem }
+  .lesson-stories { padding-inline-start: .75rem }
 }
 
 /* This stays in sight below the header, however far down the board a card is dragged. */
