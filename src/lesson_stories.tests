@@ -5,7 +5,7 @@ import server/scenarios { TestClient, anonymous, wait }
 import ./account { signed_in }
 import ./classes { reach_lesson }
 import ./drafts { Writing, rewrite, submit, write, writing_of }
-import ./lessons { plan_items, seen_letter, teach }
+import ./lessons { plan_items, plan_lesson, seen_letter, teach }
 import ./main { play }
 import ./people { invited }
 import ./plan { adopt_plan }
@@ -314,5 +314,121 @@ test "if the stories can't be counted, the page says so, shows no old numbers, a
     wait(1m)
     expect numbers(tab) == "1 - - - - - - - - - - - -"
     expect not tab.has_text(css("main"), "couldn't be counted")
+  })
+}
+
+// ## In the plan
+// Its board has an empty lesson after the last.
+
+test "the plan places the stories as if it were adopted, and order 1 stays as it was"
+    with test_tabs {
+  set_time_limit(2m)
+  play(() => {
+    team = project_with_books()
+    tab = team.kila.open_tab("/lessons")
+    expect numbers(tab) == "{first_numbers} -"
+    team.plan_the_swap()
+    wait(5s)
+    expect numbers(tab) == "1 1 - - 2 2 - 1 - 1 - - - -"
+    expect listed(tab, "lesson 5")
+      == ["Kukim pis, Maria, In the library", "Pik i kam, Maria, In the library"]
+
+    tab.type("Order shown", "Order 1 (today's)")
+    expect numbers(tab) == first_numbers
+    expect numbers(team.maria.open_tab("/lessons")) == first_numbers
+  })
+}
+
+test "a plan with no letters still lists the stories that would fit no lesson" with test_tabs {
+  play(() => {
+    admin = signed_in("admin")
+    teach(admin, "a:1")
+    submit(admin, write(admin, "A", ""), "A.")
+    admin.send(Server.lessons.remove(seen_letter(admin, "a")))
+    expect listed(admin.open_tab("/lessons"), "no lesson") == ["A, Admin, Waiting"]
+  })
+}
+
+fn give_lesson(tab: BrowserTab, letter: Str, lesson: Int) {
+  tab.click("Change the letter {letter}")
+  tab.type("Lesson", "{lesson}")
+  tab.click("Save")
+}
+
+test "the plan can be edited while it's being counted, and shows no numbers from before an edit"
+    with test_tabs {
+  set_time_limit(2m)
+  play(() => {
+    team = project_with_books()
+    tab = team.kila.open_tab("/lessons")
+    expect listed(tab, "lesson 5") == ["Kukim pis, Maria, In the library"]
+    tab.set_network(:lost_reply(test_server.every_time), only: "/_calls/lesson_stories/in_plan")
+    for (letter, lesson) in [("s", 4), ("u", 4), ("k", 5)] {
+      give_lesson(tab, letter, lesson)
+      expect tab.count(css("dialog")) == 0
+      expect seen_letter(team.kila, letter).value.lesson == lesson
+      expect tab.texts(css(".story-count")) == List.filled(14, Text("Counting…"))
+      expect tab.count(css(".lesson-stories")) == 0
+    }
+
+    tab.set_network(:ok)
+    wait(30s)
+    expect numbers(tab) == "1 1 - - 2 2 - 1 - 1 - - - -"
+    expect tab.texts(css(".lesson-stories a")) == ["Kukim pis", "Pik i kam"]
+  })
+}
+
+test "a card that's been dragged but not yet saved isn't shown with the old numbers"
+    with test_tabs {
+  set_time_limit(2m)
+  play(() => {
+    team = project()
+    _ = team.published("Mama", "Mama.")
+    tab = team.kila.open_tab("/lessons")
+    tab.set_network(:late_request(1s))
+    tab.drag("Move the letter m", "Change the letter p")
+    expect seen_letter(team.kila, "m").value.lesson == 1
+    expect tab.texts(css(".story-count")) == List.filled(14, Text("Counting…"))
+    wait(5s)
+    expect numbers(tab) == "- 1 - - - - - - - - - - - -"
+  })
+}
+
+test "the numbers come right after a change that was undone before the page heard of it"
+    with test_tabs {
+  set_time_limit(2m)
+  play(() => {
+    team = project()
+    id = team.published("Mama", "Mama.")
+    teach(team.kila, "z")
+    tab = team.ruth.open_tab("/lessons")
+    tab.set_network(:lost_reply(test_server.every_time), only: "/_calls/live")
+    team.kila.send(Server.shelf.withdraw(seen_version(team.kila, id)))
+    tab.type("Order shown", "Order 1")
+    expect numbers(tab) == "- - - - - - - - - - - - -"
+    team.kila.send(Server.shelf.put_back(seen_version(team.kila, id)))
+    wait(5s)
+    expect numbers(tab) == "1 - - - - - - - - - - - -"
+  })
+}
+
+test "on a phone, the numbers and their lists fit, whatever the titles" with test_tabs {
+  set_time_limit(2m)
+  play(() => {
+    team = project()
+    _ = team.published(story.Title("Mama".repeat(20)), "Mama.")
+    submit(team.kila, write(team.kila, "Papa", ""), "Papa bilong mi.")
+    plan_lesson(team.kila, "p", none)
+    for (address, place) in [("/lessons", "no lesson"), ("/lessons?order=1", "lesson 7")] {
+      tab = team.kila.open_tab(address)
+      tab.resize(360, 640)
+      expect listed(tab, "lesson 1").size == 1 and listed(tab, place) == ["Papa, Kila, Waiting"]
+      expect not tab.overflows_horizontally(css("html"))
+      for box in tab.bounding_boxes(css(".story-count, .lesson-stories :is(a, .badge)")) {
+        expect box.x >= 0.0 and box.x + box.width <= 360.0
+      }
+
+      for cards in tab.bounding_boxes(css(".lessons .tiles")) { expect cards.width >= 100.0 }
+    }
   })
 }

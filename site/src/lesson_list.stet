@@ -5,6 +5,7 @@ import extra/sortable
 import widgets/menus
 import ../../share/order { Item, Lesson, Order, lessons_through }
 import ../../src/lessons
+import ./lesson_stories { LessonStories, UnfitStories, story_lists }
 import ./tiles { Tiles }
 
 pub view OrderHeading(order: Order) {
@@ -36,6 +37,7 @@ pub view LessonBoard(order: Order, on.open: Item, on.add: Lesson) {
   live changes =
     Server.lessons.set_lesson.pending.map(call => (call.args.seen.value, call.args.lesson))
   live shown = after_changes(order, @changes)
+  live stories = story_lists(@shown, none, is_on_committee: true)
   live numbers = lessons_through(@shown.last_lesson() + 1)
   live lists = List.filled_by(@numbers.size + 1, index => @shown.taught_in(Lesson.of(index)))
   live board = sortable.board(
@@ -73,6 +75,7 @@ pub view LessonBoard(order: Order, on.open: Item, on.add: Lesson) {
           label="Taught in lesson {lesson}"
           on.open={on.open(value)}
         />
+        <LessonStories lists={@stories} lesson={lesson}/>
         <LessonMenu
           order={order}
           lesson={lesson}
@@ -83,6 +86,7 @@ pub view LessonBoard(order: Order, on.open: Item, on.add: Lesson) {
       </li>
     }
   </ol>
+  <UnfitStories lists={@stories}/>
 }
 
 fn name_of(item: Item) -> Text { "the {item.kind.noun} {item.text()}" }

@@ -1,11 +1,12 @@
 // Where the committee changes its plan for the alphabet and the lessons.
 import icons { Icon }
 import ../../share/changes
-import ../../share/order { Item, Kind, Lesson }
+import ../../share/order { Item, Kind, Lesson, Order }
 import ../../src/plan { Comparison }
 import ./alphabet_chart { SortableAlphabet }
 import ./item_dialogs { AddDialog, ItemDialog }
 import ./lesson_list { LessonBoard, OrderHeading }
+import ./lesson_stories { UnfitStories, story_lists }
 import ./plan_decisions { PlanDecisions }
 import ./plan_effects { PlanEffects }
 
@@ -35,9 +36,7 @@ view Editor(comparison: Comparison) {
   <PlanDecisions plan={comparison.plan} has_changes={@has_changes}/>
   <div class="with-aside">
     if @order.items.is_empty() {
-      <p class="empty">
-        "Start by adding every letter of the alphabet, including those written with several characters, such as ng."
-      </p>
+      <EmptyPlan order={@order}/>
     } else {
       <section class="stack">
         <h2>"Planned teaching order"</h2>
@@ -65,4 +64,15 @@ view Editor(comparison: Comparison) {
   if @opened is some(item) and @order.position(item.kind, item.text()) is some(position) {
     <ItemDialog item={@order.items[position]} on.close={@opened = none}/>
   }
+}
+
+view EmptyPlan(order: Order) {
+  live lists = story_lists(order, none, is_on_committee: true)
+
+  <section class="stack">
+    <p class="empty">
+      "Start by adding every letter of the alphabet, including those written with several characters, such as ng."
+    </p>
+    <UnfitStories lists={@lists}/>
+  </section>
 }

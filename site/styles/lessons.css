@@ -31,9 +31,8 @@ button.tile:hover { border-color: var(--primary) }
 .lessons .tiles { flex: 1; min-width: 0; min-height: 2.4rem }
 .lessons .tiles > li:not(.tile) { gap: 0; padding: 0; border: 0; background: none; box-shadow: none }
 
-/* A number is as wide as the words that stand in for it, so that no card moves when it comes. */
-.story-count { flex: 0 0 7.5rem; justify-content: end; font-size: .9rem; text-align: end; white-space: nowrap }
-span.story-count { padding-inline-end: .6rem }
+/* A number takes the same room as the words that stand in for it, so that no card moves when it comes. */
+.story-count { display: flex; flex: 0 0 7.5rem; align-items: center; justify-content: end; min-height: 2rem; padding-inline: .6rem; font-size: .9rem; white-space: nowrap }
 .story-count[aria-expanded=true] svg { rotate: 180deg }
 .lessons.unfit h3 { flex: 1 }
 
@@ -45,6 +44,9 @@ span.story-count { padding-inline-end: .6rem }
 
 @media (width < 40rem) {
   .lessons h3 { flex-basis: 4.8rem; font-size: .85rem }
+
+  /* The cards need the width, so the number goes below them. */
+  .tiles ~ .story-count { flex-basis: calc(100% - 4.95rem); justify-content: start; order: 1; margin-inline-start: 4.95rem }
   .lesson-stories { padding-inline-start: .75rem }
 }
 
