@@ -1,5 +1,6 @@
 import sim
 import tasks
+import test_server
 import test_tabs { BrowserTab, css }
 import server/scenarios { TestClient, kill, start, wait }
 import ../share/order { Lesson, sketch }
@@ -304,6 +305,32 @@ test "the committee is shown what's added or removed, and how many classes would
     ]
     expect tab.is_visible("3 classes would be left on earlier orders.")
   })
+}
+
+test "a save doesn't wait for the books to be checked, and the alphabet stays where it is"
+    with test_tabs {
+  set_time_limit(2m)
+  play(() => {
+    team = project()
+    _ = team.published("Pik", "Pik.")
+    team.plan_the_swap()
+    tab = team.kila.open_tab("/lessons")
+    top_before = alphabet_top(tab)
+    tab.set_network(:lost_reply(test_server.every_time), only: "/_calls/plan/effects")
+    tab.click("Change the letter k")
+    tab.type("Lesson", "6")
+    tab.click("Save")
+    expect tab.count(css("dialog")) == 0 and tab.is_visible("Checking the books…")
+    expect listed(tab, "Books that would move").is_empty() and alphabet_top(tab) == top_before
+
+    tab.set_network(:ok)
+    wait(30s)
+    expect listed(tab, "Books that would move") == ["Pik moves from lesson 4 to lesson 6"]
+  })
+}
+
+fn alphabet_top(tab: BrowserTab) -> F64 {
+  tab.bounding_box(css(".alphabet")).y - tab.bounding_box(css("#changes")).y
 }
 
 test "on a phone, the committee can always see that its changes aren't adopted" with test_tabs {

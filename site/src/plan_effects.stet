@@ -1,10 +1,20 @@
 // What adopting the plan would change.
 import ../../share/changes { Change }
 import ../../share/order { Item, Lesson, Order }
+import ../../src/lessons
 import ../../src/plan { Effects }
 
 pub view PlanEffects(plan: Order, today: Order) {
-  live effects = Server.plan.effects()
+  live is_saving = not (Server.lessons.add.pending.is_empty()
+    and Server.lessons.set_lesson.pending.is_empty()
+    and Server.lessons.remove.pending.is_empty()
+    and Server.lessons.move_letter.pending.is_empty()
+    and Server.lessons.insert_lesson.pending.is_empty()
+    and Server.lessons.remove_lesson.pending.is_empty()
+    and Server.plan.adopt.pending.is_empty()
+    and Server.plan.discard.pending.is_empty())
+
+  var last: Effects? = none
 
   <section id="changes" class="stack">
     <h2>"What would change"</h2>
@@ -18,11 +28,35 @@ pub view PlanEffects(plan: Order, today: Order) {
       }
     </ul>
   </section>
+
+  // A save waits for every live query on the screen, and this one can take seconds.
+  if @is_saving { <StillChecking last={@last}/> } else { <CheckedBooks last={edit @last}/> }
+}
+
+view CheckedBooks(edit last: Effects?) {
+  live effects = Server.plan.effects()
+
+  task remember {
+    restart on @effects
+
+    if @effects is some(found) { @last = found }
+  }
+
   if @effects is some(found) {
     <Consequences effects={found}/>
+  } else if @effects.failure is some(failure) {
+    <p class="muted">{failure.message}</p>
   } else {
-    <p class="muted">{@effects.failure?.message else "Checking the books…"}</p>
+    <StillChecking last={@last}/>
   }
+}
+
+// The last effects keep their room unseen, so that the alphabet below doesn't jump at each save.
+view StillChecking(last: Effects?) {
+  <div class="still-checking">
+    <p class="muted">"Checking the books…"</p>
+    if last is some(effects) { <div class="stack unsaid"><Consequences effects={effects}/></div> }
+  </div>
 }
 
 view ChangeRow(change: Change) {

@@ -57,6 +57,9 @@ button.tile:hover { border-color: var(--primary) }
 .changes { margin: 0; padding: 0; list-style: none }
 .changes li { margin: 0; padding-block: .4rem; border-top: 1px solid var(--border); overflow-wrap: anywhere }
 
+.still-checking { display: grid }
+.still-checking > * { --gap: 1.5rem; grid-area: 1 / 1; min-width: 0 }
+
 .order-chooser { width: auto; align-self: start; justify-self: start }
 
 .stepper { display: flex; align-items: center; gap: .35rem }
