@@ -10,6 +10,7 @@ import ../share/order { Order }
 import ./account
 import ./classes
 import ./drafts { Sent, Writing }
+import ./lesson_stories
 import ./lessons
 import ./library
 import ./orders
@@ -81,6 +82,15 @@ fn makes_no_difference<T: Owned>(
   proof_only(identical(before, after))
 }
 
+fn tell_the_same<T: Owned>(
+  one: State,
+  other: State,
+  ask: fn(State) -> T fails CallError | error.Error,
+) -> ProofOnly<Bool> {
+  (first, second) = (outcome(() => ask(one)), outcome(() => ask(other)))
+  proof_only(identical(first, second))
+}
+
 // ## The queries
 // Add each new one that takes `db`. One that walks a table is quicker to prove by itself.
 
@@ -149,6 +159,32 @@ pub fn my_stories_do_not_tell(edit db: State, user: User, secret: Secret) -> Pro
   proof_only(identical(before, after))
 }
 
+pub type StoriesQuery = in_order(number: Int) | stamp
+
+pub fn each_lessons_stories_do_not_tell(
+  edit db: State,
+  user: User,
+  secret: Secret,
+  query: StoriesQuery,
+) -> ProofOnly<Bool> fails nothing {
+  claim result
+
+  if not is_hidden_from(user, db, secret) { return proof_only(true) }
+  original = copy db
+  change(edit db, secret)
+  keys_before = original.drafts.keys_in(:under(user.id))
+  keys_after = db.drafts.keys_in(:under(user.id))
+  proof if user.role >= Role.author.rank() {
+    same_members_sorted(keys_before, keys_after, (a, b) => a < b)
+  }
+
+  match query {
+    :in_order(number) =>
+      tell_the_same(original, db, it => lesson_stories.in_order(user, it, number))
+    :stamp => tell_the_same(original, db, it => lesson_stories.stamp(user, it))
+  }
+}
+
 // Sending a story checks it, and a refusal names the word that doesn't fit.
 pub fn sending_does_not_tell_of_the_plan(
   db: State,
@@ -213,4 +249,25 @@ pub fn the_effects_of_the_plan_do_not_tell(
 
   if secret is not :draft(_, _, _) { return proof_only(true) }
   makes_no_difference(edit db, User.of_staff(staff), secret, it => plan.effects(staff, it))
+}
+
+pub fn the_stories_in_the_plan_do_not_tell(
+  edit db: State,
+  staff: Staff,
+  secret: Secret,
+) -> ProofOnly<Bool> fails nothing {
+  claim result
+
+  if secret is not :draft(_, _, _) { return proof_only(true) }
+  user = User.of_staff(staff)
+  if not is_hidden_from(user, db, secret) { return proof_only(true) }
+  original = copy db
+  change(edit db, secret)
+  keys_before = original.drafts.keys_in(:under(user.id))
+  keys_after = db.drafts.keys_in(:under(user.id))
+  proof if user.role >= Role.author.rank() {
+    same_members_sorted(keys_before, keys_after, (a, b) => a < b)
+  }
+
+  tell_the_same(original, db, it => lesson_stories.in_plan(staff, it))
 }

@@ -44,10 +44,19 @@ fn ask_for(order_number: Int?) -> Placement {
 
 // Stories that were placed in one order are never shown beside another's lessons.
 fn placed_in(shown: Order, placement: Placement?) -> List<PlacedStory>? {
+  claim if placement is some(found) and found.order == shown {
+    result == found.stories
+  } else {
+    result is none
+  }
+
   if placement?.order == shown { placement?.stories } else { none }
 }
 
 fn under(stories: [PlacedStory], lesson: Lesson?) -> List<PlacedStory> {
+  claim every story in result { stories.has(story) and story.earliest == lesson }
+  claim result.size == stories.count(story => story.earliest == lesson)
+
   stories.filter(story => story.earliest == lesson)
 }
 

@@ -55,7 +55,9 @@ view CheckedBooks(edit last: Effects?) {
 view StillChecking(last: Effects?) {
   <div class="still-checking">
     <p class="muted">"Checking the books…"</p>
-    if last is some(effects) { <div class="stack unsaid"><Consequences effects={effects}/></div> }
+    if last is some(effects) {
+      <div class="stack unsaid"><Consequences effects={effects}/></div>
+    }
   </div>
 }
 
