@@ -4,6 +4,7 @@ import server/scenarios { TestClient, kill, start }
 import ../share/order { Lesson, sketch }
 import ./account { joined, signed_in }
 import ./drafts { rewrite, submit, write }
+import ./lesson_stories { Placement, Stage }
 import ./lessons { reschedule, teach }
 import ./library
 import ./main { play }
@@ -36,7 +37,7 @@ type Which = Int where 0 <= it <= 1
 type Steps = List<(Which, Step)> where it.size <= 16
 
 data ModelEdition { wording: Wording, ng_in: Int, is_hidden: Bool = false }
-data ModelBook { id: Text, editions: List<ModelEdition> }
+data ModelBook { id: Text, editions: List<ModelEdition>, draft: Wording, sent: Wording? = none }
 
 fn ModelEdition.lesson(self) -> Int { lesson_of(@wording, @ng_in) }
 
@@ -49,7 +50,7 @@ test "a teacher is shown what a plain model of the library has" (steps: Steps) w
     teach(admin, "a:1 n:2 g:3 ng:4")
     var ng_in = 4, books = List<ModelBook>()
     for wording in [Wording.nga, :na] {
-      var book = ModelBook { id: write(admin, "A", ""), editions: [] }
+      var book = ModelBook { id: write(admin, "A", ""), editions: [], draft: wording }
       take_step(admin, edit book, edit ng_in, :publish(wording))
       books.push(book)
     }
@@ -57,6 +58,9 @@ test "a teacher is shown what a plain model of the library has" (steps: Steps) w
     for (which, step) in steps {
       take_step(admin, edit books[which], edit ng_in, step)
       check_lists(ruth, books, ng_in)
+      check_placement(ruth.send(Server.lesson_stories.in_order(1)), books, [:in_library], 4)
+      planned = admin.send(Server.lesson_stories.in_plan())
+      check_placement(planned, books, [:in_library, :waiting, :draft], ng_in)
       for book in books { check_editions(ruth, book) }
     }
   })
@@ -65,12 +69,19 @@ test "a teacher is shown what a plain model of the library has" (steps: Steps) w
 fn take_step(admin: TestClient, edit book: ModelBook, edit ng_in: Int, step: Step) {
   id = copy book.id
   match step {
-    :save(wording) => rewrite(admin, id, wording.name)
-    :send(wording) => submit(admin, id, wording.name)
+    :save(wording) => {
+      rewrite(admin, id, wording.name)
+      book.draft = wording
+    }
+    :send(wording) => {
+      submit(admin, id, wording.name)
+      (book.draft, book.sent) = (wording, some(wording))
+    }
     :publish(wording) => {
       submit(admin, id, wording.name)
       approve(admin, id)
       book.editions.push(ModelEdition { wording, ng_in })
+      (book.draft, book.sent) = (wording, none)
     }
     :withdraw => {
       admin.send(Server.shelf.withdraw(seen_version(admin, id)))
@@ -117,6 +128,24 @@ fn check_lists(teacher: TestClient, books: [ModelBook], ng_in: Int) {
 
   known = teacher.send(Server.library.vocabulary())
   expect known.size == expected.size and known.all(word => expected.get(word.text) == word.lesson)
+}
+
+fn first_stage(book: ModelBook) -> (Stage, Wording) {
+  if not book.latest().is_hidden { return (:in_library, book.latest().wording) }
+  if book.sent is some(wording) { (:waiting, wording) } else { (:draft, book.draft) }
+}
+
+// `stages` are those that the viewer may see, and `ng_in` is for the order that was asked for.
+fn check_placement(placement: Placement, books: [ModelBook], stages: [Stage], ng_in: Int) {
+  var expected = List<(Text, Stage, Int)>()
+  for stage in stages {
+    for book in books {
+      (first, wording) = first_stage(book)
+      if first == stage { expected.push((book.id, stage, lesson_of(wording, ng_in))) }
+    }
+  }
+
+  expect placement.stories.map(it => (it.id, it.stage, it.earliest else 0)) == expected
 }
 
 fn check_editions(teacher: TestClient, book: ModelBook) {

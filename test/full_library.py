@@ -26,6 +26,10 @@ def adopt():
     timed("plan/adopt", seen=call("plan/current")["plan"])
 
 
+def lessons_of(placement):
+    return [story.get("earliest") for story in placement["stories"]]
+
+
 def check():
     call("lessons/add", kind="letter", text=" ".join("abcdefghijklmnopqrstuvwxyzŋäɨ"), lesson=1)
     call("lessons/add", kind="word", text=" ".join(f"word{i}" for i in range(570)), lesson=2)
@@ -42,6 +46,9 @@ def check():
     effects = timed("plan/effects")
     assert [(book["today"], book["planned"]) for book in effects["books"]] == [(1, 9)] * BOOKS
     assert effects["classes_left"] == 1
+    assert lessons_of(timed("lesson_stories/in_plan")) == [9] * BOOKS
+    today = timed("lesson_stories/in_order", number=1)
+    assert lessons_of(today) == [1] * BOOKS and today["stamp"] == timed("lesson_stories/stamp")
     adopt()
     books = timed("library/books")
     assert [(book["lesson"], book["earliest"]) for book in books] == [(1, 9)] * BOOKS
@@ -50,6 +57,7 @@ def check():
 
     # The class stayed on order 1, which has no ng.
     assert [book.get("earliest") for book in timed("library/books", order_number=1)] == [None] * BOOKS
+    assert lessons_of(timed("lesson_stories/in_order", number=1)) == [None] * BOOKS
     call("classes/reach", shown_order=1, lesson=1)
     missed = call("orders/open", number=2)["order"]["items"][29:]
     timed("classes/move", shown_order=1, order_number=2, lesson=9, shown_missed=missed)
