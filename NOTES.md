@@ -69,7 +69,7 @@ Each role can also do all that the ones above it in this table can.
 - Under Lessons, each lesson has its number of stories or says that it has none, and so do the stories that fit no lesson. The number opens a list of their titles, authors and stages. That's in order of stage, and then of title, where capitals and accents make no difference.
 - A story counts at the first stage that it's in, by the title and text that it has there: in the library, waiting or draft. A returned story is a draft, and so is a withdrawn book with no correction waiting, so only their author sees them. A draft isn't counted if its text has no words.
 - A title in those lists opens the book, or the draft. A waiting story's opens its review for a member, and its draft for an author.
-- The numbers follow changes without a reload. After a change to the plan they say that they're being counted, and the plan can be edited meanwhile.
+- The numbers follow changes without a reload. After a change to the plan, they and the plan's effects are hidden until they've been worked out again, and the plan can be edited meanwhile. If counting fails, the page says so and tries again.
 - A class begins on today's order when its teacher first sets a lesson, which they can't do before there is one. Until then they see lesson 1 of today's, and aren't counted as a class. A class that stays on an earlier order is told of today's.
 - A teacher can move their class to any adopted order, at any lesson. They're first told each letter taught by then that it hasn't been taught, and each such whole word that it can't already read. The move is stopped once if that list is out of date. The lesson that's suggested is the latest with nothing missed, up to that order's last, or else 1.
 - An order that was saved before orders were numbered becomes order 1 if it lists anything, with every class on it. Its date is that of the upgrade. If it was empty, a class keeps its lesson and stays on that empty order, which has no number. It leaves it as a class leaves any other.

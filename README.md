@@ -6,6 +6,8 @@ A workshop for first reading books in a local language. It checks that each stor
 - **Authors** see untaught letters highlighted as they type, with the story's earliest lesson, keys for the letters that have been taught, and words that they could use.
 - **Teachers** set the lesson that their class has reached, and get its books to read in large type or print as booklets. A class finishes the order that it began on, unless a new one only adds to that or its teacher moves it.
 
+Under Lessons, each lesson has its number of stories, which opens to list them. Everyone sees the library's, authors also their own, and the committee also all that are waiting.
+
 Punctuation inside a word is highlighted, since it may be a letter that was mistyped. At a word's start or end, a slip can't be told from real punctuation. So if the alphabet's letter is a꞉, with the letter colon, and an author types "na:" with a plain one, that passes as na. The committee has to watch for those.
 
 NOTES.md has the rules, and who may do what.
@@ -37,8 +39,9 @@ Open http://127.0.0.1:8081 and sign in as that admin. Add the alphabet under Les
 | **Editions.** No change edits or removes a published edition. No book is deleted or goes back to an earlier edition. Opening one gives its own text, teaching order and lesson, and its earliest lesson in today's order. | The names on it, the class's lesson on its page and its printed cover, and its links to other editions. |
 | **The library** lists just the books that haven't been withdrawn, each with its latest edition's title, approved lesson and earliest lesson in the order that's asked for. That order counts any other letter of today's as one with no lesson. A teacher can open just the editions that haven't been. Withdrawing hides all of a book's editions so far, and putting it back shows only the latest. No change brings back an earlier one. | That the words to use are all there, with the right lessons. |
 | **A class's shelves.** The books that are ready are exactly those in the library's list whose earliest lesson has come, and the rest are for later. Both shelves and the search results are sorted by that lesson, and a book that fits none counts as the latest. | That the page passes the list for the class's own order, and its lesson, and the counts and badges that it draws. |
+| **Each lesson's stories.** The list for an adopted order or the plan has every story that the viewer may see, once, but for drafts with no words. Each has its first stage, its title and author there, and its earliest lesson in that order, checked as for a class on it. They're in order of stage. The functions that the page uses give a lesson just the stories whose earliest it is, and give none if the list was made for another order. | That titles are in order. That the page passes the order that it shows, and draws each number from the list that it opens. Its links, that it follows changes, and that the plan can be edited meanwhile. |
 | **Who may change what.** Only the committee or an admin changes the plan or adopts it, publishes or withdraws. The one exception is an upgrade, which numbers the order that's already in use. Only its author changes a draft, or the story that was sent. | Signing in and giving out roles. That only the committee sets another's name is checked on every change, and isn't proved. |
-| **Who may see what.** A draft makes no difference to what a query tells anyone but its author. Nor does a story that was sent or a withdrawn edition's contents, to anyone but its author and the committee. That includes refusals, counts and the words to use. Starting or saving a draft changes only the drafts. | The proof covers the queries that src/privacy.stet lists, which today are all but the list of people. That list, any new query and the other replies to changes are only tested, by playing a scene with and without a secret. Nothing checks how long a reply takes. |
+| **Who may see what.** A draft makes no difference to what a query tells anyone but its author. Nor does a story that was sent or a withdrawn edition's contents, to anyone but its author and the committee. That includes refusals, counts, each lesson's stories and the words to use. Starting or saving a draft changes only the drafts. | The proof covers the queries that src/privacy.stet lists, which today are all but the list of people. That list, any new query and the other replies to changes are only tested, by playing a scene with and without a secret. Nothing checks how long a reply takes. |
 
 The proofs are about calls that don't panic. Those about saved data take Stet's store on trust, and the server also checks the rules in src/state.stet on every change. The tests include plain models of the library and of classes, people acting at once, late calls, lost replies and crashes. The built server is tried with a library of 300 books, and on data from before there were plans.
 
@@ -51,11 +54,12 @@ The page uses Stet's look, data tables, sortable lists, diff view, dialogs, menu
 - **code_view's field** can mark text, but it's for code and doesn't wrap lines, so the editor has its own highlights.
 - **MultiSelect** is for picking among options. An alphabet is typed or pasted as one line, and the server splits and checks it.
 - **Tabs** suit a few fixed views, and the orders keep growing in number, so Lessons has a select.
-- **Data tables** are for sorting and filtering. A plan's changes are short sentences beside its board, so they're plain lists.
+- **Data tables** are for sorting and filtering. A plan's changes are short sentences beside its board, and a lesson's stories have one fixed order, so they're plain lists.
+- **tree_view** is for selecting among nested items. A lesson's stories are links that open within its row, beside cards that are dragged.
 - **Panes** stay side by side or stay stacked, and the editor's two columns only need to stack on a phone.
 
 ## Putting it online
-The lists' lessons and the words to use are found afresh from every book. For 300 books of 500 characters that takes a tenth of a second. If they're all of the greatest length it takes under a second, or about six with an alphabet of 600 letters, and a call is stopped after ten. A plan's effects check each book twice, and so take twice as long, but the plan can be edited, adopted or discarded without them. A class's list takes twice as long too if today's order has 600 letters that its own lacks.
+The lists' lessons and the words to use are found afresh from every book. For 300 books of 500 characters that takes a tenth of a second. If they're all of the greatest length it takes under a second, or about six with an alphabet of 600 letters, and a call is stopped after ten. A plan's effects check each book twice, and so take twice as long, but editing, adopting or discarding the plan doesn't wait for them. Nor does it wait for each lesson's stories, which take as long as the library's list, with a draft counting as two books. An open page asks for those again only when the order or a story that it lists has changed, or another order is adopted. A class's list takes twice as long too if today's order has 600 letters that its own lacks.
 
 The first start on data from before there were plans makes order 1 of it. An earlier release can't open it after that, so take a backup first.
 
