@@ -24,26 +24,32 @@ Open http://127.0.0.1:8081 and sign in as that admin. Add the alphabet under Les
     stet accept    # after a saved type changes
 
 ## What's proved, and what's only tested
-| Proved | Where that stops, and is only tested |
-|-|-|
-| **Letters.** All that was typed is split into letters, always by taking the longest in the whole alphabet, even one with no lesson. Each has its own lesson. So a letter of two characters is never read as its first alone. | Which characters count as the same: that an accent stays with its character and makes it a different one, and that capitals, invisible characters and the kind of apostrophe make no difference. That letters are drawn in the order that they were checked in. |
-| **The earliest lesson** is exactly the first by which children can read every word of the title and the text. Every word is found, with any punctuation that's inside it, and with its own lesson as a whole word. By that lesson, any letter that hasn't been taught is inside a whole word that has. | Which characters count as spaces, dashes or other punctuation. |
-| **Highlights.** A letter of a word is highlighted just when neither it nor its whole word has been taught. Nothing else is, and the text under the highlights is what was typed. | All that the page draws, and that it passes the right text, order and lesson. |
-| **Pages.** A book's pages hold each line of its text that isn't blank, whole and in order, and nothing else. There are as many pages as runs of such lines. | Which lines count as blank. That each page begins at one, and that its words split as they do in the whole text. |
-| **The teaching order.** Neither the plan nor an adopted order lists a letter or a whole word twice. Adopted orders are numbered from 1, and never change. | That adding, moving and renumbering do what was asked, and that a letter with punctuation is asked about first. That the right order is opened, and that older data is upgraded. |
-| **The plan.** Editing it changes nothing else. It makes no difference to what a query tells a teacher or an author, or to the reply when a story is sent. Adopting or discarding succeeds only for the plan that the call carries. Adopting adds just that plan as the next order, and changes no story or book. | That a plan with no changes is refused, and that any other succeeds. The lists of changes, books and stories, the count of classes, and the reminder. That the page sends the plan that it showed. |
-| **A class's order.** Nobody but its teacher changes a class's lesson, or which letters and whole words it counts as taught. Adopting takes along exactly the classes for which the new order only adds things that they haven't reached. Setting a lesson or moving succeeds only if the call names the class's order, and saves just what was chosen. | That the page names the order that it showed, and draws what's taught from it. That a fair move succeeds. |
-| **Moving a class.** What's missed is exactly what the other order teaches by that lesson, but for what the class has been taught and the whole words that it can read. A move succeeds only if the call carries that list. The suggested lesson is the latest with nothing missed, up to that order's last, or else 1. | That the page shows that list and that lesson. Which lesson is an order's last. |
-| **Publishing.** A new edition has today's teaching order, and its earliest lesson. Its story is one that its author sent, or that of the book's last edition. An approval that succeeds publishes just the story and the order that were on the member's screen, and brings back a withdrawn book only if that screen had it as withdrawn. | That a fair approval succeeds, and that the page sends what it showed. That other calls from a screen that's out of date are refused. That a book keeps its author is checked on every change, and isn't proved. |
-| **Notes.** Sending a story again clears the committee's note only if the call carries that note, as the one that was shown. Dropping a returned copy succeeds only for the very copy and note that it carries, and changes no draft or book. | That the page sends what it showed, shows a new note and keeps what was typed. That a fair send or drop succeeds, and that no other late call clears a note. |
-| **Editions.** No change edits or removes a published edition. No book is deleted or goes back to an earlier edition. Opening one gives its own text, teaching order and lesson, and its earliest lesson in today's order. | The names on it, the class's lesson on its page and its printed cover, and its links to other editions. |
-| **The library** lists just the books that haven't been withdrawn, each with its latest edition's title, approved lesson and earliest lesson in the order that's asked for. That order counts any other letter of today's as one with no lesson. A teacher can open just the editions that haven't been. Withdrawing hides all of a book's editions so far, and putting it back shows only the latest. No change brings back an earlier one. | That the words to use are all there, with the right lessons. |
-| **A class's shelves.** The books that are ready are exactly those in the library's list whose earliest lesson has come, and the rest are for later. Both shelves and the search results are sorted by that lesson, and a book that fits none counts as the latest. | That the page passes the list for the class's own order, and its lesson, and the counts and badges that it draws. |
-| **Each lesson's stories.** The list for an adopted order or the plan has every story that the viewer may see, once, but for drafts with no words. Each has its first stage, its title and author there, and its earliest lesson in that order, checked as for a class on it. They're in order of stage. The functions that the page uses give a lesson just the stories whose earliest it is, and give none if the list was made for another order. | That titles are in order. That the page passes the order that it shows, and draws each number from the list that it opens. Its links, that it follows changes, and that the plan can be edited meanwhile. |
-| **Who may change what.** Only the committee or an admin changes the plan or adopts it, publishes or withdraws. The one exception is an upgrade, which numbers the order that's already in use. Only its author changes a draft, or the story that was sent. | Signing in and giving out roles. That only the committee sets another's name is checked on every change, and isn't proved. |
-| **Who may see what.** A draft makes no difference to what a query tells anyone but its author. Nor does a story that was sent or a withdrawn edition's contents, to anyone but its author and the committee. That includes refusals, counts, each lesson's stories and the words to use. Starting or saving a draft changes only the drafts. | The proof covers the queries that src/privacy.stet lists, which today are all but the list of people. That list, any new query and the other replies to changes are only tested, by playing a scene with and without a secret. Nothing checks how long a reply takes. |
+Four gaps are shared by the rules below.
+- **The page is only tested:** all that it draws, and that it passes on the text, order, lesson or note that it showed. So where a rule says "was shown", the proof is about what the page told the server that it had shown.
+- **The kinds of character are only tested:** which are spaces, dashes, other punctuation or invisible, that an accent stays with its character and makes it a different one, and that capitals and the kind of apostrophe make no difference to the check.
+- **Where a rule says "only if",** it's only tested that a fair request does succeed.
+- **The proofs are about calls that don't panic,** and those about saved data take Stet's store on trust.
 
-The proofs are about calls that don't panic. Those about saved data take Stet's store on trust, and the server also checks the rules in src/state.stet on every change. The tests include plain models of the library and of classes, people acting at once, late calls, lost replies and crashes. The built server is tried with a library of 300 books, and on data from before there were plans.
+| Proved | Only tested |
+|-|-|
+| **Letters.** All that was typed is split into letters, always by taking the longest in the alphabet first, even one with no lesson. Each letter gets its own lesson. So knowing n and g never counts as knowing ng. | That letters are drawn in the order that they were checked in. |
+| **The earliest lesson** is exactly the first by which children can read every word of the title and the text. Punctuation inside a word counts as part of it, but a hyphen or a dash that isn't a letter parts two words. By that lesson, any letter that hasn't been taught is inside a whole word that has. | |
+| **Highlights.** A letter of a word is highlighted just when neither it nor its whole word has been taught. Nothing else is, and the text under the highlights is what was typed. | |
+| **Pages.** A book's pages hold each line of its text that isn't blank, whole and in order, and nothing else. There are as many pages as the blank lines call for. | That each page break is at a blank line, and that a page's words split as they do in the whole text. |
+| **The teaching order.** Neither the plan nor an adopted order lists a letter or a whole word twice. Adopted orders are numbered from 1, and never change. | That adding, moving and renumbering do what was asked, and that a letter with punctuation is asked about first. That the right order is opened, and that older data is upgraded. |
+| **The plan.** Editing it changes nothing else. It makes no difference to what a teacher or an author can look up, or to the reply when they send a story. It's adopted or discarded only if it's the plan that was shown. Adopting makes it the next order, and changes no story or book. | That a plan with no changes is refused. All that the committee is told of what it would change. |
+| **A class's order.** Once a teacher has set a lesson, nobody else changes it, or which letters and whole words the class counts as taught. Until then they see lesson 1 of today's order, which any adoption may change. A class follows a new order by itself just when that only adds things that it hasn't reached. Setting a lesson or moving succeeds only if the class is still on the order that was shown, and saves just what was chosen. | |
+| **Moving a class.** It would miss exactly those letters and whole words that the other order teaches by that lesson and that it doesn't know. It knows a whole word if it can already read it. It's moved only if that list was shown. The suggested lesson is the latest with nothing missed, up to that order's last, or else 1. | Which lesson is an order's last. |
+| **Publishing.** A new edition has today's teaching order, and is for its earliest lesson. Its story is one that its author sent, or that of the book's last edition. A waiting story is published only if it and the order are the ones that were shown. It brings back a withdrawn book only if that was shown as withdrawn. | That approving a book again, and every other decision on one, is refused if the book has changed since it was shown. That a book keeps its author, which is also checked on every change. |
+| **Notes.** Sending a story again clears the committee's note only if that note was shown. A returned copy is dropped only if that very copy and note were shown, and dropping it changes no draft or book. | That nothing else clears a note unread, and that what was typed is kept. |
+| **Editions.** No published edition is ever changed or removed. No book is deleted or goes back to an earlier edition. Opening an edition gives the text, teaching order and lesson that it was approved with, and its earliest lesson in today's order. | The names on it, and its links to other editions. |
+| **The library** lists just the books that haven't been withdrawn. Each has its latest edition's title and approved lesson, and its earliest lesson in the class's order. A letter that today's order has and the class's lacks counts as never taught. A teacher can open just the editions that haven't been withdrawn. Withdrawing hides all of a book's editions so far, and only the latest can ever come back. | That the words to use are all there, with the right lessons. |
+| **A class's shelves.** The books that are ready are exactly those whose earliest lesson the class has reached, and the rest are for later. Both shelves and the search results are sorted by that lesson, and a book that fits none counts as the latest. | Which books a search finds. |
+| **Each lesson's stories.** For an adopted order or the plan, the server lists every library book, and each waiting story and draft that the viewer may see. It leaves out drafts with no words. Each story comes once, at its first stage, with its title and author there and its earliest lesson in that order. A lesson gets only stories whose earliest it is, and as many as there are. It gets none from a list that was made for another order. | That the page shows each of a lesson's stories once, and by stage and title. That it follows changes, and that the plan can be edited meanwhile. |
+| **Who may change what.** Only the committee or an admin changes the plan or adopts it, publishes or withdraws. The one exception is an upgrade, which numbers the order that's already in use. Only its author changes a draft, or the story that was sent. | Signing in and giving out roles. That only the committee sets another's name, which is also checked on every change. |
+| **Who may see what.** A draft makes no difference to what anyone but its author can look up. A story that was sent, or a withdrawn edition's contents, makes none to anyone but its author and the committee. That includes refusals, counts, each lesson's stories and the words to use. Starting or saving a draft changes only the drafts. | That the list of people, and the replies to changes, give nothing away. The same goes for any new query, until it's added to src/privacy.stet. Nothing checks what the time of a reply gives away. |
+
+The server also checks the rules in src/state.stet on every change. The tests include plain models of the library and of classes, people acting at once, late calls, lost replies and crashes. The built server is tried with a library of 300 books, and on data from before there were plans. REVIEWS.md lists the bugs that reviews have found.
 
 ## Reading the code
 - share/ has the check itself, which both sides run. Read characters, splitting, letters, words, reading, story and highlights, in that order. Then changes, class_order and moving compare two teaching orders.
