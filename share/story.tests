@@ -97,6 +97,8 @@ table Key         | typed: Str {
   line_end        | "\n"
   page_end        | "\n\n"
   carriage_return | "\r"
+  separator       | "\u{2028}"
+  hair_space      | "\u{200a}"
   accent          | "\u{301}"
   invisible       | "\u{200b}"
   byte_order_mark | "\u{feff}"
@@ -112,6 +114,28 @@ test "the words on the pages are the words that were checked" (keys: List<Key>) 
   if story.earliest_lesson(order) is none { return }  // It can't be published.
   expect story.pages().flat_map(page => lessons_by_word(order, page))
     == lessons_by_word(order, story.text)
+}
+
+table Break       | typed: Str {
+  line_feed       | "\n"
+  both            | "\r\n"
+  carriage_return | "\r"
+  vertical_tab    | "\u{b}"
+  form_feed       | "\u{c}"
+  next_line       | "\u{85}"
+  line            | "\u{2028}"
+  paragraph       | "\u{2029}"
+}
+
+test "any one break starts a line, and any two start a page" {
+  for first in Break.all {
+    expect Story { title: "a", text: "n{first.typed}g" }.pages() == ["n\ng"]
+    for second in Break.all {
+      is_one_break = first is :carriage_return and second is :line_feed
+      expected: List<Text> = if is_one_break { ["n\ng"] } else { ["n", "g"] }
+      expect Story { title: "a", text: "n{first.typed}{second.typed}g" }.pages() == expected
+    }
+  }
 }
 
 // ## A plain model, which works on bytes and tries each lesson in turn
