@@ -35,7 +35,7 @@ Four gaps are shared by the rules below.
 | **Letters.** All that was typed is split into letters, always by taking the longest in the alphabet first, even one with no lesson. Each letter gets its own lesson. So knowing n and g never counts as knowing ng. | That letters are drawn in the order that they were checked in. |
 | **The earliest lesson** is exactly the first by which children can read every word of the title and the text. Punctuation inside a word counts as part of it, but a hyphen or a dash that isn't a letter parts two words. By that lesson, any letter that hasn't been taught is inside a whole word that has. | |
 | **Highlights.** A letter of a word is highlighted just when neither it nor its whole word has been taught. Nothing else is, and the text under the highlights is what was typed. | |
-| **Pages.** A book's pages hold each line of its text that isn't blank, whole and in order, and nothing else. There are as many pages as the blank lines call for. | That each page break is at a blank line, and that a page's words split as they do in the whole text. |
+| **Pages.** Once its odd breaks and narrow spaces have been swapped for ordinary ones, a book's pages hold each line of its text that isn't blank, whole and in order, and nothing else. There are as many pages as the blank lines call for. | That swap, and that Chromium draws a gap for every character that parts two words. That each page break is at a blank line, and that a page's words split as they do in the whole text. |
 | **The teaching order.** Neither the plan nor an adopted order lists a letter or a whole word twice. Adopted orders are numbered from 1, and never change. | That adding, moving and renumbering do what was asked, and that a letter with punctuation is asked about first. That the right order is opened, and that older data is upgraded. |
 | **The plan.** Editing it changes nothing else. It makes no difference to what a teacher or an author can look up, or to the reply when they send a story. It's adopted or discarded only if it's the plan that was shown. Adopting makes it the next order, and changes no story or book. | That a plan with no changes is refused. All that the committee is told of what it would change. |
 | **A class's order.** Once a teacher has set a lesson, nobody else changes it, or which letters and whole words the class counts as taught. Until then they see lesson 1 of today's order, which any adoption may change. A class follows a new order by itself just when that only adds things that it hasn't reached. Setting a lesson or moving succeeds only if the class is still on the order that was shown, and saves just what was chosen. | |
@@ -52,7 +52,7 @@ Four gaps are shared by the rules below.
 The server also checks the rules in src/state.stet on every change. The tests include plain models of the library and of classes, people acting at once, late calls, lost replies and crashes. The built server is tried with a library of 300 books, and on data from before there were plans. REVIEWS.md lists the bugs that reviews have found.
 
 ## Reading the code
-- share/ has the check itself, which both sides run. Read characters, splitting, letters, words, reading, story and highlights, in that order. Then changes, class_order and moving compare two teaching orders.
+- share/ has the check itself, which both sides run. Read characters, splitting, letters, words, reading, spacing, story and highlights, in that order. Then changes, class_order and moving compare two teaching orders.
 - src/ is the server. state.stet and rules.stet have what's saved and its rules, access.stet says who may see what, and privacy.stet proves that queries tell no more. Each other feature has a file, with its tests beside it.
 - site/ is the page, which starts in site/src/app.stet. Its shelves.stet chooses a class's books.
 

@@ -2,6 +2,7 @@
 import ./characters { looks_blank }
 import ./order { Lesson, Order }
 import ./reading { can_read_text, has_come, has_no_untaught_letter }
+import ./spacing
 import ./words { Word }
 
 pub type Title = Text
@@ -55,13 +56,15 @@ pub fn Story.earliest_lesson(self, order: Order) -> Lesson? {
 
 // A blank line starts a new page.
 pub fn Story.pages(self) -> List<Text> {
+  spec all = spacing.in_lines(@text).lines()
+
   // The pages have each line that isn't blank, whole and in order, and nothing else.
-  claim with_line_ends(result)
-    == with_line_ends(@text.lines().filter(line => not looks_blank(line)))
-  claim result.size == range_list(0, @text.lines().size).count(i => starts_a_page(@text.lines(), i))
+  claim with_line_ends(result) == with_line_ends(all.filter(line => not looks_blank(line)))
+  claim result.size == range_list(0, all.size).count(i => starts_a_page(all, i))
 
   var pages = List<Text>(), is_new_page = true
-  lines = @text.lines()
+  shown = spacing.in_lines(@text)
+  lines = shown.lines()
   for i, line in lines {
     invariant with_line_ends(pages) == with_line_ends(lines[..i].filter(it => not looks_blank(it)))
     invariant is_new_page == (i == 0 or looks_blank(lines[i - 1]))

@@ -2,6 +2,7 @@
 import icons { Icon }
 import locale
 import ../../share/order { Lesson }
+import ../../share/spacing { in_lines, on_one_line }
 import ../../src/account
 import ../../src/classes { OwnClass }
 import ../../src/library { OpenBook }
@@ -23,11 +24,11 @@ view BookScreen(id: Text, edition: Int? = none) at "/books/{id}" in Shell {
   live label = lesson_label(@earliest, @book.lesson, @class)
   var is_reading = false
 
-  <title>{@story.title}</title>
+  <title>{on_one_line(@story.title)}</title>
   <header class="book-heading">
     <Cover picture={@story.picture}/>
     <hgroup>
-      <h1 class="local" translate="no">{@story.title}</h1>
+      <h1 class="local" translate="no">{on_one_line(@story.title)}</h1>
       <p>"{@label} · by {@book.author}"</p>
     </hgroup>
     <button on.click={Window.print()}><Icon name={icons.printer}/>"Print"</button>
@@ -96,7 +97,7 @@ view BookNotices(book: OpenBook, earliest: Lesson?, class: OwnClass) {
 
 pub view Translation(text: Str) {
   if not text.is_blank() {
-    <section class="stack"><h2>"Translation"</h2><p class="translation">{text}</p></section>
+    <section class="stack"><h2>"Translation"</h2><p class="translation">{in_lines(text)}</p></section>
   }
 }
 

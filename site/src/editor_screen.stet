@@ -6,6 +6,7 @@ import icons { Icon }
 import router
 import widgets/dialog
 import ../../share/order { Order }
+import ../../share/spacing { on_one_line }
 import ../../share/words
 import ../../src/drafts { OwnStory, Writing }
 import ../../src/lessons
@@ -21,8 +22,8 @@ view EditorScreen(id: Text) at "/stories/{id}" in Shell {
   live own = await Server.drafts.one(id)
   live order = await Server.lessons.order()
 
-  <title>{@own.writing.story.title}</title>
-  <h1 class="sr-only">{@own.writing.story.title}</h1>
+  <title>{on_one_line(@own.writing.story.title)}</title>
+  <h1 class="sr-only">{on_one_line(@own.writing.story.title)}</h1>
   <Editor own={@own} order={@order}/>
 }
 
@@ -93,7 +94,7 @@ view DeleteButton(own: OwnStory) {
   action delete() {
     skip if running
 
-    question: Text = "Delete “{own.writing.story.title}”?"
+    question: Text = "Delete “{on_one_line(own.writing.story.title)}”?"
     detail = if own.published is none {
       "This can't be undone."
     } else {

@@ -1,6 +1,7 @@
 // What adopting the plan would change.
 import ../../share/changes { Change }
 import ../../share/order { Item, Lesson, Order }
+import ../../share/spacing { on_one_line }
 import ../../src/lessons
 import ../../src/plan { Effects }
 
@@ -94,7 +95,7 @@ view Consequences(effects: Effects) {
     <ul class="changes" aria-label="Books that would move">
       for book in effects.books {
         <li>
-          <a class="local" translate="no" href="/books/{book.id}">{book.title}</a>
+          <a class="local" translate="no" href="/books/{book.id}">{on_one_line(book.title)}</a>
           " moves from {lesson_name(book.today)} to {lesson_name(book.planned)}"
         </li>
       }
@@ -105,7 +106,7 @@ view Consequences(effects: Effects) {
       <h2>"Waiting stories that would fit no lesson"</h2>
       <ul class="changes" aria-label="Stories that would fit no lesson">
         for story in effects.stories {
-          <li><a class="local" translate="no" href="/review/{story.id}">{story.title}</a></li>
+          <li><a class="local" translate="no" href="/review/{story.id}">{on_one_line(story.title)}</a></li>
         }
       </ul>
     </section>

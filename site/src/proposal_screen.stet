@@ -6,6 +6,7 @@ import extra/prose_diff
 import widgets/relative_time { RelativeTime }
 import widgets/toasts
 import ../../share/order { Lesson, Order, max_lesson }
+import ../../share/spacing { in_lines, on_one_line }
 import ../../share/story { Story }
 import ../../src/review { Proposal }
 import ./book_screen { Translation }
@@ -37,7 +38,7 @@ view Decision(proposal: Proposal) {
   <header class="book-heading">
     <Cover picture={@story.picture}/>
     <hgroup>
-      <h1 class="local" translate="no">{@story.title}</h1>
+      <h1 class="local" translate="no">{on_one_line(@story.title)}</h1>
       <p>"Sent by {proposal.author} " <RelativeTime at={proposal.sent_at} is_past={true}/></p>
     </hgroup>
     if @earliest is some(lesson) {
@@ -94,7 +95,8 @@ fn finish(message: Str) {
 }
 
 fn paragraphs(story: Story) -> List<prose_diff.Paragraph> {
-  prose_diff.from_text("{story.title}\n{story.text}\n{story.translation}")
+  parts = [on_one_line(story.title), in_lines(story.text), in_lines(story.translation)]
+  prose_diff.from_text(parts.join("\n"))
 }
 
 view Findings(story: Story, order: Order, earliest: Lesson?) {

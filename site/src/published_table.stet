@@ -1,6 +1,7 @@
 // The committee's table of every book, which shows those that today's order would put elsewhere.
 import fields
 import extra/data_table
+import ../../share/spacing { on_one_line }
 import ../../src/library { ListedBook }
 
 data BookRow {
@@ -25,7 +26,7 @@ fn BookRow.new(book: ListedBook) -> BookRow {
   }
 
   ListedBook { id, title, author, edition, lesson, earliest, .. } = book
-  BookRow { id, title, author, edition, lesson, today: earliest, status }
+  BookRow { id, title: on_one_line(title), author, edition, lesson, today: earliest, status }
 }
 
 pub view PublishedTable(books: [ListedBook]) {

@@ -4,6 +4,7 @@ import router
 import widgets/dialog
 import widgets/relative_time { RelativeTime }
 import ../../share/order { Lesson, Order, lessons_through }
+import ../../share/spacing { on_one_line }
 import ../../src/drafts { OwnStory }
 import ../../src/lessons
 import ../../src/library
@@ -52,7 +53,7 @@ view StoryRow(own: OwnStory, order: Order) {
   <li>
     <Cover picture={@story.picture}/>
     <div>
-      <a class="local" translate="no" href="/stories/{own.id}">{@story.title}</a>
+      <a class="local" translate="no" href="/stories/{own.id}">{on_one_line(@story.title)}</a>
       <small>
         "Written for lesson {own.writing.target} · Saved "
         <RelativeTime at={own.saved_at} is_past={true}/>

@@ -1,10 +1,12 @@
 // The fields that a story is typed into.
 import editing { Draft }
 import ../../share/order { Lesson, Order }
+import ../../share/spacing { in_lines, on_one_line }
 import ../../share/story { Story }
 import ./covers { PictureField }
 import ./letter_keys { LetterKeys, type_into }
 import ./marked_text { Highlighter }
+import ./prose_field { ProseField }
 
 pub view StoryFields(edit story: Draft<Story>, order: Order, lesson: Lesson) {
   var is_in_title = false
@@ -19,27 +21,32 @@ pub view StoryFields(edit story: Draft<Story>, order: Order, lesson: Lesson) {
 
   <LetterKeys items={order.taught_by(lesson)} on.type={type_text(value)}/>
   <div class="writing-paper">
-    <Highlighter class="story-title" text={@story.title.text()} order={order} lesson={lesson}>
-      <textarea
+    <Highlighter class="story-title" text={on_one_line(@story.title.text())} order={order} lesson={lesson}>
+      <ProseField
         id="title"
         aria-label="Title"
         placeholder="Title"
         rows="1"
         spellcheck="false"
-        value={edit @story.title}
+        form-part={edit @story.title}
+        text={@story.title.text()}
+        on.enter={editing.enter(edit @story.title, value)}
+        is_one_line={true}
         on.focus={@is_in_title = true}
         on.keydown.enter.prevent={Window.focus("text")}
-      ></textarea>
+      />
     </Highlighter>
-    <Highlighter class="story-text" text={@story.text.text()} order={order} lesson={lesson}>
-      <textarea
+    <Highlighter class="story-text" text={in_lines(@story.text.text())} order={order} lesson={lesson}>
+      <ProseField
         id="text"
         aria-label="Story"
         placeholder="Write here. Leave a blank line to start a new page."
         spellcheck="false"
-        value={edit @story.text}
+        form-part={edit @story.text}
+        text={@story.text.text()}
+        on.enter={editing.enter(edit @story.text, value)}
         on.focus={@is_in_title = false}
-      ></textarea>
+      />
     </Highlighter>
   </div>
 }
@@ -49,11 +56,13 @@ pub view ExtraFields(edit story: Draft<Story>) {
   <div>
     <label>
       "Translation for teachers"
-      <textarea
+      <ProseField
         rows="2"
         placeholder="This is optional, and isn't checked."
-        value={edit @story.translation}
-      ></textarea>
+        form-part={edit @story.translation}
+        text={@story.translation.text()}
+        on.enter={editing.enter(edit @story.translation, value)}
+      />
     </label>
   </div>
   <PictureField picture={edit @story.picture}/>
