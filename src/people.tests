@@ -1,4 +1,4 @@
-import test_tabs { open_tab }
+import test_tabs { css, open_tab }
 import server/scenarios { TestClient, anonymous, checkpoint }
 import ./account { mailed_code, signed_in }
 import ./main { play }
@@ -71,5 +71,69 @@ test "an admin can disable another, even the first, but not themselves" with sce
     ann.send(Server.people.set_disabled(id_of(ann, "admin"), true))
     expect first.send(Server.people.list()) fails e and e.kind is :signed_out
     expect ann.send(Server.people.set_disabled(ann_id, true)) fails e and e.kind is :forbidden
+  })
+}
+
+// ## Invitations from someone who can no longer give their role
+
+// Returns the code in the link.
+pub fn invite_as(staff: TestClient, name: Str, role: Role) -> Text {
+  since = checkpoint()
+  staff.send(Server.people.invite(name, "{name}@example.com", role))
+  mailed_code(name, since)
+}
+
+pub fn can_accept(code: Str) -> Bool {
+  anonymous().send(Server.reset.set_password(code, "a-password")) catch e {
+    expect e.code == "bad-link"
+    return false
+  }
+
+  true
+}
+
+fn still_invited(staff: TestClient) -> List<Text> {
+  staff.send(Server.people.list()).filter(it => it.is_invited).map(it => it.name).sorted()
+}
+
+test "disabling an admin withdraws their invitations for good, but for a teacher's"
+    with scenarios, test_tabs {
+  play(() => {
+    (ann, _) = invited("ann", :admin)
+    codes = [
+      invite_as(ann, "bo", :admin),
+      invite_as(ann, "cy", :author),
+      invite_as(ann, "di", :teacher),
+      invite_as(ann, "ed", :teacher),
+    ]
+
+    ann.send(Server.people.set_role(id_of(ann, "ed"), :committee))
+    office = signed_in("admin").open_tab("/people")
+    for change in ["Disable", "Enable"] {
+      office.click("Change ann@example.com")
+      office.click(change)
+      expect office.texts(css("tbody tr > :first-child")) == ["Admin", "ann", "di"]
+      for i in [0, 1, 3] { expect not can_accept(codes[i]) }
+    }
+
+    expect can_accept(codes[2])
+  })
+}
+
+test "demoting an admin withdraws just the invitations that they can no longer give"
+    with scenarios {
+  play(() => {
+    (first, (ann, ann_id)) = (signed_in("admin"), invited("ann", :admin))
+    codes = [
+      invite_as(ann, "bo", :admin),
+      invite_as(ann, "cy", :author),
+      invite_as(first, "di", :admin),
+    ]
+    for role in [Role.committee, :admin] {
+      first.send(Server.people.set_role(ann_id, role))
+      expect still_invited(first) == ["cy", "di"]
+    }
+
+    expect codes.map(code => can_accept(code)) == [false, true, true]
   })
 }
