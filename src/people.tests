@@ -14,7 +14,7 @@ pub fn invited(name: Str, role: Role = :teacher) -> (TestClient, Text) {
   (signed_in(name), id_of(admin, name))
 }
 
-fn id_of(staff: TestClient, name: Str) -> Text {
+pub fn id_of(staff: TestClient, name: Str) -> Text {
   everyone = staff.send(Server.people.list())
   copy (everyone.first_where(it => it.name.equals_no_case_ascii(name)) else panic("not listed")).id
 }
