@@ -27,4 +27,6 @@ fn is_break(c: Char) -> Bool {
 }
 
 // A tab isn't, since a word may end just short of a tab stop.
-fn is_always_wide(c: Char) -> Bool { c is '\u{a0}' | '\u{2000}'..='\u{2003}' | '\u{2007}' | '\u{3000}' }
+fn is_always_wide(c: Char) -> Bool {
+  c is '\u{a0}' | '\u{2000}'..='\u{2003}' | '\u{2007}' | '\u{3000}'
+}

@@ -97,7 +97,9 @@ view BookNotices(book: OpenBook, earliest: Lesson?, class: OwnClass) {
 
 pub view Translation(text: Str) {
   if not text.is_blank() {
-    <section class="stack"><h2>"Translation"</h2><p class="translation">{in_lines(text)}</p></section>
+    <section class="stack">
+      <h2>"Translation"</h2><p class="translation">{in_lines(text)}</p>
+    </section>
   }
 }
 

@@ -90,7 +90,8 @@ view BooksInEarlierOrder(class: OwnClass, search: Str) {
 }
 
 view Books(books: [ListedBook], class: OwnClass, search: Str) {
-  live found = books.filter(book => text_search.contains("{on_one_line(book.title)} {book.author}", search))
+  live found =
+    books.filter(book => text_search.contains("{on_one_line(book.title)} {book.author}", search))
 
   if search.is_blank() {
     <Shelves books={books} class={class}/>
@@ -140,7 +141,9 @@ view Shelf(label: Str, books: [ListedBook], class: OwnClass) {
     for book in books {
       <li>
         <a href="/books/{book.id}">
-          <Cover picture={book.picture}><b class="local" translate="no">{on_one_line(book.title)}</b></Cover>
+          <Cover picture={book.picture}>
+            <b class="local" translate="no">{on_one_line(book.title)}</b>
+          </Cover>
         </a>
         <LessonBadges book={book} class={class}/>
         <small>"{book.author} · {book.page_count.with_noun("page", "pages")}"</small>

@@ -106,7 +106,9 @@ view Consequences(effects: Effects) {
       <h2>"Waiting stories that would fit no lesson"</h2>
       <ul class="changes" aria-label="Stories that would fit no lesson">
         for story in effects.stories {
-          <li><a class="local" translate="no" href="/review/{story.id}">{on_one_line(story.title)}</a></li>
+          <li>
+            <a class="local" translate="no" href="/review/{story.id}">{on_one_line(story.title)}</a>
+          </li>
         }
       </ul>
     </section>

@@ -2,7 +2,8 @@
 import browser
 import ../../share/spacing
 
-// A draft that was saved with odd gaps keeps them until it's typed in, so opening one isn't an edit.
+// A draft that was saved with odd gaps keeps them until it's typed in, so opening one isn't an
+// edit.
 pub view ProseField(text: Str, is_one_line: Bool = false, on.enter: Text, ...textarea) {
   fn shown(typed: Str) -> Text {
     if is_one_line { spacing.on_one_line(typed) } else { spacing.in_lines(typed) }

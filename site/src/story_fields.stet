@@ -21,7 +21,12 @@ pub view StoryFields(edit story: Draft<Story>, order: Order, lesson: Lesson) {
 
   <LetterKeys items={order.taught_by(lesson)} on.type={type_text(value)}/>
   <div class="writing-paper">
-    <Highlighter class="story-title" text={on_one_line(@story.title.text())} order={order} lesson={lesson}>
+    <Highlighter
+      class="story-title"
+      text={on_one_line(@story.title.text())}
+      order={order}
+      lesson={lesson}
+    >
       <ProseField
         id="title"
         aria-label="Title"
@@ -36,7 +41,12 @@ pub view StoryFields(edit story: Draft<Story>, order: Order, lesson: Lesson) {
         on.keydown.enter.prevent={Window.focus("text")}
       />
     </Highlighter>
-    <Highlighter class="story-text" text={in_lines(@story.text.text())} order={order} lesson={lesson}>
+    <Highlighter
+      class="story-text"
+      text={in_lines(@story.text.text())}
+      order={order}
+      lesson={lesson}
+    >
       <ProseField
         id="text"
         aria-label="Story"
