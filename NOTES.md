@@ -52,6 +52,9 @@ Each role can also do all that the ones above it in this table can.
 ### What children see
 21. Wherever the check parts two words, children see them apart.
 
+### Invitations
+22. No invitation gives a role above teacher that its giver can no longer give, unless it's from before givers were recorded.
+
 ## Other rules that a user would notice
 - Capitals make no difference, and nor does how an accent was typed. Invisible characters are ignored, but for the four that can make text run from right to left. In a story, those are outside the alphabet, and are reported as �.
 - A letter with a tone mark is its own letter. Knowing a doesn't count as knowing á, so the alphabet has to list both.
@@ -84,6 +87,7 @@ Each role can also do all that the ones above it in this table can.
 - The library lists each book's latest edition, which links to the earlier ones. Withdrawing a book hides all its editions so far, and putting it back brings back only the latest. Publishing a correction returns a withdrawn book to the library too, and the member is told so first.
 - Inserting or removing a lesson renumbers the plan alone. Drafts and classes keep their numbers, and books their approved lessons.
 - Anyone may join as a teacher, and so read the library.
+- An invitation's giver is whoever last gave it its role, by sending it or by changing that. As soon as they're disabled, or may no longer give that role, it's withdrawn for good. One as a teacher stays, and so does anyone who has accepted.
 - A committee member may publish their own story. Each book says who approved it.
 - An author may still see their own withdrawn text. They can't open the book in the library, but their own story says that it was withdrawn, and their page is sent its latest text.
 - There's no cap on how many stories an author may send.

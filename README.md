@@ -17,7 +17,7 @@ You need Stet, and Node 22.15 or later. The tests also need Chromium and Python 
 
     ADMIN_EMAIL=you@example.com ADMIN_PASSWORD=… stet run --watch
 
-Open http://127.0.0.1:8081 and sign in as that admin. Add the alphabet under Lessons, adopt it, and invite the others under People. Until there's a mail relay, mail is printed instead. Any admin can demote or disable another.
+Open http://127.0.0.1:8081 and sign in as that admin. Add the alphabet under Lessons, adopt it, and invite the others under People. Until there's a mail relay, mail is printed instead. Any admin can demote or disable another. That withdraws each unaccepted invitation whose role they gave and can no longer give, unless it's as a teacher. Invitations from before givers were recorded aren't withdrawn, so look for those under People.
 
     stet prove --thorough
     stet test --thorough --scripts
@@ -46,10 +46,10 @@ Four gaps are shared by the rules below.
 | **The library** lists just the books that haven't been withdrawn. Each has its latest edition's title and approved lesson, and its earliest lesson in the class's order. A letter that today's order has and the class's lacks counts as never taught. A teacher can open just the editions that haven't been withdrawn. Withdrawing hides all of a book's editions so far, and only the latest can ever come back. | That the words to use are all there, with the right lessons. |
 | **A class's shelves.** The books that are ready are exactly those whose earliest lesson the class has reached, and the rest are for later. Both shelves and the search results are sorted by that lesson, and a book that fits none counts as the latest. | Which books a search finds. |
 | **Each lesson's stories.** For an adopted order or the plan, the server lists every library book, and each waiting story and draft that the viewer may see. It leaves out drafts with no words. Each story comes once, at its first stage, with its title and author there and its earliest lesson in that order. A lesson gets only stories whose earliest it is, and as many as there are. It gets none from a list that was made for another order. | That the page shows each of a lesson's stories once, and by stage and title. That it follows changes, and that the plan can be edited meanwhile. |
-| **Who may change what.** Only the committee or an admin changes the plan or adopts it, publishes or withdraws. The one exception is an upgrade, which numbers the order that's already in use. Only its author changes a draft, or the story that was sent. | Signing in and giving out roles. That only the committee sets another's name, which is also checked on every change. |
+| **Who may change what.** Only the committee or an admin changes the plan or adopts it, publishes or withdraws. The one exception is an upgrade, which numbers the order that's already in use. Only its author changes a draft, or the story that was sent. | Signing in, giving out roles, and withdrawing the invitations of someone who can no longer give theirs. That only the committee sets another's name, which is also checked on every change. |
 | **Who may see what.** A draft makes no difference to what anyone but its author can look up. A story that was sent, or a withdrawn edition's contents, makes none to anyone but its author and the committee. That includes refusals, counts, each lesson's stories and the words to use. Starting or saving a draft changes only the drafts. | That the list of people, and the replies to changes, give nothing away. The same goes for any new query, until it's added to src/privacy.stet. Nothing checks what the time of a reply gives away. |
 
-The server also checks the rules in src/state.stet on every change. The tests include plain models of the library and of classes, people acting at once, late calls, lost replies and crashes. The built server is tried with a library of 300 books, and on data from before there were plans. REVIEWS.md lists the bugs that reviews have found.
+The server also checks the rules in src/state.stet on every change. The tests include plain models of the library, of classes and of invitations, people acting at once, late calls, lost replies and crashes. The built server is tried with a library of 300 books, and on data from before there were plans. REVIEWS.md lists the bugs that reviews have found.
 
 ## Reading the code
 - share/ has the check itself, which both sides run. Read characters, splitting, letters, words, reading, spacing, story and highlights, in that order. Then changes, class_order and moving compare two teaching orders.

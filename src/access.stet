@@ -1,6 +1,7 @@
 // Who may see and do what. Queries and mutations ask here, and don't test the user themselves.
 import calls
 import server/backend { Staff, User }
+import server/members { Member }
 import server/private_rows { Private }
 import ./roles { Role }
 import ./state { Book, Edition, SavedDraft, State, Submission }
@@ -119,6 +120,11 @@ pub fn roles_to_give(rank: Int) -> List<Role> {
     :committee => [:teacher, :author]
     :teacher | :author => []
   }
+}
+
+// Whether an invitation still stands. One as a teacher does, since anyone may join as one.
+pub fn may_stay_invited(role: Role, giver: Member) -> Bool {
+  role is :teacher or (not giver.disabled and roles_to_give(giver.role).has(role))
 }
 
 pub fn check_may_give(rank: Int, role: Role) {

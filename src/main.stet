@@ -10,6 +10,7 @@ import server/compression
 import server/config
 import server/earlier_pages
 import server/http
+import server/members
 import server/private_rows
 import server/saved_state
 import ./access
@@ -26,6 +27,15 @@ claim never uses private_rows.read_as except [
   access.waiting_submission,
   state.State.rules,
 ]
+
+// No other code can take away a role, and leave standing the invitations that it gave.
+claim never uses members.set_role except [
+  people.set_role,
+  people.set_disabled,
+  people.Invitation.save,
+]
+
+claim never uses members.disable except [people.set_disabled]
 
 fn main() {
   system.private_file_modes()  // so that this machine's other users can't read what it saves

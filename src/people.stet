@@ -65,7 +65,7 @@ Invitation is backend.Change {
   fn save(self, staff: Staff, edit db: State, edit tx: Tx) {
     access.check_may_give(staff.role, @role)
     member = password_reset.invite(edit tx, @email, members.as_staff(staff), database)
-    members.set_role(edit tx, member.id, @role.rank(), members.as_staff(staff), database)
+    give_role(staff, edit db, edit tx, member.id, @role)
     db.names.put(member.id, @name)
   }
 }
@@ -74,24 +74,46 @@ Invitation is backend.Change {
 export mutation withdraw(staff: Staff, edit db: State, edit tx: Tx, id: Text) {
   members.withdraw_invitation(edit tx, id, members.as_staff(staff), database)
   db.names.remove(id)
+  db.role_givers.remove(id)
 }
 
-export mutation set_role(staff: Staff, edit _db: State, edit tx: Tx, id: Text, role: Role) {
+export mutation set_role(staff: Staff, edit db: State, edit tx: Tx, id: Text, role: Role) {
   access.check_may_give(staff.role, role)
+  give_role(staff, edit db, edit tx, id, role)
+  withdraw_lapsed(staff, edit db, edit tx, id)
+}
+
+fn give_role(staff: Staff, edit db: State, edit tx: Tx, id: Str, role: Role) {
   members.set_role(edit tx, id, role.rank(), members.as_staff(staff), database)
+  db.role_givers.put(id, staff.id)
 }
 
 // For someone who has left. They're signed out and can't sign in, and their rows stay.
 export mutation set_disabled(
   staff: Staff,
-  edit _db: State,
+  edit db: State,
   edit tx: Tx,
   id: Text,
   is_disabled: Bool,
 ) {
   if is_disabled {
     members.disable(edit tx, id, members.as_staff(staff), database)
+    withdraw_lapsed(staff, edit db, edit tx, id)
   } else {
     members.enable(edit tx, id, members.as_staff(staff), database)
+  }
+}
+
+// Withdraws the invitations whose role this person gave, and can no longer give.
+fn withdraw_lapsed(staff: Staff, edit db: State, edit tx: Tx, giver_id: Str) {
+  giver = tx.members.get(giver_id) else panic("their account has just been changed")
+  for id in db.role_givers.all().keys() {
+    if db.role_givers.get(id) != giver.id { continue }
+    member = tx.members.get(id) else continue
+    if member.invited and not access.may_stay_invited(roles.with_rank(member.role), giver) {
+      // An admin can demote another, but can only remove someone of a lower rank.
+      give_role(staff, edit db, edit tx, id, :teacher)
+      withdraw(staff, edit db, edit tx, id)
+    }
   }
 }

@@ -137,3 +137,14 @@ test "demoting an admin withdraws just the invitations that they can no longer g
     expect codes.map(code => can_accept(code)) == [false, true, true]
   })
 }
+
+test "an invitation that's been disabled is withdrawn too, and its address is free again"
+    with scenarios {
+  play(() => {
+    (first, (ann, ann_id)) = (signed_in("admin"), invited("ann", :admin))
+    _ = invite_as(ann, "bo", :admin)
+    for id in [id_of(first, "bo"), ann_id] { first.send(Server.people.set_disabled(id, true)) }
+    expect still_invited(first).is_empty()
+    expect can_accept(invite_as(first, "bo", :author))
+  })
+}

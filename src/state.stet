@@ -57,6 +57,9 @@ pub type State {
   // By user id. Show these to others, and not email addresses.
   pub names: store.Table<Text, UserName> = store.Table(),
 
+  // By user id, the id of whoever last gave them their role. It isn't known for older accounts.
+  pub role_givers: store.Table<Text, Text> = store.Table(),
+
   // By the teacher's id, once they've set a lesson.
   pub classes: store.Table<Text, Class> = store.Table(),
 
@@ -105,6 +108,7 @@ pub State is saved_state.Stored {
   fn rules(before: State, after: State, edit tx: saved_state.Tx) {
     State {
       names,
+      role_givers: _,
       classes,
       orders,
       unnumbered_order,
