@@ -275,3 +275,39 @@ test "after a lesson is inserted, a class keeps its books, and can move to the n
     expect team.ruth.send(Server.library.books()).map(book => book.edition) == List.filled(8, 1)
   })
 }
+
+// ## A class that hasn't begun
+
+fn is_told_not_begun(tab: BrowserTab) -> Bool {
+  tab.has_text(css("main"), "Your class hasn't begun")
+}
+
+fn new_letters(tab: BrowserTab) -> List<Text> {
+  tab.texts(css("[aria-label='New in this lesson'] li"))
+}
+
+test "a class that's begun at lesson 1 keeps its letters, and looking doesn't begin one"
+    with test_tabs {
+  set_time_limit(2m)
+  play(() => {
+    team = project()
+    team.fill_library()
+    (ruth, peter) = (team.ruth.open_tab("/"), joined("peter").open_tab("/"))
+    for tab in [ruth, peter] {
+      expect is_told_not_begun(tab) and titles(tab, "Ready") == ["Mama"]
+    }
+
+    ruth.click("Begin at lesson 1")
+    expect not is_told_not_begun(ruth)
+
+    plan_lesson(team.kila, "i", 1)
+    plan_lesson(team.kila, "m", 2)
+    expect team.kila.open_tab("/lessons").is_visible("1 class would be left on earlier orders.")
+    adopt_plan(team.kila)
+    wait(15s)
+    expect place_of(team.ruth) == (1, 1)
+    expect new_letters(ruth) == ["a", "m"] and titles(ruth, "Ready") == ["Mama"]
+    expect new_letters(peter) == ["a", "i"] and titles(peter, "Ready").is_empty()
+    expect is_told_not_begun(peter) and peter.is_enabled("Begin at lesson 1")
+  })
+}
