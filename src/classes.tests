@@ -311,3 +311,68 @@ test "a class that's begun at lesson 1 keeps its letters, and looking doesn't be
     expect is_told_not_begun(peter) and peter.is_enabled("Begin at lesson 1")
   })
 }
+
+type Beginning = only_looks | begins | steps | chooses | moves
+
+// For each screen that speaks of the class, whether it says where that is, and whether it says that
+// it hasn't begun.
+fn what_screens_say(tab: BrowserTab, book_id: Str) -> List<(Bool, Bool)> {
+  tab.visit("/books/{book_id}")
+  var shown = tab.texts(css("aside"))
+  tab.click("Library")
+  shown += tab.texts(css("main"))
+  tab.click("Move my class")
+  shown += tab.texts(css("dialog"))
+  tab.click("Cancel")
+  places = ["class is at", "class is on", "It's at"]
+  shown.map(text => (places.any(it => text.contains(it)), text.contains("hasn't begun")))
+}
+
+test "a teacher is told where their class is just when no adoption can change its letters"
+    with test_tabs {
+  set_time_limit(2m)
+  way = each(Beginning.all)
+  play(() => {
+    team = project()
+    id = team.published("Pik", "Pik i kam.")
+    plan_lesson(team.kila, "y", 13)
+    adopt_plan(team.kila)
+    tab = team.ruth.open_tab("/")
+    match way {
+      :only_looks => _ = what_screens_say(tab, id)
+      :begins => tab.click("Begin at lesson 1")
+      :steps => tab.click("Next lesson")
+      :chooses => tab.type("My class is at lesson", "3")
+      :moves => {
+        tab.click("Move my class")
+        tab.click("Move to lesson 1 of order 1")
+      }
+    }
+
+    (said, taught) = (what_screens_say(tab, id), tab.texts(css(".known li")))
+    reschedule(team.kila, "m", 9)
+    wait(15s)
+    is_kept = tab.texts(css(".known li")) == taught
+    expect is_kept == (way is not :only_looks)
+    expect said == List.filled(3, (is_kept, not is_kept))
+  })
+}
+
+test "a class can't be begun before there's an order, or on one that its teacher hasn't seen"
+    with test_tabs {
+  play(() => {
+    (admin, ruth) = (signed_in("admin"), joined("ruth"))
+    tab = ruth.open_tab("/")
+    expect is_told_not_begun(tab) and not tab.is_visible("Begin at lesson 1")
+    teach(admin, "a:1 m:1")
+    wait(15s)
+
+    tab.set_network(:offline)
+    reschedule(admin, "m", 2)
+    tab.click("Begin at lesson 1")
+    tab.set_network(:ok)
+    wait(15s)
+    expect tab.has_text(css("body"), "Your class is now on another order")
+    expect is_told_not_begun(tab) and new_letters(tab) == ["a"]
+  })
+}
