@@ -78,11 +78,11 @@ Each role can also do all that the ones above it in this table can.
 - A story counts at the first stage that it's in, by the title and text that it has there: in the library, waiting or draft. A returned story is a draft, and so is a withdrawn book with no correction waiting, so only their author sees them. A draft isn't counted if its text has no words.
 - A title in those lists opens the book, or the draft. A waiting story's opens its review for a member, and its draft for an author.
 - The numbers follow changes without a reload. After a change to the plan, they and the plan's effects are hidden until they've been worked out again, and the plan can be edited meanwhile. If counting fails, the page says so and tries again.
-- A class begins on today's order when its teacher first sets a lesson, which they can't do before there is one. Until then they see lesson 1 of today's, and aren't counted as a class. A class that stays on an earlier order is told of today's.
+- A class begins on today's order when its teacher first sets a lesson, which they can't do before there is one. Until then they see lesson 1 of today's, aren't counted as a class, and are told that it hasn't begun. The library offers to begin it at lesson 1 with one press, and choosing a later lesson or moving it begins it too. A class that stays on an earlier order is told of today's.
 - A teacher can move their class to any adopted order, at any lesson. They're first told each letter taught by then that it hasn't been taught, and each such whole word that it can't already read. The move is stopped once if that list is out of date. The lesson that's suggested is the latest with nothing missed, up to that order's last, or else 1.
 - An order that was saved before orders were numbered becomes order 1 if it lists anything, with every class on it. Its date is that of the upgrade. If it was empty, a class keeps its lesson and stays on that empty order, which has no number. It leaves it as a class leaves any other.
 - Every library book is shelved, counted and sorted by its earliest lesson in the class's order, and so are search results. One that fits no lesson comes last, and is never ready. Its badge, its page and its printed cover give that lesson, and the approved one too if that differs. If the class's order isn't today's, the library, the page and the cover give its number. The committee can approve a book again for its lesson in today's order, as a new edition.
-- A book's page lists the words that the viewer's own class can't read by its lesson in its own order, and names that lesson.
+- A book's page lists the words that the viewer's own class can't read by its lesson in its own order, and names that lesson. If the class hasn't begun, it says so and goes by lesson 1.
 - A book that was published before punctuation inside a word was reported still opens as it was approved. It's shelved by today's check like any other, so it may fit no lesson.
 - The library lists each book's latest edition, which links to the earlier ones. Withdrawing a book hides all its editions so far, and putting it back brings back only the latest. Publishing a correction returns a withdrawn book to the library too, and the member is told so first.
 - Inserting or removing a lesson renumbers the plan alone. Drafts and classes keep their numbers, and books their approved lessons.

@@ -38,7 +38,7 @@ Four gaps are shared by the rules below.
 | **Pages.** Once its odd breaks and narrow spaces have been swapped for ordinary ones, a book's pages hold each line of its text that isn't blank, whole and in order, and nothing else. There are as many pages as the blank lines call for. | That swap, and that Chromium draws a gap for every character that parts two words. That each page break is at a blank line, and that a page's words split as they do in the whole text. |
 | **The teaching order.** Neither the plan nor an adopted order lists a letter or a whole word twice. Adopted orders are numbered from 1, and never change. | That adding, moving and renumbering do what was asked, and that a letter with punctuation is asked about first. That the right order is opened, and that older data is upgraded. |
 | **The plan.** Editing it changes nothing else. It makes no difference to what a teacher or an author can look up, or to the reply when they send a story. It's adopted or discarded only if it's the plan that was shown. Adopting makes it the next order, and changes no story or book. | That a plan with no changes is refused. All that the committee is told of what it would change. |
-| **A class's order.** Once a teacher has set a lesson, nobody else changes it, or which letters and whole words the class counts as taught. Until then they see lesson 1 of today's order, which any adoption may change. A class follows a new order by itself just when that only adds things that it hasn't reached. Setting a lesson or moving succeeds only if the class is still on the order that was shown, and saves just what was chosen. | |
+| **A class's order.** Once a teacher has set a lesson, nobody else changes it, or which letters and whole words the class counts as taught. Until then the page is told that the class hasn't begun, and they see lesson 1 of today's order, which any adoption may change. A class follows a new order by itself just when that only adds things that it hasn't reached. Setting a lesson or moving succeeds only if the class is still on the order that was shown, and saves just what was chosen. | |
 | **Moving a class.** It would miss exactly those letters and whole words that the other order teaches by that lesson and that it doesn't know. It knows a whole word if it can already read it. It's moved only if that list was shown. The suggested lesson is the latest with nothing missed, up to that order's last, or else 1. | Which lesson is an order's last. |
 | **Publishing.** A new edition has today's teaching order, and is for its earliest lesson. Its story is one that its author sent, or that of the book's last edition. A waiting story is published only if it and the order are the ones that were shown. It brings back a withdrawn book only if that was shown as withdrawn. | That approving a book again, and every other decision on one, is refused if the book has changed since it was shown. That a book keeps its author, which is also checked on every change. |
 | **Notes.** Sending a story again clears the committee's note only if that note was shown. A returned copy is dropped only if that very copy and note were shown, and dropping it changes no draft or book. | That nothing else clears a note unread, and that what was typed is kept. |

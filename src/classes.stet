@@ -7,7 +7,14 @@ import ../share/order { Item, Lesson, Order }
 import ./state { Class, State }
 
 // `order` is the one that its books are checked with, so it has today's other letters too.
-pub data OwnClass { order_number: Int, lesson: Lesson, order: Order, today_number: Int }
+// Until it has begun, it's only a view of today's lesson 1, which any adoption may change.
+pub data OwnClass {
+  order_number: Int,
+  lesson: Lesson,
+  order: Order,
+  today_number: Int,
+  has_begun: Bool,
+}
 
 export query mine(user: User, db: State) -> OwnClass {
   claim if succeeds {
@@ -16,9 +23,12 @@ export query mine(user: User, db: State) -> OwnClass {
       and result.order == class_order.for_reading(own, db.today())
   }
 
+  claim if succeeds { result.has_begun == (db.classes.row(user.id) is not none) }
+
   Class { order_number, lesson } = class_of(db, user)
   order = reading_order(db, order_number)
-  OwnClass { order_number, lesson, order, today_number: db.today_number() }
+  has_begun = db.classes.has(user.id)
+  OwnClass { order_number, lesson, order, today_number: db.today_number(), has_begun }
 }
 
 // Until a teacher sets a lesson, they see lesson 1 of today's order.

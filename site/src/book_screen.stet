@@ -43,7 +43,13 @@ view BookScreen(id: Text, edition: Int? = none) at "/books/{id}" in Shell {
     </ol>
     <aside class="stack">
       <HardWords words={@story.words(@class.order)} lesson={@class.lesson}>
-        <small class="muted">"Your class is at lesson {@class.lesson}{of_order(@class)}."</small>
+        <small class="muted">
+          if @class.has_begun {
+            "Your class is at lesson {@class.lesson}{of_order(@class)}."
+          } else {
+            "Your class hasn't begun, so this goes by lesson 1."
+          }
+        </small>
       </HardWords>
       <Translation text={@story.translation}/>
       <Approval book={@book}/>

@@ -2,10 +2,17 @@
 import icons { Icon }
 import ../../share/order { Lesson, lessons_through }
 
-// It offers the lessons through `last`, and the chosen one even if that's later.
-pub view LessonStepper(label: Str, lesson: Lesson, last: Int, on.choose: Lesson) {
+// It offers the lessons through `last`, and the chosen one even if that's later. A `caption` is
+// shown in the label's place.
+pub view LessonStepper(
+  label: Str,
+  lesson: Lesson,
+  last: Int,
+  caption: Str? = none,
+  on.choose: Lesson,
+) {
   <div class="stepper">
-    <span aria-hidden="true">{label}</span>
+    <span aria-hidden="true">{caption else label}</span>
     <button
       type="button"
       class="icon"

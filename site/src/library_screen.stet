@@ -19,7 +19,11 @@ view LibraryScreen(edit search: Text = "") at "/" in Shell {
   live me = await Server.account.me()
   live saving =
     Server.classes.reach.pending.last_where(call => call.args.shown_order == @saved.order_number)
-  live class = OwnClass { ..@saved, lesson: @saving?.args.lesson else @saved.lesson }
+  live class = if @saving is some(call) {
+    OwnClass { ..@saved, lesson: call.args.lesson, has_begun: true }
+  } else {
+    @saved
+  }
 
   <title>"Library"</title>
   <div class="row">
@@ -42,22 +46,42 @@ view LibraryScreen(edit search: Text = "") at "/" in Shell {
         <a class="button primary" href="/lessons">"List the alphabet"</a>
       }
     </div>
+    <NotBegun class={@class}/>
   } else {
     <div class="blackboard">
       <LessonStepper
         label="My class is at lesson"
+        caption={if @class.has_begun { none } else { "Showing lesson" }}
         lesson={@class.lesson}
         last={@class.order.last_lesson()}
         on.choose={Server.classes.reach(@class.order_number, value)}
       />
       <KnownSoFar order={@class.order} lesson={@class.lesson}/>
     </div>
+    <NotBegun class={@class}/>
     if is_behind(@class) {
       <BooksInEarlierOrder class={@class} search={@search}/>
     } else {
       <Books books={@books} class={@class} search={@search}/>
     }
   }
+}
+
+view NotBegun(class: OwnClass) {
+  if class.has_begun { return }
+
+  <div class="notice attention">
+    if class.today_number == 0 {
+      <p>"Your class hasn't begun. It can once the committee has adopted a teaching order."</p>
+    } else {
+      <p>
+        "Your class hasn't begun. Until you begin it or choose a later lesson, these letters and books may change."
+      </p>
+      <button class="primary" on.click={Server.classes.reach(class.order_number, 1)}>
+        "Begin at lesson 1"
+      </button>
+    }
+  </div>
 }
 
 view ClassOrder(class: OwnClass) {
@@ -69,7 +93,9 @@ view ClassOrder(class: OwnClass) {
       <p>"Your class is on {order_name(class)}. The committee has since adopted order {@today}."</p>
       <a href="/lessons?order={@today}">"Read order {@today}"</a>
     } else {
-      <small class="muted">"Your class is on today's order."</small>
+      <small class="muted">
+        if class.has_begun { "Your class is on today's order." } else { "This is today's order." }
+      </small>
     }
     <button class="small" on.click={@is_moving = true}>"Move my class"</button>
   </div>

@@ -20,7 +20,13 @@ pub view MoveDialog(class: OwnClass, on.close) {
   <dialog.Dialog aria-label="Moving your class" on.close={on.close()}>
     <div class="stack">
       <h2>"Move your class"</h2>
-      <p class="muted">"It's at lesson {class.lesson} of {order_name(class)}."</p>
+      <p class="muted">
+        if class.has_begun {
+          "It's at lesson {class.lesson} of {order_name(class)}."
+        } else {
+          "It hasn't begun, so this goes by lesson 1 of today's order."
+        }
+      </p>
       <label>"Move to" <select value={edit @number}><OrderOptions class={class}/></select></label>
       if @opened is some(some(next)) {
         <Destination key={next.number} class={class} next={next} on.close={on.close()}/>

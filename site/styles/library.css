@@ -3,7 +3,7 @@
 .book-search { flex: none; width: min(18rem, 56vw) }
 
 .blackboard { display: grid; gap: 1rem; padding: 1.25rem 1.5rem; border: 5px solid light-dark(#b98d55, #5c4527); border-radius: 14px; background: #1f4035 }
-.blackboard .stepper > span { color: white; font-size: 1.2rem }
+.blackboard .stepper > span { min-width: 12em; color: white; font-size: 1.2rem }  /* It keeps its width as a class begins. */
 .blackboard small { color: #cfe3da }
 .known { display: flex; flex-wrap: wrap; gap: .75rem 2.5rem }
 .known > div { display: grid; flex: 1 1 18rem; align-content: start; gap: .35rem }
