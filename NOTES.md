@@ -63,8 +63,9 @@ Each role can also do all that the ones above it in this table can.
 - A digit, a symbol, punctuation inside a word or any other character outside the alphabet can only be read in a whole word that's taught. A whole word can begin or end with a glottal stop only once that's in the alphabet, and the member is told to add that letter first.
 - Spaces, commas and semicolons separate a list of letters or whole words. If a letter in it has any other punctuation but an apostrophe, or a mathematical sign, each such letter is named and the member is asked first. That includes & % @ and #. Declining adds none of the list, and keeps what was typed.
 - A line or paragraph separator, a form feed, a vertical tab, U+0085 and a lone carriage return each show as a line break, and a carriage return with a line feed is one. In a title, any break shows as a space. A narrow space shows as an ordinary one, and so does a tab, which can be as narrow. That goes for a translation too, and for books that are already published, whose saved text stays as it is.
-- The editor swaps those for ordinary ones as they're pasted. If a draft was saved with some, it shows ordinary ones, which are saved once that field has been typed in.
+- The editor swaps those for ordinary ones as they're pasted. If such a paste has over 500 lines, neither it nor earlier typing can be undone. If a draft was saved with some, it shows ordinary ones, which are saved once that field has been typed in.
 - A blank line in a story starts a new page, even if it has invisible characters. A story's translation is for teachers, and isn't checked.
+- A letter's or a whole word's key can be undone and redone as typing can, in the title and in the text.
 - The lesson that an author is writing for only decides what's highlighted. A story can be sent if it has a title and some words, and fits any lesson.
 - An author can go on editing after they send a story. Sending it again replaces the committee's copy, and clears its note. If their screen hadn't shown that note, the send is stopped once, the note is shown, and what they've typed stays.
 - Dropping a returned copy removes its note too, and leaves the draft and any book as they are. From a screen that's out of date, it never removes a newer copy or note.

@@ -184,3 +184,13 @@ test "the editor has an ordinary gap for each odd one, whether it was saved or i
     }
   })
 }
+
+test "a paste of as many lines as a story can have is swapped too" {
+  set_time_limit(3m)
+  play(() => {
+    maria = project().maria
+    tab = maria.open_tab("/stories/{write(maria, "Mama", "")}")
+    tab.paste("Story", "a\u{2028}".repeat(2_500))
+    expect tab.value("Story") == "a\n".repeat(2_500)
+  })
+}

@@ -2,6 +2,9 @@
 import browser
 import ../../share/spacing
 
+// Chromium types a line at a time, and would freeze for most of a minute over a few thousand.
+const most_lines_typed = 500
+
 // A draft that was saved with odd gaps keeps them until it's typed in, so opening one isn't an
 // edit.
 pub view ProseField(text: Str, is_one_line: Bool = false, on.enter: Text, ...textarea) {
@@ -9,19 +12,40 @@ pub view ProseField(text: Str, is_one_line: Bool = false, on.enter: Text, ...tex
     if is_one_line { spacing.on_one_line(typed) } else { spacing.in_lines(typed) }
   }
 
-  // Swapping them once they're in would move the caret, and leave nothing to undo.
-  fn swap_gaps(input: InputEvent) {
-    typed = input.data else return
-    if input.cancelable and shown(typed) != typed {
-      input.prevent_default()
-      _ = document.exec_command(:insert_text, shown(typed))
+  // Odd gaps that get past this are swapped once they're in, which leaves nothing to undo.
+  fn swap_gaps(entry: browser.Event, entered: Str) {
+    field = entry.target?.as<HTMLTextAreaElement>() else panic("a textarea has no children")
+    swapped = shown(entered)
+    is_ordinary = swapped == entered.replace("\r\n", "\n")
+    if entry.cancelable and not is_ordinary and swapped.lines().size <= most_lines_typed {
+      entry.prevent_default()
+      type_into(field, swapped)
     }
   }
 
   <textarea
     value={shown(text)}
-    on.beforeinput={swap_gaps(browser.event_of(event.handle)?.as<InputEvent>() else return)}
+    on.paste={
+      paste = browser.event_of(event.handle)?.as<ClipboardEvent>() else return
+      swap_gaps(paste, paste.clipboard_data?.get_data("text/plain") else return)
+    }
+    on.beforeinput={
+      input = browser.event_of(event.handle)?.as<InputEvent>() else return
+      swap_gaps(input, input.data else return)
+    }
     on.input={on.enter(value)}
     ...
   ></textarea>
+}
+
+// The browser does the typing, since it can't undo past a value that code has set.
+pub fn type_into(field: HTMLTextAreaElement, typed: Str) {
+  field.focus()
+  end_undo_step(field)
+  _ = document.exec_command(:insert_text, typed)
+  end_undo_step(field)
+}
+
+fn end_undo_step(field: HTMLTextAreaElement) {
+  field.set_selection_range(field.selection_start, field.selection_end)
 }

@@ -1,22 +1,21 @@
 // The fields that a story is typed into.
+import browser
 import editing { Draft }
 import ../../share/order { Lesson, Order }
 import ../../share/spacing { in_lines, on_one_line }
 import ../../share/story { Story }
 import ./covers { PictureField }
-import ./letter_keys { LetterKeys, type_into }
+import ./letter_keys { LetterKeys }
 import ./marked_text { Highlighter }
-import ./prose_field { ProseField }
+import ./prose_field { ProseField, type_into }
 
 pub view StoryFields(edit story: Draft<Story>, order: Order, lesson: Lesson) {
-  var is_in_title = false
+  var field_id = "text"  // Where the keys type.
 
   fn type_text(typed: Str) {
-    if @is_in_title {
-      editing.enter(edit @story.title, type_into("title", typed))
-    } else {
-      editing.enter(edit @story.text, type_into("text", typed))
-    }
+    field = document.get_element_by_id(@field_id)?.as<HTMLTextAreaElement>()
+      else panic("the editor draws this field")
+    type_into(field, typed)
   }
 
   <LetterKeys items={order.taught_by(lesson)} on.type={type_text(value)}/>
@@ -37,7 +36,7 @@ pub view StoryFields(edit story: Draft<Story>, order: Order, lesson: Lesson) {
         text={@story.title.text()}
         on.enter={editing.enter(edit @story.title, value)}
         is_one_line={true}
-        on.focus={@is_in_title = true}
+        on.focus={@field_id = "title"}
         on.keydown.enter.prevent={Window.focus("text")}
       />
     </Highlighter>
@@ -55,7 +54,7 @@ pub view StoryFields(edit story: Draft<Story>, order: Order, lesson: Lesson) {
         form-part={edit @story.text}
         text={@story.text.text()}
         on.enter={editing.enter(edit @story.text, value)}
-        on.focus={@is_in_title = false}
+        on.focus={@field_id = "text"}
       />
     </Highlighter>
   </div>
