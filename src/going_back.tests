@@ -1,7 +1,11 @@
 // Back and Forward never show a teacher a book that their tab has seen leave the library.
-import test_tabs { css }
+import test_tabs { BrowserTab, css }
 import server/scenarios { wait }
+import ./classes { reach_lesson }
+import ./drafts { submit }
+import ./lessons { reschedule }
 import ./main { play }
+import ./review { approve }
 import ./sample { project }
 import ./shelf { seen_version }
 
@@ -42,5 +46,87 @@ test "Back doesn't show a book that has been withdrawn, until it's put back" {
     wait(15s)
     tab.back()
     expect tab.texts(css(".pages li")) == ["Kokomo i kam.", "Kokomo i kisim popo."]
+  })
+}
+
+// ## Every screen that a teacher can have been to
+
+// Each click adds a step to the history, and the last opens the first edition of Kokomo.
+const tour: List<Text> = ["Kokomo", "Lessons", "Library", "Mama", "Library", "Kokomo", "Edition 1"]
+
+// With the link down, whatever would have shown for a moment stays. This returns every screen and
+// title, back to the start of the history and forward again.
+fn walk_offline(tab: BrowserTab, steps: Int) -> List<Text> {
+  tab.set_network(:offline)
+  var shown = List<Text>()
+  for step in 0..2 * steps {
+    if step < steps { tab.back() } else { tab.forward() }
+    for _ in 0..2 {
+      wait(3s)
+      shown.push("{tab.title()}\n{tab.screen()}")
+    }
+  }
+
+  shown
+}
+
+test "wherever a tab sees a book leave, no screen in its history shows it" {
+  set_time_limit(3m)
+  steps = each(1, 2, 3, 4, 7)
+  play(() => {
+    team = project()
+    id = team.published("Kokomo", "Kokomo i kam.")
+    submit(team.maria, id, "Kokomo i go.")
+    approve(team.kila, id)
+    _ = team.published("Mama", "Mama, mama!")
+    reach_lesson(team.ruth, 6)
+
+    // A class on an earlier order gets its shelves from another query.
+    if steps == 4 { reschedule(team.kila, "a", 2) }
+    tab = team.ruth.open_tab("/?search=maria")
+    for target in tour[..steps] { tab.click(target) }
+    team.kila.send(Server.shelf.withdraw(seen_version(team.kila, id)))
+    wait(15s)
+
+    shown = walk_offline(tab, steps)
+    expect shown.filter(screen => screen.contains("Kokomo")) == []
+    expect shown.any(screen => screen.contains("Mama"))
+  })
+}
+
+test "Back doesn't show a withdrawn edition once a correction has brought its book back" {
+  set_time_limit(2m)
+  play(() => {
+    team = project()
+    id = team.published("Kokomo", "Kokomo i kam.")
+    tab = team.ruth.open_tab("/books/{id}")
+    tab.click("Library")
+    team.kila.send(Server.shelf.withdraw(seen_version(team.kila, id)))
+    submit(team.maria, id, "Kokomo i go.")
+    approve(team.kila, id)
+    wait(15s)
+    expect walk_offline(tab, 1).filter(screen => screen.contains("i kam")) == []
+
+    tab.set_network(:ok)
+    tab.back()
+    wait(15s)
+    expect tab.texts(css(".pages li")) == ["Kokomo i go."]
+  })
+}
+
+test "a book that's open stays readable when the link drops, even if Back opened it" {
+  set_time_limit(2m)
+  play(() => {
+    team = project()
+    tab = team.ruth.open_tab("/books/{team.published("Kokomo", "Kokomo i kam.")}")
+    tab.click("Library")
+    tab.back()
+    wait(15s)
+    tab.click("Read together")
+    tab.set_network(:offline)
+    wait(1m)
+    tab.click("Dismiss")
+    tab.click("Next page")
+    expect tab.texts(css(".big-page")) == ["Kokomo i kam."]
   })
 }
