@@ -31,7 +31,7 @@ Each role can also do all that the ones above it in this table can.
 | An admin | Give any role, and demote or disable anyone else |
 
 9. Nobody but its author sees or changes a draft. The committee sees only the copy that was sent to it.
-10. A teacher never sees a story that hasn't been published, or a book that has been withdrawn. Only a book's latest edition can be put back.
+10. A teacher never sees a story that hasn't been published, or a book that has been withdrawn. Only a book's latest edition can be put back. Back and Forward never show them one that their tab has seen leave the library, even briefly, unless it has been put back.
 
 ### The teaching order
 11. A letter or a whole word is listed only once. A letter and a whole word may be spelled the same.
@@ -86,6 +86,7 @@ Each role can also do all that the ones above it in this table can.
 - A book's page lists the words that the viewer's own class can't read by its lesson in its own order, and names that lesson. If the class hasn't begun, it says so and goes by lesson 1.
 - A book that was published before punctuation inside a word was reported still opens as it was approved. It's shelved by today's check like any other, so it may fit no lesson.
 - The library lists each book's latest edition, which links to the earlier ones. Withdrawing a book hides all its editions so far, and putting it back brings back only the latest. Publishing a correction returns a withdrawn book to the library too, and the member is told so first.
+- After Back or Forward, a book's page waits until the server has confirmed that a teacher or an author may still read it. With the link down it says that the book can't be opened, and keeps trying. A book that's already open stays readable.
 - Inserting or removing a lesson renumbers the plan alone. Drafts and classes keep their numbers, and books their approved lessons.
 - Anyone may join as a teacher, and so read the library.
 - An invitation's giver is whoever last gave it its role, by sending it or by changing that. As soon as they're disabled, or may no longer give that role, it's withdrawn for good. One as a teacher stays, and so does anyone who has accepted.

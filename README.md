@@ -43,7 +43,7 @@ Four gaps are shared by the rules below.
 | **Publishing.** A new edition has today's teaching order, and is for its earliest lesson. Its story is one that its author sent, or that of the book's last edition. A waiting story is published only if it and the order are the ones that were shown. It brings back a withdrawn book only if that was shown as withdrawn. | That approving a book again, and every other decision on one, is refused if the book has changed since it was shown. That a book keeps its author, which is also checked on every change. |
 | **Notes.** Sending a story again clears the committee's note only if that note was shown. A returned copy is dropped only if that very copy and note were shown, and dropping it changes no draft or book. | That nothing else clears a note unread, and that what was typed is kept. |
 | **Editions.** No published edition is ever changed or removed. No book is deleted or goes back to an earlier edition. Opening an edition gives the text, teaching order and lesson that it was approved with, and its earliest lesson in today's order. | The names on it, and its links to other editions. |
-| **The library** lists just the books that haven't been withdrawn. Each has its latest edition's title and approved lesson, and its earliest lesson in the class's order. A letter that today's order has and the class's lacks counts as never taught. A teacher can open just the editions that haven't been withdrawn. Withdrawing hides all of a book's editions so far, and only the latest can ever come back. | That the words to use are all there, with the right lessons. |
+| **The library** lists just the books that haven't been withdrawn. Each has its latest edition's title and approved lesson, and its earliest lesson in the class's order. A letter that today's order has and the class's lacks counts as never taught. A teacher can open just the editions that haven't been withdrawn. Withdrawing hides all of a book's editions so far, and only the latest can ever come back. | That the words to use are all there, with the right lessons. That Back and Forward don't show a book that has left. |
 | **A class's shelves.** The books that are ready are exactly those whose earliest lesson the class has reached, and the rest are for later. Both shelves and the search results are sorted by that lesson, and a book that fits none counts as the latest. | Which books a search finds. |
 | **Each lesson's stories.** For an adopted order or the plan, the server lists every library book, and each waiting story and draft that the viewer may see. It leaves out drafts with no words. Each story comes once, at its first stage, with its title and author there and its earliest lesson in that order. A lesson gets only stories whose earliest it is, and as many as there are. It gets none from a list that was made for another order. | That the page shows each of a lesson's stories once, and by stage and title. That it follows changes, and that the plan can be edited meanwhile. |
 | **Who may change what.** Only the committee or an admin changes the plan or adopts it, publishes or withdraws. The one exception is an upgrade, which numbers the order that's already in use. Only its author changes a draft, or the story that was sent. | Signing in, giving out roles, and withdrawing the invitations of someone who can no longer give theirs. That only the committee sets another's name, which is also checked on every change. |

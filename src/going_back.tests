@@ -1,4 +1,5 @@
 // Back and Forward never show a teacher a book that their tab has seen leave the library.
+import test_server
 import test_tabs { BrowserTab, css }
 import server/scenarios { wait }
 import ./classes { reach_lesson }
@@ -72,7 +73,7 @@ fn walk_offline(tab: BrowserTab, steps: Int) -> List<Text> {
 
 test "wherever a tab sees a book leave, no screen in its history shows it" {
   set_time_limit(3m)
-  steps = each(1, 2, 3, 4, 7)
+  (steps, is_behind) = each((1, false), (2, false), (3, false), (4, false), (4, true), (7, false))
   play(() => {
     team = project()
     id = team.published("Kokomo", "Kokomo i kam.")
@@ -81,8 +82,8 @@ test "wherever a tab sees a book leave, no screen in its history shows it" {
     _ = team.published("Mama", "Mama, mama!")
     reach_lesson(team.ruth, 6)
 
-    // A class on an earlier order gets its shelves from another query.
-    if steps == 4 { reschedule(team.kila, "a", 2) }
+    // A class on an earlier order gets its shelves from another query, which Back waits for.
+    if is_behind { reschedule(team.kila, "a", 2) }
     tab = team.ruth.open_tab("/?search=maria")
     for target in tour[..steps] { tab.click(target) }
     team.kila.send(Server.shelf.withdraw(seen_version(team.kila, id)))
@@ -90,7 +91,7 @@ test "wherever a tab sees a book leave, no screen in its history shows it" {
 
     shown = walk_offline(tab, steps)
     expect shown.filter(screen => screen.contains("Kokomo")) == []
-    expect shown.any(screen => screen.contains("Mama"))
+    expect is_behind or shown.any(screen => screen.contains("Mama"))
   })
 }
 
@@ -111,6 +112,42 @@ test "Back doesn't show a withdrawn edition once a correction has brought its bo
     tab.back()
     wait(15s)
     expect tab.texts(css(".pages li")) == ["Kokomo i go."]
+  })
+}
+
+test "nor does going back from one edition to another" {
+  set_time_limit(2m)
+  play(() => {
+    team = project()
+    id = team.published("Kokomo", "Kokomo i kam.")
+    submit(team.maria, id, "Kokomo i go.")
+    approve(team.kila, id)
+    tab = team.ruth.open_tab("/books/{id}?edition=1")
+    tab.click("Read the latest")
+    tab.click("Library")
+    team.kila.send(Server.shelf.withdraw(seen_version(team.kila, id)))
+    wait(15s)
+    team.kila.send(Server.shelf.put_back(seen_version(team.kila, id)))
+    wait(15s)
+    tab.back()
+    wait(15s)
+    expect tab.texts(css(".pages li")) == ["Kokomo i go."]
+    expect walk_offline(tab, 1).filter(screen => screen.contains("i kam")) == []
+  })
+}
+
+test "Back doesn't show a book if only the shelves had heard that it left" {
+  set_time_limit(2m)
+  play(() => {
+    team = project()
+    id = team.published("Mama", "Mama, mama!")
+    tab = team.ruth.open_tab("/books/{id}")
+    tab.set_network(:lost_request(test_server.every_time), only: "holdings")
+    tab.click("Lessons")
+    team.kila.send(Server.shelf.withdraw(seen_version(team.kila, id)))
+    tab.click("Library")
+    expect tab.is_visible("0 books up to lesson 1")
+    expect walk_offline(tab, 2).filter(screen => screen.contains("Mama")) == []
   })
 }
 

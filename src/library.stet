@@ -69,6 +69,33 @@ fn listing(db: State, id: Str, order: Order) -> ListedBook? {
   ListedBook(db, id, book, latest, order)
 }
 
+// Anyone may read this edition of the book, and all that follow it.
+pub data Holding { key id: Text, first_edition: Int }
+
+// Every page follows this, so it reads neither an edition nor the user.
+export query holdings(_: User, db: State) -> List<Holding> {
+  claim succeeds
+    and (every held in result {
+      db.books.row(held.id) is some(book)
+        and book.latest > book.withdrawn_through
+        and held.first_edition == book.withdrawn_through + 1
+    })
+
+  claim succeeds
+    and (every id: Text {
+      if is_in_library(db, id) {
+        any held in result { held.id == id }
+      }
+    })
+
+  db.books.all().keys().map(id => holding(db, id)).filter_map(held => held)
+}
+
+fn holding(db: State, id: Str) -> Holding? {
+  book = try db.books.get(id)
+  if book.is_withdrawn() { none } else { Holding { id, first_edition: book.withdrawn_through + 1 } }
+}
+
 // `editions` has the numbers of all those that the user may read.
 pub data OpenBook {
   id: Text,

@@ -133,6 +133,13 @@ pub fn the_library_does_not_tell(
   makes_no_difference(edit db, user, secret, it => library.books(user, it, order_number))
 }
 
+pub fn the_holdings_do_not_tell(edit db: State, user: User, secret: Secret) -> ProofOnly<Bool>
+    fails nothing {
+  claim result
+
+  makes_no_difference(edit db, user, secret, it => library.holdings(user, it))
+}
+
 pub fn the_words_to_use_do_not_tell(edit db: State, user: User, secret: Secret) -> ProofOnly<Bool>
     fails nothing {
   claim result

@@ -53,7 +53,7 @@ def check():
     books = timed("library/books")
     assert [(book["lesson"], book["earliest"]) for book in books] == [(1, 9)] * BOOKS
     assert [word["text"] for word in timed("library/vocabulary")] == ["singsing", "i", "mama", "ŋä"]
-    assert len(timed("drafts/mine")) == BOOKS
+    assert len(timed("drafts/mine")) == len(timed("library/holdings")) == BOOKS
 
     # The class stayed on order 1, which has no ng.
     assert [book.get("earliest") for book in timed("library/books", order_number=1)] == [None] * BOOKS

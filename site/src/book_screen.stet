@@ -1,6 +1,7 @@
 // One edition of a book, with the teaching order that it was approved with.
 import icons { Icon }
 import locale
+import router
 import ../../share/order { Lesson }
 import ../../share/spacing { in_lines, on_one_line }
 import ../../src/account
@@ -9,6 +10,7 @@ import ../../src/library { OpenBook }
 import ./big_book { BigBook, PrintedBook }
 import ./book_decisions { BookDecisions }
 import ./covers { Cover }
+import ./holdings { has_left }
 import ./layout { Shell }
 import ./lesson_list { LessonList }
 import ./own_class { fits_no_lesson, is_behind, of_order }
@@ -23,6 +25,31 @@ view BookScreen(id: Text, edition: Int? = none) at "/books/{id}" in Shell {
   live earliest = @story.earliest_lesson(@class.order)
   live label = lesson_label(@earliest, @book.lesson, @class)
   var is_reading = false
+
+  // Back and Forward begin with the book as it was left, so the server has to confirm it.
+  var is_confirmed = router.arrival is not :back_forward
+  var has_failed = false
+
+  task confirm {
+    while not @is_confirmed {
+      fresh = await Server.library.open(id, edition) catch _ {
+        @has_failed = true
+        await sleep(2s)
+        continue
+      }
+
+      @is_confirmed = fresh.edition == @book.edition
+      if not @is_confirmed { await sleep(1s) }
+    }
+  }
+
+  // Going back to another edition keeps this view, and so isn't confirmed again.
+  if not @me.is_on_committee and (not @is_confirmed or has_left(id, @book.edition)) {
+    <p class="empty">
+      if @has_failed { "This book can't be opened just now." } else { "Opening the book…" }
+    </p>
+    return
+  }
 
   <title>{on_one_line(@story.title)}</title>
   <header class="book-heading">

@@ -10,11 +10,13 @@ import widgets/tooltips
 import ../../src/account
 import ../../src/plan
 import ../../src/review
+import ./holdings { FollowHoldings }
 import ./sign_in { SignInAgain }
 
 // Goes around every screen.
 pub view Layout(children: view()) {
   <title>"Primer Workshop"</title>
+  <FollowHoldings/>
   if Server.session_ended { <SignInAgain/> }
 
   // An invisible screen keeps its typing and its scroll position.

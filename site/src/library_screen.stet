@@ -6,6 +6,7 @@ import ../../src/account
 import ../../src/classes { OwnClass }
 import ../../src/library { ListedBook }
 import ./covers { Cover }
+import ./holdings { has_left }
 import ./layout { Shell }
 import ./lesson_stepper { LessonStepper }
 import ./move_dialog { MoveDialog }
@@ -116,11 +117,12 @@ view BooksInEarlierOrder(class: OwnClass, search: Str) {
 }
 
 view Books(books: [ListedBook], class: OwnClass, search: Str) {
+  live held = books.filter(book => not has_left(book.id, book.edition))
   live found =
-    books.filter(book => text_search.contains("{on_one_line(book.title)} {book.author}", search))
+    @held.filter(book => text_search.contains("{on_one_line(book.title)} {book.author}", search))
 
   if search.is_blank() {
-    <Shelves books={books} class={class}/>
+    <Shelves books={@held} class={class}/>
   } else if @found.is_empty() {
     <p class="empty">"No book matches that."</p>
   } else {
