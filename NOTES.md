@@ -1,7 +1,7 @@
 # Notes
 
 ## Open questions
-- Should the stories under Lessons include those that the viewer may not open? They don't, not even as a number, since rules 9 and 10 hide them. So two authors can write for the same lesson without knowing it, and the committee's numbers leave out other people's drafts.
+None.
 
 ## Rules that must always hold
 
@@ -77,6 +77,7 @@ Each role can also do all that the ones above it in this table can.
 - Lessons opens on a teacher's own order, on today's for an author and on the plan for a member, even if they have a class. Their class's order is marked in the list of orders, and anyone can choose any that was adopted.
 - Under Lessons, each lesson has its number of stories or says that it has none, and so do the stories that fit no lesson. The number opens a list of their titles, authors and stages. That's in order of stage, and then of title, where capitals and accents make no difference.
 - A story counts at the first stage that it's in, by the title and text that it has there: in the library, waiting or draft. A returned story is a draft, and so is a withdrawn book with no correction waiting, so only their author sees them. A draft isn't counted if its text has no words.
+- Stories that the viewer may not open aren't counted, even as a number. So two authors can write for the same lesson without knowing it.
 - A title in those lists opens the book, or the draft. A waiting story's opens its review for a member, and its draft for an author.
 - The numbers follow changes without a reload. After a change to the plan, they and the plan's effects are hidden until they've been worked out again, and the plan can be edited meanwhile. If counting fails, the page says so and tries again.
 - A class begins on today's order when its teacher first sets a lesson, which they can't do before there is one. Until then they see lesson 1 of today's, aren't counted as a class, and are told that it hasn't begun. The library offers to begin it at lesson 1 with one press, and choosing a later lesson or moving it begins it too. A class that stays on an earlier order is told of today's.

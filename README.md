@@ -10,6 +10,8 @@ Under Lessons, each lesson has its number of stories, which opens to list them. 
 
 Punctuation inside a word is highlighted, since it may be a letter that was mistyped. At a word's start or end, a slip can't be told from real punctuation. So if the alphabet's letter is a꞉, with the letter colon, and an author types "na:" with a plain one, that passes as na. The committee has to watch for those.
 
+After Back, the shelves leave out any book that the tab has heard is gone. If the link drops before that news has reached them, they may still show its cover, but the book won't open.
+
 NOTES.md has the rules, and who may do what.
 
 ## Starting it
@@ -49,7 +51,7 @@ Four gaps are shared by the rules below.
 | **Who may change what.** Only the committee or an admin changes the plan or adopts it, publishes or withdraws. The one exception is an upgrade, which numbers the order that's already in use. Only its author changes a draft, or the story that was sent. | Signing in, giving out roles, and withdrawing the invitations of someone who can no longer give theirs. That only the committee sets another's name, which is also checked on every change. |
 | **Who may see what.** A draft makes no difference to what anyone but its author can look up. A story that was sent, or a withdrawn edition's contents, makes none to anyone but its author and the committee. That includes refusals, counts, each lesson's stories and the words to use. Starting or saving a draft changes only the drafts. | That the list of people, and the replies to changes, give nothing away. The same goes for any new query, until it's added to src/privacy.stet. Nothing checks what the time of a reply gives away. |
 
-The server also checks the rules in src/state.stet on every change. The tests include plain models of the library, of classes and of invitations, people acting at once, late calls, lost replies and crashes. The built server is tried with a library of 300 books, and on data from before there were plans. REVIEWS.md lists the bugs that reviews have found.
+The server also checks the rules in src/state.stet on every change. The tests include plain models of the library, of classes and of invitations, people acting at once, late calls, lost replies and crashes. The built server is tried with a library of 300 books, and on data from before there were plans, or givers of roles. REVIEWS.md lists the bugs that reviews have found.
 
 ## Reading the code
 - share/ has the check itself, which both sides run. Read characters, splitting, letters, words, reading, spacing, story and highlights, in that order. Then changes, class_order and moving compare two teaching orders.
@@ -62,12 +64,13 @@ The page uses Stet's look, data tables, sortable lists, diff view, dialogs, menu
 - **Tabs** suit a few fixed views, and the orders keep growing in number, so Lessons has a select.
 - **Data tables** are for sorting and filtering. A plan's changes are short sentences beside its board, and a lesson's stories have one fixed order, so they're plain lists.
 - **tree_view** is for selecting among nested items. A lesson's stories are links that open within its row, beside cards that are dragged.
+- **extra/undo** keeps a history of its own. The editor's keys type through the browser, so they share its history with the keyboard.
 - **Panes** stay side by side or stay stacked, and the editor's two columns only need to stack on a phone.
 
 ## Putting it online
 The lists' lessons and the words to use are found afresh from every book. For 300 books of 500 characters that takes a tenth of a second. If they're all of the greatest length it takes under a second, or about six with an alphabet of 600 letters, and a call is stopped after ten. A plan's effects check each book twice, and so take twice as long, but editing, adopting or discarding the plan doesn't wait for them. Nor does it wait for each lesson's stories, which take as long as the library's list, with a draft counting as two books. An open page asks for those again only when the order or a story that it lists has changed, or another order is adopted. A class's list takes twice as long too if today's order has 600 letters that its own lacks.
 
-The first start on data from before there were plans makes order 1 of it. An earlier release can't open it after that, so take a backup first.
+The first start on data from before there were plans makes order 1 of it. An earlier release can't open it after that, nor once a role's giver has been saved, so take a backup first.
 
 Stet's pages are experimental, and `stet doc KNOWN.pages` lists their known bugs.
 
