@@ -114,6 +114,7 @@ test "neither a teacher nor another author can tell that a correction is waiting
     _ = worlds.secretly(owner: copy admin, outsiders, () => admin.post_call(sending))
     for outsider in outsiders { expect outsider.post_call(returning).status() == 403 }
     try_to_take_back(outsiders, id, "Pik i kam.")
+    try_to_decide(outsiders, seen_version(admin, id))
   })
 }
 
