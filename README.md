@@ -19,7 +19,7 @@ You need Stet, and Node 22.15 or later. The tests also need Chromium and Python 
 
     ADMIN_EMAIL=you@example.com ADMIN_PASSWORD=… stet run --watch
 
-Open http://127.0.0.1:8081 and sign in as that admin. Add the alphabet under Lessons, adopt it, and invite the others under People. Until there's a mail relay, mail is printed instead. Any admin can demote or disable another. That withdraws each unaccepted invitation whose role they gave and can no longer give, unless it's as a teacher. Invitations from before givers were recorded aren't withdrawn, so look for those under People.
+Open http://127.0.0.1:8081 and sign in as that admin. Add the alphabet under Lessons, adopt it, and invite the others under People. Until there's a mail relay, mail is printed instead. Any admin can demote or disable another. An unaccepted invitation above teacher is withdrawn once whoever last gave it its role is disabled, or can no longer give that role. Invitations from before givers were recorded aren't withdrawn, so look for those under People.
 
     stet prove --thorough
     stet test --thorough --scripts
