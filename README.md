@@ -51,7 +51,7 @@ Four gaps are shared by the rules below.
 | **Who may change what.** Only the committee or an admin changes the plan or adopts it, publishes or withdraws. The one exception is an upgrade, which numbers the order that's already in use. Only its author changes a draft, or the story that was sent. | Signing in, giving out roles, and withdrawing the invitations of someone who can no longer give theirs. That only the committee sets another's name, which is also checked on every change. |
 | **Who may see what.** A draft makes no difference to what anyone but its author can look up. A story that was sent, or a withdrawn edition's contents, makes none to anyone but its author and the committee. That includes refusals, counts, each lesson's stories and the words to use. Starting or saving a draft changes only the drafts. | That the list of people, and the replies to changes, give nothing away. The same goes for any new query, until it's added to src/privacy.stet. Nothing checks what the time of a reply gives away. |
 
-The server also checks the rules in src/state.stet on every change. The tests include plain models of the library, of classes and of invitations, people acting at once, late calls, lost replies and crashes. The built server is tried with a library of 300 books, and on data from before there were plans, or givers of roles. REVIEWS.md lists the bugs that reviews have found.
+The server also checks the rules in src/state.stet on every change. The tests include plain models of the library, of classes and of invitations, people acting at once, late calls, lost replies and crashes. The built server is tried with a library of 300 books, and on data from before there were plans, or givers of roles.
 
 ## Reading the code
 - share/ has the check itself, which both sides run. Read characters, splitting, letters, words, reading, spacing, story and highlights, in that order. Then changes, class_order and moving compare two teaching orders.
