@@ -283,6 +283,24 @@ test "an author starts a story, finds it in their list, and deletes it" with tes
   })
 }
 
+test "a title that looks like markup is shown just as it was typed" with test_tabs {
+  set_time_limit(2m)
+  play(() => {
+    (team, title) = (project(), "<b>Mama</b>")
+    team.fill_library()
+    _ = write(team.maria, title, "Mama.")
+    tab = team.maria.open_tab("/stories")
+    expect tab.texts(css(".story-list a"))[0] == title
+    tab.click("Lessons")
+    tab.click("1 story for no lesson")
+    expect tab.texts(css("[aria-label='Stories for no lesson'] a")) == [title]
+    tab.click(title)
+    expect tab.title() == title
+    tab.click("Delete this story")
+    expect tab.is_visible("Delete “<b>Mama</b>”?")
+  })
+}
+
 test "an author is warned before deleting a story that has just been published" with test_tabs {
   play(() => {
     team = project()

@@ -50,6 +50,32 @@ test "Back doesn't show a book that has been withdrawn, until it's put back" {
   })
 }
 
+test "with the link down, Back opens a book for a member, and for an author once it's good" {
+  set_time_limit(2m)
+  play(() => {
+    team = project()
+    team.fill_library()
+    (member, author) =
+      (team.kila.open_tab("/?search=kokomo"), team.maria.open_tab("/?search=kokomo"))
+    for tab in [member, author] {
+      tab.click("Kokomo")
+      tab.click("Library")
+      tab.set_network(:offline)
+      tab.back()
+    }
+
+    wait(1m)
+    pages: List<Text> = ["Kokomo i kam.", "Kokomo i kisim popo."]
+    expect member.texts(css(".pages li")) == pages
+    expect author.is_visible("This book can't be opened just now.")
+    expect not author.screen().contains("Kokomo")
+
+    author.set_network(:ok)
+    wait(15s)
+    expect author.texts(css(".pages li")) == pages
+  })
+}
+
 // ## Every screen that a teacher can have been to
 
 // Each click adds a step to the history, and the last opens the first edition of Kokomo.

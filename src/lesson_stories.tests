@@ -7,7 +7,7 @@ import ./classes { reach_lesson }
 import ./drafts { Writing, rewrite, submit, write, writing_of }
 import ./lessons { plan_items, plan_lesson, seen_letter, teach }
 import ./main { play }
-import ./people { invited }
+import ./people { id_of, invited }
 import ./plan { adopt_plan }
 import ./review { approve, seen_proposal }
 import ./sample { Project, project }
@@ -211,6 +211,25 @@ test "open pages follow a story from its draft to the library" with test_tabs {
       expect numbers(tab) == "1 1 1 1 1 2 - 1 - 1 - - -"
       expect listed(tab, "lesson 3") == ["Nana, Maria, In the library"]
       expect tab.attribute("Nana", "href") == "/books/{id}"
+    }
+  })
+}
+
+test "an author who is made a teacher doesn't see their waiting story until it's published"
+    with test_tabs {
+  set_time_limit(2m)
+  play(() => {
+    team = project_with_books()
+    id = team.sent("Nana", "Nana na mama.")
+    team.kila.send(Server.people.set_role(id_of(team.kila, "Maria"), :teacher))
+    (teacher, member) = (team.maria.open_tab("/lessons"), team.kila.open_tab("/lessons"))
+    expect numbers(teacher) == first_numbers
+    expect listed(member, "lesson 3") == ["Nana, Maria, Waiting"]
+
+    approve(team.kila, id)
+    wait(5s)
+    for tab in [teacher, member] {
+      expect listed(tab, "lesson 3") == ["Nana, Maria, In the library"]
     }
   })
 }

@@ -5,16 +5,16 @@ import test_tabs { BrowserTab, css }
 import server/scenarios { TestClient, kill, start, wait }
 import ../share/order { Lesson, sketch }
 import ./account { signed_in }
-import ./classes { teacher_at }
+import ./classes { place_of, reach_lesson, teacher_at }
 import ./drafts { submit, write }
 import ./lessons { plan_items, plan_lesson, planned, reschedule, seen_letter, teach }
 import ./main { play }
-import ./people { invited }
+import ./people { id_of, invited }
 import ./review { seen_proposal }
 import ./sample { project }
 import ./shelf { seen_version }
 import ./state { Class }
-import ./library
+import ./library { titles }
 
 with scenarios
 
@@ -304,6 +304,109 @@ test "the committee is shown what's added or removed, and how many classes would
       "The alphabet is rearranged. Today it goes: a ai b d e g h i k l m n ng o p r s t u w y",
     ]
     expect tab.is_visible("3 classes would be left on earlier orders.")
+  })
+}
+
+test "rearranging the alphabet moves no book, and leaves no class behind" with test_tabs {
+  set_time_limit(2m)
+  play(() => {
+    team = project()
+    team.fill_library()
+    reach_lesson(team.ruth, 5)
+    team.kila.send(Server.lessons.move_letter("b", "a"))
+    tab = team.kila.open_tab("/lessons")
+    expect listed(tab, "Changes")
+      == ["The alphabet is rearranged. Today it goes: a ai b d e g h i k l m n ng o p r s t u w y"]
+    expect tab.is_visible("0 classes would be left on earlier orders.")
+    expect tab.is_visible("No book's earliest lesson would change.")
+
+    adopt_plan(team.kila)
+    expect place_of(team.ruth) == (2, 5)
+    expect titles(team.ruth.open_tab("/"), "Ready")
+      == ["Kukim pis", "Pik i kam", "Mi na papa", "Mama"]
+  })
+}
+
+test "a disabled teacher's class is counted as left behind, and stays where it was" with test_tabs {
+  set_time_limit(2m)
+  play(() => {
+    team = project()
+    team.fill_library()
+    reach_lesson(team.ruth, 5)
+    ruth_id = id_of(team.kila, "Ruth")
+    team.kila.send(Server.people.set_disabled(ruth_id, true))
+    plan_lesson(team.kila, "k", 5)
+    expect team.kila.open_tab("/lessons").is_visible("1 class would be left on earlier orders.")
+
+    adopt_plan(team.kila)
+    team.kila.send(Server.people.set_disabled(ruth_id, false))
+    expect place_of(signed_in("Ruth")) == (1, 5)
+  })
+}
+
+fn is_checking(tab: BrowserTab) -> Bool {
+  tab.is_visible("Checking the books…") and listed(tab, "Books that would move").is_empty()
+}
+
+test "no book is shown as moving while a lesson is being inserted or removed" with test_tabs {
+  set_time_limit(2m)
+  play(() => {
+    team = project()
+    team.fill_library()
+    plan_lesson(team.kila, "k", 5)
+    tab = team.kila.open_tab("/lessons")
+    expect listed(tab, "Books that would move") == ["Pik i kam moves from lesson 4 to lesson 5"]
+
+    for (change, count, lesson) in [
+      ("Insert a lesson before this", 6, 6),
+      ("Remove this empty lesson", 1, 5),
+    ] {
+      tab.set_network(:late_request(1s))
+      tab.click("Change lesson 3")
+      tab.click(change)
+      expect is_checking(tab)
+      wait(5s)
+      moving = listed(tab, "Books that would move")
+      expect moving.size == count and moving.has("Pik i kam moves from lesson 4 to lesson {lesson}")
+    }
+  })
+}
+
+type PlanChange = add | set_lesson | drag_card | remove | move_letter | adopt | discard
+
+fn begin_change(tab: BrowserTab, change: PlanChange) {
+  match change {
+    :add => {
+      tab.click("Add letters")
+      tab.type("Letters", "z")
+      tab.click("Add")
+    }
+    :set_lesson => for button in ["Change the letter w", "Save"] { tab.click(button) }
+    :drag_card => tab.drag("Move the letter m", "Change the letter p")
+    :remove => for button in ["Change the letter w", "Remove", "Remove it"] { tab.click(button) }
+    :move_letter => {
+      tab.press_in("Move b in the alphabet", "space")
+      for key in ["left", "space"] { tab.press(key) }
+    }
+    :adopt => for button in ["Adopt as order 2", "Adopt it"] { tab.click(button) }
+    :discard => for button in ["Discard", "Discard it"] { tab.click(button) }
+  }
+}
+
+test "nor while any other change to the plan is being saved" with test_tabs {
+  set_time_limit(2m)
+  change = each(PlanChange.all)
+  play(() => {
+    team = project()
+    _ = team.published("Pik", "Pik.")
+    plan_lesson(team.kila, "k", 5)
+    tab = team.kila.open_tab("/lessons")
+    expect listed(tab, "Books that would move") == ["Pik moves from lesson 4 to lesson 5"]
+    tab.set_network(:late_request(1s))
+    begin_change(tab, change)
+    expect is_checking(tab)
+    wait(5s)
+    expect not tab.is_visible("Checking the books…")
   })
 }
 

@@ -244,6 +244,20 @@ test "the committee publishes one story and returns another" with test_tabs {
   })
 }
 
+test "a member may publish their own story, and its page says that they did" with test_tabs {
+  set_time_limit(2m)
+  play(() => {
+    team = project()
+    team.fill_library()
+    id = write(team.kila, "Papa", "")
+    submit(team.kila, id, "Papa.")
+    team.kila.open_tab("/review/{id}").click("Publish for lesson 2")
+    tab = team.ruth.open_tab("/books/{id}")
+    expect tab.is_visible("Lesson 2 · by Kila")
+    expect tab.has_text(css("aside"), "Edition 1, approved by Kila")
+  })
+}
+
 test "Publish is stopped once if the story was replaced while it was on screen" with test_tabs {
   play(() => {
     team = project()
