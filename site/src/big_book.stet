@@ -1,10 +1,10 @@
 // A book as children see it: a page at a time in large type, or on paper.
 import icons { Icon }
 import widgets/dialog
-import ../../share/spacing { on_one_line }
 import ../../share/story { Story }
 import ../../src/library { OpenBook }
 import ./covers { Cover }
+import ./story_parts { TitleText }
 
 pub view BigBook(story: Story, on.close) {
   live pages = story.pages()
@@ -27,7 +27,13 @@ pub view BigBook(story: Story, on.close) {
     </button>
     <div id="big-page" class="big-page local" translate="no" aria-live="polite">
       if @number == 0 { <Cover picture={story.picture}/> }
-      <p>{@pages.get(@number - 1) else on_one_line(story.title)}</p>
+      <p>
+        if @pages.get(@number - 1) is some(page) {
+          {page}
+        } else {
+          <TitleText title={story.title}/>
+        }
+      </p>
     </div>
 
     // A button that's really disabled would lose the focus, and the arrow keys with it.
@@ -55,7 +61,7 @@ pub view PrintedBook(book: OpenBook, lesson_label: Str) {
   <div class="printed-book local" translate="no">
     <div>
       <Cover picture={book.story.picture}/>
-      <p>{on_one_line(book.story.title)}</p>
+      <p><TitleText title={book.story.title}/></p>
       <small>"{book.author} · {lesson_label} · Edition {book.edition}"</small>
     </div>
     for i, page in book.story.pages() key i {

@@ -3,18 +3,17 @@ import icons { Icon }
 import locale
 import router
 import ../../share/order { Lesson }
-import ../../share/spacing { in_lines, on_one_line }
 import ../../src/account
 import ../../src/classes { OwnClass }
 import ../../src/library { OpenBook }
 import ./big_book { BigBook, PrintedBook }
 import ./book_decisions { BookDecisions }
-import ./covers { Cover }
 import ./holdings { has_left }
 import ./layout { Shell }
 import ./lesson_list { LessonList }
 import ./own_class { fits_no_lesson, is_behind, of_order }
 import ./story_check { HardWords }
+import ./story_parts { StoryHeading, TabTitle, Translation }
 import ./tiles { Tiles }
 
 view BookScreen(id: Text, edition: Int? = none) at "/books/{id}" in Shell {
@@ -51,18 +50,14 @@ view BookScreen(id: Text, edition: Int? = none) at "/books/{id}" in Shell {
     return
   }
 
-  <title>{on_one_line(@story.title)}</title>
-  <header class="book-heading">
-    <Cover picture={@story.picture}/>
-    <hgroup>
-      <h1 class="local" translate="no">{on_one_line(@story.title)}</h1>
-      <p>"{@label} · by {@book.author}"</p>
-    </hgroup>
+  <TabTitle title={@story.title}/>
+  <StoryHeading story={@story}>
+    view byline() { "{@label} · by {@book.author}" }
     <button on.click={Window.print()}><Icon name={icons.printer}/>"Print"</button>
     <button class="primary" on.click={@is_reading = true}>
       <Icon name={icons.book_open}/>"Read together"
     </button>
-  </header>
+  </StoryHeading>
   <BookNotices book={@book} earliest={@earliest} class={@class}/>
   <div class="with-aside">
     <ol class="pages local" translate="no">
@@ -125,14 +120,6 @@ view BookNotices(book: OpenBook, earliest: Lesson?, class: OwnClass) {
         }
       </p>
     </div>
-  }
-}
-
-pub view Translation(text: Str) {
-  if not text.is_blank() {
-    <section class="stack">
-      <h2>"Translation"</h2><p class="translation">{in_lines(text)}</p>
-    </section>
   }
 }
 

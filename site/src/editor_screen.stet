@@ -6,7 +6,7 @@ import icons { Icon }
 import router
 import widgets/dialog
 import ../../share/order { Order }
-import ../../share/spacing { on_one_line }
+import ../../share/story { Story }
 import ../../share/words
 import ../../src/drafts { OwnStory, Writing }
 import ../../src/lessons
@@ -15,15 +15,15 @@ import ./lesson_stepper { LessonStepper }
 import ./progress { ProgressNotices }
 import ./story_check { HardWords, Verdict }
 import ./story_fields { ExtraFields, StoryFields }
+import ./story_parts { TabTitle, TitleText, quoted_title }
 import ./word_bank { WordBank }
-import ../../share/story { Story }
 
 view EditorScreen(id: Text) at "/stories/{id}" in Shell {
   live own = await Server.drafts.one(id)
   live order = await Server.lessons.order()
 
-  <title>{on_one_line(@own.writing.story.title)}</title>
-  <h1 class="sr-only">{on_one_line(@own.writing.story.title)}</h1>
+  <TabTitle title={@own.writing.story.title}/>
+  <h1 class="sr-only"><TitleText title={@own.writing.story.title}/></h1>
   <Editor own={@own} order={@order}/>
 }
 
@@ -94,7 +94,7 @@ view DeleteButton(own: OwnStory) {
   action delete() {
     skip if running
 
-    question: Text = "Delete “{on_one_line(own.writing.story.title)}”?"
+    question: Text = "Delete {quoted_title(own.writing.story)}?"
     detail = if own.published is none {
       "This can't be undone."
     } else {

@@ -1,8 +1,8 @@
 // The number of stories beside each lesson, which opens to list them.
 import icons { Icon }
 import ../../share/order { Lesson, Order }
-import ../../share/spacing { on_one_line }
 import ../../src/lesson_stories { PlacedStory, Placement }
+import ./story_parts { TitleLink }
 
 // The stories for the teaching order that's shown, which is the plan if it has no number.
 //
@@ -110,7 +110,7 @@ view StoryRow(story: PlacedStory, may_review: Bool) {
 
   <li>
     <div>
-      <a class="local" translate="no" href="/{@section}/{story.id}">{on_one_line(story.title)}</a>
+      <TitleLink title={story.title} href="/{@section}/{story.id}"/>
       <small class="muted">{story.author}</small>
     </div>
     match story.stage {

@@ -12,6 +12,7 @@ import ./lesson_stepper { LessonStepper }
 import ./move_dialog { MoveDialog }
 import ./own_class { fits_no_lesson, is_behind, order_name }
 import ./shelves
+import ./story_parts { TitleText }
 import ./tiles { Tiles }
 
 view LibraryScreen(edit search: Text = "") at "/" in Shell {
@@ -170,7 +171,7 @@ view Shelf(label: Str, books: [ListedBook], class: OwnClass) {
       <li>
         <a href="/books/{book.id}">
           <Cover picture={book.picture}>
-            <b class="local" translate="no">{on_one_line(book.title)}</b>
+            <b class="local" translate="no"><TitleText title={book.title}/></b>
           </Cover>
         </a>
         <LessonBadges book={book} class={class}/>

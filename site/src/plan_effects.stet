@@ -1,9 +1,9 @@
 // What adopting the plan would change.
 import ../../share/changes { Change }
 import ../../share/order { Item, Lesson, Order }
-import ../../share/spacing { on_one_line }
 import ../../src/lessons
 import ../../src/plan { Effects }
+import ./story_parts { TitleLink }
 
 pub view PlanEffects(plan: Order, today: Order) {
   live is_saving = not (Server.lessons.add.pending.is_empty()
@@ -95,7 +95,7 @@ view Consequences(effects: Effects) {
     <ul class="changes" aria-label="Books that would move">
       for book in effects.books {
         <li>
-          <a class="local" translate="no" href="/books/{book.id}">{on_one_line(book.title)}</a>
+          <TitleLink title={book.title} href="/books/{book.id}"/>
           " moves from {lesson_name(book.today)} to {lesson_name(book.planned)}"
         </li>
       }
@@ -107,7 +107,7 @@ view Consequences(effects: Effects) {
       <ul class="changes" aria-label="Stories that would fit no lesson">
         for story in effects.stories {
           <li>
-            <a class="local" translate="no" href="/review/{story.id}">{on_one_line(story.title)}</a>
+            <TitleLink title={story.title} href="/review/{story.id}"/>
           </li>
         }
       </ul>

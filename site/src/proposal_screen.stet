@@ -1,19 +1,15 @@
 // Where the committee reads a story that was sent, and publishes it or returns it.
 import calls
 import router
-import extra/diff_view
-import extra/prose_diff
 import widgets/relative_time { RelativeTime }
 import widgets/toasts
 import ../../share/order { Lesson, Order, max_lesson }
-import ../../share/spacing { in_lines, on_one_line }
 import ../../share/story { Story }
 import ../../src/review { Proposal }
-import ./book_screen { Translation }
-import ./covers { Cover }
 import ./layout { Shell }
 import ./marked_text { MarkedText }
 import ./story_check { HardWords, Verdict }
+import ./story_parts { StoryChanges, StoryHeading, Translation }
 import ./tiles { Tiles }
 
 view ProposalScreen(id: Text) at "/review/{id}" in Shell {
@@ -35,12 +31,10 @@ view Decision(proposal: Proposal) {
   live earliest = @story.earliest_lesson(proposal.order)
   live decision = calls.deciding_on(proposal)
 
-  <header class="book-heading">
-    <Cover picture={@story.picture}/>
-    <hgroup>
-      <h1 class="local" translate="no">{on_one_line(@story.title)}</h1>
-      <p>"Sent by {proposal.author} " <RelativeTime at={proposal.sent_at} is_past={true}/></p>
-    </hgroup>
+  <StoryHeading story={@story}>
+    view byline() {
+      "Sent by {proposal.author} " <RelativeTime at={proposal.sent_at} is_past={true}/>
+    }
     if @earliest is some(lesson) {
       <button
         class="primary"
@@ -52,7 +46,7 @@ view Decision(proposal: Proposal) {
         "Publish for lesson {lesson}"
       </button>
     }
-  </header>
+  </StoryHeading>
   if proposal.is_withdrawn {
     <div class="notice attention">
       <p>"This book has been withdrawn. Publishing this puts it back in the library."</p>
@@ -69,7 +63,7 @@ view Decision(proposal: Proposal) {
       </ol>
       if proposal.replaces is some(last) {
         <h2>"Changes since the last edition"</h2>
-        <diff_view.Prose class="local" before={paragraphs(last)} after={paragraphs(@story)}/>
+        <StoryChanges before={last} after={@story}/>
       }
     </div>
     <aside class="stack">
@@ -92,11 +86,6 @@ view Decision(proposal: Proposal) {
 fn finish(message: Str) {
   toasts.show(message, kind: :success)
   router.push("/review")
-}
-
-fn paragraphs(story: Story) -> List<prose_diff.Paragraph> {
-  parts = [on_one_line(story.title), in_lines(story.text), in_lines(story.translation)]
-  prose_diff.from_text(parts.join("\n"))
 }
 
 view Findings(story: Story, order: Order, earliest: Lesson?) {

@@ -5,17 +5,18 @@ import ../../share/spacing
 // Chromium types a line at a time, and would freeze for most of a minute over a few thousand.
 const most_lines_typed = 500
 
+// What the field shows for this text.
+pub fn shown(typed: Str, is_one_line: Bool) -> Text {
+  if is_one_line { spacing.on_one_line(typed) } else { spacing.in_lines(typed) }
+}
+
 // A draft that was saved with odd gaps keeps them until it's typed in, so opening one isn't an
 // edit.
 pub view ProseField(text: Str, is_one_line: Bool = false, on.enter: Text, ...textarea) {
-  fn shown(typed: Str) -> Text {
-    if is_one_line { spacing.on_one_line(typed) } else { spacing.in_lines(typed) }
-  }
-
   // Odd gaps that get past this are swapped once they're in, which leaves nothing to undo.
   fn swap_gaps(entry: browser.Event, entered: Str) {
     field = entry.target?.as<HTMLTextAreaElement>() else panic("a textarea has no children")
-    swapped = shown(entered)
+    swapped = shown(entered, is_one_line)
     is_ordinary = swapped == entered.replace("\r\n", "\n")
     if entry.cancelable and not is_ordinary and swapped.lines().size <= most_lines_typed {
       entry.prevent_default()
@@ -24,7 +25,7 @@ pub view ProseField(text: Str, is_one_line: Bool = false, on.enter: Text, ...tex
   }
 
   <textarea
-    value={shown(text)}
+    value={shown(text, is_one_line)}
     on.paste={
       paste = browser.event_of(event.handle)?.as<ClipboardEvent>() else return
       swap_gaps(paste, paste.clipboard_data?.get_data("text/plain") else return)

@@ -3,6 +3,7 @@ import fields
 import extra/data_table
 import ../../share/spacing { on_one_line }
 import ../../src/library { ListedBook }
+import ./story_parts { TitleLink }
 
 data BookRow {
   id: Text,
@@ -25,6 +26,7 @@ fn BookRow.new(book: ListedBook) -> BookRow {
     "In the library"
   }
 
+  // The table sorts and searches by the title as it's shown.
   ListedBook { id, title, author, edition, lesson, earliest, .. } = book
   BookRow { id, title: on_one_line(title), author, edition, lesson, today: earliest, status }
 }
@@ -44,7 +46,7 @@ pub view PublishedTable(books: [ListedBook]) {
   <data_table.DataTable table={@table} label="Published books">
     view cell(row, field) {
       match field {
-        "title" => <a class="row-link local" translate="no" href="/books/{row.id}">{row.title}</a>
+        "title" => <TitleLink class="row-link" title={row.title} href="/books/{row.id}"/>
         "status" => <span class="badge" class.warning={row.today != row.lesson}>{row.status}</span>
         "today" if row.today is none => "None"
         else => "{@table.cell_text(row, field)}"

@@ -1,13 +1,13 @@
 // The committee's lists of the stories that are waiting for it, and of the books that it has
 // published.
 import widgets/relative_time { RelativeTime }
-import ../../share/spacing { on_one_line }
 import ../../src/review { WaitingStory }
 import ../../src/shelf
 import ./covers { Cover }
 import ./layout { Shell }
 import ./published_table { PublishedTable }
 import ./story_check { LessonBadge }
+import ./story_parts { TitleLink }
 
 view ReviewScreen() at "/review" in Shell {
   live waiting = await Server.review.waiting()
@@ -37,7 +37,7 @@ view WaitingRow(story: WaitingStory) {
   <li>
     <Cover picture={story.picture}/>
     <div>
-      <a class="local" translate="no" href="/review/{story.id}">{on_one_line(story.title)}</a>
+      <TitleLink title={story.title} href="/review/{story.id}"/>
       <small>"{story.author} · Sent " <RelativeTime at={story.sent_at} is_past={true}/></small>
     </div>
     <LessonBadge earliest={story.lesson}/>

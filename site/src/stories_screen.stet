@@ -4,7 +4,6 @@ import router
 import widgets/dialog
 import widgets/relative_time { RelativeTime }
 import ../../share/order { Lesson, Order, lessons_through }
-import ../../share/spacing { on_one_line }
 import ../../src/drafts { OwnStory }
 import ../../src/lessons
 import ../../src/library
@@ -13,6 +12,7 @@ import ./layout { Field, Shell }
 import ./lesson_stepper { LessonStepper }
 import ./progress { ProgressBadges }
 import ./story_check { LessonBadge }
+import ./story_parts { TitleLink }
 import ./tiles { Tiles }
 
 view StoriesScreen() at "/stories" in Shell {
@@ -53,7 +53,7 @@ view StoryRow(own: OwnStory, order: Order) {
   <li>
     <Cover picture={@story.picture}/>
     <div>
-      <a class="local" translate="no" href="/stories/{own.id}">{on_one_line(@story.title)}</a>
+      <TitleLink title={@story.title} href="/stories/{own.id}"/>
       <small>
         "Written for lesson {own.writing.target} · Saved "
         <RelativeTime at={own.saved_at} is_past={true}/>

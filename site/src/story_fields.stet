@@ -2,7 +2,6 @@
 import browser
 import editing { Draft }
 import ../../share/order { Lesson, Order }
-import ../../share/spacing { in_lines, on_one_line }
 import ../../share/story { Story }
 import ./covers { PictureField }
 import ./letter_keys { LetterKeys }
@@ -20,44 +19,57 @@ pub view StoryFields(edit story: Draft<Story>, order: Order, lesson: Lesson) {
 
   <LetterKeys items={order.taught_by(lesson)} on.type={type_text(value)}/>
   <div class="writing-paper">
-    <Highlighter
-      class="story-title"
-      text={on_one_line(@story.title.text())}
+    <CheckedField
+      id="title"
+      aria-label="Title"
+      placeholder="Title"
+      rows="1"
+      form-part={edit @story.title}
+      text={@story.title.text()}
+      is_title={true}
       order={order}
       lesson={lesson}
-    >
-      <ProseField
-        id="title"
-        aria-label="Title"
-        placeholder="Title"
-        rows="1"
-        spellcheck="false"
-        form-part={edit @story.title}
-        text={@story.title.text()}
-        on.enter={editing.enter(edit @story.title, value)}
-        is_one_line={true}
-        on.focus={@field_id = "title"}
-        on.keydown.enter.prevent={Window.focus("text")}
-      />
-    </Highlighter>
-    <Highlighter
-      class="story-text"
-      text={in_lines(@story.text.text())}
+      on.enter={editing.enter(edit @story.title, value)}
+      on.focus={@field_id = "title"}
+      on.keydown.enter.prevent={Window.focus("text")}
+    />
+    <CheckedField
+      id="text"
+      aria-label="Story"
+      placeholder="Write here. Leave a blank line to start a new page."
+      form-part={edit @story.text}
+      text={@story.text.text()}
       order={order}
       lesson={lesson}
-    >
-      <ProseField
-        id="text"
-        aria-label="Story"
-        placeholder="Write here. Leave a blank line to start a new page."
-        spellcheck="false"
-        form-part={edit @story.text}
-        text={@story.text.text()}
-        on.enter={editing.enter(edit @story.text, value)}
-        on.focus={@field_id = "text"}
-      />
-    </Highlighter>
+      on.enter={editing.enter(edit @story.text, value)}
+      on.focus={@field_id = "text"}
+    />
   </div>
+}
+
+// A field over its highlights, which are of the very text that it shows.
+view CheckedField(
+  text: Str,
+  is_title: Bool = false,
+  order: Order,
+  lesson: Lesson,
+  on.enter: Text,
+  ...textarea,
+) {
+  <Highlighter
+    class={if is_title { "story-title" } else { "story-text" }}
+    text={prose_field.shown(text, is_title)}
+    order={order}
+    lesson={lesson}
+  >
+    <ProseField
+      spellcheck="false"
+      text={text}
+      is_one_line={is_title}
+      on.enter={on.enter(value)}
+      ...
+    />
+  </Highlighter>
 }
 
 // These aren't checked against the lessons.
