@@ -1,14 +1,13 @@
 // One edition of a book, with the teaching order that it was approved with.
 import icons { Icon }
 import locale
-import router
 import ../../share/order { Lesson }
 import ../../src/account
 import ../../src/classes { OwnClass }
 import ../../src/library { OpenBook }
 import ./big_book { BigBook, PrintedBook }
 import ./book_decisions { BookDecisions }
-import ./holdings { has_left }
+import ./going_back { IfStillReadable }
 import ./layout { Shell }
 import ./lesson_list { LessonList }
 import ./own_class { fits_no_lesson, is_behind, of_order }
@@ -25,65 +24,42 @@ view BookScreen(id: Text, edition: Int? = none) at "/books/{id}" in Shell {
   live label = lesson_label(@earliest, @book.lesson, @class)
   var is_reading = false
 
-  // Back and Forward begin with the book as it was left, so the server has to confirm it.
-  var is_confirmed = router.arrival is not :back_forward
-  var has_failed = false
-
-  task confirm {
-    while not @is_confirmed {
-      fresh = await Server.library.open(id, edition) catch _ {
-        @has_failed = true
-        await sleep(2s)
-        continue
-      }
-
-      @is_confirmed = fresh.edition == @book.edition
-      if not @is_confirmed { await sleep(1s) }
+  <IfStillReadable book={@book} asked_for={edition} is_on_committee={@me.is_on_committee}>
+    <TabTitle title={@story.title}/>
+    <StoryHeading story={@story}>
+      view byline() { "{@label} · by {@book.author}" }
+      <button on.click={Window.print()}><Icon name={icons.printer}/>"Print"</button>
+      <button class="primary" on.click={@is_reading = true}>
+        <Icon name={icons.book_open}/>"Read together"
+      </button>
+    </StoryHeading>
+    <BookNotices book={@book} earliest={@earliest} class={@class}/>
+    <div class="with-aside">
+      <ol class="pages local" translate="no">
+        for i, page in @story.pages() key i { <li class="story-text">{page}</li> }
+      </ol>
+      <aside class="stack">
+        <HardWords words={@story.words(@class.order)} lesson={@class.lesson}>
+          <small class="muted">
+            if @class.has_begun {
+              "Your class is at lesson {@class.lesson}{of_order(@class)}."
+            } else {
+              "Your class hasn't begun, so this goes by lesson 1."
+            }
+          </small>
+        </HardWords>
+        <Translation text={@story.translation}/>
+        <Approval book={@book}/>
+        if @me.is_on_committee and @book.editions.last() == @book.edition {
+          <BookDecisions book={@book}/>
+        }
+      </aside>
+    </div>
+    <PrintedBook book={@book} lesson_label={@label}/>
+    if @is_reading {
+      <BigBook key={@book.edition} story={@story} on.close={@is_reading = false}/>
     }
-  }
-
-  // Going back to another edition keeps this view, and so isn't confirmed again.
-  if not @me.is_on_committee and (not @is_confirmed or has_left(id, @book.edition)) {
-    <p class="empty">
-      if @has_failed { "This book can't be opened just now." } else { "Opening the book…" }
-    </p>
-    return
-  }
-
-  <TabTitle title={@story.title}/>
-  <StoryHeading story={@story}>
-    view byline() { "{@label} · by {@book.author}" }
-    <button on.click={Window.print()}><Icon name={icons.printer}/>"Print"</button>
-    <button class="primary" on.click={@is_reading = true}>
-      <Icon name={icons.book_open}/>"Read together"
-    </button>
-  </StoryHeading>
-  <BookNotices book={@book} earliest={@earliest} class={@class}/>
-  <div class="with-aside">
-    <ol class="pages local" translate="no">
-      for i, page in @story.pages() key i { <li class="story-text">{page}</li> }
-    </ol>
-    <aside class="stack">
-      <HardWords words={@story.words(@class.order)} lesson={@class.lesson}>
-        <small class="muted">
-          if @class.has_begun {
-            "Your class is at lesson {@class.lesson}{of_order(@class)}."
-          } else {
-            "Your class hasn't begun, so this goes by lesson 1."
-          }
-        </small>
-      </HardWords>
-      <Translation text={@story.translation}/>
-      <Approval book={@book}/>
-      if @me.is_on_committee and @book.editions.last() == @book.edition {
-        <BookDecisions book={@book}/>
-      }
-    </aside>
-  </div>
-  <PrintedBook book={@book} lesson_label={@label}/>
-  if @is_reading {
-    <BigBook key={@book.edition} story={@story} on.close={@is_reading = false}/>
-  }
+  </IfStillReadable>
 }
 
 fn lesson_label(earliest: Lesson?, approved: Lesson, class: OwnClass) -> Text {

@@ -10,7 +10,7 @@ import widgets/tooltips
 import ../../src/account
 import ../../src/plan
 import ../../src/review
-import ./holdings { FollowHoldings }
+import ./going_back { FollowHoldings }
 import ./sign_in { SignInAgain }
 
 // Goes around every screen.

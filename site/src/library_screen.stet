@@ -6,7 +6,7 @@ import ../../src/account
 import ../../src/classes { OwnClass }
 import ../../src/library { ListedBook }
 import ./covers { Cover }
-import ./holdings { has_left }
+import ./going_back { has_left }
 import ./layout { Shell }
 import ./lesson_stepper { LessonStepper }
 import ./move_dialog { MoveDialog }
