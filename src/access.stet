@@ -1,6 +1,6 @@
 // Who may see and do what. Queries and mutations ask here, and don't test the user themselves.
 import calls
-import server/backend { Staff, User }
+import server/backend { User }
 import server/members { Member }
 import server/private_rows { Private }
 import ./roles { Role }
@@ -18,24 +18,26 @@ pub fn check_is_author(user: User) {
   }
 }
 
-// The key has the user's id in it, so someone else's draft looks just like one that doesn't exist.
+// This is none if they have no such draft, or are no longer an author. The key has the user's id in
+// it, so someone else's draft looks just like one that doesn't exist.
+pub fn own_draft(db: State, user: User, id: Str) -> SavedDraft? {
+  if is_author(user) { open_own(user, try db.drafts.get((user.id, id))) } else { none }
+}
+
+fn own_draft_ids(db: State, user: User) -> List<Text> {
+  if is_author(user) { db.drafts.keys_in(:under(user.id)).map(key => key.1) } else { [] }
+}
+
+// This and `draft_ids` are for an author's own screens, so they refuse anyone else.
 pub fn draft(db: State, user: User, id: Str) -> SavedDraft {
   check_is_author(user)
-  if db.drafts.get((user.id, id)) is some(stored) and open_own(user, stored) is some(own) {
-    return own
-  }
-
-  fail calls.not_found("You have no such story. It may have been deleted.")
+  own_draft(db, user, id)
+    else fail calls.not_found("You have no such story. It may have been deleted.")
 }
 
 pub fn draft_ids(db: State, user: User) -> List<Text> {
   check_is_author(user)
-  db.drafts.keys_in(:under(user.id)).map(key => key.1)
-}
-
-// This is none if they have no such draft, or are no longer an author.
-pub fn own_draft(db: State, user: User, id: Str) -> SavedDraft? {
-  if is_author(user) { open_own(user, try db.drafts.get((user.id, id))) } else { none }
+  own_draft_ids(db, user)
 }
 
 pub fn open_own<T: Copy>(user: User, stored: Private<T>) -> T? {
@@ -52,19 +54,9 @@ pub fn own_submission(db: State, user: User, id: Str) -> Submission? {
   open_own(user, stored) else fail calls.not_found()
 }
 
-// Returns the author's id too. Only the committee and admins can get a Staff.
-pub fn waiting_submission(db: State, _: Staff, id: Str) -> (Text, Submission)? {
-  claim if result is some((author_id, sent)) {
-    db.submissions.row(id)?.owner == author_id and sent.note is none
-  }
-
-  stored = try db.submissions.get(id)
-  submission = try stored.read(private_rows.read_as(stored.owner))
-  if submission.note is none { (stored.owner, submission) } else { none }
-}
-
-// The same, for a list that anyone may ask for. An author gets only their own, and a teacher none.
-pub fn visible_submission(db: State, user: User, id: Str) -> (Text, Submission)? {
+// Returns the author's id too. The committee gets anyone's, an author only their own, and a teacher
+// none.
+pub fn waiting_submission(db: State, user: User, id: Str) -> (Text, Submission)? {
   claim if result is some((author_id, sent)) {
     db.submissions.row(id)?.owner == author_id
       and sent.note is none
@@ -108,8 +100,7 @@ pub fn edition(db: State, user: User, id: Str, number: Int?) -> (Book, Edition)?
 pub fn story_ids(db: State, user: User) -> List<Text> {
   var ids = db.books.all().keys()
   if is_on_committee(user) { ids += db.submissions.all().keys() }
-  if is_author(user) { ids += db.drafts.keys_in(:under(user.id)).map(key => key.1) }
-  ids
+  ids + own_draft_ids(db, user)
 }
 
 // ## People

@@ -98,7 +98,7 @@ fn at_first_stage(db: State, user: User, id: Str) -> StagedStory? {
 
   if access.in_library(db, id) is some((_, latest)) {
     StagedStory(db, id, :in_library, latest.story, latest.author_id)
-  } else if access.visible_submission(db, user, id) is some((author_id, sent)) {
+  } else if access.waiting_submission(db, user, id) is some((author_id, sent)) {
     StagedStory(db, id, :waiting, sent.story, author_id)
   } else {
     StagedStory(db, id, :draft, (try access.own_draft(db, user, id)).story, user.id)

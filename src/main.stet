@@ -23,7 +23,6 @@ import ./state { database }
 // No other code can look inside a draft or a submission. This doesn't cover a copy of its text.
 claim never uses private_rows.read_as except [
   access.open_own,
-  access.visible_submission,
   access.waiting_submission,
   state.State.rules,
 ]

@@ -1,6 +1,6 @@
 // The committee's plan for the next teaching order. lessons.stet makes the changes to it.
 import calls { Seen }
-import server/backend { Now, Staff }
+import server/backend { Now, Staff, User }
 import server/rules
 import ../share/changes
 import ../share/order { Lesson, Order }
@@ -31,12 +31,12 @@ pub data Effects { books: List<MovedBook>, stories: List<UnfitStory>, classes_le
 
 // This checks every book twice, so it's apart from the plan, which can be edited meanwhile.
 export query effects(staff: Staff, db: State) -> Effects {
-  today = db.today()
+  (member, today) = (User.of_staff(staff), db.today())
   Effects {
     books: db.books.all().keys().map(id => moved_book(db, id, today)).filter_map(book => book),
     stories: db.submissions.all()
       .keys()
-      .map(id => unfit_story(db, staff, id))
+      .map(id => unfit_story(db, member, id))
       .filter_map(story => story),
     classes_left: db.classes.size() - classes.following_the_plan(db).size,
   }
@@ -48,8 +48,8 @@ fn moved_book(db: State, id: Str, order: Order) -> MovedBook? {
   if today == planned { none } else { MovedBook { id, title: story.title, today, planned } }
 }
 
-fn unfit_story(db: State, staff: Staff, id: Str) -> UnfitStory? {
-  (_, Submission { story, .. }) = try access.waiting_submission(db, staff, id)
+fn unfit_story(db: State, member: User, id: Str) -> UnfitStory? {
+  (_, Submission { story, .. }) = try access.waiting_submission(db, member, id)
   if story.earliest_lesson(db.plan) is none { UnfitStory { id, title: story.title } } else { none }
 }
 

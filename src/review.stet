@@ -1,6 +1,6 @@
 // The committee's decisions on the stories that authors have sent.
 import calls { Seen }
-import server/backend { Staff, Tx }
+import server/backend { Staff, Tx, User }
 import server/private_rows { Private }
 import ../share/order { Lesson, Order }
 import ../share/story { Picture, Story }
@@ -22,26 +22,26 @@ pub data WaitingStory {
 
 // The one that has waited longest comes first.
 export query waiting(staff: Staff, db: State) -> List<WaitingStory> {
-  today = db.today()
-  var stories = List<WaitingStory>()
-  for id in db.submissions.all().keys() {
-    (author_id, Submission { story, sent_at, .. }) =
-      access.waiting_submission(db, staff, id) else continue
-    stories.push(WaitingStory {
-      id,
-      title: story.title,
-      picture: story.picture,
-      author: account.name_of(db, author_id),
-      sent_at,
-      lesson: story.earliest_lesson(today),
-    })
-  }
+  (member, today) = (User.of_staff(staff), db.today())
+  found = db.submissions.all().keys().map(id => waiting_story(db, member, id, today))
+  found.filter_map(story => story).sorted_by(story => story.sent_at)
+}
 
-  stories.sorted_by(story => story.sent_at)
+fn waiting_story(db: State, member: User, id: Str, today: Order) -> WaitingStory? {
+  (author_id, Submission { story, sent_at, .. }) = try access.waiting_submission(db, member, id)
+  WaitingStory {
+    id,
+    title: story.title,
+    picture: story.picture,
+    author: account.name_of(db, author_id),
+    sent_at,
+    lesson: story.earliest_lesson(today),
+  }
 }
 
 export query waiting_count(staff: Staff, db: State) -> Int {
-  db.submissions.all().keys().count(id => access.waiting_submission(db, staff, id) is not none)
+  member = User.of_staff(staff)
+  db.submissions.all().keys().count(id => access.waiting_submission(db, member, id) is not none)
 }
 
 // All that a decision rests on. It's refused if any of this has changed since it was shown.
@@ -60,7 +60,7 @@ pub data Proposal {
 
 // This is none once the story has been taken back, returned or published.
 export query proposal(staff: Staff, db: State, id: Text) -> Proposal? {
-  (author_id, submission) = try access.waiting_submission(db, staff, id)
+  (author_id, submission) = try access.waiting_submission(db, User.of_staff(staff), id)
   Proposal(db, id, author_id, submission)
 }
 
@@ -78,8 +78,8 @@ fn Proposal.new(db: State, id: Str, author_id: Str, sent: Submission) -> Proposa
 }
 
 fn still_waiting(db: State, staff: Staff, seen: Seen<Proposal>) -> (Text, Submission) {
-  id = seen.value.id
-  (author_id, submission) = access.waiting_submission(db, staff, id) else fail calls.not_found(
+  (member, id) = (User.of_staff(staff), seen.value.id)
+  (author_id, submission) = access.waiting_submission(db, member, id) else fail calls.not_found(
     "Its author has taken this story back, or someone has already decided on it."
   )
   seen.check_unchanged(Proposal(db, id, author_id, submission))
