@@ -91,6 +91,27 @@ fn tell_the_same<T: Owned>(
   proof_only(identical(first, second))
 }
 
+// A query that walks an author's own drafts needs this step. None of those is hidden from them, so
+// the walk finds the same keys, and since they're sorted, it finds them in the same order.
+proof fn own_drafts_are_found_alike(one: State, other: State, user: User) {
+  spec is_author = user.role >= Role.author.rank()
+
+  require if is_author {
+    every id: Text {
+      one.drafts.has((user.id, id)) == other.drafts.has((user.id, id))
+    }
+  }
+
+  claim if is_author {
+    one.drafts.keys_in(:under(user.id)) == other.drafts.keys_in(:under(user.id))
+  }
+
+  if is_author {
+    (first, second) = (one.drafts.keys_in(:under(user.id)), other.drafts.keys_in(:under(user.id)))
+    same_members_sorted(first, second, (a, b) => a < b)
+  }
+}
+
 // ## The queries
 // Add each new one that takes `db`. One that walks a table is quicker to prove by itself.
 
@@ -152,18 +173,10 @@ pub fn my_stories_do_not_tell(edit db: State, user: User, secret: Secret) -> Pro
   claim result
 
   if not is_hidden_from(user, db, secret) { return proof_only(true) }
-  keys_before = db.drafts.keys_in(:under(user.id))
-  before = outcome(() => drafts.mine(user, db))
+  original = copy db
   change(edit db, secret)
-  keys_after = db.drafts.keys_in(:under(user.id))
-
-  // The walk finds the same keys, and so finds them in the same order.
-  proof if user.role >= Role.author.rank() {
-    same_members_sorted(keys_before, keys_after, (a, b) => a < b)
-  }
-
-  after = outcome(() => drafts.mine(user, db))
-  proof_only(identical(before, after))
+  proof own_drafts_are_found_alike(original, db, user)
+  tell_the_same(original, db, it => drafts.mine(user, it))
 }
 
 pub type StoriesQuery = in_order(number: Int) | stamp
@@ -179,12 +192,7 @@ pub fn each_lessons_stories_do_not_tell(
   if not is_hidden_from(user, db, secret) { return proof_only(true) }
   original = copy db
   change(edit db, secret)
-  keys_before = original.drafts.keys_in(:under(user.id))
-  keys_after = db.drafts.keys_in(:under(user.id))
-  proof if user.role >= Role.author.rank() {
-    same_members_sorted(keys_before, keys_after, (a, b) => a < b)
-  }
-
+  proof own_drafts_are_found_alike(original, db, user)
   match query {
     :in_order(number) =>
       tell_the_same(original, db, it => lesson_stories.in_order(user, it, number))
@@ -270,11 +278,6 @@ pub fn the_stories_in_the_plan_do_not_tell(
   if not is_hidden_from(user, db, secret) { return proof_only(true) }
   original = copy db
   change(edit db, secret)
-  keys_before = original.drafts.keys_in(:under(user.id))
-  keys_after = db.drafts.keys_in(:under(user.id))
-  proof if user.role >= Role.author.rank() {
-    same_members_sorted(keys_before, keys_after, (a, b) => a < b)
-  }
-
+  proof own_drafts_are_found_alike(original, db, user)
   tell_the_same(original, db, it => lesson_stories.in_plan(staff, it))
 }
