@@ -14,9 +14,7 @@ pub fn missed(own: Order, reached: Lesson, next: Order, lesson: Lesson) -> List<
     if is_missed(own, reached, item, lesson) { result.has(item) }
   }
 
-  next.items.filter(item => {
-    item.lesson is some(taught) and taught <= lesson and not knows(own, reached, item)
-  })
+  next.items.filter(item => item.is_taught_by(lesson) and not knows(own, reached, item))
 }
 
 pub fn suggested_lesson(own: Order, reached: Lesson, next: Order) -> Lesson {
@@ -30,9 +28,8 @@ pub fn suggested_lesson(own: Order, reached: Lesson, next: Order) -> Lesson {
 
   var latest = next.last_lesson()
   for item in next.items {
-    if item.lesson is some(taught) and taught <= latest and not knows(own, reached, item) {
-      latest = taught - 1
-    }
+    lesson = item.lesson else continue
+    if item.is_taught_by(latest) and not knows(own, reached, item) { latest = lesson - 1 }
   }
 
   Lesson(max(latest, 1))
@@ -42,10 +39,7 @@ fn knows(own: Order, reached: Lesson, item: Item) -> Bool {
   claim result == is_known(own, reached, item)
 
   was_taught = own.items.any(mine => {
-    mine.kind == item.kind
-      and mine.spelling == item.spelling
-      and mine.lesson is some(taught)
-      and taught <= reached
+    mine.kind == item.kind and mine.spelling == item.spelling and mine.is_taught_by(reached)
   })
 
   was_taught or (item.kind is :word and can_read(own, reached, item.text()))

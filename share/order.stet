@@ -22,6 +22,9 @@ pub data Item { kind: Kind, spelling: Spelling, lesson: Lesson? }
 
 pub fn Item.text(self) -> Text { @spelling.join("") }
 
+// Something with no lesson is never taught. `lesson` may be 0, which comes before them all.
+pub fn Item.is_taught_by(self, lesson: Int) -> Bool { @lesson is some(taught) and taught <= lesson }
+
 // The code of a refusal to add letters, if the member has only to confirm that they're meant.
 pub const needs_confirming = "needs_confirming"
 
@@ -66,8 +69,7 @@ pub fn Order.taught_in(self, lesson: Lesson?) -> List<Item> {
 }
 
 pub fn Order.taught_by(self, lesson: Lesson) -> List<Item> {
-  known = @items.filter(item => item.lesson is some(taught) and taught <= lesson)
-  known.sorted_by(item => Int(item.kind))
+  @items.filter(item => item.is_taught_by(lesson)).sorted_by(item => Int(item.kind))
 }
 
 // This is 0 while nothing has a lesson.

@@ -33,16 +33,12 @@ fn teach_the_same(own: Order, next: Order, reached: Lesson) -> Bool {
   claim result == (is_taught_too(own, next, reached) and is_taught_too(next, own, reached))
 
   (had, has) = (Set.of(own.items), Set.of(next.items))
-  own.items.all(item => has.has(item) or not is_taught(item, reached))
-    and next.items.all(item => had.has(item) or not is_taught(item, reached))
-}
-
-fn is_taught(item: Item, reached: Lesson) -> Bool {
-  item.lesson is some(lesson) and lesson <= reached
+  own.items.all(item => has.has(item) or not item.is_taught_by(reached))
+    and next.items.all(item => had.has(item) or not item.is_taught_by(reached))
 }
 
 spec fn is_taught_too(one: Order, other: Order, reached: Lesson) -> Bool {
-  every item in one.items { other.items.has(item) or not is_taught(item, reached) }
+  every item in one.items { other.items.has(item) or not has_come(item.lesson, reached) }
 }
 
 fn changes_only_own_drafts(before: State, after: State, tx: saved_state.Tx) -> Bool {

@@ -6,7 +6,8 @@ import server/members
 import server/private_rows { Private }
 import server/saved_state
 import server/store
-import ../share/order { Item, Lesson, Order }
+import ../share/order { Lesson, Order }
+import ../share/reading { has_come }
 import ../share/story { Story }
 import ./roles { Role }
 
