@@ -6,8 +6,9 @@ import ../../src/classes { OwnClass }
 import ../../src/orders { OpenOrder }
 import ./alphabet_chart { AlphabetChart }
 import ./layout { PlanReminder, Shell }
-import ./lesson_list { LessonList, OrderHeading }
+import ./lesson_list { LessonList }
 import ./lesson_stories { LessonStories, UnfitStories, story_lists }
+import ./order_heading { OrderHeading }
 import ./own_class { OrderOptions }
 import ./plan_editor { PlanEditor }
 

@@ -5,8 +5,9 @@ import ../../share/order { Item, Kind, Lesson, Order }
 import ../../src/plan { Comparison }
 import ./alphabet_chart { SortableAlphabet }
 import ./item_dialogs { AddDialog, ItemDialog }
-import ./lesson_list { LessonBoard, OrderHeading }
 import ./lesson_stories { UnfitStories, story_lists }
+import ./order_heading { OrderHeading }
+import ./plan_board { PlanBoard }
 import ./plan_decisions { PlanDecisions }
 import ./plan_effects { PlanEffects }
 
@@ -40,7 +41,7 @@ view Editor(comparison: Comparison) {
     } else {
       <section class="stack">
         <h2>"Planned teaching order"</h2>
-        <LessonBoard
+        <PlanBoard
           order={@order}
           on.open={@opened = value}
           on.add={@adding = (Kind.word, some(value))}
