@@ -11,6 +11,9 @@ pub view AlphabetChart(letters: [Item]) {
   </ul>
 }
 
+// This has to cover every call below, so that the plan's effects are hidden meanwhile.
+pub live is_saving = not Server.lessons.move_letter.pending.is_empty()
+
 pub view SortableAlphabet(letters: [Item], on.open: Item) {
   live moves = Server.lessons.move_letter.pending.map(call => (call.args.letter, call.args.before))
 

@@ -4,6 +4,11 @@ import widgets/dialog
 import ../../share/order { Item, Kind, Lesson, needs_confirming }
 import ../../src/lessons
 
+// This has to cover every call below, so that the plan's effects are hidden meanwhile.
+pub live is_saving = not Server.lessons.add.pending.is_empty()
+  or not Server.lessons.set_lesson.pending.is_empty()
+  or not Server.lessons.remove.pending.is_empty()
+
 pub view AddDialog(kind: Kind, lesson: Lesson?, on.close) {
   <dialog.Dialog aria-label="New {kind.noun}s" on.close={on.close()}>
     <form

@@ -7,6 +7,11 @@ import ../../share/order { Item, Lesson, Order, lessons_through }
 import ../../src/lessons
 import ./lesson_stories { LessonStories, UnfitStories, story_lists }
 
+// This has to cover every call below, so that the plan's effects are hidden meanwhile.
+pub live is_saving = not Server.lessons.set_lesson.pending.is_empty()
+  or not Server.lessons.insert_lesson.pending.is_empty()
+  or not Server.lessons.remove_lesson.pending.is_empty()
+
 // The board's first list has whatever has no lesson, so each other's index is its lesson. There's
 // always an empty lesson at the end, to drag things into.
 pub view PlanBoard(order: Order, on.open: Item, on.add: Lesson) {

@@ -4,6 +4,10 @@ import widgets/dialog
 import widgets/toasts
 import ../../src/plan { Plan }
 
+// This has to cover every call below, so that the plan's effects are hidden meanwhile.
+pub live is_saving =
+  not Server.plan.adopt.pending.is_empty() or not Server.plan.discard.pending.is_empty()
+
 pub view PlanDecisions(plan: Plan, has_changes: Bool) {
   live decision = calls.deciding_on(plan)
 

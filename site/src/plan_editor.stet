@@ -22,6 +22,12 @@ pub view PlanEditor() {
 }
 
 view Editor(comparison: Comparison) {
+  // Each file that changes the plan says when it's doing so, beside its calls.
+  live is_saving = alphabet_chart.is_saving
+    or item_dialogs.is_saving
+    or plan_board.is_saving
+    or plan_decisions.is_saving
+
   live order = comparison.plan.order
   live has_changes = changes.are_any(comparison.today, @order)
   var adding: (Kind, Lesson?)? = none
@@ -49,7 +55,9 @@ view Editor(comparison: Comparison) {
       </section>
     }
     <aside class="stack">
-      if @has_changes { <PlanEffects plan={@order} today={comparison.today}/> }
+      if @has_changes {
+        <PlanEffects plan={@order} today={comparison.today} is_saving={@is_saving}/>
+      }
       if not @order.items.is_empty() {
         <section class="stack">
           <h2>"The alphabet"</h2>

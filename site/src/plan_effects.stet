@@ -1,20 +1,10 @@
 // What adopting the plan would change.
 import ../../share/changes { Change }
 import ../../share/order { Item, Lesson, Order }
-import ../../src/lessons
 import ../../src/plan { Effects }
 import ./story_parts { TitleLink }
 
-pub view PlanEffects(plan: Order, today: Order) {
-  live is_saving = not (Server.lessons.add.pending.is_empty()
-    and Server.lessons.set_lesson.pending.is_empty()
-    and Server.lessons.remove.pending.is_empty()
-    and Server.lessons.move_letter.pending.is_empty()
-    and Server.lessons.insert_lesson.pending.is_empty()
-    and Server.lessons.remove_lesson.pending.is_empty()
-    and Server.plan.adopt.pending.is_empty()
-    and Server.plan.discard.pending.is_empty())
-
+pub view PlanEffects(plan: Order, today: Order, is_saving: Bool) {
   var last: Effects? = none
 
   <section id="changes" class="stack">
@@ -31,7 +21,7 @@ pub view PlanEffects(plan: Order, today: Order) {
   </section>
 
   // A save waits for every live query on the screen, and this one can take seconds.
-  if @is_saving { <StillChecking last={@last}/> } else { <CheckedBooks last={edit @last}/> }
+  if is_saving { <StillChecking last={@last}/> } else { <CheckedBooks last={edit @last}/> }
 }
 
 view CheckedBooks(edit last: Effects?) {
