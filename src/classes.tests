@@ -1,6 +1,4 @@
 import calls { ExportCall }
-import sim
-import tasks
 import test_tabs { BrowserTab, css }
 import server/scenarios { TestClient, kill, start, wait }
 import ./account { joined, signed_in }
@@ -9,6 +7,7 @@ import ./library { badges, hard_words, titles }
 import ./main { play }
 import ./orders
 import ./plan { adopt_plan, seen_plan }
+import ./races { race }
 import ./sample { project }
 
 with scenarios
@@ -91,20 +90,15 @@ test "a move is refused if the class's order, or what it would miss, isn't what 
 
 test "a lesson that's set during an adoption never lands in an order that the teacher didn't see" {
   set_time_limit(2m)
-  (turn, gap) = (each(0, 1), each(0ms, 1ms))
   play(() => {
     admin = signed_in("admin")
     teach(admin, "a:1 m:2")
     ruth = teacher_at("ruth", 1)
     admin.send(Server.lessons.add(:letter, "p", 2))
     adopting = Server.plan.adopt(seen_plan(admin))
-    replies = simulate(only: [], () => tasks.map_index(2, i => {
-      sim.sleep(gap * i)
-      if i == turn { ruth.post_call(Server.classes.reach(1, 2)) } else { admin.post_call(adopting) }
-    }))
-
-    expect replies[1 - turn].status() == 200
-    expect place_of(ruth) == (if replies[turn].status() == 200 { (1, 2) } else { (2, 1) })
+    replies = race([ruth.new_call(Server.classes.reach(1, 2)), admin.new_call(adopting)])
+    expect replies[1].status() == 200
+    expect place_of(ruth) == (if replies[0].status() == 200 { (1, 2) } else { (2, 1) })
   })
 }
 

@@ -1,11 +1,10 @@
 // No invitation gives a role above teacher that its giver can no longer give. This compares the
 // people and their links with a plain model, through generated histories.
-import sim
-import tasks
 import server/scenarios { TestClient, kill, start }
 import ./account { signed_in }
 import ./main { play }
 import ./people { can_accept, id_of, invite_as, invited }
+import ./races { race }
 import ./roles { Role }
 
 with scenarios
@@ -116,7 +115,7 @@ test "the invitations that are left, and the links that work, are a plain model'
 
 test "an invitation that's sent as its giver loses their role doesn't outlast that" {
   set_time_limit(2m)
-  (turn, gap, is_demoted) = (each(0, 1), each(0ms, 1ms), each(false, true))
+  is_demoted = each(false, true)
   play(() => {
     (first, (ann, id)) = (signed_in("admin"), invited("ann", :admin))
     inviting = Server.people.invite("bo", "bo@example.com", :admin)
@@ -126,12 +125,8 @@ test "an invitation that's sent as its giver loses their role doesn't outlast th
       Server.people.set_disabled(id, true)
     }
 
-    replies = simulate(only: [], () => tasks.map_index(2, i => {
-      sim.sleep(gap * i)
-      if i == turn { ann.post_call(inviting) } else { first.post_call(removing) }
-    }))
-
-    expect replies[1 - turn].status() == 200
+    replies = race([ann.new_call(inviting), first.new_call(removing)])
+    expect replies[1].status() == 200
     expect first.send(Server.people.list()).map(it => it.name).sorted() == ["Admin", "ann"]
   })
 }

@@ -1,5 +1,4 @@
 import json
-import sim
 import tasks
 import test_tabs { BrowserTab, css }
 import unicode
@@ -10,6 +9,7 @@ import ./account { signed_in }
 import ./main { play }
 import ./people { invited }
 import ./plan { adopt_plan, seen_plan }
+import ./races { race }
 import ./routes
 
 with scenarios
@@ -182,18 +182,15 @@ test "two members who insert the same lesson at once insert it once" {
 
 test "two members who add the same letter at once add it once" {
   set_time_limit(2m)
-  (callers, gap) = (each([0, 1], [1, 0]), each(0ms, 1ms))
   play(() => {
     members = [signed_in("admin"), invited("kila", :committee).0]
-    adding = [Server.lessons.add(:letter, "ä", 1), Server.lessons.add(:letter, "A\u{308}", 2)]
-    replies = simulate(only: [], () => tasks.map_index(2, i => {
-      sim.sleep(gap * i)
-      members[callers[i]].post_call(adding[callers[i]])
-    }))
+    replies = race([
+      members[0].new_call(Server.lessons.add(:letter, "ä", 1)),
+      members[1].new_call(Server.lessons.add(:letter, "A\u{308}", 2)),
+    ])
 
     expect replies.map(reply => reply.status()).sorted() == [200, 400]
-    winner = callers[if replies[0].status() == 200 { 0 } else { 1 }]
-    expect planned(members[0]) == sketch("ä:{winner + 1}")
+    expect planned(members[0]) == sketch(if replies[0].status() == 200 { "ä:1" } else { "ä:2" })
   })
 }
 

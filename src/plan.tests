@@ -1,5 +1,3 @@
-import sim
-import tasks
 import test_server
 import test_tabs { BrowserTab, css }
 import server/scenarios { TestClient, kill, start, wait }
@@ -10,6 +8,7 @@ import ./drafts { submit, write }
 import ./lessons { plan_items, plan_lesson, planned, reschedule, seen_letter, teach }
 import ./main { play }
 import ./people { id_of, invited }
+import ./races { race }
 import ./review { seen_proposal }
 import ./sample { project }
 import ./shelf { seen_version }
@@ -142,24 +141,20 @@ type Rival = adopt | discard | move_a_letter
 
 test "whatever an adoption races with, it adopts what was on screen or nothing" {
   set_time_limit(2m)
-  (rival, turn, gap) = (each(Rival.all), each(0, 1), each(0ms, 1ms))
+  rival = each(Rival.all)
   play(() => {
     (admin, (kila, _)) = (signed_in("admin"), invited("kila", :committee))
     plan_items(admin, "a:1")
     (seen, letter) = (seen_plan(admin), seen_letter(admin, "a"))
-    replies = simulate(only: [], () => tasks.map_index(2, i => {
-      sim.sleep(gap * i)
-      if i == turn { return admin.post_call(Server.plan.adopt(seen)) }
-      kila.post_call(match rival {
-        :adopt => Server.plan.adopt(seen)
-        :discard => Server.plan.discard(seen)
-        :move_a_letter => Server.lessons.set_lesson(letter, 2)
-      })
-    }))
+    rival_call = match rival {
+      :adopt => Server.plan.adopt(seen)
+      :discard => Server.plan.discard(seen)
+      :move_a_letter => Server.lessons.set_lesson(letter, 2)
+    }
 
-    has_won = replies[turn].status() == 200
-    expect replies[1 - turn].status()
-      == (if has_won and rival is not :move_a_letter { 400 } else { 200 })
+    replies = race([admin.new_call(Server.plan.adopt(seen)), kila.new_call(rival_call)])
+    has_won = replies[0].status() == 200
+    expect replies[1].status() == (if has_won and rival is not :move_a_letter { 400 } else { 200 })
     is_adopted = has_won or rival is :adopt
     expect seen_plan(admin).value.based_on == (if is_adopted { 1 } else { 0 })
     today = admin.send(Server.lessons.order())

@@ -1,5 +1,3 @@
-import sim
-import tasks
 import test_tabs { css }
 import server/scenarios { TestClient, wait }
 import ./account { signed_in }
@@ -9,6 +7,7 @@ import ./library
 import ./main { play }
 import ./people { invited }
 import ./plan { adopt_plan, seen_plan }
+import ./races { race }
 import ./sample { Project, project }
 import ./shelf { seen_version }
 
@@ -105,8 +104,6 @@ test "a story is published once, even if the server crashes or its disk fails" {
 }
 
 // ## At the same moment
-// A simulation tries only a few orders of a whole server's tasks. So these scenes are short, and
-// each is played with its calls begun in every order, both together and just apart.
 
 // Maria sends a story that fits lesson 1. This returns its id.
 fn one_waiting_story(admin: TestClient, maria: TestClient) -> Text {
@@ -119,27 +116,18 @@ fn one_waiting_story(admin: TestClient, maria: TestClient) -> Text {
 
 test "of two approvals and a taking back at the same moment, just one succeeds" {
   set_time_limit(2m)
-  callers = each([0, 1, 2], [0, 2, 1], [1, 0, 2], [1, 2, 0], [2, 0, 1], [2, 1, 0])
-  gap = each(0ms, 1ms)
   play(() => {
     (admin, (kila, _), (maria, _)) =
       (signed_in("admin"), invited("kila", :committee), invited("maria", :author))
     id = one_waiting_story(admin, maria)
     publishing = Server.review.publish(seen_proposal(kila, id))
     taking_back = Server.drafts.take_back(id, seen_sent(maria, id))
-    replies = simulate(only: [], () => tasks.map_index(3, i => {
-      sim.sleep(gap * i)
-      match callers[i] {
-        0 => kila.post_call(publishing)
-        1 => admin.post_call(publishing)
-        else => maria.post_call(taking_back)
-      }
-    }))
+    replies =
+      race([kila.new_call(publishing), admin.new_call(publishing), maria.new_call(taking_back)])
 
     expect replies.count(reply => reply.status() == 200) == 1
-    winner = callers[replies.find_where(reply => reply.status() == 200) else panic("one won")]
     editions = maria.send(Server.library.books()).sum(book => book.edition)
-    expect editions == (if winner == 2 { 0 } else { 1 })
+    expect editions == (if replies[2].status() == 200 { 0 } else { 1 })
     expect kila.send(Server.review.waiting()).is_empty()
   })
 }
@@ -148,35 +136,32 @@ type Rival = send_again | adopt | send_back | delete
 
 test "whatever an approval races with, it publishes what was on screen or nothing" {
   set_time_limit(2m)
-  (rival, turn, gap) = (each(Rival.all), each(0, 1), each(0ms, 1ms))
+  rival = each(Rival.all)
   play(() => {
     (admin, (maria, _)) = (signed_in("admin"), invited("maria", :committee))
     id = one_waiting_story(admin, maria)
     plan_lesson(admin, "m", 2)
     (seen, plan) = (seen_proposal(admin, id), seen_plan(admin))
     (change, draft) = (new_text(maria, id, "Papa."), seen_story(maria, id))
-    replies = simulate(only: [], () => tasks.map_index(2, i => {
-      sim.sleep(gap * i)
-      if i == turn { return admin.post_call(Server.review.publish(seen)) }
-      match rival {
-        :send_again => maria.post_call(Server.drafts.send(id, change))
-        :adopt => maria.post_call(Server.plan.adopt(plan))
-        :send_back => maria.post_call(Server.review.send_back(seen, "Say more."))
-        :delete => maria.post_call(Server.drafts.delete(id, draft))
-      }
-    }))
+    rival_call = match rival {
+      :send_again => maria.new_call(Server.drafts.send(id, change))
+      :adopt => maria.new_call(Server.plan.adopt(plan))
+      :send_back => maria.new_call(Server.review.send_back(seen, "Say more."))
+      :delete => maria.new_call(Server.drafts.delete(id, draft))
+    }
 
-    is_published = replies[turn].status() == 200
+    replies = race([admin.new_call(Server.review.publish(seen)), rival_call])
+    is_published = replies[0].status() == 200
     if is_published {
       book = admin.send(Server.library.open(id, none))
       expect book.story == seen.value.story and book.order == seen.value.order and book.lesson == 1
     } else {
       reason = if rival is :send_back | :delete { "not_found" } else { "changed_elsewhere" }
-      expect replies[turn].contains(reason)
+      expect replies[0].contains(reason)
       expect admin.send(Server.shelf.books()).is_empty()
     }
 
-    expect replies[1 - turn].status() == match rival {
+    expect replies[1].status() == match rival {
       :send_back if is_published => 404
       :delete if is_published => 400
       else => 200
@@ -193,20 +178,15 @@ test "whatever an approval races with, it publishes what was on screen or nothin
 
 test "of a return and a new copy at the same moment, just one goes ahead" {
   set_time_limit(2m)
-  (turn, gap) = (each(0, 1), each(0ms, 1ms))
   play(() => {
     (admin, (maria, _)) = (signed_in("admin"), invited("maria", :author))
     id = one_waiting_story(admin, maria)
     returning = Server.review.send_back(seen_proposal(admin, id), "Say more.")
     sending = Server.drafts.send(id, new_text(maria, id, "Papa."), seen_sent(maria, id).value)
-    replies = simulate(only: [], () => tasks.map_index(2, i => {
-      sim.sleep(gap * i)
-      if i == turn { admin.post_call(returning) } else { maria.post_call(sending) }
-    }))
-
+    replies = race([admin.new_call(returning), maria.new_call(sending)])
     expect replies.map(reply => reply.status()).sorted() == [200, 400]
     sent = seen_sent(maria, id).value
-    if replies[turn].status() == 200 {
+    if replies[0].status() == 200 {
       expect sent.story.text == "Mama." and sent.note == "Say more."
     } else {
       expect sent.story.text == "Papa." and sent.note is none
