@@ -8,10 +8,10 @@ import ./classes { move_class, teacher_at }
 import ./main { play }
 import ./people { invited }
 import ./plan { adopt_plan, seen_plan }
-import ./review { approve, seen_proposal }
+import ./review { approve, return_story, seen_proposal }
 import ./drafts { Sent, Writing, new_text, seen_sent, submit, write, writing_of }
 import ./lessons { plan_items, reschedule }
-import ./shelf { Version, seen_version }
+import ./shelf { Version, put_book_back, seen_version, withdraw_book }
 
 // This fails if a user can see or change what's another's, or use what's only for a higher role. It
 // finds each export by itself.
@@ -94,7 +94,7 @@ test "neither a teacher nor another author can tell what was in a withdrawn edit
     )
     try_to_take_back(outsiders, id, "Papa.")
     approve(admin, id)
-    admin.send(Server.shelf.withdraw(seen_version(admin, id)))
+    withdraw_book(admin, id)
     try_to_decide(outsiders, seen_version(admin, id))
     submit(admin, id, "Mama i go.")
     approve(admin, id)
@@ -184,9 +184,9 @@ fn work_on_a_story(author: TestClient, title: Title) {
   admin = signed_in("admin")
   approve(admin, id)
   submit(author, id, "{title} i slip.")
-  admin.send(Server.review.send_back(seen_proposal(admin, id), "Say more."))
+  return_story(admin, id, "Say more.")
   submit(author, id, "{title} i ran.")
-  admin.send(Server.review.send_back(seen_proposal(admin, id), "Say where."))
+  return_story(admin, id, "Say where.")
   author.send(Server.drafts.drop_returned(id, seen_sent(author, id)))
   submit(author, id, "{title} i kirap.")
 }
@@ -197,8 +197,8 @@ fn decide_on_a_book(member: TestClient) {
   approve(member, id)
   reschedule(member, "k", 2)
   member.send(Server.shelf.approve_again(seen_version(member, id)))
-  member.send(Server.shelf.withdraw(seen_version(member, id)))
-  member.send(Server.shelf.put_back(seen_version(member, id)))
+  withdraw_book(member, id)
+  put_book_back(member, id)
 }
 
 fn try_each_cover(author: TestClient, title: Title) {

@@ -8,7 +8,7 @@ import ./main { play }
 import ./orders
 import ./plan { adopt_plan, seen_plan }
 import ./races { race }
-import ./sample { project }
+import ./sample { project, project_with_books }
 
 with scenarios
 
@@ -118,8 +118,7 @@ test "each teacher's lesson is remembered, even through a restart" with test_tab
 test "a class finishes its own order, and has every book shelved by that" with test_tabs {
   set_time_limit(2m)
   play(() => {
-    team = project()
-    team.fill_library()
+    team = project_with_books()
     reach_lesson(team.ruth, 4)
     tab = team.ruth.open_tab("/")
     team.plan_the_swap()
@@ -153,8 +152,7 @@ test "a class finishes its own order, and has every book shelved by that" with t
 test "knowing m and b never counts as knowing an mb that's adopted later" with test_tabs {
   set_time_limit(2m)
   play(() => {
-    team = project()
-    team.fill_library()
+    team = project_with_books()
     reach_lesson(team.ruth, 12)
     team.plan_the_swap()
     teach(team.kila, "mb:13")
@@ -200,8 +198,7 @@ fn is_suggested(tab: BrowserTab, lesson: Int) -> Bool {
 test "a teacher moves their class and back, and is told what it would miss" with test_tabs {
   set_time_limit(2m)
   play(() => {
-    team = project()
-    team.fill_library()
+    team = project_with_books()
     reach_lesson(team.ruth, 4)
     peter = teacher_at("peter", 5)
     team.plan_the_swap()
@@ -256,8 +253,7 @@ test "after a lesson is inserted, a class keeps its books, and can move to the n
     with test_tabs {
   set_time_limit(2m)
   play(() => {
-    team = project()
-    team.fill_library()
+    team = project_with_books()
     reach_lesson(team.ruth, 5)
     team.kila.send(Server.lessons.insert_lesson(seen_order(team.kila), 3))
     adopt_plan(team.kila)
@@ -284,8 +280,7 @@ test "a class that's begun at lesson 1 keeps its letters, and looking doesn't be
     with test_tabs {
   set_time_limit(2m)
   play(() => {
-    team = project()
-    team.fill_library()
+    team = project_with_books()
     (ruth, peter) = (team.ruth.open_tab("/"), joined("peter").open_tab("/"))
     for tab in [ruth, peter] {
       expect is_told_not_begun(tab) and titles(tab, "Ready") == ["Mama"]

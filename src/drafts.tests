@@ -6,9 +6,9 @@ import ./account { signed_in }
 import ./lessons { reschedule, teach }
 import ./main { play }
 import ./people { invited }
-import ./review { approve, seen_proposal }
-import ./sample { Project, project }
-import ./shelf { seen_version }
+import ./review { approve, return_story, seen_proposal }
+import ./sample { Project, project, project_with_books }
+import ./shelf { withdraw_book }
 import ./library
 
 with scenarios
@@ -128,11 +128,11 @@ test "having seen one note doesn't let a screen clear the next" {
     team = project()
     Project { kila, maria, .. } = team
     id = team.sent("Pik", "Pik.")
-    kila.send(Server.review.send_back(seen_proposal(kila, id), "Say more."))
+    return_story(kila, id, "Say more.")
     first = seen_sent(maria, id).value
     wait(1m)
     submit(maria, id, "Pik.")
-    kila.send(Server.review.send_back(seen_proposal(kila, id), each("Say more.", "Say where.")))
+    return_story(kila, id, each("Say more.", "Say where."))
     expect maria.send(Server.drafts.send(id, new_text(maria, id, "Pik i go."), first)) fails e
       and e.message.contains("left a note")
     expect maria.send(Server.drafts.drop_returned(id, Seen.of(first))) fails e
@@ -286,8 +286,7 @@ test "an author starts a story, finds it in their list, and deletes it" with tes
 test "a title that looks like markup is shown just as it was typed" with test_tabs {
   set_time_limit(2m)
   play(() => {
-    (team, title) = (project(), "<b>Mama</b>")
-    team.fill_library()
+    (team, title) = (project_with_books(), "<b>Mama</b>")
     _ = write(team.maria, title, "Mama.")
     tab = team.maria.open_tab("/stories")
     expect tab.texts(css(".story-list a"))[0] == title
@@ -354,7 +353,7 @@ test "an author sends what they've typed, and follows it until it's published" w
     expect not tab.has_text(css(".notice"), "They won't see your changes")
     tab.type("Story", "Mi go.")
     expect tab.has_text(css(".notice"), "They won't see your changes")
-    kila.send(Server.review.send_back(seen_proposal(kila, id), "Say where."))
+    return_story(kila, id, "Say where.")
     wait(15s)
     expect tab.texts(css(".notice p")) == ["The committee returned this story. Say where."]
 
@@ -378,7 +377,7 @@ test "a send is stopped once if it would clear a note that hasn't been shown" wi
     tab = team.maria.open_tab("/stories/{id}")
     tab.type("Story", "Pik i go.")
     tab.set_network(:offline)
-    team.kila.send(Server.review.send_back(seen_proposal(team.kila, id), "Say more"))
+    return_story(team.kila, id, "Say more")
     expect tab.is_visible("Take it back")
 
     tab.click("Send to committee")
@@ -398,7 +397,7 @@ test "a send is stopped once if it would clear a note that hasn't been shown" wi
 fn returned_correction(team: Project) -> Text {
   id = team.published("Pik", "Pik i kam.")
   submit(team.maria, id, "Pik i go.")
-  team.kila.send(Server.review.send_back(seen_proposal(team.kila, id), "Say more."))
+  return_story(team.kila, id, "Say more.")
   id
 }
 
@@ -445,11 +444,9 @@ test "whatever has become of a copy, its author can clear it and nothing else" w
       for is_returned in [false, true] {
         id = team.sent("Pik", "Pik i kam.")
         if book is not :unpublished { approve(kila, id) }
-        if book is :withdrawn { kila.send(Server.shelf.withdraw(seen_version(kila, id))) }
+        if book is :withdrawn { withdraw_book(kila, id) }
         submit(maria, id, "Pik i go.")
-        if is_returned {
-          kila.send(Server.review.send_back(seen_proposal(kila, id), "Say more."))
-        }
+        if is_returned { return_story(kila, id, "Say more.") }
 
         rewrite(maria, id, "Pik na mama.")
         before = seen_story(maria, id).value
@@ -467,8 +464,7 @@ test "whatever has become of a copy, its author can clear it and nothing else" w
 
 test "an author is shown which lessons need a book, and words to write one with" with test_tabs {
   play(() => {
-    team = project()
-    team.fill_library()
+    team = project_with_books()
     _ = team.sent("Man", "Man.")
     tab = team.maria.open_tab("/stories")
     expect tab.texts(css(".notice button")) == ["3", "7", "9", "11", "12"]

@@ -7,8 +7,8 @@ import ./drafts { submit }
 import ./lessons { reschedule }
 import ./main { play }
 import ./review { approve }
-import ./sample { project }
-import ./shelf { seen_version }
+import ./sample { project, project_with_books }
+import ./shelf { put_book_back, withdraw_book }
 
 with scenarios, test_tabs
 
@@ -23,7 +23,7 @@ test "Back doesn't show a book that has been withdrawn, until it's put back" {
     tab = team.ruth.open_tab("/?search=kokomo")
     tab.click("Kokomo")
     tab.click("Library")
-    team.kila.send(Server.shelf.withdraw(seen_version(team.kila, id)))
+    withdraw_book(team.kila, id)
     wait(15s)
     expect not tab.screen().contains("for later lessons")
 
@@ -42,7 +42,7 @@ test "Back doesn't show a book that has been withdrawn, until it's put back" {
     tab.set_network(:ok)
     wait(15s)
     expect tab.is_visible(refusal)
-    team.kila.send(Server.shelf.put_back(seen_version(team.kila, id)))
+    put_book_back(team.kila, id)
     tab.forward()
     wait(15s)
     tab.back()
@@ -53,8 +53,7 @@ test "Back doesn't show a book that has been withdrawn, until it's put back" {
 test "with the link down, Back opens a book for a member, and for an author once it's good" {
   set_time_limit(2m)
   play(() => {
-    team = project()
-    team.fill_library()
+    team = project_with_books()
     (member, author) =
       (team.kila.open_tab("/?search=kokomo"), team.maria.open_tab("/?search=kokomo"))
     for tab in [member, author] {
@@ -112,7 +111,7 @@ test "wherever a tab sees a book leave, no screen in its history shows it" {
     if is_behind { reschedule(team.kila, "a", 2) }
     tab = team.ruth.open_tab("/?search=maria")
     for target in tour[..steps] { tab.click(target) }
-    team.kila.send(Server.shelf.withdraw(seen_version(team.kila, id)))
+    withdraw_book(team.kila, id)
     wait(15s)
 
     shown = walk_offline(tab, steps)
@@ -128,7 +127,7 @@ test "Back doesn't show a withdrawn edition once a correction has brought its bo
     id = team.published("Kokomo", "Kokomo i kam.")
     tab = team.ruth.open_tab("/books/{id}")
     tab.click("Library")
-    team.kila.send(Server.shelf.withdraw(seen_version(team.kila, id)))
+    withdraw_book(team.kila, id)
     submit(team.maria, id, "Kokomo i go.")
     approve(team.kila, id)
     wait(15s)
@@ -151,9 +150,9 @@ test "nor does going back from one edition to another" {
     tab = team.ruth.open_tab("/books/{id}?edition=1")
     tab.click("Read the latest")
     tab.click("Library")
-    team.kila.send(Server.shelf.withdraw(seen_version(team.kila, id)))
+    withdraw_book(team.kila, id)
     wait(15s)
-    team.kila.send(Server.shelf.put_back(seen_version(team.kila, id)))
+    put_book_back(team.kila, id)
     wait(15s)
     tab.back()
     wait(15s)
@@ -170,7 +169,7 @@ test "Back doesn't show a book if only the shelves had heard that it left" {
     tab = team.ruth.open_tab("/books/{id}")
     tab.set_network(:lost_request(test_server.every_time), only: "holdings")
     tab.click("Lessons")
-    team.kila.send(Server.shelf.withdraw(seen_version(team.kila, id)))
+    withdraw_book(team.kila, id)
     tab.click("Library")
     expect tab.is_visible("0 books up to lesson 1")
     expect walk_offline(tab, 2).filter(screen => screen.contains("Mama")) == []

@@ -7,7 +7,7 @@ import ./lessons { reschedule, teach }
 import ./main { play }
 import ./people { invited }
 import ./review { approve, seen_proposal }
-import ./shelf { seen_version }
+import ./shelf { seen_version, withdraw_book }
 
 type Fact = draft | sent_copy | new_note | edition | is_withdrawn
 
@@ -68,7 +68,7 @@ fn busy_book(member: TestClient, author: TestClient, is_withdrawn: Bool) -> Text
   approve(member, id)
   reschedule(member, "m", 2)
   submit(author, id, "Papa.")
-  if is_withdrawn { member.send(Server.shelf.withdraw(seen_version(member, id))) }
+  if is_withdrawn { withdraw_book(member, id) }
   id
 }
 

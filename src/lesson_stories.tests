@@ -9,9 +9,9 @@ import ./lessons { plan_items, plan_lesson, seen_letter, teach }
 import ./main { play }
 import ./people { id_of, invited }
 import ./plan { adopt_plan }
-import ./review { approve, seen_proposal }
-import ./sample { Project, project }
-import ./shelf { seen_version }
+import ./review { approve, return_story }
+import ./sample { project, project_with_books }
+import ./shelf { put_book_back, withdraw_book }
 import ./library
 
 with scenarios
@@ -66,7 +66,7 @@ test "a withdrawn book is its author's draft, and waits while a correction does"
     team = project()
     id = team.published("Mama", "Mama.")
     rewrite(team.maria, id, "Mama i kam.")
-    team.kila.send(Server.shelf.withdraw(seen_version(team.kila, id)))
+    withdraw_book(team.kila, id)
     expect told(team.maria) == ["Mama by Maria, draft, 4"]
     expect told(team.kila).is_empty() and told(team.ruth).is_empty()
 
@@ -74,7 +74,7 @@ test "a withdrawn book is its author's draft, and waits while a correction does"
     for person in [team.maria, team.kila] { expect told(person) == ["Mama by Maria, waiting, 2"] }
     expect told(team.ruth).is_empty()
 
-    team.kila.send(Server.review.send_back(seen_proposal(team.kila, id), "Say more."))
+    return_story(team.kila, id, "Say more.")
     expect told(team.maria) == ["Mama by Maria, draft, 2"] and told(team.kila).is_empty()
   })
 }
@@ -140,12 +140,6 @@ test "a person's stamp stays the same until something that they're told of chang
 }
 
 // ## Through the page
-
-fn project_with_books() -> Project {
-  team = project()
-  team.fill_library()
-  team
-}
 
 // What's beside each lesson in turn, and then beside the stories that fit none.
 fn numbers(tab: BrowserTab) -> Text {
@@ -244,7 +238,7 @@ test "a story counts by the text that was sent, until it's returned" with test_t
     expect numbers(tab) == "1 1 1 1 1 2 - 1 - 1 - - -"
     expect listed(tab, "lesson 3") == ["Nana, Maria, Waiting"]
 
-    team.kila.send(Server.review.send_back(seen_proposal(team.kila, id), "Say more."))
+    return_story(team.kila, id, "Say more.")
     wait(5s)
     expect numbers(tab) == "1 1 - 2 1 2 - 1 - 1 - - -"
     expect listed(tab, "lesson 4") == ["Pik i kam, Maria, In the library", "Nana, Maria, Draft"]
@@ -422,10 +416,10 @@ test "the numbers come right after a change that was undone before the page hear
     teach(team.kila, "z")
     tab = team.ruth.open_tab("/lessons")
     tab.set_network(:lost_reply(test_server.every_time), only: "/_calls/live")
-    team.kila.send(Server.shelf.withdraw(seen_version(team.kila, id)))
+    withdraw_book(team.kila, id)
     tab.type("Order shown", "Order 1")
     expect numbers(tab) == "- - - - - - - - - - - - -"
-    team.kila.send(Server.shelf.put_back(seen_version(team.kila, id)))
+    put_book_back(team.kila, id)
     wait(5s)
     expect numbers(tab) == "1 - - - - - - - - - - - -"
   })

@@ -7,7 +7,7 @@ import ./lessons { reschedule, seen_letter, seen_order }
 import ./main { play }
 import ./plan { adopt_plan }
 import ./review { approve }
-import ./sample { Project, project }
+import ./sample { Project, project, project_with_books }
 
 with scenarios
 
@@ -104,8 +104,7 @@ test "a teacher browses by their class's lesson, with the newest books first" wi
 
 test "after a lesson is inserted, a class is offered only what it can read" with test_tabs {
   play(() => {
-    team = project()
-    team.fill_library()
+    team = project_with_books()
     team.kila.send(Server.lessons.insert_lesson(seen_order(team.kila), 3))
     adopt_plan(team.kila)
     tab = team.ruth.open_tab("/")
@@ -129,8 +128,7 @@ test "after a lesson is inserted, a class is offered only what it can read" with
 
 test "a book comes forward with its letters, and comes last if it fits no lesson" with test_tabs {
   play(() => {
-    team = project()
-    team.fill_library()
+    team = project_with_books()
     for letter in ["s", "u"] { reschedule(team.kila, letter, 4) }
     earlier = teacher_at("peter", 4).open_tab("/")
     expect titles(earlier, "Ready") == ["Pik i kam", "Kukim pis", "Mi na papa", "Mama"]
@@ -184,8 +182,7 @@ pub fn hard_words(tab: BrowserTab) -> List<Text> {
 
 test "a book's page lists the words that the viewer's own class can't read" with test_tabs {
   play(() => {
-    team = project()
-    team.fill_library()
+    team = project_with_books()
     reschedule(team.kila, "k", 5)
     tab = team.ruth.open_tab("/")
     cases: [(Lesson, Text, List<Text>)] = [

@@ -9,7 +9,7 @@ import ./lessons { reschedule, teach }
 import ./library
 import ./main { play }
 import ./review { approve }
-import ./shelf { seen_version }
+import ./shelf { seen_version, withdraw_book }
 
 // Each story is one of these words, under the title "A". Only the lesson of ng ever changes.
 type Wording = na | ga | nga
@@ -84,7 +84,7 @@ fn take_step(admin: TestClient, edit book: ModelBook, edit ng_in: Int, step: Ste
       (book.draft, book.sent) = (wording, none)
     }
     :withdraw => {
-      admin.send(Server.shelf.withdraw(seen_version(admin, id)))
+      withdraw_book(admin, id)
       for edit edition in book.editions { edition.is_hidden = true }
     }
     :put_back => {

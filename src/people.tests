@@ -8,10 +8,16 @@ import ./roles { Role }
 
 // Returns someone whom the admin has invited, and their account's id.
 pub fn invited(name: Str, role: Role = :teacher) -> (TestClient, Text) {
-  (admin, since) = (signed_in("admin"), checkpoint())
-  admin.send(Server.people.invite(name, "{name.lower_ascii()}@example.com", role))
-  anonymous().send(Server.reset.set_password(mailed_code(name, since), "a-password"))
+  admin = signed_in("admin")
+  anonymous().send(Server.reset.set_password(invite_as(admin, name, role), "a-password"))
   (signed_in(name), id_of(admin, name))
+}
+
+// Returns the code in the link.
+pub fn invite_as(staff: TestClient, name: Str, role: Role) -> Text {
+  since = checkpoint()
+  staff.send(Server.people.invite(name, "{name.lower_ascii()}@example.com", role))
+  mailed_code(name, since)
 }
 
 pub fn id_of(staff: TestClient, name: Str) -> Text {
@@ -75,13 +81,6 @@ test "an admin can disable another, even the first, but not themselves" with sce
 }
 
 // ## Invitations from someone who can no longer give their role
-
-// Returns the code in the link.
-pub fn invite_as(staff: TestClient, name: Str, role: Role) -> Text {
-  since = checkpoint()
-  staff.send(Server.people.invite(name, "{name}@example.com", role))
-  mailed_code(name, since)
-}
 
 pub fn can_accept(code: Str) -> Bool {
   anonymous().send(Server.reset.set_password(code, "a-password")) catch e {

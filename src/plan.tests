@@ -9,9 +9,9 @@ import ./lessons { plan_items, plan_lesson, planned, reschedule, seen_letter, te
 import ./main { play }
 import ./people { id_of, invited }
 import ./races { race }
-import ./review { seen_proposal }
-import ./sample { project }
-import ./shelf { seen_version }
+import ./review { return_story, seen_proposal }
+import ./sample { project, project_with_books }
+import ./shelf { seen_version, withdraw_book }
 import ./state { Class }
 import ./library { titles }
 
@@ -168,8 +168,7 @@ test "whatever an adoption races with, it adopts what was on screen or nothing" 
 test "a plan changes nothing for others, outlasts a restart, and can be discarded" with test_tabs {
   set_time_limit(2m)
   play(() => {
-    team = project()
-    team.fill_library()
+    team = project_with_books()
     first_order = team.ruth.send(Server.lessons.order())
     team.plan_the_swap()
     for outsider in [team.ruth, team.maria] {
@@ -223,9 +222,8 @@ fn listed(tab: BrowserTab, label: Str) -> List<Text> { tab.texts(css("[aria-labe
 test "the committee is shown the letters and books that a plan would move" with test_tabs {
   set_time_limit(2m)
   play(() => {
-    team = project()
-    team.fill_library()
-    team.kila.send(Server.shelf.withdraw(seen_version(team.kila, team.published("Kam", "Kam."))))
+    team = project_with_books()
+    withdraw_book(team.kila, team.published("Kam", "Kam."))
     team.plan_the_swap()
     tab = team.kila.open_tab("/lessons")
     expect listed(tab, "Changes") == [
@@ -256,11 +254,10 @@ test "the committee is shown what would fit no lesson, if it's waiting or in the
     with test_tabs {
   set_time_limit(2m)
   play(() => {
-    team = project()
-    team.fill_library()
+    team = project_with_books()
     (_, _, returned) =
       (team.sent("Susu", "Mi na susu."), team.sent("Papa", "Papa."), team.sent("Pis", "Pis."))
-    team.kila.send(Server.review.send_back(seen_proposal(team.kila, returned), "Say more."))
+    return_story(team.kila, returned, "Say more.")
     plan_lesson(team.kila, "s", none)
     tab = team.kila.open_tab("/lessons")
     expect listed(tab, "Stories that would fit no lesson") == ["Susu"]
@@ -305,8 +302,7 @@ test "the committee is shown what's added or removed, and how many classes would
 test "rearranging the alphabet moves no book, and leaves no class behind" with test_tabs {
   set_time_limit(2m)
   play(() => {
-    team = project()
-    team.fill_library()
+    team = project_with_books()
     reach_lesson(team.ruth, 5)
     team.kila.send(Server.lessons.move_letter("b", "a"))
     tab = team.kila.open_tab("/lessons")
@@ -325,8 +321,7 @@ test "rearranging the alphabet moves no book, and leaves no class behind" with t
 test "a disabled teacher's class is counted as left behind, and stays where it was" with test_tabs {
   set_time_limit(2m)
   play(() => {
-    team = project()
-    team.fill_library()
+    team = project_with_books()
     reach_lesson(team.ruth, 5)
     ruth_id = id_of(team.kila, "Ruth")
     team.kila.send(Server.people.set_disabled(ruth_id, true))
@@ -346,8 +341,7 @@ fn is_checking(tab: BrowserTab) -> Bool {
 test "no book is shown as moving while a lesson is being inserted or removed" with test_tabs {
   set_time_limit(2m)
   play(() => {
-    team = project()
-    team.fill_library()
+    team = project_with_books()
     plan_lesson(team.kila, "k", 5)
     tab = team.kila.open_tab("/lessons")
     expect listed(tab, "Books that would move") == ["Pik i kam moves from lesson 4 to lesson 5"]

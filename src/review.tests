@@ -8,8 +8,8 @@ import ./main { play }
 import ./people { invited }
 import ./plan { adopt_plan, seen_plan }
 import ./races { race }
-import ./sample { Project, project }
-import ./shelf { seen_version }
+import ./sample { Project, project, project_with_books }
+import ./shelf { withdraw_book }
 
 with scenarios
 
@@ -19,6 +19,10 @@ pub fn seen_proposal(member: TestClient, id: Str) -> Seen<Proposal> {
 
 pub fn approve(member: TestClient, id: Str) {
   member.send(Server.review.publish(seen_proposal(member, id)))
+}
+
+pub fn return_story(member: TestClient, id: Str, note: Note) {
+  member.send(Server.review.send_back(seen_proposal(member, id), note))
 }
 
 test "a story can't be sent while it's empty, or has a word that fits no lesson" {
@@ -227,8 +231,7 @@ test "the committee publishes one story and returns another" with test_tabs {
 test "a member may publish their own story, and its page says that they did" with test_tabs {
   set_time_limit(2m)
   play(() => {
-    team = project()
-    team.fill_library()
+    team = project_with_books()
     id = write(team.kila, "Papa", "")
     submit(team.kila, id, "Papa.")
     team.kila.open_tab("/review/{id}").click("Publish for lesson 2")
@@ -262,7 +265,7 @@ test "a correction doesn't bring back a withdrawn book without the member knowin
     submit(team.maria, id, "Pik na mama.")
     tab = team.kila.open_tab("/review/{id}")
     expect not tab.has_text(css("main"), "withdrawn")
-    admin.send(Server.shelf.withdraw(seen_version(admin, id)))
+    withdraw_book(admin, id)
     wait(15s)
     tab.click("Publish for lesson 4")
     expect team.ruth.send(Server.library.books()).is_empty()

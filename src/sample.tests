@@ -17,6 +17,12 @@ pub fn project() -> Project {
   Project { kila, maria: invited("Maria", :author).0, ruth: invited("Ruth").0 }
 }
 
+pub fn project_with_books() -> Project {
+  team = project()
+  team.fill_library()
+  team
+}
+
 // Plans to move s and u to lesson 4, and k to lesson 5.
 pub fn Project.plan_the_swap(self) {
   plan_lesson(@kila, "s", 4)

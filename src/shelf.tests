@@ -13,6 +13,14 @@ pub fn seen_version(member: TestClient, id: Str) -> Seen<Version> {
   Seen.of(Version { id, revision: book.revision, order_number: book.today_number })
 }
 
+pub fn withdraw_book(member: TestClient, id: Str) {
+  member.send(Server.shelf.withdraw(seen_version(member, id)))
+}
+
+pub fn put_book_back(member: TestClient, id: Str) {
+  member.send(Server.shelf.put_back(seen_version(member, id)))
+}
+
 test "a withdrawn edition stays hidden, even after a corrected one is published" {
   play(() => {
     team = project()
@@ -31,8 +39,8 @@ test "a withdrawn edition stays hidden, even after a corrected one is published"
     expect team.ruth.send(Server.library.open(id, 1)) fails e and e.kind is :not_found
     expect team.kila.send(Server.library.open(id, 1)).story.text == "Mama i kam."
 
-    team.kila.send(Server.shelf.withdraw(seen_version(team.kila, id)))
-    team.kila.send(Server.shelf.put_back(seen_version(team.kila, id)))
+    withdraw_book(team.kila, id)
+    put_book_back(team.kila, id)
     expect team.ruth.send(Server.library.open(id, none)).editions == [2]
   })
 }
@@ -43,10 +51,9 @@ test "a late Withdraw doesn't undo a newer Put back" {
     id = team.published("Mama", "Mama.")
     withdrawing = Server.shelf.withdraw(seen_version(team.kila, id))
     team.kila.send(withdrawing)
-    team.kila.send(Server.shelf.put_back(seen_version(team.kila, id)))
+    put_book_back(team.kila, id)
     expect team.kila.send(withdrawing) fails e and e.code == "changed_elsewhere"
-    expect team.kila.send(Server.shelf.put_back(seen_version(team.kila, id))) fails e
-      and e.message.contains("already")
+    expect put_book_back(team.kila, id) fails e and e.message.contains("already")
   })
 }
 
@@ -66,7 +73,7 @@ test "only a book in the library that now fits another lesson can be approved ag
     reschedule(team.kila, "p", 5)
     expect team.kila.send(Server.shelf.approve_again(stale)) fails e
       and e.code == "changed_elsewhere"
-    team.kila.send(Server.shelf.withdraw(seen_version(team.kila, id)))
+    withdraw_book(team.kila, id)
     expect reapprove(team.kila, id) fails e and e.message.contains("Put this book back")
   })
 }
@@ -109,7 +116,7 @@ test "the committee and the author both see that a book has been withdrawn" with
   play(() => {
     team = project()
     id = team.published("Pik", "Pik i kam.")
-    team.kila.send(Server.shelf.withdraw(seen_version(team.kila, id)))
+    withdraw_book(team.kila, id)
     expect team.kila.open_tab("/review").texts(css("tbody .badge")) == ["Withdrawn"]
     tab = team.maria.open_tab("/stories")
     expect tab.texts(css(".story-list .badge")) == ["Withdrawn", "Earliest lesson: 4"]
