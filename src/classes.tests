@@ -3,7 +3,8 @@ import test_tabs { BrowserTab, css }
 import server/scenarios { TestClient, kill, start, wait }
 import ./account { joined, signed_in }
 import ./lessons { plan_lesson, reschedule, seen_order, teach }
-import ./library { badges, hard_words, titles }
+import ./library { hard_words }
+import ./lists { badges, listed, titles }
 import ./main { play }
 import ./orders
 import ./plan { adopt_plan, seen_plan }
@@ -126,7 +127,7 @@ test "a class finishes its own order, and has every book shelved by that" with t
     _ = team.published("Susu", "Mi na susu.")
     wait(15s)
     expect tab.is_visible("Your class is on order 1. The committee has since adopted order 2.")
-    expect tab.texts(css("[aria-label='New in this lesson'] li")) == ["k"]
+    expect listed(tab, "New in this lesson") == ["k"]
     expect titles(tab, "Ready") == ["Pik i kam", "Mi na papa", "Mama"]
     expect badges(tab, "Ready") == ["Lesson 4", "Lesson 2", "Lesson 1"]
     tab.click("6 books for later lessons")
@@ -187,8 +188,6 @@ fn start_moving(teacher: TestClient) -> BrowserTab {
   tab
 }
 
-fn missed(tab: BrowserTab) -> List<Text> { tab.texts(css("[aria-label=Missed] li")) }
-
 fn is_suggested(tab: BrowserTab, lesson: Int) -> Bool {
   tab.is_visible("Suggested: lesson {lesson}.")
     and tab.value("At lesson") == "{lesson}"
@@ -209,7 +208,7 @@ test "a teacher moves their class and back, and is told what it would miss" with
     tab = start_moving(team.ruth)
     expect is_suggested(tab, 3)
     tab.type("At lesson", "4")
-    expect missed(tab) == ["s", "u"] and place_of(team.ruth) == (1, 4)
+    expect listed(tab, "Missed") == ["s", "u"] and place_of(team.ruth) == (1, 4)
     phone.set_network(:offline)
     tab.click("Move to lesson 4 of order 2")
     expect titles(tab, "Ready") == ["Mi na papa", "Mama"] and tab.count(css("dialog")) == 0
@@ -223,7 +222,7 @@ test "a teacher moves their class and back, and is told what it would miss" with
 
     tab.click("Move my class")
     tab.type("At lesson", "4")
-    expect missed(tab) == ["k"]
+    expect listed(tab, "Missed") == ["k"]
     tab.click("Move to lesson 4 of order 1")
     expect titles(tab, "Ready") == ["Pik i kam", "Mi na papa", "Mama"]
   })
@@ -243,7 +242,7 @@ test "additions take along just the classes that haven't reached them" with test
     tab = start_moving(teachers[1])
     expect is_suggested(tab, 6)
     tab.type("At lesson", "7")
-    expect missed(tab) == ["haus"]
+    expect listed(tab, "Missed") == ["haus"]
     tab.type("Move to", "Order 1 (your class's)")
     expect is_suggested(tab, 7)
   })
@@ -272,10 +271,6 @@ fn is_told_not_begun(tab: BrowserTab) -> Bool {
   tab.has_text(css("main"), "Your class hasn't begun")
 }
 
-fn new_letters(tab: BrowserTab) -> List<Text> {
-  tab.texts(css("[aria-label='New in this lesson'] li"))
-}
-
 test "a class that's begun at lesson 1 keeps its letters, and looking doesn't begin one"
     with test_tabs {
   set_time_limit(2m)
@@ -295,8 +290,8 @@ test "a class that's begun at lesson 1 keeps its letters, and looking doesn't be
     adopt_plan(team.kila)
     wait(15s)
     expect place_of(team.ruth) == (1, 1)
-    expect new_letters(ruth) == ["a", "m"] and titles(ruth, "Ready") == ["Mama"]
-    expect new_letters(peter) == ["a", "i"] and titles(peter, "Ready").is_empty()
+    expect listed(ruth, "New in this lesson") == ["a", "m"] and titles(ruth, "Ready") == ["Mama"]
+    expect listed(peter, "New in this lesson") == ["a", "i"] and titles(peter, "Ready").is_empty()
     expect is_told_not_begun(peter) and peter.is_enabled("Begin at lesson 1")
   })
 }
@@ -362,6 +357,6 @@ test "a class can't be begun before there's an order, or on one that its teacher
     tab.set_network(:ok)
     wait(15s)
     expect tab.has_text(css("body"), "Your class is now on another order")
-    expect is_told_not_begun(tab) and new_letters(tab) == ["a"]
+    expect is_told_not_begun(tab) and listed(tab, "New in this lesson") == ["a"]
   })
 }

@@ -4,6 +4,7 @@ import server/scenarios { TestClient, anonymous, wait }
 import ../share/order { sketch }
 import ./account { signed_in }
 import ./lessons { reschedule, teach }
+import ./lists { listed }
 import ./main { play }
 import ./people { invited }
 import ./review { approve, return_story, seen_proposal }
@@ -292,7 +293,7 @@ test "a title that looks like markup is shown just as it was typed" with test_ta
     expect tab.texts(css(".story-list a"))[0] == title
     tab.click("Lessons")
     tab.click("1 story for no lesson")
-    expect tab.texts(css("[aria-label='Stories for no lesson'] a")) == [title]
+    expect listed(tab, "Stories for no lesson", part: "a") == [title]
     tab.click(title)
     expect tab.title() == title
     tab.click("Delete this story")

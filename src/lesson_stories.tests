@@ -6,6 +6,7 @@ import ./account { signed_in }
 import ./classes { reach_lesson }
 import ./drafts { Writing, rewrite, submit, write, writing_of }
 import ./lessons { plan_items, plan_lesson, seen_letter, teach }
+import ./lists { listed }
 import ./main { play }
 import ./people { id_of, invited }
 import ./plan { adopt_plan }
@@ -153,11 +154,14 @@ fn numbers(tab: BrowserTab) -> Text {
 const first_numbers = "1 1 - 1 1 2 - 1 - 1 - - -"
 
 // Opens the list if it's closed, and checks it against its number.
-fn listed(tab: BrowserTab, place: Str) -> List<Text> {
-  (button, list) = (css("button[aria-label$=' for {place}']"), "[aria-label='Stories for {place}']")
+fn open_stories(tab: BrowserTab, place: Str) -> List<Text> {
+  (button, list) = (css("button[aria-label$=' for {place}']"), "Stories for {place}")
   if tab.attribute(button, "aria-expanded") == "false" { tab.click(button) }
-  (titles, authors, stages) =
-    (tab.texts(css("{list} a")), tab.texts(css("{list} small")), tab.texts(css("{list} .badge")))
+  (titles, authors, stages) = (
+    listed(tab, list, part: "a"),
+    listed(tab, list, part: "small"),
+    listed(tab, list, part: ".badge"),
+  )
   expect tab.texts(button) == [titles.size.with_noun("story", "stories")]
   List.filled_by(titles.size, i => "{titles[i]}, {authors[i]}, {stages[i]}")
 }
@@ -168,7 +172,7 @@ test "a teacher sees each lesson's number of stories, and opens a book from its 
   play(() => {
     tab = project_with_books().ruth.open_tab("/lessons")
     expect numbers(tab) == first_numbers and not tab.is_visible("Kokomo")
-    expect listed(tab, "lesson 6")
+    expect open_stories(tab, "lesson 6")
       == ["Kanu i go, Maria, In the library", "Kokomo, Maria, In the library"]
     tab.click("Kokomo")
     expect tab.address().starts_with("/books/") and tab.texts(css("h1"))[0] == "Kokomo"
@@ -188,13 +192,16 @@ test "open pages follow a story from its draft to the library" with test_tabs {
 
     id = write(team.maria, "Nana", "Nana na mama.", target: 6)
     wait(5s)
-    expect listed(author, "lesson 3") == ["Nana, Maria, Draft"]
+    expect open_stories(author, "lesson 3") == ["Nana, Maria, Draft"]
     expect author.attribute("Nana", "href") == "/stories/{id}"
     expect numbers(member) == first_numbers and numbers(teacher) == first_numbers
 
     submit(team.maria, id, "Nana na mama.")
     wait(5s)
-    for tab in [author, member] { expect listed(tab, "lesson 3") == ["Nana, Maria, Waiting"] }
+    for tab in [author, member] {
+      expect open_stories(tab, "lesson 3") == ["Nana, Maria, Waiting"]
+    }
+
     expect author.attribute("Nana", "href") == "/stories/{id}"
     expect member.attribute("Nana", "href") == "/review/{id}"
     expect numbers(teacher) == first_numbers
@@ -203,7 +210,7 @@ test "open pages follow a story from its draft to the library" with test_tabs {
     wait(5s)
     for tab in [author, member, teacher] {
       expect numbers(tab) == "1 1 1 1 1 2 - 1 - 1 - - -"
-      expect listed(tab, "lesson 3") == ["Nana, Maria, In the library"]
+      expect open_stories(tab, "lesson 3") == ["Nana, Maria, In the library"]
       expect tab.attribute("Nana", "href") == "/books/{id}"
     }
   })
@@ -218,12 +225,12 @@ test "an author who is made a teacher doesn't see their waiting story until it's
     team.kila.send(Server.people.set_role(id_of(team.kila, "Maria"), :teacher))
     (teacher, member) = (team.maria.open_tab("/lessons"), team.kila.open_tab("/lessons"))
     expect numbers(teacher) == first_numbers
-    expect listed(member, "lesson 3") == ["Nana, Maria, Waiting"]
+    expect open_stories(member, "lesson 3") == ["Nana, Maria, Waiting"]
 
     approve(team.kila, id)
     wait(5s)
     for tab in [teacher, member] {
-      expect listed(tab, "lesson 3") == ["Nana, Maria, In the library"]
+      expect open_stories(tab, "lesson 3") == ["Nana, Maria, In the library"]
     }
   })
 }
@@ -236,12 +243,13 @@ test "a story counts by the text that was sent, until it's returned" with test_t
     rewrite(team.maria, id, "Nana i kam.")
     tab = team.maria.open_tab("/lessons")
     expect numbers(tab) == "1 1 1 1 1 2 - 1 - 1 - - -"
-    expect listed(tab, "lesson 3") == ["Nana, Maria, Waiting"]
+    expect open_stories(tab, "lesson 3") == ["Nana, Maria, Waiting"]
 
     return_story(team.kila, id, "Say more.")
     wait(5s)
     expect numbers(tab) == "1 1 - 2 1 2 - 1 - 1 - - -"
-    expect listed(tab, "lesson 4") == ["Pik i kam, Maria, In the library", "Nana, Maria, Draft"]
+    expect open_stories(tab, "lesson 4")
+      == ["Pik i kam, Maria, In the library", "Nana, Maria, Draft"]
   })
 }
 
@@ -254,9 +262,9 @@ test "a list goes by stage, what fits no lesson has its own, and an empty draft 
     _ = (write(team.maria, "Yam", "Mi kisim yam."), write(team.maria, "Papa", ""))
     tab = team.maria.open_tab("/lessons")
     expect numbers(tab) == "1 1 - 1 3 2 - 1 - 1 - - 1"
-    expect listed(tab, "lesson 5")
+    expect open_stories(tab, "lesson 5")
       == ["Kukim pis, Maria, In the library", "Susu, Maria, Waiting", "Mun, Maria, Draft"]
-    expect listed(tab, "no lesson") == ["Yam, Maria, Draft"]
+    expect open_stories(tab, "no lesson") == ["Yam, Maria, Draft"]
   })
 }
 
@@ -270,14 +278,14 @@ test "a book with a correction waiting counts once, and moves when that's publis
     tabs = [team.maria.open_tab("/lessons"), team.kila.open_tab("/lessons?order=1")]
     for tab in tabs {
       expect numbers(tab) == first_numbers
-      expect listed(tab, "lesson 1") == ["Mama, Maria, In the library"]
+      expect open_stories(tab, "lesson 1") == ["Mama, Maria, In the library"]
     }
 
     approve(team.kila, id)
     wait(5s)
     for tab in tabs {
       expect numbers(tab) == "- 1 - 2 1 2 - 1 - 1 - - -"
-      expect listed(tab, "lesson 4")
+      expect open_stories(tab, "lesson 4")
         == ["Mama, Maria, In the library", "Pik i kam, Maria, In the library"]
     }
   })
@@ -291,11 +299,11 @@ test "a book with a new letter fits no lesson of an earlier order" with test_tab
     _ = team.published("Mambu", "Mi kisim mambu.")
     tab = team.ruth.open_tab("/lessons")
     expect numbers(tab) == "1 1 - 1 1 2 - 1 - 1 - - 1 -"
-    expect listed(tab, "lesson 13") == ["Mambu, Maria, In the library"]
+    expect open_stories(tab, "lesson 13") == ["Mambu, Maria, In the library"]
 
     tab.type("Order shown", "Order 1")
     expect numbers(tab) == "1 1 - 1 1 2 - 1 - 1 - - 1"
-    expect listed(tab, "no lesson") == ["Mambu, Maria, In the library"]
+    expect open_stories(tab, "no lesson") == ["Mambu, Maria, In the library"]
   })
 }
 
@@ -343,7 +351,7 @@ test "the plan places the stories as if it were adopted, and order 1 stays as it
     team.plan_the_swap()
     wait(5s)
     expect numbers(tab) == "1 1 - - 2 2 - 1 - 1 - - - -"
-    expect listed(tab, "lesson 5")
+    expect open_stories(tab, "lesson 5")
       == ["Kukim pis, Maria, In the library", "Pik i kam, Maria, In the library"]
 
     tab.type("Order shown", "Order 1 (today's)")
@@ -358,7 +366,7 @@ test "a plan with no letters still lists the stories that would fit no lesson" w
     teach(admin, "a:1")
     submit(admin, write(admin, "A", ""), "A.")
     admin.send(Server.lessons.remove(seen_letter(admin, "a")))
-    expect listed(admin.open_tab("/lessons"), "no lesson") == ["A, Admin, Waiting"]
+    expect open_stories(admin.open_tab("/lessons"), "no lesson") == ["A, Admin, Waiting"]
   })
 }
 
@@ -374,7 +382,7 @@ test "the plan can be edited while it's being counted, and shows no numbers from
   play(() => {
     team = project_with_books()
     tab = team.kila.open_tab("/lessons")
-    expect listed(tab, "lesson 5") == ["Kukim pis, Maria, In the library"]
+    expect open_stories(tab, "lesson 5") == ["Kukim pis, Maria, In the library"]
     tab.set_network(:lost_reply(test_server.every_time), only: "/_calls/lesson_stories/in_plan")
     for (letter, lesson) in [("s", 4), ("u", 4), ("k", 5)] {
       give_lesson(tab, letter, lesson)
@@ -435,7 +443,8 @@ test "on a phone, the numbers and their lists fit, whatever the titles" with tes
     for (address, place) in [("/lessons", "no lesson"), ("/lessons?order=1", "lesson 7")] {
       tab = team.kila.open_tab(address)
       tab.resize(360, 640)
-      expect listed(tab, "lesson 1").size == 1 and listed(tab, place) == ["Papa, Kila, Waiting"]
+      expect open_stories(tab, "lesson 1").size == 1
+        and open_stories(tab, place) == ["Papa, Kila, Waiting"]
       expect not tab.overflows_horizontally(css("html"))
       for box in tab.bounding_boxes(css(".story-count, .lesson-stories :is(a, .badge)")) {
         expect box.x >= 0.0 and box.x + box.width <= 360.0

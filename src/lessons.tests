@@ -1,11 +1,12 @@
 import json
 import tasks
-import test_tabs { BrowserTab, css }
+import test_tabs { css }
 import unicode
 import server/scenarios { TestClient, wait }
 import ../share/order { sketch }
 import ../share/story { Story }
 import ./account { signed_in }
+import ./lists { cards_in }
 import ./main { play }
 import ./people { invited }
 import ./plan { adopt_plan, seen_plan }
@@ -195,10 +196,6 @@ test "two members who add the same letter at once add it once" {
 }
 
 // ## Through the page
-
-fn cards_in(tab: BrowserTab, lesson: Int) -> List<Text> {
-  tab.texts(css("[aria-label='Taught in lesson {lesson}'] .tile"))
-}
 
 test "the committee builds the lessons, and a teacher's open page follows" with test_tabs {
   play(() => {

@@ -4,6 +4,7 @@ import ../share/order { sketch }
 import ./classes { reach_lesson, teacher_at }
 import ./drafts { rewrite, seen_story, submit }
 import ./lessons { reschedule, seen_letter, seen_order }
+import ./lists { badges, listed, titles }
 import ./main { play }
 import ./plan { adopt_plan }
 import ./review { approve }
@@ -67,14 +68,6 @@ test "a book that was approved with punctuation inside a word is listed, but fit
 
 // ## Through the page
 
-pub fn titles(tab: BrowserTab, shelf: Str) -> List<Text> {
-  tab.texts(css("[aria-label={shelf}] b"))
-}
-
-pub fn badges(tab: BrowserTab, shelf: Str) -> List<Text> {
-  tab.texts(css("[aria-label={shelf}] .badge"))
-}
-
 test "a teacher browses by their class's lesson, with the newest books first" with test_tabs {
   play(() => {
     team = project()
@@ -86,12 +79,10 @@ test "a teacher browses by their class's lesson, with the newest books first" wi
     tab.type("My class is at lesson", "5")
     expect tab.is_visible("4 books up to lesson 5")
     expect titles(tab, "Ready") == ["Kukim pis", "Pik i kam", "Mi na papa", "Mama"]
-    expect tab.texts(css("[aria-label=Ready] .badge"))
-      == ["Lesson 5", "Lesson 4", "Lesson 2", "Lesson 1"]
-    expect tab.texts(css("[aria-label=Ready] small"))[2] == "Maria · 3 pages"
-    expect tab.texts(css("[aria-label='New in this lesson'] li")) == ["s", "u"]
-    expect tab.texts(css("[aria-label='Already taught'] li"))
-      == ["a", "i", "k", "m", "n", "p", "na"]
+    expect badges(tab, "Ready") == ["Lesson 5", "Lesson 4", "Lesson 2", "Lesson 1"]
+    expect listed(tab, "Ready", part: "small")[2] == "Maria · 3 pages"
+    expect listed(tab, "New in this lesson") == ["s", "u"]
+    expect listed(tab, "Already taught") == ["a", "i", "k", "m", "n", "p", "na"]
     tab.click("4 books for later lessons")
     expect titles(tab, "Later") == ["Kanu i go", "Kokomo", "Dok bilong mi", "Singsing"]
 
@@ -120,7 +111,7 @@ test "after a lesson is inserted, a class is offered only what it can read" with
     tab.click("Kukim pis")
     expect tab.is_visible("Lesson 6 (approved for 5) · by Maria")
     tab.click("The whole teaching order, as approved")
-    expect tab.texts(css("[aria-label='Taught in lesson 5'] li")) == ["s", "u"]
+    expect listed(tab, "Taught in lesson 5") == ["s", "u"]
     tab.set_printing(true)
     expect tab.is_visible("Maria · Lesson 6 (approved for 5) · Edition 1")
   })
@@ -171,7 +162,7 @@ test "a book follows the order as it changes, and says what it was approved for"
     expect tab.texts(css(".pages li")) == ["Pik i kam.", "Papa!"]
     expect tab.has_text(css(".notice"), "In today's order, its earliest lesson is 9.")
     expect tab.texts(css(".hard-words mark")) == ["k", "k"]
-    expect tab.texts(css("[aria-label='As approved'] li")) == ["a", "i", "k", "m", "n", "p", "na"]
+    expect listed(tab, "As approved") == ["a", "i", "k", "m", "n", "p", "na"]
     expect tab.has_text(css("aside"), "Edition 1, approved by Kila")
   })
 }

@@ -1,9 +1,10 @@
-import test_tabs { BrowserTab, css }
+import test_tabs { css }
 import server/scenarios { anonymous, day, move_clock }
 import ../share/order { sketch }
 import ./account { joined, signed_in }
 import ./classes { reach_lesson }
 import ./lessons { plan_lesson, reschedule, teach }
+import ./lists { cards_in }
 import ./main { play }
 import ./plan { adopt_plan }
 import ./sample { project }
@@ -29,10 +30,6 @@ test "anyone who has signed in reads each order as it was adopted, and no other"
 
 // ## Through the page
 
-fn fourth_lesson(tab: BrowserTab) -> List<Text> {
-  tab.texts(css("[aria-label='Taught in lesson 4'] .tile"))
-}
-
 test "Lessons opens on a teacher's own order, an author's on today's, and a member's on the plan"
     with test_tabs {
   set_time_limit(2m)
@@ -45,21 +42,21 @@ test "Lessons opens on a teacher's own order, an author's on today's, and a memb
     plan_lesson(team.kila, "y", 4)
 
     tab = team.ruth.open_tab("/lessons")
-    expect tab.is_visible("Teaching order 1") and fourth_lesson(tab) == ["k"]
+    expect tab.is_visible("Teaching order 1") and cards_in(tab, 4) == ["k"]
     expect tab.is_visible("Adopted on Mar 1, 2027. Today's order is order 2.")
     expect tab.texts(css("option")) == ["Order 2 (today's)", "Order 1 (your class's)"]
     expect tab.value("Order shown") == "1"
     tab.click("Library")
     tab.click("Read order 2")
-    expect tab.is_visible("Adopted on Mar 3, 2027.") and fourth_lesson(tab) == ["s", "u"]
+    expect tab.is_visible("Adopted on Mar 3, 2027.") and cards_in(tab, 4) == ["s", "u"]
 
-    expect fourth_lesson(team.maria.open_tab("/lessons")) == ["s", "u"]
+    expect cards_in(team.maria.open_tab("/lessons"), 4) == ["s", "u"]
 
     office = team.kila.open_tab("/lessons")
-    expect fourth_lesson(office) == ["s", "u", "y"]
+    expect cards_in(office, 4) == ["s", "u", "y"]
     office.type("Order shown", "Order 1")
-    expect fourth_lesson(office) == ["k"] and not office.is_visible("Add letters")
+    expect cards_in(office, 4) == ["k"] and not office.is_visible("Add letters")
     office.type("Order shown", "The plan")
-    expect fourth_lesson(office) == ["s", "u", "y"]
+    expect cards_in(office, 4) == ["s", "u", "y"]
   })
 }

@@ -6,6 +6,7 @@ import ./account { signed_in }
 import ./classes { place_of, reach_lesson, teacher_at }
 import ./drafts { submit, write }
 import ./lessons { plan_items, plan_lesson, planned, reschedule, seen_letter, teach }
+import ./lists { cards_in, listed, titles }
 import ./main { play }
 import ./people { id_of, invited }
 import ./races { race }
@@ -13,7 +14,7 @@ import ./review { return_story, seen_proposal }
 import ./sample { project, project_with_books }
 import ./shelf { seen_version, withdraw_book }
 import ./state { Class }
-import ./library { titles }
+import ./library
 
 with scenarios
 
@@ -173,7 +174,7 @@ test "a plan changes nothing for others, outlasts a restart, and can be discarde
     team.plan_the_swap()
     for outsider in [team.ruth, team.maria] {
       page = outsider.open_tab("/lessons")
-      expect page.texts(css("[aria-label='Taught in lesson 4'] .tile")) == ["k"]
+      expect cards_in(page, 4) == ["k"]
       expect not page.screen().lower_ascii().contains("plan")
     }
 
@@ -183,7 +184,7 @@ test "a plan changes nothing for others, outlasts a restart, and can be discarde
     start([])
 
     tab = team.kila.open_tab("/lessons")
-    expect tab.texts(css("[aria-label='Taught in lesson 4'] .tile")) == ["s", "u"]
+    expect cards_in(tab, 4) == ["s", "u"]
     expect tab.texts(css(".plan-status p")) == ["Not adopted yet. Today's order is order 1."]
     tab.click("Discard")
     tab.click("Cancel")
@@ -216,8 +217,6 @@ test "a member can't adopt or discard a plan that has changed behind their scree
     expect seen_letter(kila, "s").value.lesson == 7 and seen_plan(kila).value.based_on == 1
   })
 }
-
-fn listed(tab: BrowserTab, label: Str) -> List<Text> { tab.texts(css("[aria-label='{label}'] li")) }
 
 test "the committee is shown the letters and books that a plan would move" with test_tabs {
   set_time_limit(2m)
