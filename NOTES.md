@@ -18,11 +18,11 @@ None.
 8. Adopted orders are numbered from 1, are dated, and never change. The latest is today's order, which writing, sending, reviewing and approving again go by.
 
 ### Publishing
-9. The committee publishes only what an author sent, and only for its earliest lesson. It has to have had that text and today's order on its screen. An earlier order won't do, even one that lists just what today's does.
+9. A story is published only for its earliest lesson, and so never for one by which children can't read it. The committee publishes only what an author sent, and only the text and the teaching order that were on its screen. An approval from a screen that showed an earlier order is refused, even if that lists just what today's does.
 10. A published edition keeps the text, the teaching order and the lesson that it was approved with, whatever an author or the committee changes later, and wherever it's shelved. A correction is a new edition, by the same author, and the old one stays as it was.
 
 ### Classes
-11. A class begins on today's order when its teacher first sets a lesson, or on the order that they first move it to. From then on, nothing that the committee does changes its lesson, or which letters and whole words it counts as taught. Until then it isn't counted as a class, and its teacher sees lesson 1 of today's order and is told that it hasn't begun. It can't begin before an order has been adopted.
+11. A class begins on today's order when its teacher first sets a lesson, or on the order that they first move it to. From then on, nothing that the committee does changes its lesson, or which letters and whole words it counts as taught. Until then it isn't counted as a class, and its teacher sees lesson 1 of today's order and is told that it hasn't begun. The library offers to begin it at lesson 1 with one press, once an order has been adopted, and it can't begin before that.
 12. On adoption, a class moves to the new order by itself just when everything that has a lesson in its own order has the same lesson there, and nothing else is taught there in a lesson that it has reached.
 13. Setting a lesson or moving a class is refused from a screen that showed it on another order.
 14. The books that are ready for a class are exactly the library's books that it can read by its lesson in its own order. A letter of today's alphabet that its order lacks counts as a letter with no lesson.
@@ -39,7 +39,7 @@ Each role can also do all that the ones above it in this table can.
 | An admin | Give any role, and demote or disable anyone else |
 
 15. Nobody but its author sees or changes a draft. The committee sees only the copy that was sent to it.
-16. A teacher never sees a story that hasn't been published, or a book that has been withdrawn. Withdrawing hides all of a book's editions so far, and only the latest can be put back. Its author can't open it in the library either, but their own story says that it was withdrawn, and still has its latest text.
+16. A teacher never sees a story that hasn't been published, or a book that has been withdrawn. Withdrawing hides all of a book's editions so far, and only the latest can be put back. The book's author can't open it in the library either, but their own story says that it was withdrawn, and still has its latest text.
 17. Back and Forward never show a teacher or an author a book that their tab has seen leave the library, even briefly, unless it has been put back. A book's page waits until the server has confirmed that they may still read it. With the link down it says that the book can't be opened, and keeps trying. A book that's already open stays readable. README.md gives the one way in which the shelves fall short of this.
 18. No invitation gives a role above teacher that its giver can no longer give, unless it's from before givers were recorded. Its giver is whoever last gave it its role, by sending it or by changing that. As soon as they're disabled, or may no longer give that role, it's withdrawn for good. One as a teacher stays, and so does anyone who has accepted.
 
@@ -57,7 +57,7 @@ Each role can also do all that the ones above it in this table can.
 - There can be 200 lessons, and 600 letters and whole words in all. A letter can have 6 characters, a whole word 40, a title 80 and a story 5,000. A character of a letter or a whole word can have 6 accents.
 
 ### Writing
-- A line or paragraph separator, a form feed, a vertical tab, U+0085 and a lone carriage return each show as a line break, and a carriage return with a line feed is one. In a title, any break shows as a space. A narrow space or a tab shows as an ordinary space. That goes for a translation too, and saved text stays as it is. The editor swaps them as they're pasted, and saves a field's swaps once it has been typed in.
+- A line or paragraph separator, a form feed, a vertical tab, U+0085 and a lone carriage return each show as a line break, and a carriage return with a line feed is one. In a title, any break shows as a space. A narrow space or a tab shows as an ordinary space. That goes for a translation too, and saved text stays as it is. The editor swaps them as they're pasted, and a draft that was saved with some gets ordinary ones once that field has been typed in.
 - A blank line in a story starts a new page, even if it has invisible characters. A story's translation is for teachers, and isn't checked.
 - A letter's or a whole word's key can be undone and redone as typing can, in the title and in the text.
 - The lesson that an author is writing for only decides what's highlighted. A story can be sent if it has a title and some words, and fits any lesson.
